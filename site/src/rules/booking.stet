@@ -1,0 +1,38 @@
+// A booking, and the times of day that it can have.
+import ./building { Room }
+import ./furniture { Equipment, Layout }
+
+// Times are in minutes since midnight. Nothing is booked or reset outside these hours.
+pub const opening = 7 * 60
+pub const closing = 21 * 60
+pub const step = 5
+
+pub type Minute = Int where opening <= it <= closing and it % step == 0
+pub type HeadCount = Int where it >= 1, "Give a head count of 1 or more."
+
+pub data Slot { room: Room, start: Minute, end: Minute } where start < end
+
+pub data Booking {
+  key id: Int,
+  title: Text,
+  slot: Slot,
+  people: HeadCount,
+  layout: Layout,
+  equipment: List<Equipment> = [],
+}
+
+pub fn Slot.length(self) -> Int { @end - @start }
+
+pub fn Slot.clashes_with(self, other: Slot) -> Bool {
+  @room.shares_floor(other.room) and @start < other.end and other.start < @end
+}
+
+// Of two bookings that start together on either side of a wall, one has to be the one that closes
+// it. That's the one nearer the hall's first part.
+pub fn Slot.is_before(self, other: Slot) -> Bool {
+  @start < other.start or (@start == other.start and @room.first < other.room.first)
+}
+
+pub fn clock(minute: Int) -> Text { "{(minute / 60).zero_pad(2)}:{(minute % 60).zero_pad(2)}" }
+
+pub fn Slot.times(self) -> Text { "{clock(@start)}–{clock(@end)}" }

@@ -1,0 +1,92 @@
+// What has to be done to a room before a booking. It's never stored: it's worked out from the
+// day's bookings each time, so it can't be left over from a booking that has gone.
+import ./booking { Booking, Slot }
+import ./building { Building, Room }
+import ./furniture { Layout, change_minutes, wall_minutes }
+
+// Wall n is the one between parts n and n + 1 of a hall.
+pub type Job =
+  | open_wall(wall: Int)
+  | close_wall(wall: Int)
+  | rearrange(part: Int, from: Layout, to: Layout)
+
+pub fn Job.minutes(self) -> Int {
+  match self {
+    :open_wall(_) | :close_wall(_) => wall_minutes
+    :rearrange(_, from, to) => change_minutes(from, to)
+  }
+}
+
+// Whether `booking` comes before `slot`, and uses any of its hall's parts from `first` to `last`.
+fn is_earlier_in(booking: Booking, slot: Slot, first: Int, last: Int) -> Bool {
+  room = booking.slot.room
+  is_there = room.hall == slot.room.hall and room.first <= last and first <= room.last
+  is_there and booking.slot.is_before(slot)
+}
+
+fn latest_in(day: [Booking], slot: Slot, first: Int, last: Int) -> read Booking? {
+  claim (result is none) == day.all(other => not is_earlier_in(other, slot, first, last))
+  claim if result is some(latest) {
+    day.has(latest) and is_earlier_in(latest, slot, first, last) and every other in day {
+      not (is_earlier_in(other, slot, first, last) and latest.slot.is_before(other.slot))
+    }
+  }
+
+  var found: Size? = none
+  for at, booking in day {
+    if not is_earlier_in(booking, slot, first, last) { continue }
+    if found is some(best) and not day[best].slot.is_before(booking.slot) { continue }
+    found = at
+  }
+
+  day[try found]
+}
+
+// The layout that a part has been left in by the time of `slot`.
+pub fn layout_before(day: [Booking], slot: Slot, part: Int, usual: Layout) -> Layout {
+  latest_in(day, slot, part, part)?.layout else usual
+}
+
+// Walls are closed each morning, and then stay as the latest booking on either side needed them.
+fn is_open_before(day: [Booking], slot: Slot, wall: Int) -> Bool {
+  latest = latest_in(day, slot, wall, wall + 1) else return false
+  latest.slot.room.first <= wall < latest.slot.room.last
+}
+
+fn wall_jobs(day: [Booking], slot: Slot) -> List<Job> {
+  var jobs = List<Job>()
+  for wall in slot.room.first - 1..=slot.room.last {
+    is_inside = slot.room.first <= wall < slot.room.last
+    is_open = is_open_before(day, slot, wall)
+    if is_inside and not is_open { jobs.push(:open_wall(wall)) }
+    if is_open and not is_inside { jobs.push(:close_wall(wall)) }
+  }
+
+  jobs
+}
+
+fn furniture_jobs(building: Building, day: [Booking], booking: Booking) -> List<Job> {
+  var jobs = List<Job>()
+  for offset, part in building.parts(booking.slot.room) {
+    index = booking.slot.room.first + offset
+    found = layout_before(day, booking.slot, index, part.usual)
+    if found != booking.layout { jobs.push(:rearrange(index, found, booking.layout)) }
+  }
+
+  jobs
+}
+
+pub fn jobs(building: Building, day: [Booking], booking: Booking) -> List<Job> {
+  wall_jobs(day, booking.slot) + furniture_jobs(building, day, booking)
+}
+
+// One person does the jobs in turn, and has the whole room for all of that time.
+pub fn reset_minutes(building: Building, day: [Booking], booking: Booking) -> Int {
+  claim result >= 0
+
+  jobs(building, day, booking).sum(job => job.minutes())
+}
+
+pub fn reset_start(building: Building, day: [Booking], booking: Booking) -> Int {
+  booking.slot.start - reset_minutes(building, day, booking)
+}
