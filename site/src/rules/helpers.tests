@@ -1,6 +1,8 @@
+import time { Date }
 import ./booking { Booking, HeadCount, Minute, Slot }
 import ./building { Room }
 import ./furniture { Layout }
+import ./sample { elm, oak, oak_and_elm }
 
 // Tests write half past nine as 930.
 pub fn at(time: Int) -> Minute { time / 100 * 60 + time % 100 }
@@ -18,4 +20,16 @@ pub fn meeting(
   people: HeadCount = 6,
 ) -> Booking {
   Booking { id, title: "Meeting {id}", slot: slot(room, start, end), people, layout }
+}
+
+pub const monday = Date { year: 2027, month: 3, day: 1 }
+pub const tuesday = Date { year: 2027, month: 3, day: 2 }
+
+// Meeting 3 has just the time to open the wall, so it relies on meeting 1 leaving Oak in cabaret.
+pub fn tight_day() -> List<Booking> {
+  [
+    meeting(1, oak, 900, 1000, :cabaret),
+    meeting(2, elm, 900, 1050, :cabaret),
+    meeting(3, oak_and_elm, 1100, 1200, :cabaret, people: 50),
+  ]
 }

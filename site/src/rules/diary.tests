@@ -1,0 +1,98 @@
+import ./helpers { meeting, monday, tight_day, tuesday }
+import ./sample { ash, elm, elm_and_ash, great_hall, ivy, oak, oak_and_elm, offices }
+import ./setup { reset_minutes }
+
+fn diary_of(bookings: [Booking]) -> Diary {
+  var diary = Diary(offices())
+  diary.set_day(monday, bookings)
+  diary
+}
+
+test "a hall and its parts can't be booked at once, but two parts can" {
+  var diary = diary_of([meeting(1, oak_and_elm, 1000, 1100, :theatre)])
+  for room in [great_hall, oak_and_elm, elm_and_ash, oak, elm] {
+    expect diary.book(monday, meeting(2, room, 1055, 1200, :theatre)) fails Refusal {
+      fault: :clash(_, _),
+      ..,
+    }
+  }
+
+  diary.book(monday, meeting(2, ash, 1000, 1100, :theatre))
+  diary.book(tuesday, meeting(3, great_hall, 1000, 1100, :theatre))
+}
+
+test "a hall's resetting can't begin while one of its parts is in use" {
+  var diary = diary_of([meeting(1, oak, 900, 1000, :theatre)])
+  expect diary.book(monday, meeting(2, great_hall, 1035, 1200, :theatre)) fails Refusal {
+    fault: :rushed(Booking { id: 2, .. }, some(Booking { id: 1, .. })),
+    ..,
+  }
+
+  diary.book(monday, meeting(2, great_hall, 1040, 1200, :theatre))
+}
+
+test "resetting can't begin before the building opens" {
+  var diary = Diary(offices())
+  expect diary.book(monday, meeting(1, oak, 710, 800, :cabaret)) fails Refusal {
+    fault: :rushed(_, none),
+    ..,
+  }
+
+  diary.book(monday, meeting(1, oak, 715, 800, :cabaret))
+}
+
+test "a booking has to leave the next one time to put the furniture back" {
+  var diary = diary_of([meeting(1, oak, 1100, 1200, :theatre)])
+  expect diary.book(monday, meeting(2, oak, 1000, 1055, :cabaret)) fails Refusal {
+    fault: :rushed(Booking { id: 1, .. }, _),
+    ..,
+  }
+
+  diary.book(monday, meeting(2, oak, 1000, 1100, :theatre))
+}
+
+test "a room has to have the seats and the equipment" {
+  var diary = Diary(offices())
+  full = meeting(1, ivy, 900, 1000, :u_shape, people: 8)
+  expect diary.book(monday, Booking { ..full, people: 9 }) fails Refusal {
+    fault: :too_small(_),
+    ..,
+  }
+
+  expect diary.book(monday, Booking { ..full, equipment: [:whiteboard, :video] }) fails Refusal {
+    fault: :lacks(_, :video),
+    ..,
+  }
+
+  diary.book(monday, full)
+}
+
+test "removing a booking changes the setup of the one after it" {
+  last = meeting(2, oak, 1100, 1200, :cabaret)
+  var diary = diary_of([meeting(1, oak, 900, 1000, :classroom), last])
+  expect reset_minutes(diary.building, diary.on(monday), last) == 20
+  diary.remove(monday, 1)
+  expect reset_minutes(diary.building, diary.on(monday), last) == 15
+}
+
+test "a booking can't leave if the next would then have too little time" {
+  var diary = diary_of(tight_day())
+  expect diary.remove(monday, 1) fails Refusal { fault: :rushed(Booking { id: 3, .. }, _), .. }
+  expect diary.move_to(tuesday, tight_day()[0]) fails Refusal { .. }
+  expect diary.on(monday) == tight_day() and diary.on(tuesday).is_empty()
+}
+
+test "a booking that moves to another day leaves the first" {
+  talk = meeting(1, oak, 900, 1000, :theatre)
+  var diary = diary_of([talk])
+  diary.move_to(tuesday, talk)
+  diary.move_to(tuesday, talk)
+  expect diary.on(monday).is_empty() and diary.on(tuesday) == [talk]
+}
+
+test "a saved diary reads back, unless it breaks the rules" {
+  diary = diary_of(tight_day())
+  saved = json.encode(diary)
+  expect json.try_decode<Diary>(saved) == diary
+  expect json.try_decode<Diary>(saved.replace(`"end":650`, `"end":655`)) is none
+}
