@@ -4,7 +4,8 @@ import time { Date }
 import ./booking { Booking }
 import ./building { Building }
 import ./diary { Diary }
-import ./setup { reset_minutes }
+import ./furniture { Layout }
+import ./setup { jobs, reset_minutes }
 
 spec fn holds(
   building: Building,
@@ -33,5 +34,33 @@ pub proof fn everyone_has_a_seat(diary: Diary, date: Date) {
   claim every booking in diary.on(date) {
     booking.people
       <= diary.building.parts(booking.slot.room).sum(part => part.seats_in(booking.layout))
+  }
+}
+
+// Whichever booking was last in a part, among those that are left, decides how its furniture has
+// to change.
+pub proof fn setup_follows_the_last_booking(
+  building: Building,
+  day: [Booking],
+  booking: Booking,
+  last: Booking,
+  part: Int,
+) {
+  spec room = booking.slot.room
+
+  require not building.parts(room).is_empty() and room.first <= part <= room.last
+  require day.has(last) and last.slot.room.covers(room.hall, part)
+  require last.slot.start < booking.slot.start
+  require every other in day {
+    other == last
+      or other == booking
+      or not other.slot.room.covers(room.hall, part)
+      or other.slot.start < last.slot.start
+      or other.slot.start > booking.slot.start
+  }
+
+  claim every from: Layout {
+    jobs(building, day, booking).has(:rearrange(part, from, booking.layout))
+      == (from == last.layout and from != booking.layout)
   }
 }

@@ -54,6 +54,8 @@ fn is_open_before(day: [Booking], slot: Slot, wall: Int) -> Bool {
 }
 
 fn wall_jobs(day: [Booking], slot: Slot) -> List<Job> {
+  claim every job in result { job is not :rearrange(_, _, _) }
+
   var jobs = List<Job>()
   for wall in slot.room.first - 1..=slot.room.last {
     is_inside = slot.room.first <= wall < slot.room.last
@@ -65,7 +67,17 @@ fn wall_jobs(day: [Booking], slot: Slot) -> List<Job> {
   jobs
 }
 
+spec fn is_due(building: Building, day: [Booking], booking: Booking, job: Job) -> Bool {
+  :rearrange(index, from, to) = job else return false
+  part = building.parts(booking.slot.room).get(index - booking.slot.room.first) else return false
+  from == layout_before(day, booking.slot, index, part.usual)
+    and from != to
+    and to == booking.layout
+}
+
 fn furniture_jobs(building: Building, day: [Booking], booking: Booking) -> List<Job> {
+  claim every job: Job { result.has(job) == is_due(building, day, booking, job) }
+
   var jobs = List<Job>()
   for offset, part in building.parts(booking.slot.room) {
     index = booking.slot.room.first + offset
