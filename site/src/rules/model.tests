@@ -1,17 +1,26 @@
 // Checks the diary against a plain model, which walks through the day and moves the walls and the
 // furniture as it goes.
+import ./alternatives { nearest }
 import ./booking { Booking, Slot }
 import ./diary { Diary }
 import ./furniture { Layout, change_minutes }
 import ./helpers { monday }
-import ./sample { offices }
+import ./sample { ash, elm_and_ash, great_hall, oak, oak_and_elm, offices }
 import ./setup { reset_minutes }
 
 type Id = Int where 0 <= it < 12
 type RoomNumber = Int where 0 <= it < 6
 type Start = Int where 0 <= it <= 60
 type Length = Int where 1 <= it <= 10
-type Change = book(Id, RoomNumber, Start, Length, Layout) | remove(Id)
+type Request { id: Id, room: RoomNumber, start: Start, length: Length, layout: Layout }
+type Change = book(Request) | remove(Id)
+
+// Every request is for a morning in the Great Hall, so that they get in each other's way.
+fn Request.booking(self) -> Booking {
+  start = 420 + @start * 5
+  slot = Slot { room: offices().rooms()[@room], start, end: start + @length * 5 }
+  Booking { id: @id, title: "", slot, people: 1, layout: @layout }
+}
 
 // Gives each booking's resetting time by its id, or none if the day can't be run.
 fn walk_through(day: [Booking]) -> Map<Int, Int>? {
@@ -49,15 +58,13 @@ fn walk_through(day: [Booking]) -> Map<Int, Int>? {
 test "the diary accepts just what the model can run, with the same resetting times" (
   changes: [Change; 40],
 ) {
-  rooms = offices().rooms()
   var diary = Diary(offices()), kept = List<Booking>()
   for change in changes {
     var wanted = kept
     match change {
-      :book(id, number, start, length, layout) => {
-        slot = Slot { room: rooms[number], start: 420 + start * 5, end: 420 + (start + length) * 5 }
-        booking = Booking { id, title: "", slot, people: 1, layout }
-        wanted.retain(other => other.id != id)
+      :book(request) => {
+        booking = request.booking()
+        wanted.retain(other => other.id != booking.id)
         wanted.push(booking)
         diary.book(monday, booking) catch _ {}
       }
@@ -71,5 +78,29 @@ test "the diary accepts just what the model can run, with the same resetting tim
     expect diary.on(monday) == kept
     expect walk_through(kept)
       == Map.of(kept, it => (it.id, reset_minutes(diary.building, kept, it)))
+  }
+}
+
+test "every offer can be run, and nothing nearer than the first can" (
+  requests: [Request; 8],
+  last: Request,
+) {
+  var diary = Diary(offices())
+  for request in requests {
+    diary.book(monday, request.booking()) catch _ {}
+  }
+
+  // Only the Great Hall has microphones, and Elm has none of its own.
+  wanted = Booking { ..last.booking(), id: 99, equipment: [:microphones] }
+  offers = nearest(diary.building, diary.on(monday), wanted)
+  expect offers.all(offer => walk_through(diary.on(monday) + [offer]) is not none)
+
+  best = (offers[0].slot.start - wanted.slot.start).abs()
+  for room in [great_hall, oak_and_elm, elm_and_ash, oak, ash] {
+    for start in 420..=1200 by 5 {
+      if (start - wanted.slot.start).abs() >= best { continue }
+      nearer = Booking { ..wanted, slot: Slot { room, start, end: start + wanted.slot.length() } }
+      expect walk_through(diary.on(monday) + [nearer]) is none
+    }
   }
 }
