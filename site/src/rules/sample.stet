@@ -1,4 +1,7 @@
-// The building that a first visit starts with.
+// The building and the day that a first visit starts with.
+import time { Date }
+import ./booking { Booking, HeadCount, Slot }
+import ./diary { Diary }
 import ./building { Building, Hall, Part, Room, Seats }
 import ./furniture { Equipment, Layout }
 
@@ -37,4 +40,31 @@ pub fn offices() -> Building {
       Hall { id: 3, name: "Library", parts: [library_part] },
     ],
   }
+}
+
+fn slot(room: Room, hour: Int, minute: Int, length: Int) -> Slot {
+  start = hour * 60 + minute
+  Slot { room, start, end: start + length }
+}
+
+pub fn busy_day(date: Date) -> Diary {
+  rows: List<(Text, Slot, HeadCount, Layout, List<Equipment>)> = [
+    ("All-hands", slot(great_hall, 9, 0, 90), 120, :theatre, [:screen, :microphones]),
+    ("Induction", slot(oak, 11, 0, 90), 20, :classroom, [:screen]),
+    ("Budget review", slot(ash, 11, 15, 105), 12, :boardroom, []),
+    ("Design workshop", slot(oak_and_elm, 13, 30, 120), 48, :cabaret, [:whiteboard]),
+    ("Awards dinner", slot(great_hall, 18, 0, 150), 72, :cabaret, [:microphones]),
+    ("Client call", slot(fern, 9, 30, 90), 8, :boardroom, [:video]),
+    ("Lunch talk", slot(garden_suite, 12, 30, 90), 40, :theatre, [:screen]),
+    ("First aid course", slot(ivy, 15, 0, 120), 10, :classroom, []),
+    ("Interviews", slot(library, 14, 0, 150), 4, :boardroom, []),
+  ]
+
+  var diary = Diary(offices())
+  for index, (title, when, people, layout, equipment) in rows {
+    booking = Booking { id: index + 1, title, slot: when, people, layout, equipment }
+    diary.book(date, booking) catch _ { panic("the sample day breaks the rules") }
+  }
+
+  diary
 }

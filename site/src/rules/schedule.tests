@@ -1,0 +1,15 @@
+import ./helpers { at, meeting }
+import ./sample { ash, elm, great_hall, oak, offices }
+
+test "a short booking inside a long one doesn't cut the hall's shade short" {
+  day = entries(offices(), [
+    meeting(1, oak, 1400, 1500, :cabaret),
+    meeting(2, ash, 1000, 1100, :boardroom),
+    meeting(3, oak, 900, 1200, :theatre),
+  ])
+  expect shades(day, great_hall) == [
+    Shade { start: at(900), end: at(1200), rooms: [oak, ash] },
+    Shade { start: at(1345), end: at(1500), rooms: [oak] },
+  ]
+  expect shades(day, oak).is_empty() and shades(day, elm).is_empty()
+}

@@ -1,0 +1,99 @@
+.board {
+  --names: 8.5rem;
+  overflow-x: auto;
+  background: var(--card);
+  border: 1px solid var(--border);
+  border-radius: 12px;
+  user-select: none;
+  isolation: isolate;
+  scroll-padding-left: var(--names);
+}
+
+.rows { position: relative; min-width: 54rem }
+.hall-rows { border-top: 2px solid var(--border) }
+.room-row { display: grid; grid-template-columns: var(--names) 1fr; height: 2.9rem }
+.room-row + .room-row { border-top: 1px solid var(--faint) }
+.axis { height: 1.8rem }
+
+.room-name {
+  position: sticky;
+  left: 0;
+  z-index: 4;
+  display: grid;
+  grid-template-columns: auto 1fr;
+  align-content: center;
+  align-items: center;
+  gap: 0 0.4rem;
+  padding: 0 0.4rem 0 0.75rem;
+  background: var(--card);
+  line-height: 1.25;
+}
+
+.room-name b { grid-column: span 2; font-weight: 600 }
+.room-name small { color: var(--muted-foreground); font-size: 0.72rem }
+b, small, .shade span { overflow: hidden; text-overflow: ellipsis; white-space: nowrap }
+
+.footprint { display: flex; gap: 1px }
+.footprint i { width: 7px; height: 9px; border-radius: 1px; background: var(--border) }
+.footprint .used { background: var(--primary-text) }
+
+.hours { display: flex; align-items: center; color: var(--muted-foreground); font-size: 0.72rem }
+.hours span { flex: 1; padding-left: 0.25rem; border-left: 1px solid var(--border) }
+
+/* There's a line for each of the day's 14 hours. */
+.track {
+  position: relative;
+  background: linear-gradient(to right, var(--faint) 1px, transparent 0) 0 0 / calc(100% / 14);
+}
+
+.span { position: absolute; top: 4px; bottom: 4px; container-type: inline-size }
+
+.shade {
+  top: 0;
+  bottom: 0;
+  display: grid;
+  align-items: center;
+  background: var(--shade);
+  color: var(--muted-foreground);
+  font-size: 0.7rem;
+  text-align: center;
+}
+
+.reset {
+  display: grid;
+  place-items: center;
+  background: var(--stripes);
+  border-radius: 6px 0 0 6px;
+  color: var(--ink);
+  font-size: 0.7rem;
+  font-weight: 700;
+}
+
+@container (width < 0.9rem) { .reset span { opacity: 0 } }
+
+.block button {
+  display: grid;
+  grid-template-columns: minmax(0, 1fr);
+  align-content: center;
+  gap: 0;
+  width: 100%;
+  height: 100%;
+  min-height: 0;
+  padding: 0 min(0.4rem, 10cqw);
+  background: var(--solid);
+  border-radius: 6px;
+  color: white;
+  font-size: 0.76rem;
+  line-height: 1.25;
+  text-align: start;
+}
+
+.reset + .block button { border-radius: 0 6px 6px 0 }
+.block b { font-weight: 600 }
+.block small { color: inherit; font-size: 0.68rem }
+
+.markers { position: absolute; inset: 0 0 0 var(--names); pointer-events: none }
+.markers div { position: absolute; top: 1.8rem; bottom: 0 }
+.now { border-left: 2px solid var(--alarm) }
+
+@media (width < 40rem) { .board { --names: 7rem } }

@@ -1,0 +1,111 @@
+// The day's board, which has a row for each room.
+import ../rules/booking { clock, closing, opening }
+import ../rules/building { Room }
+import ../rules/furniture { Layout }
+import ../rules/schedule { Entry, Shade }
+import ../state/calendar
+import ../state/saved
+
+live entries = schedule.entries(saved.building, saved.day)
+
+fn percent(minutes: Int) -> F64 { F64(minutes) * 100.0 / F64(closing - opening) }
+
+pub view Board() {
+  <section class="board" aria-label="Rooms and their bookings">
+    <div class="rows">
+      <div class="room-row axis">
+        <div class="room-name"></div>
+        <div class="hours">
+          for hour in opening..closing by 60 { <span>{clock(hour)}</span> }
+        </div>
+      </div>
+      for hall in saved.building.halls {
+        <div class="hall-rows">
+          for room in hall.rooms() key (room.first, room.last) {
+            <RoomRow room={room} parts={hall.parts.size}/>
+          }
+        </div>
+      }
+      <div class="markers">
+        if calendar.minute_now is some(now) and opening <= now <= closing {
+          <div class="now" style.left="{percent(now - opening)}%"></div>
+        }
+      </div>
+    </div>
+  </section>
+}
+
+view RoomRow(room: Room, parts: Int) {
+  live name = saved.building.name(room)
+  live most_seats = Layout.all.map(layout => saved.building.seats(room, layout)).max() else 0
+
+  <div class="room-row" role="group" aria-label={@name}>
+    <div class="room-name">
+      <b>{@name}</b>
+      <span class="footprint">
+        for part in 0..parts { <i class.used={room.covers(room.hall, part)}></i> }
+      </span>
+      <small>"up to {@most_seats}"</small>
+    </div>
+    <div class="track">
+      for i, shade in schedule.shades(@entries, room) key i { <Shaded shade={shade}/> }
+      for entry in @entries key entry.booking.id {
+        if entry.booking.slot.room == room { <Block entry={entry}/> }
+      }
+    </div>
+  </div>
+}
+
+// Covers the time from `start` to `end`, leaving out any that's before the board begins.
+view Span(start: Int, end: Int, children: view(), ...div) {
+  live from = max(start, opening)
+
+  <div
+    class="span"
+    style.left="{percent(@from - opening)}%"
+    style.width="{percent(end - @from)}%"
+    ...
+  >
+    children()
+  </div>
+}
+
+view Shaded(shade: Shade) {
+  live reason = "{shade.rooms.map(room => saved.building.name(room)).join(", ")} in use"
+
+  <Span
+    class="shade"
+    start={shade.start}
+    end={shade.end}
+    data-tip="{@reason}, {clock(shade.start)}–{clock(shade.end)}"
+  >
+    <span>{@reason}</span>
+  </Span>
+}
+
+view Block(entry: Entry) {
+  live booking = entry.booking
+  live slot = @booking.slot
+
+  if entry.reset_minutes() > 0 {
+    <Span
+      class="reset"
+      start={entry.reset_start}
+      end={@slot.start}
+      data-layout={@booking.layout}
+      data-tip="Resetting from {clock(entry.reset_start)}"
+    >
+      <span>"{entry.reset_minutes()}"</span>
+    </Span>
+  }
+  <Span class="block" start={@slot.start} end={@slot.end} data-layout={@booking.layout}>
+    <button
+      class="plain"
+      aria-label="{@booking.title}, {@slot.times()}"
+      data-tip="{@booking.title}, {@slot.times()}"
+    >
+      <b>{@booking.title}</b>
+      <small>"{@booking.people} · {@booking.layout.label}"</small>
+    </button>
+  </Span>
+}

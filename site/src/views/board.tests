@@ -1,0 +1,39 @@
+import test_tabs { css, open_blank_tab, open_tab }
+import ./helpers { blocks, drawn_times, in_room, resets }
+
+with test_tabs
+
+test "each booking is drawn at its time, after its resetting" {
+  tab = open_tab("/")
+  expect tab.texts(in_room("Great Hall", ".block"))
+    == ["All-hands 120 · Theatre", "Awards dinner 72 · Cabaret"]
+  expect drawn_times(tab, "Great Hall", ".block") == [(900, 1030), (1800, 2030)]
+  expect drawn_times(tab, "Great Hall", ".reset") == [(820, 900), (1730, 1800)]
+  expect resets(tab, "Oak + Elm") == ["45"] and resets(tab, "Library") == []
+  expect tab.texts(in_room("Oak + Elm", ".room-name small")) == ["up to 90"]
+}
+
+test "a room is shaded while another has any of its floor, resetting included" {
+  tab = open_tab("/")
+  expect tab.texts(in_room("Great Hall", ".shade")) == ["Oak, Ash, Oak + Elm in use"]
+  expect drawn_times(tab, "Great Hall", ".shade") == [(1035, 1530)]
+  expect drawn_times(tab, "Elm", ".shade") == [(820, 1030), (1245, 1530), (1730, 2030)]
+  expect drawn_times(tab, "Ash", ".shade") == [(820, 1030), (1730, 2030)]
+  expect tab.count(in_room("Library", ".shade")) == 0
+}
+
+test "each day has its own bookings, and only today has a line for the time" {
+  tab = open_tab("/")
+  tab.click("Next day")
+  expect tab.value("Day shown") == "2027-03-02" and tab.is_visible("Tue")
+  expect tab.count(css(".block")) == 0 and tab.count(css(".now")) == 0
+  tab.click("Today")
+  expect blocks(tab, "Oak") == ["Induction"] and tab.count(css(".now")) == 1
+}
+
+test "today is the reader's own" {
+  tab = open_blank_tab()
+  tab.set_time_zone("Pacific/Honolulu")
+  tab.visit("/")
+  expect tab.value("Day shown") == "2027-02-28"
+}
