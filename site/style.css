@@ -16,6 +16,7 @@
 [data-layout="cabaret"] { --hue: 335 }
 [data-layout="boardroom"] { --hue: 60 }
 [data-layout="u_shape"] { --hue: 205 }
+[data-layout].refused { --hue: 25; --solid: #c62f2f }
 
 [data-layout] {
   --solid: oklch(51% 0.115 var(--hue));
@@ -34,3 +35,14 @@
 .day-picker { display: flex; align-items: center; gap: 0.25rem }
 .day-picker input { width: auto }
 .weekday { width: 2.3rem; font-weight: 600 }
+
+.workspace { display: grid; grid-template-columns: minmax(0, 1fr); align-items: start; gap: 0.75rem }
+.side-panel { padding: 1rem; background: var(--card); border: 1px solid var(--border); border-radius: 12px; outline: none }
+.side-panel h2 { margin: 0; font-size: 1.15rem }
+
+@media (width >= 60rem) {
+  .workspace { grid-template-columns: minmax(0, 1fr) 23rem }
+  .side-panel { position: sticky; top: 0.5rem; max-height: calc(100dvh - 4.5rem); overflow-y: auto }
+}
+
+:where(.compact label) { gap: 0.2rem; font-size: 0.78rem }

@@ -23,6 +23,21 @@ pub data Booking {
 
 pub fn Slot.length(self) -> Int { @end - @start }
 
+// The hour that starts nearest to `start` and is within the day.
+pub fn Slot.hour_from(room: Room, start: Int) -> Slot {
+  Slot { room, start: opening, end: opening + 60 }.moved_to(start)
+}
+
+// It keeps its length, and stops at either end of the day.
+pub fn Slot.moved_to(self, start: Int) -> Slot {
+  claim result.length() == @length()
+
+  within_day = (start / step * step).clamp(opening, closing - @length())
+  Slot { room: @room, start: within_day, end: within_day + @length() }
+}
+
+pub fn Slot.in_room(self, room: Room) -> Slot { Slot { ..self, room } }
+
 pub fn Slot.clashes_with(self, other: Slot) -> Bool {
   @room.shares_floor(other.room) and @start < other.end and other.start < @end
 }

@@ -64,3 +64,18 @@ pub fn Diary.move_to(edit self, date: Date, booking: Booking) {
   changed.book(date, booking)
   self = changed
 }
+
+// Why `move_to` would fail, or none if it wouldn't.
+pub fn Diary.refusal_of(self, date: Date, booking: Booking) -> Refusal? {
+  var trial = copy self
+  trial.move_to(date, booking) catch refusal { return refusal }
+  none
+}
+
+pub fn Diary.find(self, id: Int) -> (Date, Booking)? {
+  for date, bookings in @days {
+    if bookings.first_where(booking => booking.id == id) is some(found) { return (date, found) }
+  }
+
+  none
+}

@@ -10,7 +10,7 @@ pub table Layout | label: Str {
 
 pub table Equipment | label: Str {
   screen            | "Screen"
-  video             | "Video call"
+  video             | "Video link"
   microphones       | "Microphones"
   whiteboard        | "Whiteboard"
 }

@@ -92,6 +92,10 @@ b, small, .shade span { overflow: hidden; text-overflow: ellipsis; white-space: 
 .block b { font-weight: 600 }
 .block small { color: inherit; font-size: 0.68rem }
 
+.trial { z-index: 2 }
+.trial button { box-shadow: 0 0 0 2px var(--card), 0 0 0 4px var(--ink), 0 6px 14px #0005 }
+.refused { opacity: 0.85 }
+
 .markers { position: absolute; inset: 0 0 0 var(--names); pointer-events: none }
 .markers div { position: absolute; top: 1.8rem; bottom: 0 }
 .now { border-left: 2px solid var(--alarm) }

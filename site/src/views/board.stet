@@ -1,12 +1,13 @@
 // The day's board, which has a row for each room.
 import ../rules/booking { clock, closing, opening }
 import ../rules/building { Room }
+import ../rules/draft { Draft }
 import ../rules/furniture { Layout }
 import ../rules/schedule { Entry, Shade }
 import ../state/calendar
+import ../state/editing
+import ../state/preview
 import ../state/saved
-
-live entries = schedule.entries(saved.building, saved.day)
 
 fn percent(minutes: Int) -> F64 { F64(minutes) * 100.0 / F64(closing - opening) }
 
@@ -48,8 +49,8 @@ view RoomRow(room: Room, parts: Int) {
       <small>"up to {@most_seats}"</small>
     </div>
     <div class="track">
-      for i, shade in schedule.shades(@entries, room) key i { <Shaded shade={shade}/> }
-      for entry in @entries key entry.booking.id {
+      for i, shade in schedule.shades(preview.entries, room) key i { <Shaded shade={shade}/> }
+      for entry in preview.entries key entry.booking.id {
         if entry.booking.slot.room == room { <Block entry={entry}/> }
       }
     </div>
@@ -86,10 +87,14 @@ view Shaded(shade: Shade) {
 view Block(entry: Entry) {
   live booking = entry.booking
   live slot = @booking.slot
+  live is_trial = preview.trial?.id == @booking.id
+  live is_refused = @is_trial and not preview.fits
 
   if entry.reset_minutes() > 0 {
     <Span
       class="reset"
+      class.trial={@is_trial}
+      class.refused={@is_refused}
       start={entry.reset_start}
       end={@slot.start}
       data-layout={@booking.layout}
@@ -98,9 +103,17 @@ view Block(entry: Entry) {
       <span>"{entry.reset_minutes()}"</span>
     </Span>
   }
-  <Span class="block" start={@slot.start} end={@slot.end} data-layout={@booking.layout}>
+  <Span
+    class="block"
+    class.trial={@is_trial}
+    class.refused={@is_refused}
+    start={@slot.start}
+    end={@slot.end}
+    data-layout={@booking.layout}
+  >
     <button
       class="plain"
+      on.click={editing.open(Draft.from(@booking))}
       aria-label="{@booking.title}, {@slot.times()}"
       data-tip="{@booking.title}, {@slot.times()}"
     >

@@ -1,9 +1,10 @@
 import icons { Icon }
 import locale
 import ../state/calendar
+import ../state/editing
 
 pub view DayPicker() {
-  fn step(days: Int) { calendar.show(calendar.date.plus_days(days) else return) }
+  fn step(days: Int) { editing.show_day(calendar.date.plus_days(days) else return) }
 
   <div class="day-picker">
     <button
@@ -19,7 +20,7 @@ pub view DayPicker() {
       type="date"
       aria-label="Day shown"
       value={calendar.date}
-      on.change={calendar.show(value)}
+      on.change={editing.show_day(value)}
     />
     <button class="ghost icon" aria-label="Next day" data-tip="Next day" on.click={step(1)}>
       <Icon name={icons.chevron_right}/>
@@ -27,7 +28,7 @@ pub view DayPicker() {
     <button
       class="ghost"
       disabled={calendar.date == calendar.today}
-      on.click={calendar.show(calendar.today)}
+      on.click={editing.show_day(calendar.today)}
     >
       "Today"
     </button>

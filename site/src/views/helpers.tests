@@ -1,5 +1,6 @@
 // Steps and questions that the page tests share.
-import test_tabs { BrowserTab, css }
+import test_tabs { BrowserTab, css, role }
+import ../rules/booking { clock }
 
 pub fn in_room(room: Str, selector: Str) -> Text {
   css(".room-row[aria-label='{room}'] {selector}")
@@ -22,4 +23,43 @@ pub fn drawn_times(tab: BrowserTab, room: Str, selector: Str) -> List<(Int, Int)
 fn time_at(share: F64) -> Int {
   minute = 420 + (share * 840.0).round().to_int_clamped(-999, 999)
   minute / 60 * 100 + minute % 60
+}
+
+// Fills in the form for a new booking, and doesn't send it.
+pub fn propose(
+  tab: BrowserTab,
+  title: Str,
+  room: Str,
+  from: Str,
+  until: Str,
+  people: Int,
+  layout: Str,
+) {
+  tab.click("New booking")
+  tab.type("Title", title)
+  tab.type("Head count", "{people}")
+  tab.type("Room", room)
+  tab.type("From", from)
+  tab.type("Until", until)
+  tab.click(role(:radio, layout))
+}
+
+pub fn book(
+  tab: BrowserTab,
+  title: Str,
+  room: Str,
+  from: Str,
+  until: Str,
+  people: Int,
+  layout: Str,
+) {
+  propose(tab, title, room, from, until, people, layout)
+  tab.click("Book")
+}
+
+pub fn reason(tab: BrowserTab) -> Text { tab.texts(css(".verdict p")).join("") }
+
+pub fn form_slot(tab: BrowserTab) -> Text {
+  (from, until) = (tab.value("From").to_int() else 0, tab.value("Until").to_int() else 0)
+  "{clock(from)}–{clock(until)}"
 }

@@ -1,0 +1,41 @@
+// A booking while its form is being filled in.
+import unicode
+import ./booking { Booking, HeadCount, Slot }
+import ./building { Building }
+import ./furniture { Equipment, Layout }
+import ./setup { reset_minutes }
+
+pub data Draft {
+  id: Int,
+  slot: Slot,
+  layout: Layout,
+  title: Text = "",
+  people: HeadCount? = none,
+  equipment: List<Equipment> = [],
+}
+
+// A new draft starts in whichever of the room's layouts is the least work.
+pub fn Draft.new(building: Building, day: [Booking], id: Int, slot: Slot) -> Draft {
+  possible = Layout.all.filter(layout => building.seats(slot.room, layout) > 0)
+  drafts = possible.map(layout => Draft { id, slot, layout })
+  easiest = drafts.min_by(draft => reset_minutes(building, day, draft.booking()))
+  easiest else Draft { id, slot, layout: :boardroom }
+}
+
+pub fn Draft.from(booking: Booking) -> Draft {
+  Booking { id, title, slot, people, layout, equipment } = booking
+  Draft { id, title, slot, people, layout, equipment }
+}
+
+// Until there's a head count, it's tried out as a booking for one.
+pub fn Draft.booking(self) -> Booking {
+  title = unicode.trim(@title)
+  Booking {
+    id: @id,
+    title: if title.is_empty() { "Meeting" } else { title },
+    slot: @slot,
+    people: @people else 1,
+    layout: @layout,
+    equipment: @equipment,
+  }
+}

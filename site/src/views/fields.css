@@ -1,0 +1,33 @@
+fieldset { display: grid; gap: 0.25rem; min-width: 0; margin: 0; padding: 0; border: 0 }
+legend { margin-bottom: 0.2rem; padding: 0; font-size: 0.78rem; font-weight: 500 }
+.layouts { grid-template-columns: repeat(5, 1fr) }
+.equipment { grid-template-columns: repeat(4, auto) }
+
+.choice {
+  position: relative;
+  display: flex;
+  align-items: center;
+  justify-content: center;
+  gap: 0.1rem;
+  margin: 0;
+  padding: 0.35rem 0.1rem;
+  border: 1px solid var(--border);
+  border-radius: 8px;
+  font-size: 0.68rem;
+  line-height: 1.2;
+  white-space: nowrap;
+}
+
+/* The real control covers its tile unseen, so it takes the clicks and the focus. */
+.choice input { position: absolute; inset: 0; width: 100%; height: 100%; margin: 0; opacity: 0; cursor: pointer }
+.choice:has(:focus-visible) { outline: 2px solid var(--ring); outline-offset: 1px }
+
+.choice:has(:checked) {
+  background: var(--wash, var(--accent));
+  border-color: var(--ink, var(--primary-text));
+  color: var(--ink, var(--primary-text));
+}
+
+.layouts .choice { flex-direction: column }
+.layouts b { font-size: 0.8rem }
+.too-few b { color: var(--alarm); text-decoration: line-through }

@@ -1,0 +1,9 @@
+.guide { display: grid; gap: 1rem; font-size: 0.85rem }
+p { margin: 0 }
+ul { display: grid; gap: 0.7rem; margin: 0; padding: 1rem 0 0; border-top: 1px solid var(--border) }
+li { display: grid; grid-template-columns: 2.2rem 1fr; align-items: center; gap: 0.7rem; margin: 0 }
+b { font-weight: 600 }
+i { display: grid; place-items: center; height: 1.8rem; border-radius: 6px; font: 700 0.7rem var(--font-sans) }
+.booked { background: var(--solid) }
+.resetting { background: var(--stripes); color: var(--ink) }
+.shaded { background: var(--shade) }

@@ -1,0 +1,41 @@
+// What the side panel shows while no booking is open.
+import icons { Icon }
+import locale
+import ../state/calendar
+import ../state/editing
+import ../state/saved
+
+pub view Guide() {
+  live resetting = saved.entries.sum(entry => entry.reset_minutes())
+
+  <div class="guide">
+    <hgroup>
+      <h2>{locale.date(calendar.date, :full)}</h2>
+      <p>
+        if saved.day.is_empty() {
+          "Nothing is booked yet."
+        } else {
+          "{saved.day.size.with_noun("booking", "bookings")}, with {@resetting} minutes of resetting"
+        }
+      </p>
+    </hgroup>
+    <button class="primary" on.click={editing.open_new()}>
+      <Icon name={icons.plus}/>"New booking"
+    </button>
+    <ul data-layout="theatre">
+      <li>
+        <i class="booked"></i><span><b>"Booked. "</b>"The color is its seating layout."</span>
+      </li>
+      <li>
+        <i class="resetting">"25"</i>
+        <span>
+          <b>"Resetting. "</b>"The minutes to move walls and furniture from how they were left."
+        </span>
+      </li>
+      <li>
+        <i class="shaded"></i>
+        <span><b>"Out of use. "</b>"Another room has some of the same floor."</span>
+      </li>
+    </ul>
+  </div>
+}
