@@ -3,6 +3,7 @@ import icons { Icon }
 import widgets/dialog
 import widgets/toasts
 import widgets/tooltips
+import ./state/dragging
 import ./state/editing
 import ./views/board { Board }
 import ./views/day_picker { DayPicker }
@@ -10,7 +11,7 @@ import ./views/editor { Editor }
 import ./views/guide { Guide }
 
 view Page() {
-  <div class="app">
+  <div class="app" on.keydown.escape={dragging.cancel()}>
     <header class="top-bar">
       <h1><Icon name={icons.map}/>"Folding Walls"</h1>
       <DayPicker/>

@@ -5,7 +5,7 @@ import ./furniture { Layout }
 import ./sample { elm, oak, oak_and_elm }
 
 // Tests write half past nine as 930.
-pub fn at(time: Int) -> Minute { time / 100 * 60 + time % 100 }
+pub fn at(time: Int) -> Int { time / 100 * 60 + time % 100 }
 
 pub fn slot(room: Room, start: Int, end: Int) -> Slot {
   Slot { room, start: at(start), end: at(end) }

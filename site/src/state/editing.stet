@@ -22,7 +22,7 @@ pub live refusal = if @proposed is some(it) {
 // The draft's booking as it's saved, or none if it's new.
 pub live original = if @draft is some(it) { saved.diary.find(it.id) } else { none }
 
-live has_changes = match (@draft, @original) {
+pub live has_changes = match (@draft, @original) {
   (none, _) => false
   (some(it), none) =>
     it.people is not none or not it.title.is_blank() or not it.equipment.is_empty()
@@ -37,7 +37,12 @@ pub fn new_draft(slot: Slot) -> Draft {
 pub action open(next: Draft) {
   skip if running
 
-  if @draft?.id == next.id { return }
+  // The form is already open on this one, so whatever has been typed stays.
+  if edit @draft is some(it) and it.id == next.id {
+    it.slot = next.slot
+    return
+  }
+
   if @has_changes {
     question = "Discard the booking details that you haven't saved?"
     if not await dialog.confirm(question, accept: "Discard", decline: "Keep editing") { return }
@@ -67,14 +72,29 @@ pub fn show_day(date: Date) {
 pub fn save() {
   if @draft?.people is none { return }
   booking = copy (@proposed else return)
-  saved.book(calendar.date, booking) catch why {
-    toasts.show(wording.explain(saved.building, why, booking.id), kind: :warning)
-    return
+  if try_to_book(booking) { close() }
+}
+
+// A saved booking that's dropped where it fits just moves. Anything else needs the form.
+pub fn drop(dropped: Draft) {
+  if @draft?.id != dropped.id and saved.diary.find(dropped.id) is some((_, kept)) {
+    moved = Booking { ..kept, slot: dropped.slot }
+    if saved.diary.refusal_of(calendar.date, moved) is none and try_to_book(moved) { return }
   }
 
-  close()
+  open(dropped)
+}
+
+// It can be refused even though it seemed to fit, if another tab has just taken the room.
+fn try_to_book(booking: Booking) -> Bool {
+  saved.book(calendar.date, booking) catch why {
+    toasts.show(wording.explain(saved.building, why, booking.id), kind: :warning)
+    return false
+  }
+
   toasts.show(
     "“{booking.title}” has {saved.building.name(booking.slot.room)} {booking.slot.times()}.",
     kind: :success,
   )
+  true
 }

@@ -92,6 +92,28 @@ b, small, .shade span { overflow: hidden; text-overflow: ellipsis; white-space: 
 .block b { font-weight: 600 }
 .block small { color: inherit; font-size: 0.68rem }
 
+.track { cursor: crosshair }
+.block button { cursor: grab }
+.grip { position: absolute; inset-block: 0; width: min(7px, 25%); cursor: ew-resize }
+.grip:hover { background: #fff5 }
+.from { left: 0 }
+.until { right: 0 }
+
+.flag {
+  position: absolute;
+  right: -4px;
+  bottom: calc(100% + 6px);
+  padding: 0 0.35rem;
+  background: var(--foreground);
+  border-radius: 4px;
+  color: var(--background);
+  font-size: 0.7rem;
+  white-space: nowrap;
+  pointer-events: none;
+}
+
+/* A finger scrolls the board, and only drags the booking that's open. */
+.block.trial * { touch-action: none }
 .trial { z-index: 2 }
 .trial button { box-shadow: 0 0 0 2px var(--card), 0 0 0 4px var(--ink), 0 6px 14px #0005 }
 .refused { opacity: 0.85 }

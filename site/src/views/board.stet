@@ -5,6 +5,7 @@ import ../rules/draft { Draft }
 import ../rules/furniture { Layout }
 import ../rules/schedule { Entry, Shade }
 import ../state/calendar
+import ../state/dragging
 import ../state/editing
 import ../state/preview
 import ../state/saved
@@ -48,7 +49,17 @@ view RoomRow(room: Room, parts: Int) {
       </span>
       <small>"up to {@most_seats}"</small>
     </div>
-    <div class="track">
+    <div
+      class="track"
+      role="presentation"
+      id={dragging.track_id(room)}
+      on.pointerdown={dragging.begin_drawing(room, event)}
+      on.pointermove={dragging.follow(event)}
+      on.pointerup={dragging.release(event)}
+      on.lostpointercapture={if event.target_is_self { dragging.cancel() }}
+      on.pointercancel={dragging.cancel()}
+      on.click={dragging.click()}
+    >
       for i, shade in schedule.shades(preview.entries, room) key i { <Shaded shade={shade}/> }
       for entry in preview.entries key entry.booking.id {
         if entry.booking.slot.room == room { <Block entry={entry}/> }
@@ -88,7 +99,7 @@ view Block(entry: Entry) {
   live booking = entry.booking
   live slot = @booking.slot
   live is_trial = preview.trial?.id == @booking.id
-  live is_refused = @is_trial and not preview.fits
+  live is_refused = @is_trial and preview.is_refused
 
   if entry.reset_minutes() > 0 {
     <Span
@@ -114,11 +125,21 @@ view Block(entry: Entry) {
     <button
       class="plain"
       on.click={editing.open(Draft.from(@booking))}
+      on.pointerdown={dragging.grab(Draft.from(@booking), :body, event)}
       aria-label="{@booking.title}, {@slot.times()}"
       data-tip="{@booking.title}, {@slot.times()}"
     >
       <b>{@booking.title}</b>
       <small>"{@booking.people} · {@booking.layout.label}"</small>
     </button>
+    <span
+      class="grip from"
+      on.pointerdown={dragging.grab(Draft.from(@booking), :start, event)}
+    ></span>
+    <span
+      class="grip until"
+      on.pointerdown={dragging.grab(Draft.from(@booking), :end, event)}
+    ></span>
+    if @is_trial { <span class="flag">{@slot.times()}</span> }
   </Span>
 }

@@ -19,6 +19,10 @@ pub view Guide() {
         }
       </p>
     </hgroup>
+    <p>
+      <b>"Drag along a room's row to book it. "</b>
+      "Drag a booking or its ends to move it, or click it for its details."
+    </p>
     <button class="primary" on.click={editing.open_new()}>
       <Icon name={icons.plus}/>"New booking"
     </button>

@@ -1,0 +1,95 @@
+// A press on the board, from when the pointer goes down until it's let go.
+import page
+import ../rules/booking { Booking, Slot, closing, opening }
+import ../rules/building { Room }
+import ../rules/draft { Draft }
+import ../rules/gesture { Grip, dragged, quarter_at }
+import ./editing
+import ./saved
+
+// A press that moves fewer pixels than this is a click.
+const click_slack = 5.0
+
+// `held` is the booking as it was when pressed. `slot` is none until it has been dragged.
+data Press {
+  pointer: Int,
+  x: F64,
+  y: F64,
+  minute: Int,
+  grip: Grip,
+  held: Draft,
+  slot: Slot? = none,
+}
+
+var press: Press? = none
+
+// A tap is acted on at its click, and not sooner, or the click could land on the form that it
+// opens.
+var tapped: Draft? = none
+
+pub live carried: Booking? = if @press is some(it) and it.slot is some(slot) {
+  Draft { ..it.held, slot }.booking()
+} else {
+  none
+}
+
+pub fn track_id(room: Room) -> HtmlName { "track-{room.hall}-{room.first}-{room.last}" }
+
+fn minute_at(event: PointerEvent) -> Int {
+  track = page.rect(".track") else panic("the pointer is on the board")
+  minutes = (event.client_x - track.x) / track.width * F64(closing - opening)
+  minutes.round().to_int_clamped(0, closing - opening) + opening
+}
+
+// Above the board this is its first room, and below it, the last.
+fn room_at(event: PointerEvent) -> Room {
+  rooms = saved.building.rooms()
+  rooms.last_where(room => page.rect("#{track_id(room)}") is some(row) and row.y <= event.client_y)
+    else rooms[0]
+}
+
+// A press on a booking comes here first, and then bubbles to its row, which leaves it be.
+pub fn grab(held: Draft, grip: Grip, event: PointerEvent) {
+  if event.button != 0 or @press is not none { return }
+  @tapped = none
+  @press = Press {
+    pointer: event.id,
+    x: event.client_x,
+    y: event.client_y,
+    minute: minute_at(event),
+    grip,
+    held,
+  }
+}
+
+// Drawing again puts a new booking somewhere else, and keeps what has been typed.
+pub fn begin_drawing(room: Room, event: PointerEvent) {
+  slot = Slot.hour_from(room, quarter_at(minute_at(event)))
+  if editing.draft is some(draft) and editing.original is none and editing.has_changes {
+    grab(Draft { ..draft, slot }, :row, event)
+  } else {
+    grab(editing.new_draft(slot), :row, event)
+  }
+}
+
+pub fn follow(event: PointerEvent) {
+  if edit @press is some(it) and it.pointer == event.id {
+    distance = (event.client_x - it.x).abs() + (event.client_y - it.y).abs()
+    if it.slot is none and distance < click_slack { return }
+    it.slot = dragged(it.held.slot, it.grip, it.minute, minute_at(event), room_at(event))
+  }
+}
+
+pub fn release(event: PointerEvent) {
+  if @press?.pointer != event.id { return }
+  ended = @press.take() else return
+  if ended.slot is some(slot) {
+    editing.drop(Draft { ..ended.held, slot })
+  } else {
+    @tapped = ended.held
+  }
+}
+
+pub fn click() { editing.open(@tapped.take() else return) }
+
+pub fn cancel() { @press = none }
