@@ -2,6 +2,7 @@
 import unicode
 import ./booking { Booking, clock, opening }
 import ./building { Building }
+import ./day { is_suited }
 import ./diary { Refusal }
 import ./furniture { Layout }
 import ./setup { Job, reset_minutes }
@@ -57,4 +58,37 @@ fn explain_seats(building: Building, booking: Booking) -> Text {
 fn explain_wait(building: Building, after: Booking?) -> Text {
   other = after else return "the building opens at {clock(opening)}"
   "“{other.title}” has {building.name(other.slot.room)} until {clock(other.slot.end)}"
+}
+
+pub fn describe_shift(minutes: Int) -> Text {
+  if minutes == 0 { return "same time" }
+  (hours, rest) = (minutes.abs() / 60, minutes.abs() % 60)
+  length = if hours == 0 {
+    "{rest} min"
+  } else if rest == 0 {
+    "{hours} h"
+  } else {
+    "{hours} h {rest.zero_pad(2)}"
+  }
+
+  if minutes < 0 { "{length} earlier" } else { "{length} later" }
+}
+
+pub fn explain_no_offers(building: Building, wanted: Booking) -> Text {
+  possible = Layout.all.filter(layout => {
+    building.rooms().any(room => is_suited(building, Booking {
+      ..wanted,
+      layout,
+      slot: wanted.slot.in_room(room),
+    }))
+  })
+
+  if possible.has(wanted.layout) {
+    return "No suitable room has time for it on any weekday in the next two weeks."
+  }
+
+  which = if wanted.equipment.is_empty() { "No room" } else { "No room with that equipment" }
+  if possible.is_empty() { return "{which} seats {wanted.people} in any layout." }
+  others = possible.map(in_sentence).join(" or ")
+  "{which} seats {wanted.people} as {in_sentence(wanted.layout)}. Try {others}."
 }

@@ -1,12 +1,21 @@
 // The form for a new or changed booking.
+import time { Date }
+import ../rules/booking { Slot }
 import ../rules/draft { Draft }
 import ../state/calendar
 import ../state/editing { change }
 import ./fields { EquipmentField, LayoutField, RoomField, TimeFields }
+import ./offers { Alternatives }
 import ./verdict { Verdict }
 
 pub view Editor(draft: Draft) {
   live is_new = editing.original is none
+
+  fn accept(date: Date, slot: Slot) {
+    calendar.show(date)
+    change(Draft { ..draft, slot })
+    Window.focus("send-booking")
+  }
 
   <form class="editor compact" aria-labelledby="editor-heading" on.submit={editing.save()}>
     <header>
@@ -52,9 +61,19 @@ pub view Editor(draft: Draft) {
     />
     <EquipmentField chosen={draft.equipment} on.pick={change(Draft { ..draft, equipment: value })}/>
     <Verdict booking={draft.booking()}/>
+    // No other time or room helps if the trouble is on the day that the booking is leaving.
+    if editing.refusal?.date == calendar.date {
+      <div>
+        if draft.people is none {
+          <small>"Give the head count to see the nearest alternatives."</small>
+        } else {
+          <Alternatives wanted={draft.booking()} on.pick={accept(value.0, value.1)}/>
+        }
+      </div>
+    }
     <footer>
       <button type="button" on.click={editing.close()}>"Cancel"</button>
-      <button class="primary" disabled={editing.refusal is not none}>
+      <button id="send-booking" class="primary" disabled={editing.refusal is not none}>
         if @is_new { "Book" } else { "Save" }
       </button>
     </footer>

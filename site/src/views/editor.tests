@@ -47,8 +47,12 @@ test "the form says why a booking won't fit" {
 test "nothing is booked without a real head count" {
   tab = open_tab("/")
   propose(tab, "Chat", "Library", "10:00", "11:00", 2, "Boardroom")
-  tab.type("Head count", each("", "0", "-3", "few", "2x"))
-  tab.click("Book")
+  for mistake in ["", "0", "-3", "few", "2x"] {
+    tab.type("Head count", "2")
+    tab.type("Head count", mistake)
+    tab.click("Book")
+  }
+
   tab.click("Cancel")
   expect blocks(tab, "Library") == ["Interviews"]
 }

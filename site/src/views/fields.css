@@ -30,4 +30,4 @@ legend { margin-bottom: 0.2rem; padding: 0; font-size: 0.78rem; font-weight: 500
 
 .layouts .choice { flex-direction: column }
 .layouts b { font-size: 0.8rem }
-.too-few b { color: var(--alarm); text-decoration: line-through }
+.too-few b { color: var(--alarm); font-weight: 400 }

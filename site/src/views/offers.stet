@@ -1,0 +1,53 @@
+// The alternatives for a booking that won't fit.
+import locale
+import time { Date }
+import ../rules/alternatives
+import ../rules/booking { Booking, Slot }
+import ../rules/wording
+import ../state/calendar
+import ../state/saved
+
+pub view Alternatives(wanted: Booking, on.pick: (Date, Slot)) {
+  live offers =
+    alternatives.nearest(saved.building, saved.day, wanted, earliest: earliest_offer(wanted))
+
+  <h3>"Nearest alternatives"</h3>
+  if not @offers.is_empty() {
+    <Offers wanted={wanted} offers={@offers} on.pick={on.pick((calendar.date, value.slot))}/>
+  } else if alternatives.on_a_later_day(saved.diary, calendar.date, wanted) is some((date, offer)) {
+    day = "{locale.date(date, :short_weekday)} {locale.date(date, :month_and_day)}"
+    <Offer offer={offer} change={day} on.pick={on.pick((date, offer.slot))}/>
+  } else {
+    <p class="no-offers">{wording.explain_no_offers(saved.building, wanted)}</p>
+  }
+}
+
+// Times that have passed aren't offered, unless the booking is itself in the past.
+pub fn earliest_offer(wanted: Booking) -> Int {
+  if calendar.minute_now is some(now) and now < wanted.slot.end {
+    min(now, wanted.slot.start)
+  } else {
+    booking.opening
+  }
+}
+
+pub view Offers(wanted: Booking, offers: [Booking], on.pick: Booking) {
+  for i, offer in offers key i {
+    <Offer
+      offer={offer}
+      change={wording.describe_shift(offer.slot.start - wanted.slot.start)}
+      on.pick={on.pick(offer)}
+    />
+  }
+}
+
+view Offer(offer: Booking, change: Str, on.pick) {
+  live room = offer.slot.room
+
+  <button type="button" class="offer plain" on.click={on.pick()}>
+    <b>{saved.building.name(@room)}</b>
+    <span>{offer.slot.times()}</span>
+    <small>{change}</small>
+    <small>{saved.building.seats(@room, offer.layout).with_noun("seat", "seats")}</small>
+  </button>
+}

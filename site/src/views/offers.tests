@@ -1,0 +1,47 @@
+import test_tabs { css, open_tab }
+import ./helpers { blocks, book, propose }
+
+with test_tabs
+
+test "a booking that won't fit is offered other times and rooms, and takes one" {
+  tab = open_tab("/")
+  propose(tab, "Pitch", "Oak", "14:00", "15:00", 45, "Theatre")
+
+  // Ash is free then, but seats only 40.
+  expect tab.texts(css(".offer")) == [
+    "Oak 15:50–16:50 1 h 50 later 50 seats",
+    "Oak + Elm 15:50–16:50 1 h 50 later 90 seats",
+    "Elm + Ash 16:10–17:10 2 h 10 later 80 seats",
+    "Great Hall 16:10–17:10 2 h 10 later 130 seats",
+  ]
+  tab.click(css(".offer", showing: "Oak + Elm"))
+  tab.press("enter")
+  expect blocks(tab, "Oak + Elm") == ["Design workshop", "Pitch"]
+  expect tab.is_visible("“Pitch” has Oak + Elm 15:50–16:50.")
+}
+
+test "a time that has passed isn't offered" {
+  tab = open_tab("/")
+  propose(tab, "Rally", "Great Hall", "09:30", "10:00", 100, "Theatre")
+  expect tab.texts(css(".offer")) == ["Great Hall 16:10–16:40 6 h 40 later 130 seats"]
+}
+
+test "when the day is full, the next one is offered" {
+  tab = open_tab("/")
+  propose(tab, "Summit", "Great Hall", "10:00", "16:00", 100, "Theatre")
+  tab.click(css(".offer", text: "Great Hall 10:00–16:00 Tue Mar 2 130 seats"))
+  tab.click("Book")
+  expect tab.value("Day shown") == "2027-03-02" and blocks(tab, "Great Hall") == ["Summit"]
+}
+
+test "when nothing can be offered, the form says why" {
+  tab = open_tab("/")
+  propose(tab, "Gala", "Great Hall", "07:00", "21:00", 70, "Cabaret")
+  expect tab.is_visible("No suitable room has time for it on any weekday in the next two weeks.")
+  tab.type("Head count", "79")
+  expect tab.is_visible("No room seats 79 as cabaret. Try theatre.")
+  tab.type("Head count", "131")
+  expect tab.is_visible("No room seats 131 in any layout.")
+  tab.type("Head count", "")
+  expect tab.is_visible("Give the head count to see the nearest alternatives.")
+}
