@@ -32,6 +32,8 @@
 .top-bar { display: flex; flex-wrap: wrap; align-items: center; gap: 0.5rem 1.5rem; padding: 0.7rem 0 }
 .top-bar h1 { display: flex; align-items: center; gap: 0.5rem; margin: 0; font-size: 1.3rem }
 .top-bar h1 svg { color: var(--primary-text) }
+.tools { display: flex; align-items: center; gap: 0.25rem; margin-left: auto }
+.toasts { --toasts-inset: auto auto 1rem 1rem }
 .day-picker { display: flex; align-items: center; gap: 0.25rem }
 .day-picker input { width: auto }
 .weekday { width: 2.3rem; font-weight: 600 }

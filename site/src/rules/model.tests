@@ -5,6 +5,7 @@ import ./booking { Booking, Slot }
 import ./diary { Diary }
 import ./furniture { Layout, change_minutes }
 import ./helpers { monday }
+import ./removal { early_setup }
 import ./sample { ash, elm_and_ash, great_hall, oak, oak_and_elm, offices }
 import ./setup { reset_minutes }
 
@@ -102,5 +103,20 @@ test "every offer can be run, and nothing nearer than the first can" (
       nearer = Booking { ..wanted, slot: Slot { room, start, end: start + wanted.slot.length() } }
       expect walk_through(diary.on(monday) + [nearer]) is none
     }
+  }
+}
+
+test "any booking can be cut down to an early setup, and no resetting time changes" (
+  requests: [Request; 12],
+) {
+  var diary = Diary(offices())
+  for request in requests {
+    diary.book(monday, request.booking()) catch _ {}
+  }
+
+  day: List<Booking> = diary.on(monday)
+  for booking in day {
+    diary.book(monday, early_setup(booking, booking))
+    expect walk_through(diary.on(monday)) == walk_through(day)
   }
 }

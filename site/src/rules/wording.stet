@@ -5,6 +5,7 @@ import ./building { Building }
 import ./day { is_suited }
 import ./diary { Refusal }
 import ./furniture { Layout }
+import ./schedule { Entry }
 import ./setup { Job, reset_minutes }
 
 pub fn in_sentence(layout: Layout) -> Text {
@@ -22,16 +23,17 @@ pub fn describe_job(building: Building, hall_id: Int, job: Job) -> Text {
   }
 }
 
+pub fn describe_booking(building: Building, booking: Booking) -> Text {
+  "“{booking.title}” has {building.name(booking.slot.room)} {booking.slot.times()}."
+}
+
 // `subject` is the id of the booking that the person is working on, if there is one.
 pub fn explain(building: Building, refusal: Refusal, subject: Int? = none) -> Text {
   match refusal.fault {
     :too_small(booking) => explain_seats(building, booking)
     :lacks(booking, item) =>
       "{building.name(booking.slot.room)} has no {unicode.lower(item.label)}."
-    :clash(one, two) => {
-      other = if one.id == subject { two } else { one }
-      "“{other.title}” has {building.name(other.slot.room)} {other.slot.times()}."
-    }
+    :clash(one, two) => describe_booking(building, if one.id == subject { two } else { one })
     :rushed(booking, after) => {
       who = if booking.id == subject {
         "This"
@@ -91,4 +93,14 @@ pub fn explain_no_offers(building: Building, wanted: Booking) -> Text {
   if possible.is_empty() { return "{which} seats {wanted.people} in any layout." }
   others = possible.map(in_sentence).join(" or ")
   "{which} seats {wanted.people} as {in_sentence(wanted.layout)}. Try {others}."
+}
+
+// A sentence for each booking whose resetting time differs between two versions of a day.
+pub fn describe_new_setups(before: [Entry], after: [Entry]) -> List<Text> {
+  after.filter_map(entry => {
+    earlier = try before.first_where(it => it.booking == entry.booking)
+    (was, now) = (earlier.reset_minutes(), entry.reset_minutes())
+    if was == now { return none }
+    some("“{entry.booking.title}” now takes {now} min to reset, not {was}.")
+  })
 }

@@ -2,7 +2,6 @@
 // until the form is sent.
 import time { Date }
 import widgets/dialog
-import widgets/toasts
 import ../rules/booking { Booking, Slot }
 import ../rules/draft { Draft }
 import ../rules/wording
@@ -63,38 +62,29 @@ pub fn change(next: Draft) { @draft = next }
 
 pub fn close() { @draft = none }
 
-// A draft goes along to the other day, unless it's a saved booking that was only being looked at.
-pub fn show_day(date: Date) {
+// Closes the form of a saved booking that was only being looked at.
+pub fn close_if_unchanged() {
   if @original is not none and not @has_changes { close() }
+}
+
+// A new or changed booking goes along to the other day.
+pub fn show_day(date: Date) {
+  close_if_unchanged()
   calendar.show(date)
 }
 
 pub fn save() {
   if @draft?.people is none { return }
   booking = copy (@proposed else return)
-  if try_to_book(booking) { close() }
+  if saved.book(booking) { close() }
 }
 
 // A saved booking that's dropped where it fits just moves. Anything else needs the form.
 pub fn drop(dropped: Draft) {
   if @draft?.id != dropped.id and saved.diary.find(dropped.id) is some((_, kept)) {
     moved = Booking { ..kept, slot: dropped.slot }
-    if saved.diary.refusal_of(calendar.date, moved) is none and try_to_book(moved) { return }
+    if saved.diary.refusal_of(calendar.date, moved) is none and saved.book(moved) { return }
   }
 
   open(dropped)
-}
-
-// It can be refused even though it seemed to fit, if another tab has just taken the room.
-fn try_to_book(booking: Booking) -> Bool {
-  saved.book(calendar.date, booking) catch why {
-    toasts.show(wording.explain(saved.building, why, booking.id), kind: :warning)
-    return false
-  }
-
-  toasts.show(
-    "“{booking.title}” has {saved.building.name(booking.slot.room)} {booking.slot.times()}.",
-    kind: :success,
-  )
-  true
 }

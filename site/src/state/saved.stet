@@ -1,16 +1,72 @@
-// The diary, which is saved in the browser.
+// The diary, which is saved in the browser, and every change that's made to it.
 import storage
-import time { Date }
+import extra/undo
+import widgets/toasts
 import ../rules/booking { Booking }
+import ../rules/day { including, without }
+import ../rules/diary { Diary, Refusal }
 import ../rules/sample
 import ../rules/schedule
+import ../rules/wording
 import ./calendar
 
-live store = storage.slot("diary", sample.busy_day(calendar.today))
+var history = undo.History<Diary>.new(max_steps: 50)
+
+// Undo brings back a whole diary, so after another tab's change it would erase that tab's work.
+live store =
+  storage.slot("diary", sample.busy_day(calendar.today), on.outside_change: @history.clear())
 
 pub live diary = @store.value
 pub live building = @diary.building
 pub live day = @diary.on(calendar.date)
 pub live entries = schedule.entries(@building, @day)
+pub live can_undo = @history.can_undo()
+pub live can_redo = @history.can_redo()
 
-pub fn book(date: Date, booking: Booking) { @store.change(it => it.move_to(date, booking)) }
+fn change(make_change: pure fn(edit Diary) fails Refusal) {
+  before = @store.change(it => {
+    unchanged = copy it
+    make_change(edit it)
+    unchanged
+  })
+
+  if before != @diary { @history.record(before) }
+}
+
+// Makes a change and tells the person how it went, including what it did to other bookings' setups.
+// One that seemed to fit can still be refused, if another tab has just taken the room.
+fn attempt(news: Str, make_change: pure fn(edit Diary) fails Refusal) -> Bool {
+  before = copy @entries
+  change(make_change) catch refusal {
+    toasts.show(wording.explain(@building, refusal), kind: :warning)
+    return false
+  }
+
+  toasts.show(([news] + wording.describe_new_setups(before, @entries)).join(" "), kind: :success)
+  true
+}
+
+pub fn book(booking: Booking) -> Bool {
+  date = calendar.date
+  attempt(wording.describe_booking(@building, booking), it => it.move_to(date, booking))
+}
+
+pub fn remove(booking: Booking, remedy: Booking?) -> Bool {
+  date = calendar.date
+  attempt("Removed “{booking.title}”.", it => match remedy {
+    none => it.remove(date, booking.id)
+    some(other) => it.set_day(date, including(without(it.on(date), booking.id), other))
+  })
+}
+
+pub fn undo_change() {
+  @store.read_again()
+  var restored = copy @diary
+  if @history.undo(edit restored) { @store.set(restored) }
+}
+
+pub fn redo_change() {
+  @store.read_again()
+  var restored = copy @diary
+  if @history.redo(edit restored) { @store.set(restored) }
+}

@@ -1,9 +1,11 @@
 // The form for a new or changed booking.
+import icons { Icon }
 import time { Date }
 import ../rules/booking { Slot }
 import ../rules/draft { Draft }
 import ../state/calendar
 import ../state/editing { change }
+import ../state/removing
 import ./fields { EquipmentField, LayoutField, RoomField, TimeFields }
 import ./offers { Alternatives }
 import ./verdict { Verdict }
@@ -72,6 +74,11 @@ pub view Editor(draft: Draft) {
       </div>
     }
     <footer>
+      if editing.original is some((date, kept)) and date == calendar.date {
+        <button type="button" class="ghost danger remove" on.click={removing.remove(kept)}>
+          <Icon name={icons.trash_2}/>"Remove"
+        </button>
+      }
       <button type="button" on.click={editing.close()}>"Cancel"</button>
       <button id="send-booking" class="primary" disabled={editing.refusal is not none}>
         if @is_new { "Book" } else { "Save" }

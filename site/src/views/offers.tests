@@ -17,7 +17,9 @@ test "a booking that won't fit is offered other times and rooms, and takes one" 
   tab.click(css(".offer", showing: "Oak + Elm"))
   tab.press("enter")
   expect blocks(tab, "Oak + Elm") == ["Design workshop", "Pitch"]
-  expect tab.is_visible("“Pitch” has Oak + Elm 15:50–16:50.")
+  expect tab.is_visible(
+    "“Pitch” has Oak + Elm 15:50–16:50. “Awards dinner” now takes 60 min to reset, not 30."
+  )
 }
 
 test "a time that has passed isn't offered" {

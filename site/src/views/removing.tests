@@ -1,0 +1,64 @@
+import test_tabs { BrowserTab, css, open_tab }
+import ./helpers { blocks, book, resets }
+
+with test_tabs
+
+test "removing a booking recalculates the next one's setup, and can be undone" {
+  tab = open_tab("/")
+  expect tab.is_disabled("Undo")
+  tab.click("Design workshop, 13:30–15:30")
+  tab.click("Remove")
+
+  // The dinner now needs both walls, and cabaret from classroom, theatre and boardroom.
+  expect resets(tab, "Great Hall") == ["40", "75"]
+  expect tab.is_visible(
+    "Removed “Design workshop”. “Awards dinner” now takes 75 min to reset, not 30."
+  )
+  tab.click("Undo")
+  expect resets(tab, "Great Hall") == ["40", "30"]
+  tab.click("Redo")
+  tab.reload()
+  expect blocks(tab, "Oak + Elm") == []
+}
+
+test "Undo doesn't erase another tab's booking" {
+  (one, two) = (open_tab("/"), open_tab("/"))
+  book(one, "Chess", "Library", "10:00", "11:00", 2, "Boardroom")
+  expect one.is_enabled("Undo")
+  book(two, "Bridge", "Library", "11:00", "12:00", 4, "Boardroom")
+  expect one.is_disabled("Undo")
+}
+
+// Lunch has just the time to open its wall, so it relies on the quiz leaving Oak in cabaret.
+fn try_removing_the_quiz() -> BrowserTab {
+  tab = open_tab("/")
+  tab.click("Next day")
+  book(tab, "Quiz", "Oak", "09:00", "10:00", 20, "Cabaret")
+  book(tab, "Bingo", "Elm", "09:00", "10:50", 20, "Cabaret")
+  book(tab, "Lunch", "Oak + Elm", "11:00", "12:00", 50, "Cabaret")
+  tab.click("Quiz, 09:00–10:00")
+  tab.click("Remove")
+  tab
+}
+
+test "a removal that would rush the next booking asks first" {
+  tab = try_removing_the_quiz()
+  expect tab.texts(css("dialog .why")) == [
+    "Without “Quiz”, “Lunch” at 11:00 would need 25 minutes of resetting, but “Bingo” has Elm until 10:50.",
+  ]
+  tab.click("Don't remove it")
+  expect blocks(tab, "Oak") == ["Quiz"]
+  tab.click("Remove")
+  tab.click("Remove it, and keep its setup")
+  expect tab.is_visible("Early setup for Lunch, 09:00–09:05")
+  expect resets(tab, "Oak") == ["15"] and resets(tab, "Oak + Elm") == ["10"]
+}
+
+test "the next booking can move instead, and one Undo puts both back" {
+  tab = try_removing_the_quiz()
+  tab.click(css(".offer", showing: "15 min later"))
+  expect blocks(tab, "Oak") == [] and resets(tab, "Oak + Elm") == ["25"]
+  expect tab.is_visible("Lunch, 11:15–12:15")
+  tab.click("Undo")
+  expect blocks(tab, "Oak") == ["Quiz"] and tab.is_visible("Lunch, 11:00–12:00")
+}

@@ -1,0 +1,43 @@
+// Asks what to do when a booking can't simply be removed.
+import widgets/dialog
+import ../rules/alternatives
+import ../rules/booking { clock }
+import ../rules/removal { early_setup }
+import ../rules/wording
+import ../state/removing { Snag }
+import ../state/saved
+import ./offers { Offers, earliest_offer }
+
+pub view SnagDialog(snag: Snag) {
+  live offers = alternatives.nearest(
+    saved.building,
+    snag.refusal.bookings,
+    snag.next,
+    earliest: earliest_offer(snag.next),
+  )
+
+  (leaving, next) = (snag.leaving, snag.next)
+
+  <dialog.Dialog aria-labelledby="snag-heading" on.close={removing.give_up()}>
+    <div class="stack">
+      <h2 id="snag-heading">"“{next.title}” relies on this setup"</h2>
+      <p class="why">
+        "Without “{leaving.title}”, {wording.explain(saved.building, snag.refusal)}"
+      </p>
+      <p>
+        "Nobody has to move if the caretaker still sets out {saved.building.name(leaving.slot.room)} "
+        "as {wording.in_sentence(leaving.layout)} for {clock(leaving.slot.start)}."
+      </p>
+      <button class="primary" on.click={removing.finish(leaving, early_setup(leaving, next))}>
+        "Remove it, and keep its setup"
+      </button>
+      if not @offers.is_empty() {
+        <div>
+          <p>"Or remove it, and move “{next.title}” to:"</p>
+          <Offers wanted={next} offers={@offers} on.pick={removing.finish(leaving, value)}/>
+        </div>
+      }
+      <button on.click={removing.give_up()}>"Don't remove it"</button>
+    </div>
+  </dialog.Dialog>
+}
