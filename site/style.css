@@ -38,7 +38,7 @@
 .day-picker input { width: auto }
 .weekday { width: 2.3rem; font-weight: 600 }
 
-.workspace { display: grid; grid-template-columns: minmax(0, 1fr); align-items: start; gap: 0.75rem }
+.workspace, .boards { display: grid; grid-template-columns: minmax(0, 1fr); align-items: start; gap: 0.75rem }
 .side-panel { padding: 1rem; background: var(--card); border: 1px solid var(--border); border-radius: 12px; outline: none }
 .side-panel h2 { margin: 0; font-size: 1.15rem }
 

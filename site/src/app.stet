@@ -11,6 +11,7 @@ import ./views/board { Board }
 import ./views/day_picker { DayPicker }
 import ./views/editor { Editor }
 import ./views/guide { Guide }
+import ./views/plan { Plan }
 import ./views/snag { SnagDialog }
 
 view Page() {
@@ -46,7 +47,7 @@ view Page() {
       </div>
     </header>
     <main class="workspace">
-      <Board/>
+      <div class="boards"><Board/><Plan/></div>
       <aside class="side-panel" tabindex="-1">
         if editing.draft is some(draft) { <Editor key={draft.id} draft={draft}/> } else { <Guide/> }
       </aside>

@@ -120,6 +120,8 @@ b, small, .shade span { overflow: hidden; text-overflow: ellipsis; white-space: 
 
 .markers { position: absolute; inset: 0 0 0 var(--names); pointer-events: none }
 .markers div { position: absolute; top: 1.8rem; bottom: 0 }
-.now { border-left: 2px solid var(--alarm) }
+.now { border-left: 1px solid var(--alarm) }
+.now::before { content: ""; position: absolute; margin: -4px; width: 7px; height: 7px; border-radius: 50%; background: var(--alarm) }
+.playhead { border-left: 1px dashed var(--primary-text) }
 
 @media (width < 40rem) { .board { --names: 7rem } }

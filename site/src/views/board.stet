@@ -7,6 +7,7 @@ import ../rules/schedule { Entry, Shade }
 import ../state/calendar
 import ../state/dragging
 import ../state/editing
+import ../state/playhead
 import ../state/preview
 import ../state/saved
 
@@ -29,6 +30,9 @@ pub view Board() {
         </div>
       }
       <div class="markers">
+        if playhead.has_moved {
+          <div class="playhead" style.left="{percent(playhead.minute - opening)}%"></div>
+        }
         if calendar.minute_now is some(now) and opening <= now <= closing {
           <div class="now" style.left="{percent(now - opening)}%"></div>
         }

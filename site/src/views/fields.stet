@@ -4,6 +4,7 @@ import ../rules/booking { Minute, Slot, clock, closing, opening, step }
 import ../rules/building { Room }
 import ../rules/furniture { Equipment, Layout }
 import ../state/saved
+import ./furniture_picture { LayoutPicture }
 
 pub view RoomField(room: Room, on.pick: Room) {
   live rooms = saved.building.rooms()
@@ -55,6 +56,7 @@ pub view LayoutField(chosen: Layout, room: Room, people: Int, on.pick: Layout) {
           checked={layout == chosen}
           on.change={on.pick(layout)}
         />
+        <LayoutPicture layout={layout}/>
         <span>{layout.label}</span>
         <b id="seats-{layout.name}">"{seats}"</b>
       </label>

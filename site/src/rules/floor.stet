@@ -1,0 +1,31 @@
+// How a hall stands at one minute of the day. A reset counts as done from the moment it starts.
+import ./building { Hall, Room }
+import ./furniture { Layout }
+import ./schedule { Entry }
+
+// The parts between two closed walls, and the booking that holds them, if any does.
+pub data Space { room: Room, layout: Layout, holder: Entry? }
+
+// `day` has to be in the order that `schedule.entries` gives.
+pub fn spaces(hall: Hall, day: [Entry], minute: Int) -> List<Space> {
+  begun = day.filter(it => it.booking.slot.room.hall == hall.id and it.reset_start <= minute)
+  var found = List<Space>(), first = 0
+  for last, part in hall.parts {
+    if is_open(begun, last) { continue }
+    latest = begun.last_where(it => it.booking.slot.room.covers(hall.id, last))
+    found.push(Space {
+      room: Room { hall: hall.id, first, last },
+      layout: latest?.booking.layout else part.usual,
+      holder: if latest is some(entry) and minute < entry.booking.slot.end { entry } else { none },
+    })
+
+    first = last + 1
+  }
+
+  found
+}
+
+fn is_open(begun: [Entry], wall: Int) -> Bool {
+  begun.count(it => it.jobs.has(:open_wall(wall)))
+    > begun.count(it => it.jobs.has(:close_wall(wall)))
+}
