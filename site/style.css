@@ -32,6 +32,7 @@
 .top-bar { display: flex; flex-wrap: wrap; align-items: center; gap: 0.5rem 1.5rem; padding: 0.7rem 0 }
 .top-bar h1 { display: flex; align-items: center; gap: 0.5rem; margin: 0; font-size: 1.3rem }
 .top-bar h1 svg { color: var(--primary-text) }
+.screen { margin: 0; padding: 0 }
 .tools { display: flex; align-items: center; gap: 0.25rem; margin-left: auto }
 .toasts { --toasts-inset: auto auto 1rem 1rem }
 .day-picker { display: flex; align-items: center; gap: 0.25rem }
@@ -48,3 +49,29 @@
 }
 
 :where(.compact label) { gap: 0.2rem; font-size: 0.78rem }
+
+.sheet { display: grid; grid-template-columns: minmax(0, 1fr); gap: 1rem }
+.sheet > header { display: flex; flex-wrap: wrap; align-items: center; justify-content: space-between; gap: 0.5rem }
+.sheet h2 { margin: 0; font-size: 1.3rem }
+.sheet table, .sheet tr { --background: var(--card); --row-background: var(--card) }
+.setup-list td { padding-block: 0.6rem; vertical-align: top }
+
+@media screen {
+  .sheet {
+    max-width: 62rem;
+    margin: 0 auto 0.75rem;
+    padding: clamp(1rem, 2vw, 1.5rem);
+    background: var(--card);
+    border: 1px solid var(--border);
+    border-radius: 12px;
+  }
+
+  .paper-only { display: none }
+}
+
+@media print {
+  .top-bar, .screen-only { display: none }
+  html, body { background: white }
+  .setup-list td { min-width: 0; padding-block: 0.3rem; font-size: 9.5pt }
+  .setup-list tr { break-inside: avoid }
+}

@@ -1,23 +1,36 @@
 // A booking board for rooms that divide and combine.
 import icons { Icon }
 import widgets/dialog
+import widgets/tabs
 import widgets/toasts
 import widgets/tooltips
 import ./state/dragging
 import ./state/editing
-import ./state/removing
 import ./state/saved
-import ./views/board { Board }
 import ./views/day_picker { DayPicker }
-import ./views/editor { Editor }
-import ./views/guide { Guide }
-import ./views/plan { Plan }
-import ./views/snag { SnagDialog }
+import ./views/setup_list { SetupList }
+import ./views/workspace { Workspace }
+
+table Screen | label: Str {
+  board      | "Board"
+  setup_list | "Setup list"
+}
+
+var screen = Screen.board
 
 view Page() {
   <div class="app" on.keydown.escape={dragging.cancel()}>
     <header class="top-bar">
       <h1><Icon name={icons.map}/>"Folding Walls"</h1>
+      <tabs.Tabs
+        id="screens"
+        aria-label="Screens"
+        items={Screen.all}
+        selected={@screen}
+        on.select={@screen = value}
+      >
+        view label(it) { {it.label} }
+      </tabs.Tabs>
       <DayPicker/>
       <div class="tools">
         <button
@@ -46,13 +59,17 @@ view Page() {
         </button>
       </div>
     </header>
-    <main class="workspace">
-      <div class="boards"><Board/><Plan/></div>
-      <aside class="side-panel" tabindex="-1">
-        if editing.draft is some(draft) { <Editor key={draft.id} draft={draft}/> } else { <Guide/> }
-      </aside>
+    <main class.screen-only={@screen != :setup_list}>
+      <tabs.Panel id="screens" class="screen">
+        match @screen {
+          :board => <Workspace/>
+          :setup_list => <SetupList/>
+        }
+      </tabs.Panel>
     </main>
-    if removing.snag is some(snag) { <SnagDialog snag={snag}/> }
+
+    // The browser's own Print gives the caretaker's list, whichever screen is showing.
+    if @screen != :setup_list { <div class="paper-only"><SetupList/></div> }
     <dialog.ConfirmDialog/>
     <toasts.ToastList/>
     <tooltips.Tooltips/>

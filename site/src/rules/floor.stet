@@ -1,7 +1,9 @@
 // How a hall stands at one minute of the day. A reset counts as done from the moment it starts.
+import ./booking { closing }
 import ./building { Hall, Room }
 import ./furniture { Layout }
 import ./schedule { Entry }
+import ./setup { Job }
 
 // The parts between two closed walls, and the booking that holds them, if any does.
 pub data Space { room: Room, layout: Layout, holder: Entry? }
@@ -28,4 +30,18 @@ pub fn spaces(hall: Hall, day: [Entry], minute: Int) -> List<Space> {
 fn is_open(begun: [Entry], wall: Int) -> Bool {
   begun.count(it => it.jobs.has(:open_wall(wall)))
     > begun.count(it => it.jobs.has(:close_wall(wall)))
+}
+
+// What's needed after the last booking, for the hall to start the next day as usual.
+pub fn closing_jobs(hall: Hall, day: [Entry]) -> List<Job> {
+  var jobs = List<Job>()
+  for space in spaces(hall, day, closing) {
+    for wall in space.room.first..space.room.last { jobs.push(:close_wall(wall)) }
+    for part in space.room.first..=space.room.last {
+      usual = hall.parts[part].usual
+      if space.layout != usual { jobs.push(:rearrange(part, space.layout, usual)) }
+    }
+  }
+
+  jobs
 }

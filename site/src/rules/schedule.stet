@@ -43,3 +43,12 @@ pub fn shades(day: [Entry], room: Room) -> List<Shade> {
 
   found
 }
+
+// The other rooms that are being reset during this entry's resetting.
+pub fn rooms_reset_with(day: [Entry], entry: Entry) -> List<Room> {
+  day.filter_map(other => {
+    from = max(entry.reset_start, other.reset_start)
+    until = min(entry.booking.slot.start, other.booking.slot.start)
+    if other != entry and from < until { some(other.booking.slot.room) } else { none }
+  })
+}

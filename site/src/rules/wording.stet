@@ -23,6 +23,14 @@ pub fn describe_job(building: Building, hall_id: Int, job: Job) -> Text {
   }
 }
 
+// All that the caretaker does for a booking. Equipment is built in, so it only has to be checked.
+pub fn describe_tasks(building: Building, entry: Entry) -> List<Text> {
+  var tasks = entry.jobs.map(job => describe_job(building, entry.booking.slot.room.hall, job))
+  items = entry.booking.equipment.map(item => unicode.lower(item.label))
+  if not items.is_empty() { tasks.push("Check the equipment: {items.join(", ")}") }
+  tasks
+}
+
 pub fn describe_booking(building: Building, booking: Booking) -> Text {
   "“{booking.title}” has {building.name(booking.slot.room)} {booking.slot.times()}."
 }

@@ -1,5 +1,5 @@
 import test_tabs { css, open_blank_tab, open_tab }
-import ./helpers { blocks, drawn_times, in_room, resets }
+import ./steps { blocks, drawn_times, in_room, resets }
 
 with test_tabs
 

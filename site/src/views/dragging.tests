@@ -1,5 +1,5 @@
 import test_tabs { BrowserTab, css, open_tab, role }
-import ./helpers { blocks, drawn_times, form_slot, in_room, reason, resets }
+import ./steps { blocks, drawn_times, form_slot, in_room, reason, resets }
 
 with test_tabs
 

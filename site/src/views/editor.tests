@@ -1,5 +1,5 @@
 import test_tabs { css, open_tab, role }
-import ./helpers { blocks, book, form_slot, in_room, propose, reason, resets }
+import ./steps { blocks, book, form_slot, in_room, propose, reason, resets }
 
 with test_tabs
 

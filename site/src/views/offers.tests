@@ -1,5 +1,5 @@
 import test_tabs { css, open_tab }
-import ./helpers { blocks, book, propose }
+import ./steps { blocks, book, propose }
 
 with test_tabs
 

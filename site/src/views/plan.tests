@@ -1,5 +1,5 @@
 import test_tabs { BrowserTab, css, open_tab, wait }
-import ./helpers { propose }
+import ./steps { propose }
 
 with test_tabs
 
@@ -40,7 +40,8 @@ test "the day plays until it's paused or over" {
   paused = tab.value("Time of the plan")
   wait(1s)
   expect paused != "540" and tab.value("Time of the plan") == paused
+  tab.type("Time of the plan", "1200")
   tab.click("Play the day")
-  wait(20s)
+  wait(3s)
   expect tab.is_visible("Plan at 21:00")
 }

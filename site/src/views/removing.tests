@@ -1,5 +1,7 @@
 import test_tabs { BrowserTab, css, open_tab }
-import ./helpers { blocks, book, resets }
+import ../rules/booking { Booking }
+import ../rules/helpers { tight_day }
+import ./steps { blocks, book, open_with, resets }
 
 with test_tabs
 
@@ -31,11 +33,8 @@ test "Undo doesn't erase another tab's booking" {
 
 // Lunch has just the time to open its wall, so it relies on the quiz leaving Oak in cabaret.
 fn try_removing_the_quiz() -> BrowserTab {
-  tab = open_tab("/")
-  tab.click("Next day")
-  book(tab, "Quiz", "Oak", "09:00", "10:00", 20, "Cabaret")
-  book(tab, "Bingo", "Elm", "09:00", "10:50", 20, "Cabaret")
-  book(tab, "Lunch", "Oak + Elm", "11:00", "12:00", 50, "Cabaret")
+  titles = ["Quiz", "Bingo", "Lunch"]
+  tab = open_with(tight_day().map(it => Booking { ..it, title: titles[it.id - 1] }))
   tab.click("Quiz, 09:00–10:00")
   tab.click("Remove")
   tab

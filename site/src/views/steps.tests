@@ -1,6 +1,10 @@
 // Steps and questions that the page tests share.
-import test_tabs { BrowserTab, css, role }
-import ../rules/booking { clock }
+import json
+import test_tabs { BrowserTab, css, open_blank_tab, role }
+import ../rules/booking { Booking, clock }
+import ../rules/diary { Diary }
+import ../rules/helpers { monday }
+import ../rules/sample
 
 pub fn in_room(room: Str, selector: Str) -> Text {
   css(".room-row[aria-label='{room}'] {selector}")
@@ -62,4 +66,14 @@ pub fn reason(tab: BrowserTab) -> Text { tab.texts(css(".verdict p")).join("") }
 pub fn form_slot(tab: BrowserTab) -> Text {
   (from, until) = (tab.value("From").to_int() else 0, tab.value("Until").to_int() else 0)
   "{clock(from)}–{clock(until)}"
+}
+
+// Opens the page with these bookings in place of the sample day's.
+pub fn open_with(bookings: [Booking]) -> BrowserTab {
+  var kept = Diary(sample.offices())
+  kept.set_day(monday, bookings)
+  tab = open_blank_tab()
+  tab.store(:local, "diary", json.encode(kept))
+  tab.visit("/")
+  tab
 }

@@ -1,0 +1,108 @@
+// The caretaker's list for the day, on screen and on paper.
+import fields
+import icons { Icon }
+import locale
+import extra/data_table
+import ../rules/booking { clock }
+import ../rules/floor
+import ../rules/schedule { Entry }
+import ../rules/wording
+import ../state/calendar
+import ../state/saved
+
+data Line {
+  id: Text,
+  start: Text,
+  ready: Text = "",
+  room: Text,
+  purpose: Text,
+  detail: Text = "",
+  tasks: List<Text>,
+  warning: Text = "",
+}
+
+pub Line is fields.Fields
+
+const columns = [
+  data_table.column("start", "Start", sortable: false, width: 68),
+  data_table.column("ready", "Ready by", sortable: false, width: 92),
+  data_table.column("room", "Room", sortable: false, width: 140, cell_class: "wrap"),
+  data_table.column("jobs", "Jobs", cell_class: "wrap", has_data: false),
+  data_table.column("purpose", "For", sortable: false, width: 220, cell_class: "wrap"),
+]
+
+fn line_for(entry: Entry) -> Line {
+  (held, room) = (entry.booking, entry.booking.slot.room)
+  others = schedule.rooms_reset_with(saved.entries, entry).map(it => saved.building.name(it))
+  Line {
+    id: "booking-{held.id}",
+    start: clock(entry.reset_start),
+    ready: clock(held.slot.start),
+    room: saved.building.name(room),
+    purpose: held.title,
+    detail: "{held.layout.label} for {held.people}, until {clock(held.slot.end)}",
+    tasks: wording.describe_tasks(saved.building, entry),
+    warning: if others.is_empty() {
+      ""
+    } else {
+      "Needs a helper: overlaps the reset of {others.join(" and ")}."
+    },
+  }
+}
+
+fn closing_lines() -> List<Line> {
+  saved.building.halls.filter_map(hall => {
+    jobs = floor.closing_jobs(hall, saved.entries)
+    if jobs.is_empty() { return none }
+    last_end = try saved.day.filter(it => it.slot.room.hall == hall.id).map(it => it.slot.end).max()
+    some(Line {
+      id: "hall-{hall.id}",
+      start: clock(last_end),
+      ready: "Morning",
+      room: hall.name,
+      purpose: "Putting back",
+      tasks: jobs.map(job => wording.describe_job(saved.building, hall.id, job)),
+    })
+  })
+}
+
+pub view SetupList() {
+  live lines = (saved.entries.map(entry => line_for(entry)) + closing_lines()).sorted_by(
+    line => line.start[..]
+  )
+  live table = data_table.table(@lines, line => line.id, columns, is_paged: false)
+
+  <article class="sheet setup-list">
+    <header>
+      <hgroup><h2>"Caretaker's setup list"</h2><p>{locale.date(calendar.date, :full)}</p></hgroup>
+      <button class="primary screen-only" on.click={Window.print()}>
+        <Icon name={icons.printer}/>"Print"
+      </button>
+    </header>
+    <data_table.Table
+      table={@table}
+      label="Setups"
+      empty="Nothing is booked on this day, so there's nothing to set up."
+    >
+      view cell(line, field) {
+        match field {
+          "start" => <b>{line.start}</b>
+          "room" => <b>{line.room}</b>
+          "jobs" => <Tasks line={line}/>
+          "purpose" => <div>{line.purpose}<small>{line.detail}</small></div>
+          else => "{@table.cell_text(line, field)}"
+        }
+      }
+    </data_table.Table>
+  </article>
+}
+
+view Tasks(line: Line) {
+  <div>
+    if line.tasks.is_empty() { <span class="muted">"Nothing to move"</span> }
+    <ul>
+      for i, words in line.tasks key i { <li>{words}</li> }
+    </ul>
+    if not line.warning.is_empty() { <small class="helper">{line.warning}</small> }
+  </div>
+}

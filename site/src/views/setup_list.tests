@@ -1,0 +1,59 @@
+import test_tabs { BrowserTab, css, open_tab }
+import ../rules/booking { Booking, Slot }
+import ../rules/helpers { meeting }
+import ../rules/sample { fern, ivy, library, oak_and_elm }
+import ./steps { open_with, propose }
+
+with test_tabs
+
+fn lines_in(tab: BrowserTab) -> List<Text> { tab.texts(css(".setup-list tbody tr:has(b)")) }
+
+test "the list goes by when each job starts, and ends by putting the rooms back" {
+  tab = open_with([
+    meeting(1, fern, 950, 1100, :boardroom),
+    Booking {
+      ..meeting(2, oak_and_elm, 1000, 1200, :theatre, people: 70),
+      equipment: [:screen, :video],
+    },
+    meeting(3, ivy, 1005, 1100, :classroom),
+  ])
+  tab.click("Setup list")
+  expect lines_in(tab) == [
+    "09:40 10:00 Oak + Elm Open the Oak–Elm wall Change Elm from classroom to theatre "
+      + "Check the equipment: screen, video link Needs a helper: overlaps the reset of Ivy. "
+      + "Meeting 2 Theatre for 70, until 12:00",
+    "09:50 09:50 Fern Nothing to move Meeting 1 Boardroom for 6, until 11:00",
+    "09:55 10:05 Ivy Change Ivy from U-shape to classroom "
+      + "Needs a helper: overlaps the reset of Oak + Elm. Meeting 3 Classroom for 6, until 11:00",
+    "11:00 Morning Garden Suite Change Ivy from classroom to U-shape Putting back",
+    "12:00 Morning Great Hall Close the Oak–Elm wall Change Elm from theatre to classroom Putting back",
+  ]
+  tab.click("Next day")
+  expect tab.is_visible("Nothing is booked on this day, so there's nothing to set up.")
+}
+
+test "removing a booking changes the jobs for the one after it" {
+  tab = open_tab("/")
+  tab.click("Induction, 11:00–12:30")
+  tab.click("Remove")
+  tab.click("Setup list")
+  expect lines_in(tab).filter(line => line.contains("Design workshop")) == [
+    "13:00 13:30 Oak + Elm Change Oak from theatre to cabaret Change Elm from theatre to cabaret "
+      + "Check the equipment: whiteboard Design workshop Cabaret for 48, until 15:30",
+  ]
+}
+
+test "a printout from either screen has every saved booking of a long day, and no draft" {
+  tab = open_with(List.filled_by(56, i => {
+    slot = Slot { room: library, start: 420 + i * 15, end: 435 + i * 15 }
+    Booking { id: i, title: "Interview", slot, people: 2, layout: :boardroom }
+  }))
+
+  propose(tab, "Chess", "Fern", "10:00", "11:00", 2, "Boardroom")
+  for screen in ["Board", "Setup list"] {
+    tab.click(screen)
+    tab.set_printing(true)
+    expect lines_in(tab).size == 56 and tab.texts(css(".board, button")).is_empty()
+    tab.set_printing(false)
+  }
+}
