@@ -53,6 +53,7 @@
 .sheet { display: grid; grid-template-columns: minmax(0, 1fr); gap: 1rem }
 .sheet > header { display: flex; flex-wrap: wrap; align-items: center; justify-content: space-between; gap: 0.5rem }
 .sheet h2 { margin: 0; font-size: 1.3rem }
+.sheet h3 { margin: 0; font-size: 1.05rem }
 .sheet table, .sheet tr { --background: var(--card); --row-background: var(--card) }
 .setup-list td { padding-block: 0.6rem; vertical-align: top }
 

@@ -8,12 +8,14 @@ import ./state/dragging
 import ./state/editing
 import ./state/saved
 import ./views/day_picker { DayPicker }
+import ./views/rooms { Rooms }
 import ./views/setup_list { SetupList }
 import ./views/workspace { Workspace }
 
 table Screen | label: Str {
   board      | "Board"
   setup_list | "Setup list"
+  rooms      | "Rooms"
 }
 
 var screen = Screen.board
@@ -64,6 +66,7 @@ view Page() {
         match @screen {
           :board => <Workspace/>
           :setup_list => <SetupList/>
+          :rooms => <Rooms/>
         }
       </tabs.Panel>
     </main>

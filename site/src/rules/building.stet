@@ -70,3 +70,19 @@ pub fn Building.name(self, room: Room) -> Text {
   if @hall(room.hall) is some(hall) and hall.parts.size == parts.size { return hall.name }
   parts.map(part => part.name).join(" + ")
 }
+
+// Adds a hall, or changes the one that has its id.
+pub fn Building.including(self, hall: Hall) -> Building {
+  var halls = @halls
+  if halls.find_where(it => it.id == hall.id) is some(at) {
+    halls[at] = hall
+  } else {
+    halls.push(hall)
+  }
+
+  Building { halls }
+}
+
+pub fn Building.without(self, id: Int) -> Building {
+  Building { halls: @halls.filter(it => it.id != id) }
+}

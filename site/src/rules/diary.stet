@@ -79,3 +79,14 @@ pub fn Diary.find(self, id: Int) -> (Date, Booking)? {
 
   none
 }
+
+// The rooms can only change in ways that every booking still fits.
+pub fn Diary.rebuild(edit self, take building: Building) {
+  claim if fails { identical(self, old self) } else { identical(@days, old @days) }
+
+  for date, bookings in @days {
+    if find_fault(building, bookings) is some(fault) { fail Refusal { date, bookings, fault } }
+  }
+
+  @building = building
+}

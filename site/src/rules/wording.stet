@@ -112,3 +112,13 @@ pub fn describe_new_setups(before: [Entry], after: [Entry]) -> List<Text> {
     some("“{entry.booking.title}” now takes {now} min to reset, not {was}.")
   })
 }
+
+// Says which booking stops the rooms from being changed to `wanted`.
+pub fn explain_kept_rooms(wanted: Building, refusal: Refusal, date: Str) -> Text {
+  title = match refusal.fault {
+    :too_small(booking) | :lacks(booking, _) | :clash(booking, _) | :rushed(booking, _) =>
+      booking.title
+  }
+
+  "“{title}” on {date} would no longer fit. {explain(wanted, refusal)} Move or remove it first."
+}

@@ -28,10 +28,7 @@ pub live has_changes = match (@draft, @original) {
   (some(it), some(kept)) => kept != (calendar.date, it.booking())
 }
 
-// Ids are random, so that two tabs don't give out the same one.
-pub fn new_draft(slot: Slot) -> Draft {
-  Draft(saved.building, saved.day, Random.below(1 << 50), slot)
-}
+pub fn new_draft(slot: Slot) -> Draft { Draft(saved.building, saved.day, saved.new_id(), slot) }
 
 pub action open(next: Draft) {
   skip if running

@@ -9,6 +9,7 @@ import ../rules/sample
 import ../rules/schedule
 import ../rules/wording
 import ./calendar
+import ../rules/building { Hall }
 
 var history = undo.History<Diary>.new(max_steps: 50)
 
@@ -22,6 +23,9 @@ pub live day = @diary.on(calendar.date)
 pub live entries = schedule.entries(@building, @day)
 pub live can_undo = @history.can_undo()
 pub live can_redo = @history.can_redo()
+
+// Ids are random, so that two tabs don't give out the same one.
+pub fn new_id() -> Int { Random.below(1 << 50) }
 
 fn change(make_change: pure fn(edit Diary) fails Refusal) {
   before = @store.change(it => {
@@ -70,3 +74,7 @@ pub fn redo_change() {
   var restored = copy @diary
   if @history.redo(edit restored) { @store.set(restored) }
 }
+
+pub fn put_hall(hall: Hall) { change(it => it.rebuild(it.building.including(hall))) }
+
+pub fn remove_hall(id: Int) { change(it => it.rebuild(it.building.without(id))) }

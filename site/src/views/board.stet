@@ -38,6 +38,9 @@ pub view Board() {
         }
       </div>
     </div>
+    if saved.building.halls.is_empty() {
+      <p class="empty">"There's nothing to book yet. Add a room under Rooms."</p>
+    }
   </section>
 }
 

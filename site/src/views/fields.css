@@ -23,7 +23,7 @@ legend { margin-bottom: 0.2rem; padding: 0; font-size: 0.78rem; font-weight: 500
 .choice:has(:focus-visible) { outline: 2px solid var(--ring); outline-offset: 1px }
 
 .choice:has(:checked) {
-  background: var(--wash, var(--accent));
+  background: var(--wash, color-mix(in srgb, var(--primary) 10%, transparent));
   border-color: var(--ink, var(--primary-text));
   color: var(--ink, var(--primary-text));
 }

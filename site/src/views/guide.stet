@@ -23,7 +23,11 @@ pub view Guide() {
       <b>"Drag along a room's row to book it. "</b>
       "Drag a booking or its ends to move it, or click it for its details."
     </p>
-    <button class="primary" on.click={editing.open_new()}>
+    <button
+      class="primary"
+      disabled={saved.building.halls.is_empty()}
+      on.click={editing.open_new()}
+    >
       <Icon name={icons.plus}/>"New booking"
     </button>
     <ul data-layout="theatre">

@@ -1,0 +1,66 @@
+import test_tabs { BrowserTab, css, open_tab, role }
+import ./steps { open_with, propose, reason }
+
+with test_tabs
+
+fn problem_saving(tab: BrowserTab) -> Text {
+  tab.click("Save")
+  tab.texts(css("dialog .alert")).join("")
+}
+
+test "the tables give each room's seats, and the resetting times" {
+  tab = open_tab("/")
+  tab.click(role(:tab, "Rooms"))
+  seats = tab.texts(css(".rooms tbody tr"))
+  expect seats.has("Elm + Ash 80 36 48 28 24 Screen, Microphones, Whiteboard")
+  expect tab.texts(css(".reset-times tbody tr")).has("From boardroom 10 10 20 – 5")
+}
+
+test "a new hall gets its rows, once the form's mistakes are mended" {
+  tab = open_tab("/")
+  tab.click(role(:tab, "Rooms"))
+  tab.click("Add a room")
+  tab.type("Name", "Loft")
+  tab.click("Add a folding wall")
+  expect problem_saving(tab) == "Every room and part needs a name."
+  tab.type("Name of part 1", "East")
+  tab.type("Name of part 2", "oak")
+  tab.type("Boardroom seats in part 1", "6")
+  expect problem_saving(tab) == "oak is usually set out as boardroom, so give its seats for that."
+  tab.type("Boardroom seats in part 2", "5")
+  expect problem_saving(tab) == "Two rooms would be called oak."
+  tab.type("Name of part 2", "West")
+  expect problem_saving(tab) == ""
+  tab.reload()
+  expect tab.texts(css(".hall-rows .room-name"))[10..]
+    == ["Loft up to 11", "East up to 6", "West up to 5"]
+}
+
+test "rooms can't be changed from under their bookings" {
+  tab = open_tab("/")
+  tab.click(role(:tab, "Rooms"))
+  tab.click("Edit Garden Suite")
+  tab.type("Theatre seats in part 2", "15")
+  expect problem_saving(tab)
+    == "“Lunch talk” on Mar 1, 2027 would no longer fit. "
+      + "Garden Suite seats 39 as theatre, not 40. Move or remove it first."
+  tab.click("Take away the last part")
+  expect problem_saving(tab).contains("Its room is gone.")
+  tab.click("Remove this room")
+  tab.click("Cancel")
+  expect tab.is_visible("Edit Garden Suite") and tab.is_disabled("Undo")
+}
+
+test "every room can be removed, even the one that an open form is for" {
+  tab = open_with([])
+  propose(tab, "Chess", "Elm", "10:00", "11:00", 2, "Boardroom")
+  tab.click(role(:tab, "Rooms"))
+  for name in ["Great Hall", "Garden Suite", "Library"] {
+    tab.click("Edit {name}")
+    tab.click("Remove this room")
+  }
+
+  tab.click("Board")
+  expect reason(tab) == "Its room is gone."
+  expect tab.is_visible("There's nothing to book yet. Add a room under Rooms.")
+}
