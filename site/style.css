@@ -34,6 +34,8 @@
 .top-bar h1 svg { color: var(--primary-text) }
 .screen { margin: 0; padding: 0 }
 .tools { display: flex; align-items: center; gap: 0.25rem; margin-left: auto }
+.diary-menu { display: grid; gap: 0.25rem }
+.diary-menu button { justify-content: start }
 .toasts { --toasts-inset: auto auto 1rem 1rem }
 .day-picker { display: flex; align-items: center; gap: 0.25rem }
 .day-picker input { width: auto }

@@ -8,6 +8,7 @@ import ./state/dragging
 import ./state/editing
 import ./state/saved
 import ./views/day_picker { DayPicker }
+import ./views/diary_menu { DiaryMenu }
 import ./views/rooms { Rooms }
 import ./views/setup_list { SetupList }
 import ./views/workspace { Workspace }
@@ -59,8 +60,12 @@ view Page() {
         >
           <Icon name={icons.redo_2}/>
         </button>
+        <DiaryMenu/>
       </div>
     </header>
+    if saved.is_unreadable {
+      <p class="alert warning" role="alert">"The saved bookings couldn't be read, so this is the sample day. If you have a backup, restore it from More."</p>
+    }
     <main class.screen-only={@screen != :setup_list}>
       <tabs.Panel id="screens" class="screen">
         match @screen {

@@ -90,3 +90,13 @@ pub fn Diary.rebuild(edit self, take building: Building) {
 
   @building = building
 }
+
+pub fn Diary.clear_before(edit self, first_kept: Date) { @days.retain((date, _) => date >= first_kept) }
+
+// Reading a Diary checks its rules. A file that was changed by hand might also repeat an id.
+pub fn Diary.from_backup(text: Str) -> Diary? {
+  found = try json.try_decode<Diary>(text)
+  hall_ids = found.building.halls.map(hall => hall.id)
+  booking_ids = found.days.values().flat_map(bookings => bookings.map(booking => booking.id))
+  if [hall_ids, booking_ids].all(ids => Set.of(ids).size == ids.size) { found } else { none }
+}

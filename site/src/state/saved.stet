@@ -21,6 +21,8 @@ pub live diary = @store.value
 pub live building = @diary.building
 pub live day = @diary.on(calendar.date)
 pub live entries = schedule.entries(@building, @day)
+pub live is_sample = @store.found is none
+pub live is_unreadable = @store.is_unreadable
 pub live can_undo = @history.can_undo()
 pub live can_redo = @history.can_redo()
 
@@ -78,3 +80,17 @@ pub fn redo_change() {
 pub fn put_hall(hall: Hall) { change(it => it.rebuild(it.building.including(hall))) }
 
 pub fn remove_hall(id: Int) { change(it => it.rebuild(it.building.without(id))) }
+
+pub fn clear_day() {
+  date = calendar.date
+  _ = attempt("Cleared the day. Undo brings it back.", it => it.set_day(date, []))
+}
+
+pub fn clear_past() {
+  today = calendar.today
+  _ = attempt("Cleared the days before today. Undo brings them back.", it => it.clear_before(today))
+}
+
+pub fn restore(backup: Diary) {
+  _ = attempt("Restored the backup. Undo brings back what it replaced.", it => it = copy backup)
+}

@@ -45,5 +45,11 @@ pub view Guide() {
         <span><b>"Out of use. "</b>"Another room has some of the same floor."</span>
       </li>
     </ul>
+    if saved.is_sample and not saved.day.is_empty() {
+      <div class="sample">
+        <p>"This is a sample day to try things on. Remove the design workshop, and see what it does to the dinner's resetting. Your own halls go under Rooms."</p>
+        <button class="small" on.click={saved.clear_day()}>"Clear the sample day"</button>
+      </div>
+    }
   </div>
 }

@@ -1,0 +1,54 @@
+import test_tabs { BrowserTab, css, open_blank_tab, open_tab }
+import ./steps { blocks }
+
+with test_tabs
+
+fn choose(tab: BrowserTab, item: Str) {
+  tab.click("More")
+  tab.click(item)
+}
+
+fn upload(tab: BrowserTab, text: Str) {
+  tab.add_file("backup.json", "application/json", text.bytes)
+  tab.click("More")
+  tab.type(css("input[type=file]"), "backup.json")
+}
+
+test "a backup brings back a day that was cleared" {
+  tab = open_tab("/")
+  choose(tab, "Download a backup")
+  choose(tab, "Clear this day")
+  expect tab.count(css(".block")) == 0
+  upload(tab, tab.downloads()[0].text())
+  expect tab.count(css(".block")) == 9
+}
+
+test "a file that would double-book a hall is refused" {
+  tab = open_tab("/")
+  choose(tab, "Download a backup")
+  tab.click("Clear the sample day")
+  good = tab.downloads()[0].text()
+  upload(tab, good.replace(`"end":630`, `"end":700`))
+  expect tab.is_visible("That file isn't a sound backup, so nothing was changed.")
+  expect tab.count(css(".block")) == 0
+  expect Diary.from_backup(good.replace(`"id":9`, `"id":8`)) is none
+}
+
+test "clearing past days leaves today" {
+  tab = open_tab("/")
+  tab.click("Interviews, 14:00–16:30")
+  tab.type("Date", "2027-02-28")
+  tab.click("Save")
+  expect blocks(tab, "Library") == ["Interviews"]
+  choose(tab, "Clear past days")
+  expect blocks(tab, "Library") == []
+  tab.click("Today")
+  expect tab.count(css(".block")) == 8
+}
+
+test "the page says so if what was saved can't be read" {
+  tab = open_blank_tab()
+  tab.store(:local, "diary", "nonsense")
+  tab.visit("/")
+  expect tab.has_text(css(".alert"), "couldn't be read")
+}
