@@ -91,7 +91,9 @@ pub fn Diary.rebuild(edit self, take building: Building) {
   @building = building
 }
 
-pub fn Diary.clear_before(edit self, first_kept: Date) { @days.retain((date, _) => date >= first_kept) }
+pub fn Diary.clear_before(edit self, first_kept: Date) {
+  @days.retain((date, _) => date >= first_kept)
+}
 
 // Reading a Diary checks its rules. A file that was changed by hand might also repeat an id.
 pub fn Diary.from_backup(text: Str) -> Diary? {
@@ -99,4 +101,8 @@ pub fn Diary.from_backup(text: Str) -> Diary? {
   hall_ids = found.building.halls.map(hall => hall.id)
   booking_ids = found.days.values().flat_map(bookings => bookings.map(booking => booking.id))
   if [hall_ids, booking_ids].all(ids => Set.of(ids).size == ids.size) { found } else { none }
+}
+
+pub fn Diary.days_unlike(self, other: Diary) -> List<Date> {
+  (@days.keys() + other.days.keys()).filter(date => @on(date) != other.on(date))
 }

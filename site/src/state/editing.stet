@@ -30,6 +30,11 @@ pub live has_changes = match (@draft, @original) {
 
 pub fn new_draft(slot: Slot) -> Draft { Draft(saved.building, saved.day, saved.new_id(), slot) }
 
+fn may_discard() -> Bool {
+  question = "Discard the booking details that you haven't saved?"
+  await dialog.confirm(question, accept: "Discard", decline: "Keep editing")
+}
+
 pub action open(next: Draft) {
   skip if running
 
@@ -39,11 +44,7 @@ pub action open(next: Draft) {
     return
   }
 
-  if @has_changes {
-    question = "Discard the booking details that you haven't saved?"
-    if not await dialog.confirm(question, accept: "Discard", decline: "Keep editing") { return }
-  }
-
+  if @has_changes and not await may_discard() { return }
   @draft = next
   Window.focus("booking-title")
 }
@@ -58,6 +59,13 @@ pub fn open_new() {
 pub fn change(next: Draft) { @draft = next }
 
 pub fn close() { @draft = none }
+
+// Escape is easy to press once too often, so unlike Cancel, it asks first.
+pub action abandon() {
+  skip if running
+
+  if not @has_changes or await may_discard() { close() }
+}
 
 // Closes the form of a saved booking that was only being looked at.
 pub fn close_if_unchanged() {

@@ -65,16 +65,23 @@ pub fn remove(booking: Booking, remedy: Booking?) -> Bool {
   })
 }
 
+// It turns to the day that changes, so that nothing is undone out of sight.
+fn bring_back(version: Diary) {
+  changed = version.days_unlike(@diary)
+  if changed.first() is some(date) and not changed.has(calendar.date) { calendar.show(date) }
+  @store.set(version)
+}
+
 pub fn undo_change() {
   @store.read_again()
   var restored = copy @diary
-  if @history.undo(edit restored) { @store.set(restored) }
+  if @history.undo(edit restored) { bring_back(restored) }
 }
 
 pub fn redo_change() {
   @store.read_again()
   var restored = copy @diary
-  if @history.redo(edit restored) { @store.set(restored) }
+  if @history.redo(edit restored) { bring_back(restored) }
 }
 
 pub fn put_hall(hall: Hall) { change(it => it.rebuild(it.building.including(hall))) }

@@ -1,7 +1,9 @@
 // What the side panel shows while no booking is open.
 import icons { Icon }
 import locale
+import widgets/shortcuts
 import ../state/calendar
+import ../state/commands
 import ../state/editing
 import ../state/saved
 
@@ -47,9 +49,14 @@ pub view Guide() {
     </ul>
     if saved.is_sample and not saved.day.is_empty() {
       <div class="sample">
-        <p>"This is a sample day to try things on. Remove the design workshop, and see what it does to the dinner's resetting. Your own halls go under Rooms."</p>
+        <p>
+          "This is a sample day to try things on. Remove the design workshop, and see what it does to the dinner's resetting. Your own halls go under Rooms."
+        </p>
         <button class="small" on.click={saved.clear_day()}>"Clear the sample day"</button>
       </div>
     }
+    <details class="wide-only">
+      <summary>"Keyboard shortcuts"</summary><shortcuts.Sheet commands={commands.all}/>
+    </details>
   </div>
 }
