@@ -45,6 +45,17 @@
 .side-panel { padding: 1rem; background: var(--card); border: 1px solid var(--border); border-radius: 12px; outline: none }
 .side-panel h2 { margin: 0; font-size: 1.15rem }
 
+/* In one column, the form comes straight after the board, and the floor plan goes last. */
+@media (width < 60rem) {
+  .boards { display: contents }
+  .plan { order: 1 }
+}
+
+@media (width < 40rem) {
+  .top-bar { column-gap: 0.5rem }
+  .day-picker { order: 1; width: 100% }
+}
+
 @media (width >= 60rem) {
   .workspace { grid-template-columns: minmax(0, 1fr) 23rem }
   .side-panel { position: sticky; top: 0.5rem; max-height: calc(100dvh - 4.5rem); overflow-y: auto }
@@ -55,9 +66,11 @@
 .sheet { display: grid; grid-template-columns: minmax(0, 1fr); gap: 1rem }
 .sheet > header { display: flex; flex-wrap: wrap; align-items: center; justify-content: space-between; gap: 0.5rem }
 .sheet h2 { margin: 0; font-size: 1.3rem }
+.setup-list td { vertical-align: top }
 .sheet h3 { margin: 0; font-size: 1.05rem }
 .sheet table, .sheet tr { --background: var(--card); --row-background: var(--card) }
-.setup-list td { padding-block: 0.6rem; vertical-align: top }
+
+@media (width >= 48rem) { .setup-list td { padding-block: 0.6rem } }
 
 @media screen {
   .sheet {

@@ -93,7 +93,7 @@ b, small, .shade span { overflow: hidden; text-overflow: ellipsis; white-space: 
 .block small { color: inherit; font-size: 0.68rem }
 
 .track { cursor: crosshair }
-.block button { cursor: grab }
+.reset, .block button { cursor: grab }
 .grip { position: absolute; inset-block: 0; width: min(7px, 25%); cursor: ew-resize }
 .grip:hover { background: #fff5 }
 .from { left: 0 }

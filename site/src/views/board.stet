@@ -116,7 +116,8 @@ view Block(entry: Entry) {
       start={entry.reset_start}
       end={@slot.start}
       data-layout={@booking.layout}
-      data-tip="Resetting from {clock(entry.reset_start)}"
+      data-tip="Resetting for {@booking.title} from {clock(entry.reset_start)}"
+      on.pointerdown={dragging.grab(Draft.from(@booking), :body, event)}
     >
       <span>"{entry.reset_minutes()}"</span>
     </Span>

@@ -41,6 +41,10 @@ test "a click starts an hour's booking, or opens the one that's there" {
   expect form_slot(tab) == "20:00–21:00"
   drag(tab, "Library", 1500, "Library", 1501)
   expect tab.value("Title") == "Interviews" and form_slot(tab) == "14:00–16:30"
+
+  // A booking's resetting opens it too, which helps when the booking is only a sliver.
+  drag(tab, "Ivy", 1445, "Ivy", 1446)
+  expect tab.value("Title") == "First aid course"
 }
 
 test "a booking is moved and stretched without its form" {

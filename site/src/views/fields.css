@@ -1,11 +1,10 @@
-fieldset { display: grid; gap: 0.25rem; min-width: 0; margin: 0; padding: 0; border: 0 }
+fieldset { display: flex; flex-wrap: wrap; gap: 0.25rem; min-width: 0; margin: 0; padding: 0; border: 0 }
 legend { margin-bottom: 0.2rem; padding: 0; font-size: 0.78rem; font-weight: 500 }
-.layouts { grid-template-columns: repeat(5, 1fr) }
-.equipment { grid-template-columns: repeat(4, auto) }
 
 .choice {
   position: relative;
   display: flex;
+  flex: auto;
   align-items: center;
   justify-content: center;
   gap: 0.1rem;
@@ -28,6 +27,6 @@ legend { margin-bottom: 0.2rem; padding: 0; font-size: 0.78rem; font-weight: 500
   color: var(--ink, var(--primary-text));
 }
 
-.layouts .choice { flex-direction: column }
+.layouts .choice { flex: 1; flex-direction: column }
 .layouts b { font-size: 0.8rem }
 .too-few b { color: var(--alarm); font-weight: 400 }

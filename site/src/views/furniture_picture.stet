@@ -22,7 +22,7 @@ pub view Furniture(layout: Layout, seats: Size, taken: Int, width: F64, depth: F
 }
 
 pub view LayoutPicture(layout: Layout) {
-  <svg viewBox="-2 -2 64 44" width="48" aria-hidden="true" data-layout={layout}>
+  <svg viewBox="-2 -2 64 44" width="44" aria-hidden="true" data-layout={layout}>
     <Furniture layout={layout} seats={12} taken={12} width={60.0} depth={40.0}/>
   </svg>
 }

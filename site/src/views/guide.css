@@ -8,3 +8,6 @@ i { display: grid; place-items: center; height: 1.8rem; border-radius: 6px; font
 .booked { background: var(--solid) }
 .resetting { background: var(--stripes); color: var(--ink) }
 .shaded { background: var(--shade) }
+
+@media (pointer: coarse) { .for-mice { display: none } }
+@media not (pointer: coarse) { .for-fingers { display: none } }

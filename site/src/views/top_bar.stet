@@ -9,7 +9,7 @@ import ./diary_menu { DiaryMenu }
 
 pub view TopBar() {
   <header class="top-bar">
-    <h1><Icon name={icons.map}/>"Folding Walls"</h1>
+    <h1><Icon name={icons.map}/><span class="wide-only">"Folding Walls"</span></h1>
     <tabs.Tabs
       id="screens"
       aria-label="Screens"
