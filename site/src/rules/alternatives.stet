@@ -104,9 +104,10 @@ pub fn on_a_later_day(diary: Diary, date: Date, wanted: Booking) -> (Date, Booki
   for days in 1..=days_searched {
     later = try date.plus_days(days)
     if later.weekday() > 5 { continue }
-    if nearest(diary.building, diary.on(later), wanted).first() is some(offer) {
-      return (later, offer)
-    }
+    offer = nearest(diary.building, diary.on(later), wanted).first() else continue
+
+    // A saved booking may not be able to leave its own day, if the next one relies on its setup.
+    return if diary.refusal_of(later, offer) is none { (later, offer) } else { none }
   }
 
   none

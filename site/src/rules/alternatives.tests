@@ -1,4 +1,4 @@
-import ./helpers { at, meeting }
+import ./helpers { at, meeting, monday, tight_day }
 import ./sample { elm, great_hall, ivy, oak, offices }
 
 fn described(offers: [Booking]) -> List<Text> {
@@ -43,4 +43,10 @@ test "when Friday is full, Monday is offered" {
   wanted = meeting(2, great_hall, 1200, 1300, :theatre, people: 120)
   expect nearest(offices(), diary.on(friday), wanted).is_empty()
   expect on_a_later_day(diary, friday, wanted) == (Date { year: 2027, month: 3, day: 8 }, wanted)
+}
+
+test "a booking that can't leave its day isn't offered another" {
+  var diary = Diary(offices())
+  diary.set_day(monday, tight_day())
+  expect on_a_later_day(diary, monday, tight_day()[0]) is none
 }

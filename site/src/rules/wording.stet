@@ -94,7 +94,7 @@ pub fn explain_no_offers(building: Building, wanted: Booking) -> Text {
   })
 
   if possible.has(wanted.layout) {
-    return "No suitable room has time for it on any weekday in the next two weeks."
+    return "It can't be fitted in on any weekday in the next two weeks."
   }
 
   which = if wanted.equipment.is_empty() { "No room" } else { "No room with that equipment" }

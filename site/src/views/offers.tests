@@ -39,7 +39,7 @@ test "when the day is full, the next one is offered" {
 test "when nothing can be offered, the form says why" {
   tab = open_tab("/")
   propose(tab, "Gala", "Great Hall", "07:00", "21:00", 70, "Cabaret")
-  expect tab.is_visible("No suitable room has time for it on any weekday in the next two weeks.")
+  expect tab.is_visible("It can't be fitted in on any weekday in the next two weeks.")
   tab.type("Head count", "79")
   expect tab.is_visible("No room seats 79 as cabaret. Try theatre.")
   tab.type("Head count", "131")
