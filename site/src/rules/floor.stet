@@ -14,7 +14,7 @@ pub fn spaces(hall: Hall, day: [Entry], minute: Int) -> List<Space> {
   var found = List<Space>(), first = 0
   for last, part in hall.parts {
     if is_open(begun, last) { continue }
-    latest = begun.last_where(it => it.booking.slot.room.covers(hall.id, last))
+    latest: read Entry? = begun.last_where(it => it.booking.slot.room.covers(hall.id, last))
     found.push(Space {
       room: Room { hall: hall.id, first, last },
       layout: latest?.booking.layout else part.usual,
@@ -28,8 +28,9 @@ pub fn spaces(hall: Hall, day: [Entry], minute: Int) -> List<Space> {
 }
 
 fn is_open(begun: [Entry], wall: Int) -> Bool {
-  begun.count(it => it.jobs.has(:open_wall(wall)))
-    > begun.count(it => it.jobs.has(:close_wall(wall)))
+  rooms = begun.map(it => it.booking.slot.room)
+  latest = rooms.last_where(room => room.first - 1 <= wall <= room.last) else return false
+  latest.first <= wall < latest.last
 }
 
 // What's needed after the last booking, for the hall to start the next day as usual.
