@@ -7,6 +7,7 @@ import ./furniture { Layout, change_minutes }
 import ./helpers { monday }
 import ./removal { early_setup }
 import ./sample { ash, elm_and_ash, great_hall, oak, oak_and_elm, offices }
+import ./schedule
 import ./setup { reset_minutes }
 
 type Id = Int where 0 <= it < 12
@@ -21,6 +22,15 @@ fn Request.booking(self) -> Booking {
   start = 420 + @start * 5
   slot = Slot { room: offices().rooms()[@room], start, end: start + @length * 5 }
   Booking { id: @id, title: "", slot, people: 1, layout: @layout }
+}
+
+fn diary_after(requests: [Request]) -> Diary {
+  var diary = Diary(offices())
+  for request in requests {
+    diary.book(monday, request.booking()) catch _ {}
+  }
+
+  diary
 }
 
 // Gives each booking's resetting time by its id, or none if the day can't be run.
@@ -86,10 +96,7 @@ test "every offer can be run, and nothing nearer than the first can" (
   requests: [Request; 8],
   last: Request,
 ) {
-  var diary = Diary(offices())
-  for request in requests {
-    diary.book(monday, request.booking()) catch _ {}
-  }
+  diary = diary_after(requests)
 
   // Only the Great Hall has microphones, and Elm has none of its own.
   wanted = Booking { ..last.booking(), id: 99, equipment: [:microphones] }
@@ -109,14 +116,25 @@ test "every offer can be run, and nothing nearer than the first can" (
 test "any booking can be cut down to an early setup, and no resetting time changes" (
   requests: [Request; 12],
 ) {
-  var diary = Diary(offices())
-  for request in requests {
-    diary.book(monday, request.booking()) catch _ {}
-  }
-
+  var diary = diary_after(requests)
   day: List<Booking> = diary.on(monday)
   for booking in day {
     diary.book(monday, early_setup(booking, booking))
     expect walk_through(diary.on(monday)) == walk_through(day)
+  }
+}
+
+test "a room is shaded just when another holds one of its parts" (
+  requests: [Request; 12],
+  number: RoomNumber,
+) {
+  diary = diary_after(requests)
+  (day, room) = (diary.on(monday), offices().rooms()[number])
+  resets = walk_through(day) else panic("a diary's day can be run")
+  shades = schedule.shades(schedule.entries(diary.building, day), room)
+  neighbors = day.filter(it => it.slot.room != room and it.slot.room.shares_floor(room))
+  for minute in 420..800 by 5 {
+    is_held = neighbors.any(it => it.slot.start - resets[it.id] <= minute < it.slot.end)
+    expect shades.any(it => it.start <= minute < it.end) == is_held
   }
 }
