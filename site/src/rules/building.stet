@@ -19,8 +19,6 @@ pub data Room { hall: Int, first: PartIndex, last: PartIndex } where first <= la
 
 pub fn Room.covers(self, hall: Int, part: Int) -> Bool { @hall == hall and @first <= part <= @last }
 
-pub fn Room.is_combined(self) -> Bool { @first < @last }
-
 pub fn Room.shares_floor(self, other: Room) -> Bool {
   claim result == any part in @first..=@last { other.covers(@hall, part) }
 

@@ -18,7 +18,7 @@ pub data Draft {
 pub fn Draft.new(building: Building, day: [Booking], id: Int, slot: Slot) -> Draft {
   possible = Layout.all.filter(layout => building.seats(slot.room, layout) > 0)
   drafts = possible.map(layout => Draft { id, slot, layout })
-  easiest = drafts.min_by(draft => reset_minutes(building, day, draft.booking()))
+  easiest: read Draft? = drafts.min_by(draft => reset_minutes(building, day, draft.booking()))
   easiest else Draft { id, slot, layout: :boardroom }
 }
 

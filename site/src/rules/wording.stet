@@ -85,14 +85,10 @@ pub fn describe_shift(minutes: Int) -> Text {
 }
 
 pub fn explain_no_offers(building: Building, wanted: Booking) -> Text {
-  possible = Layout.all.filter(layout => {
-    building.rooms().any(room => is_suited(building, Booking {
-      ..wanted,
-      layout,
-      slot: wanted.slot.in_room(room),
-    }))
-  })
-
+  equipped = building.rooms()
+    .filter(room => wanted.equipment.all(item => building.has_equipment(room, item)))
+  possible =
+    Layout.all.filter(layout => equipped.any(room => building.seats(room, layout) >= wanted.people))
   if possible.has(wanted.layout) {
     return "It can't be fitted in on any weekday in the next two weeks."
   }

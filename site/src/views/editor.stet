@@ -11,6 +11,7 @@ import ./offers { Alternatives }
 import ./verdict { Verdict }
 
 pub view Editor(draft: Draft) {
+  var people = draft.people
   live is_new = editing.original is none
 
   fn accept(date: Date, slot: Slot) {
@@ -43,8 +44,8 @@ pub view Editor(draft: Draft) {
         <input
           inputmode="numeric"
           required
-          value={draft.people}
-          on.input={change(Draft { ..draft, people: value })}
+          value={edit @people}
+          on.input={change(Draft { ..draft, people: @people })}
         />
       </label>
     </div>

@@ -21,7 +21,10 @@ pub view Guide() {
         }
       </p>
     </hgroup>
-    <p class="for-fingers"><b>"Tap a room's row to book it. "</b>"Tap a booking for its details, and then you can drag it."</p>
+    <p class="for-fingers">
+      <b>"Tap a room's row to book it. "</b>
+      "Tap a booking for its details, and then you can drag it."
+    </p>
     <p class="for-mice">
       <b>"Drag along a room's row to book it. "</b>
       "Drag a booking or its ends to move it, or click it for its details."
