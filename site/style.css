@@ -88,6 +88,8 @@
 @media print {
   .top-bar, .screen-only { display: none }
   html, body { background: white }
-  .setup-list td { min-width: 0; padding-block: 0.3rem; font-size: 9.5pt }
+  .setup-list td { min-width: 0; padding-block: 0.3rem; font-size: 9pt }
+  .setup-list td small { font-size: 8pt }
+  .app { padding: 0 }
   .setup-list tr { break-inside: avoid }
 }

@@ -91,6 +91,10 @@ pub fn Diary.rebuild(edit self, take building: Building) {
   @building = building
 }
 
+pub fn Diary.has_bookings_before(self, date: Date) -> Bool {
+  @days.any((other, bookings) => other < date and not bookings.is_empty())
+}
+
 pub fn Diary.clear_before(edit self, first_kept: Date) {
   @days.retain((date, _) => date >= first_kept)
 }

@@ -53,6 +53,7 @@ b, small, .shade span { overflow: hidden; text-overflow: ellipsis; white-space: 
   bottom: 0;
   display: grid;
   align-items: center;
+  padding: 0 min(3px, 0.2%);
   background: var(--shade);
   color: var(--muted-foreground);
   font-size: 0.7rem;
@@ -69,7 +70,7 @@ b, small, .shade span { overflow: hidden; text-overflow: ellipsis; white-space: 
   font-weight: 700;
 }
 
-@container (width < 0.9rem) { .reset span { opacity: 0 } }
+@container (width < 0.78rem) { .reset span { opacity: 0 } }
 
 .block button {
   display: grid;

@@ -59,6 +59,7 @@ pub view DiaryMenu() {
       </button>
       <button
         class="ghost danger"
+        disabled={not saved.diary.has_bookings_before(calendar.today)}
         on.click={
           tidy_away()
           saved.clear_past()

@@ -22,6 +22,12 @@ test "a booking that won't fit is offered other times and rooms, and takes one" 
   )
 }
 
+test "an offer's seats are those of the layout that was asked for" {
+  tab = open_tab("/")
+  propose(tab, "Lunch", "Ivy", "10:00", "11:00", 13, "Cabaret")
+  expect tab.texts(css(".offer"))[0] == "Elm 11:00–12:00 1 h later 24 seats"
+}
+
 test "a time that has passed isn't offered" {
   tab = open_tab("/")
   propose(tab, "Rally", "Great Hall", "09:30", "10:00", 100, "Theatre")

@@ -51,6 +51,11 @@ test "a removal that would rush the next booking asks first" {
   tab.click("Remove it, and keep its setup")
   expect tab.is_visible("Early setup for Lunch, 09:00–09:05")
   expect resets(tab, "Oak") == ["15"] and resets(tab, "Oak + Elm") == ["10"]
+
+  // The setup can't be replaced by itself.
+  tab.press_in("Early setup for Lunch, 09:00–09:05", "enter")
+  tab.click("Remove")
+  expect tab.is_visible("It can go once “Lunch” has been moved or removed.")
 }
 
 test "the next booking can move instead, and one Undo puts both back" {

@@ -24,11 +24,11 @@ data Line {
 pub Line is fields.Fields
 
 const columns = [
-  data_table.column("start", "Start", sortable: false, width: 68),
-  data_table.column("ready", "Ready by", sortable: false, width: 92),
-  data_table.column("room", "Room", sortable: false, width: 140, cell_class: "wrap"),
+  data_table.column("start", "Start", sortable: false, width: 56),
+  data_table.column("ready", "Ready by", sortable: false, width: 84),
+  data_table.column("room", "Room", sortable: false, width: 116, cell_class: "wrap"),
   data_table.column("jobs", "Jobs", cell_class: "wrap", has_data: false),
-  data_table.column("purpose", "For", sortable: false, width: 220, cell_class: "wrap"),
+  data_table.column("purpose", "For", sortable: false, width: 184, cell_class: "wrap"),
 ]
 
 fn line_for(entry: Entry) -> Line {

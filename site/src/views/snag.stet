@@ -24,13 +24,17 @@ pub view SnagDialog(snag: Snag) {
       <p class="why">
         "Without “{leaving.title}”, {wording.explain(saved.building, snag.refusal)}"
       </p>
-      <p>
-        "Nobody has to move if the caretaker still sets out {saved.building.name(leaving.slot.room)} "
-        "as {wording.in_sentence(leaving.layout)} for {clock(leaving.slot.start)}."
-      </p>
-      <button class="primary" on.click={removing.finish(leaving, early_setup(leaving, next))}>
-        "Remove it, and keep its setup"
-      </button>
+      if leaving == early_setup(leaving, next) {
+        <p>"It can go once “{next.title}” has been moved or removed."</p>
+      } else {
+        <p>
+          "Nobody has to move if the caretaker still sets out {saved.building.name(leaving.slot.room)} "
+          "as {wording.in_sentence(leaving.layout)} for {clock(leaving.slot.start)}."
+        </p>
+        <button class="primary" on.click={removing.finish(leaving, early_setup(leaving, next))}>
+          "Remove it, and keep its setup"
+        </button>
+      }
       if not @offers.is_empty() {
         <div>
           <p>"Or remove it, and move “{next.title}” to:"</p>
