@@ -50,3 +50,22 @@ test "a booking that can't leave its day isn't offered another" {
   diary.set_day(monday, tight_day())
   expect on_a_later_day(diary, monday, tight_day()[0]) is none
 }
+
+// The day of March that's offered for Monday the 1st, when the hall is taken until `last_full`.
+fn day_offered(last_full: Int) -> Int? {
+  var diary = Diary(offices())
+  for day in 1..=last_full {
+    diary.book(Date { ..monday, day }, meeting(day, oak, 700, 2100, :theatre))
+  }
+
+  wanted = meeting(99, great_hall, 1200, 1300, :theatre, people: 120)
+  (date, _) = try on_a_later_day(diary, monday, wanted)
+  date.day
+}
+
+test "later days are searched for two weeks, and no further" {
+  expect day_offered(1) == 2 and day_offered(4) == 5
+  expect day_offered(5) == 8 and day_offered(11) == 12
+  expect day_offered(12) == 15
+  expect day_offered(15) is none
+}
