@@ -1,8 +1,8 @@
 import time { Date }
 import ./booking { Booking, HeadCount, Minute, Slot }
-import ./building { Room }
+import ./building { Building, Hall, Room }
 import ./furniture { Layout }
-import ./sample { elm, oak, oak_and_elm }
+import ./sample { elm, oak, oak_and_elm, offices }
 
 // Tests write half past nine as 930.
 pub fn at(time: Int) -> Int { time / 100 * 60 + time % 100 }
@@ -32,4 +32,10 @@ pub fn tight_day() -> List<Booking> {
     meeting(2, elm, 900, 1050, :cabaret),
     meeting(3, oak_and_elm, 1100, 1200, :cabaret, people: 50),
   ]
+}
+
+// One hall of the largest size: Oak, Elm, Ash, Fern and Ivy.
+pub fn long_hall() -> Building {
+  parts = offices().halls[0].parts + offices().halls[1].parts
+  Building { halls: [Hall { id: 1, name: "Long Hall", parts }] }
 }

@@ -1,48 +1,53 @@
 // Checks the diary against a plain model, which walks through the day and moves the walls and the
-// furniture as it goes.
+// furniture as it goes. All that it shares with the rules is their table of minutes.
 import ./alternatives { nearest }
 import ./booking { Booking, Slot }
+import ./building { Building, Hall, Room }
 import ./diary { Diary }
-import ./furniture { Layout, change_minutes }
-import ./helpers { monday }
+import ./furniture { change_minutes }
+import ./generated { Id, Request, Site }
+import ./helpers { long_hall, meeting, monday }
 import ./removal { early_setup }
-import ./sample { ash, elm_and_ash, great_hall, oak, oak_and_elm, offices }
 import ./schedule
 import ./setup { reset_minutes }
 
-type Id = Int where 0 <= it < 12
-type RoomNumber = Int where 0 <= it < 6
-type Start = Int where 0 <= it <= 60
-type Length = Int where 1 <= it <= 10
-type Request { id: Id, room: RoomNumber, start: Start, length: Length, layout: Layout }
 type Change = book(Request) | remove(Id)
 
-// Every request is for a morning in the Great Hall, so that they get in each other's way.
-fn Request.booking(self) -> Booking {
-  start = 420 + @start * 5
-  slot = Slot { room: offices().rooms()[@room], start, end: start + @length * 5 }
-  Booking { id: @id, title: "", slot, people: 1, layout: @layout }
-}
-
-fn diary_after(requests: [Request]) -> Diary {
-  var diary = Diary(offices())
-  for request in requests {
-    diary.book(monday, request.booking()) catch _ {}
+pub fn every_room(building: Building) -> List<Room> {
+  var rooms = List<Room>()
+  for hall in building.halls {
+    for last in 0..hall.parts.size {
+      for first in 0..=last { rooms.push(Room { hall: hall.id, first, last }) }
+    }
   }
 
-  diary
+  rooms
 }
 
-// Gives each booking's resetting time by its id, or none if the day can't be run.
-fn walk_through(day: [Booking]) -> Map<Int, Int>? {
-  var layouts = [Layout.theatre, :classroom, :boardroom]
-  var is_open = [false, false]
-  var free_at = [420, 420, 420]
+fn suits(hall: Hall, booking: Booking) -> Bool {
+  room = booking.slot.room
+  if room.last >= hall.parts.size { return false }
+  var standing: Int = booking.people, missing = copy booking.equipment
+  for part in hall.parts[room.first..room.last + 1] {
+    seats = part.seats.get(booking.layout) else 0
+    if seats == 0 { return false }
+    standing -= seats
+    missing.retain(item => not part.equipment.has(item))
+  }
+
+  standing <= 0 and missing.is_empty()
+}
+
+fn walk_through_hall(hall: Hall, bookings: [Booking]) -> Map<Int, Int>? {
+  var layouts = hall.parts.map(part => part.usual)
+  var is_open = List.filled(hall.parts.size - 1, false)
+  var free_at = List.filled(hall.parts.size, 420)
   var resets = Map<Int, Int>()
-  for booking in day.sorted_by(it => (it.slot.start, it.slot.room.first)) {
+  for booking in bookings.sorted_by(it => (it.slot.start, it.slot.room.first)) {
+    if not suits(hall, booking) { return none }
     room = booking.slot.room
     var minutes = 0
-    for wall in 0..2 {
+    for wall in 0..is_open.size {
       (left, right) = (room.first <= wall <= room.last, room.first <= wall + 1 <= room.last)
       if (left or right) and is_open[wall] != (left and right) {
         is_open[wall] = left and right
@@ -66,15 +71,32 @@ fn walk_through(day: [Booking]) -> Map<Int, Int>? {
   resets
 }
 
+// Gives each booking's resetting time by its id, or none if the day can't be run.
+pub fn walk_through(building: Building, day: [Booking]) -> Map<Int, Int>? {
+  var resets = Map<Int, Int>()
+  for hall in building.halls {
+    in_hall = try walk_through_hall(hall, day.filter(it => it.slot.room.hall == hall.id))
+    for id, minutes in in_hall { resets[id] = minutes }
+  }
+
+  if resets.size == day.size { resets } else { none }
+}
+
+fn resets_by_id(building: Building, day: [Booking]) -> Map<Int, Int> {
+  Map.of(day, it => (it.id, reset_minutes(building, day, it)))
+}
+
 test "the diary accepts just what the model can run, with the same resetting times" (
-  changes: [Change; 40],
+  site: Site,
+  changes: [Change; 60],
 ) {
-  var diary = Diary(offices()), kept = List<Booking>()
+  building = site.building()
+  var diary = Diary(building), kept = List<Booking>()
   for change in changes {
     var wanted = kept
     match change {
       :book(request) => {
-        booking = request.booking()
+        booking = site.booking(request)
         wanted.retain(other => other.id != booking.id)
         wanted.push(booking)
         diary.book(monday, booking) catch _ {}
@@ -85,56 +107,80 @@ test "the diary accepts just what the model can run, with the same resetting tim
       }
     }
 
-    if walk_through(wanted) is not none { kept = wanted }
+    if walk_through(building, wanted) is not none { kept = wanted }
     expect diary.on(monday) == kept
-    expect walk_through(kept)
-      == Map.of(kept, it => (it.id, reset_minutes(diary.building, kept, it)))
+    expect walk_through(building, kept) == resets_by_id(building, kept)
+  }
+}
+
+test "the model agrees on any three rooms of a five-part hall, even if two start together" {
+  building = long_hall()
+  rooms = every_room(building)
+  earlier = [
+    meeting(1, each(rooms), 1000, 1100, :cabaret),
+    meeting(2, each(rooms), 1200, 1230, :theatre),
+  ]
+  for room in rooms {
+    for start in [1130, 1200, 1300, 1500] {
+      day = earlier[..] + [meeting(3, room, start, 1600, :boardroom)]
+      var diary = Diary(building)
+      diary.set_day(monday, day) catch _ {
+        expect walk_through(building, day) is none
+        continue
+      }
+
+      expect walk_through(building, day) == resets_by_id(building, day)
+    }
   }
 }
 
 test "every offer can be run, and nothing nearer than the first can" (
-  requests: [Request; 8],
+  site: Site,
+  requests: [Request; 16],
   last: Request,
 ) {
-  diary = diary_after(requests)
+  diary = site.diary_after(requests)
+  (building, day) = (diary.building, diary.on(monday))
+  wanted = Booking { ..site.booking(last), id: 99 }
+  offers = nearest(building, day, wanted)
+  expect offers.all(offer => walk_through(building, day + [offer]) is not none)
 
-  // Only the Great Hall has microphones, and Elm has none of its own.
-  wanted = Booking { ..last.booking(), id: 99, equipment: [:microphones] }
-  offers = nearest(diary.building, diary.on(monday), wanted)
-  expect offers.all(offer => walk_through(diary.on(monday) + [offer]) is not none)
-
-  best = (offers[0].slot.start - wanted.slot.start).abs()
-  for room in [great_hall, oak_and_elm, elm_and_ash, oak, ash] {
-    for start in 420..=1200 by 5 {
-      if (start - wanted.slot.start).abs() >= best { continue }
+  best = offers.first().map(it => (it.slot.start - wanted.slot.start).abs())
+  for room in every_room(building) {
+    for start in 420..=1260 - wanted.slot.length() by 5 {
+      if best is some(distance) and (start - wanted.slot.start).abs() >= distance { continue }
       nearer = Booking { ..wanted, slot: Slot { room, start, end: start + wanted.slot.length() } }
-      expect walk_through(diary.on(monday) + [nearer]) is none
+      expect walk_through(building, day + [nearer]) is none
     }
   }
 }
 
 test "any booking can be cut down to an early setup, and no resetting time changes" (
-  requests: [Request; 12],
+  site: Site,
+  requests: [Request; 24],
 ) {
-  var diary = diary_after(requests)
+  var diary = site.diary_after(requests)
   day: List<Booking> = diary.on(monday)
   for booking in day {
     diary.book(monday, early_setup(booking, booking))
-    expect walk_through(diary.on(monday)) == walk_through(day)
+    expect walk_through(diary.building, diary.on(monday)) == walk_through(diary.building, day)
   }
 }
 
 test "a room is shaded just when another holds one of its parts" (
-  requests: [Request; 12],
-  number: RoomNumber,
+  site: Site,
+  requests: [Request; 24],
 ) {
-  diary = diary_after(requests)
-  (day, room) = (diary.on(monday), offices().rooms()[number])
-  resets = walk_through(day) else panic("a diary's day can be run")
-  shades = schedule.shades(schedule.entries(diary.building, day), room)
-  neighbors = day.filter(it => it.slot.room != room and it.slot.room.shares_floor(room))
-  for minute in 420..800 by 5 {
-    is_held = neighbors.any(it => it.slot.start - resets[it.id] <= minute < it.slot.end)
-    expect shades.any(it => it.start <= minute < it.end) == is_held
+  diary = site.diary_after(requests)
+  (building, day) = (diary.building, diary.on(monday))
+  resets = walk_through(building, day) else panic("a diary's day can be run")
+  entries = schedule.entries(building, day)
+  for room in every_room(building) {
+    shades = schedule.shades(entries, room)
+    neighbors = day.filter(it => it.slot.room != room and it.slot.room.shares_floor(room))
+    for minute in 420..=1260 by 5 {
+      is_held = neighbors.any(it => it.slot.start - resets[it.id] <= minute < it.slot.end)
+      expect shades.any(it => it.start <= minute < it.end) == is_held
+    }
   }
 }
