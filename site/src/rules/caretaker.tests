@@ -1,0 +1,114 @@
+// A caretaker does just what the setup list says, when it says so. He knows nothing of how it was
+// worked out, and only sees whether each group finds its room as it asked for it.
+import ./booking { Booking }
+import ./building { Hall, Room }
+import ./floor { closing_jobs, spaces }
+import ./furniture { Layout, change_minutes }
+import ./generated { Request, Site }
+import ./helpers { monday }
+import ./schedule { Entry, entries, rooms_reset_with }
+import ./setup { Job }
+
+// `is_open` is for the wall after each part. The last is an outside wall.
+type Floor { layouts: List<Layout>, is_open: List<Bool> }
+
+fn Floor.new(hall: Hall) -> Floor {
+  Floor { layouts: hall.parts.map(part => part.usual), is_open: hall.parts.map(_ => false) }
+}
+
+// Gives the minutes that it took. No job may be needless, or describe the floor wrongly.
+fn Floor.work(edit self, job: Job) -> Int {
+  match job {
+    :open_wall(wall) | :close_wall(wall) => {
+      expect wall < @is_open.size - 1 and @is_open[wall] == (job is :close_wall(_))
+      @is_open[wall] = not @is_open[wall]
+      10
+    }
+    :rearrange(part, from, to) => {
+      expect @layouts[part] == from and from != to
+      @layouts[part] = to
+      change_minutes(from, to)
+    }
+  }
+}
+
+// Whether the walls make just this room, and all of it is in this layout.
+fn Floor.has(self, room: Room, layout: Layout) -> Bool {
+  is_shut_off = (room.first == 0 or not @is_open[room.first - 1]) and not @is_open[room.last]
+  is_shut_off
+    and @is_open[room.first..room.last].all(it => it)
+    and @layouts[room.first..room.last + 1].all(it => it == layout)
+}
+
+fn check_plan(hall: Hall, list: [Entry], minute: Int, real: Floor) {
+  // The plan walls off a room as soon as its reset starts, even if that wall is a neighbor's job.
+  var drawn = copy real
+  for entry in list {
+    slot = entry.booking.slot
+    if slot.room.hall == hall.id and entry.reset_start <= minute < slot.start {
+      drawn.is_open[slot.room.last] = false
+      if slot.room.first > 0 { drawn.is_open[slot.room.first - 1] = false }
+    }
+  }
+
+  plan = spaces(hall, list, minute)
+  expect plan.all(space => drawn.has(space.room, space.layout))
+  for part in 0..hall.parts.size {
+    found = plan.filter(space => space.room.covers(hall.id, part))
+    holders = list.filter(it => {
+      slot = it.booking.slot
+      slot.room.covers(hall.id, part) and it.reset_start <= minute < slot.end
+    })
+
+    expect found.size == 1 and found.filter_map(space => space.holder) == holders
+  }
+}
+
+test "by the list, each room is ready in time, as the plan shows, and is put back at night" (
+  site: Site,
+  requests: [Request; 24],
+) {
+  diary = site.diary_after(requests)
+  list = entries(diary.building, diary.on(monday))
+  for hall in diary.building.halls {
+    var real = Floor(hall)
+    bookings: List<Booking> = diary.on(monday).filter(it => it.slot.room.hall == hall.id)
+    for minute in 420..=1260 by 5 {
+      for entry in list {
+        if entry.booking.slot.room.hall != hall.id or entry.reset_start != minute { continue }
+        var done_at: Int = minute
+        for job in entry.jobs { done_at += real.work(job) }
+        expect done_at == entry.booking.slot.start
+      }
+
+      for it in bookings {
+        if it.slot.start <= minute < it.slot.end { expect real.has(it.slot.room, it.layout) }
+      }
+
+      check_plan(hall, list, minute, real)
+    }
+
+    for job in closing_jobs(hall, list) { _ = real.work(job) }
+    expect real == Floor(hall)
+  }
+}
+
+test "the list asks for a helper just when there's work in two rooms in the same minute" (
+  site: Site,
+  requests: [Request; 24],
+) {
+  diary = site.diary_after(requests)
+  list = entries(diary.building, diary.on(monday))
+  for entry in list {
+    var elsewhere = Map<Int, Room>()
+    for minute in entry.reset_start..entry.booking.slot.start {
+      for other in list {
+        slot = other.booking.slot
+        if other.reset_start <= minute < slot.start { elsewhere[other.booking.id] = slot.room }
+      }
+    }
+
+    elsewhere.retain((id, _) => id != entry.booking.id)
+    expect rooms_reset_with(list, entry) == elsewhere.values()
+  }
+}
