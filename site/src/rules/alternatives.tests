@@ -1,4 +1,6 @@
+import ./generated { Request, Site }
 import ./helpers { at, meeting, monday, tight_day }
+import ./model { every_room, walk_through }
 import ./sample { elm, great_hall, ivy, oak, offices }
 
 fn described(offers: [Booking]) -> List<Text> {
@@ -68,4 +70,60 @@ test "later days are searched for two weeks, and no further" {
   expect day_offered(5) == 8 and day_offered(11) == 12
   expect day_offered(12) == 15
   expect day_offered(15) is none
+}
+
+type TimeNow = Int where 0 <= it < 24 * 60
+
+// The starts in this room that the model can run, from the earliest to the latest.
+fn free_starts(building: Building, day: [Booking], wanted: Booking, room: Room) -> List<Int> {
+  (others, length) = (day.filter(it => it.id != wanted.id), wanted.slot.length())
+  var starts = List<Int>()
+  for start in 420..=1260 - length by 5 {
+    tried = Booking { ..wanted, slot: Slot { room, start, end: start + length } }
+    if walk_through(building, others + [tried]) is not none { starts.push(start) }
+  }
+
+  starts
+}
+
+// The wanted booking often has a saved one's id, as it does when that one is being edited.
+test "the offers are the nearest on each side in the same room, and the best three other rooms" (
+  site: Site,
+  requests: [Request; 16],
+  last: Request,
+  now: TimeNow?,
+) {
+  diary = site.diary_after(requests)
+  (building, day) = (diary.building, diary.on(monday))
+  (wanted, earliest) = (site.booking(last), now else 420)
+  (home, start) = (wanted.slot.room, wanted.slot.start)
+  offers = nearest(building, day, wanted, earliest: earliest).map(offer => offer.slot)
+
+  var chosen = List<(Int, Int)>(), passed_over = List<(Int, Int)>()
+  for room in every_room(building) {
+    free = free_starts(building, day, wanted, room).filter(it => it >= earliest)
+    offered: List<Int> = offers.filter(it => it.room == room).map(it => it.start)
+    if room == home {
+      sides: List<Int?> = [free.last_where(it => it < start), free.first_where(it => it >= start)]
+      expect offered.sorted() == sides.filter_map(it => it)
+      continue
+    }
+
+    best = free.min_by(it => (it - start).abs()) else {
+      expect offered.is_empty()
+      continue
+    }
+
+    expect offered.is_empty() or offered == [best]
+    merit = ((best - start).abs(), building.seats(room, wanted.layout))
+    if offered.is_empty() { passed_over.push(merit) } else { chosen.push(merit) }
+  }
+
+  expect chosen.size == min(3, chosen.size + passed_over.size)
+  expect chosen.all(merit => passed_over.all(other => merit <= other))
+  order = offers.map(it => {
+    ((it.start - start).abs(), it.room != home, building.seats(it.room, wanted.layout))
+  })
+
+  expect order == order.sorted()
 }
