@@ -22,11 +22,16 @@ pub fn Diary.on(self, date: Date) -> [Booking] {
   @days.get(date) else []
 }
 
+spec fn Diary.is_same_except(self, date: Date, before: Diary) -> Bool {
+  identical(@building, before.building)
+    and every other: Date { other == date or @on(other) == before.on(other) }
+}
+
 // Replaces all of one day's bookings.
 pub fn Diary.set_day(edit self, date: Date, bookings: [Booking]) {
   claim succeeds == is_sound(old @building, bookings)
   claim if fails { identical(self, old self) } else { @on(date) == bookings }
-  claim every other: Date { other == date or @on(other) == (old self).on(other) }
+  claim @is_same_except(date, old self)
 
   if find_fault(@building, bookings) is some(fault) { fail Refusal { date, bookings, fault } }
   @days[date] = bookings
@@ -34,28 +39,67 @@ pub fn Diary.set_day(edit self, date: Date, bookings: [Booking]) {
 
 // Adds a booking, or changes the one on that day that has its id.
 pub fn Diary.book(edit self, date: Date, booking: Booking) {
+  claim succeeds == is_sound(old @building, including((old self).on(date), booking))
   claim if fails { identical(self, old self) } else { @on(date).has(booking) }
   claim every other in (old self).on(date) { other.id == booking.id or @on(date).has(other) }
+  claim if succeeds {
+    @on(date) == (old self).on(date).filter(other => other.id != booking.id) + [booking]
+  }
+
+  claim @is_same_except(date, old self)
 
   @set_day(date, including(@on(date), booking))
 }
 
 // Even this can be refused, since the next booking may then have more furniture to change.
 pub fn Diary.remove(edit self, date: Date, id: Int) {
+  claim succeeds == is_sound(old @building, without((old self).on(date), id))
   claim if fails { identical(self, old self) }
   claim if succeeds {
     @on(date) == (old self).on(date).filter(other => other.id != id)
   }
 
+  claim @is_same_except(date, old self)
+
   @set_day(date, without(@on(date), id))
+}
+
+// Whether every day but `date` could do without the booking that has this id.
+pub spec fn Diary.can_spare(self, id: Int, date: Date) -> Bool {
+  every other: Date {
+    other == date or is_sound(@building, without(@on(other), id))
+  }
+}
+
+pub spec fn Diary.can_take(self, date: Date, booking: Booking) -> Bool {
+  @can_spare(booking.id, date) and is_sound(@building, including(@on(date), booking))
 }
 
 // Books it as `book` does, and takes it off any other day that it was on.
 pub fn Diary.move_to(edit self, date: Date, booking: Booking) {
+  claim succeeds == (old self).can_take(date, booking)
   claim if fails { identical(self, old self) } else { @on(date).has(booking) }
+  claim identical(@building, old @building)
+
+  // Every day keeps all of its other bookings, and this one is on `date` alone, once.
+  claim if succeeds {
+    every day: Date {
+      kept = (old self).on(day).filter(other => other.id != booking.id)
+      if day == date { @on(day) == kept + [booking] } else { @on(day) == kept }
+    }
+  }
 
   var changed = self
   for other_date, bookings in @days {
+    invariant identical(changed.building, @building)
+    invariant every day: Date {
+      if day == date or _rest.has(day) {
+        changed.on(day) == @on(day)
+      } else {
+        changed.on(day) == without(@on(day), booking.id)
+      }
+    }
+
     if other_date != date and bookings.any(other => other.id == booking.id) {
       changed.remove(other_date, booking.id)
     }
@@ -67,12 +111,19 @@ pub fn Diary.move_to(edit self, date: Date, booking: Booking) {
 
 // Why `move_to` would fail, or none if it wouldn't.
 pub fn Diary.refusal_of(self, date: Date, booking: Booking) -> Refusal? {
+  claim (result is none) == @can_take(date, booking)
+
   var trial = copy self
   trial.move_to(date, booking) catch refusal { return refusal }
   none
 }
 
 pub fn Diary.find(self, id: Int) -> (Date, Booking)? {
+  claim if result is some((date, found)) { found.id == id and @on(date).has(found) }
+  claim if result is none {
+    every date: Date { @on(date).all(other => other.id != id) }
+  }
+
   for date, bookings in @days {
     if bookings.first_where(booking => booking.id == id) is some(found) { return (date, found) }
   }
@@ -82,7 +133,9 @@ pub fn Diary.find(self, id: Int) -> (Date, Booking)? {
 
 // The rooms can only change in ways that every booking still fits.
 pub fn Diary.rebuild(edit self, take building: Building) {
+  claim succeeds == every date: Date { is_sound(building, (old self).on(date)) }
   claim if fails { identical(self, old self) } else { identical(@days, old @days) }
+  claim if succeeds { identical(@building, building) }
 
   for date, bookings in @days {
     if find_fault(building, bookings) is some(fault) { fail Refusal { date, bookings, fault } }
@@ -96,6 +149,12 @@ pub fn Diary.has_bookings_before(self, date: Date) -> Bool {
 }
 
 pub fn Diary.clear_before(edit self, first_kept: Date) {
+  claim every date: Date {
+    if date < first_kept { @on(date).is_empty() } else { @on(date) == (old self).on(date) }
+  }
+
+  claim identical(@building, old @building)
+
   @days.retain((date, _) => date >= first_kept)
 }
 

@@ -1,3 +1,4 @@
+import ./generated { Request, Site }
 import ./helpers { meeting, monday, tight_day, tuesday }
 import ./sample { ash, elm, elm_and_ash, great_hall, ivy, oak, oak_and_elm, offices }
 import ./setup { reset_minutes }
@@ -90,9 +91,30 @@ test "a booking that moves to another day leaves the first" {
   expect diary.on(monday).is_empty() and diary.on(tuesday) == [talk]
 }
 
+// The form goes by the refusal's date, and offers nothing to a booking that can't leave.
+test "if a booking can neither leave nor arrive, the refusal is for the day that it would leave" {
+  var diary = diary_of(tight_day())
+  diary.book(tuesday, meeting(4, oak, 900, 1200, :theatre))
+  expect diary.refusal_of(tuesday, tight_day()[0])?.date == monday
+  expect diary.refusal_of(tuesday, tight_day()[2])?.date == tuesday
+}
+
 test "a saved diary reads back, unless it breaks the rules" {
   diary = diary_of(tight_day())
   saved = json.encode(diary)
   expect json.try_decode<Diary>(saved) == diary
   expect json.try_decode<Diary>(saved.replace(`"end":650`, `"end":655`)) is none
+}
+
+test "the backup of any building and day is restored as it was" (
+  site: Site,
+  requests: [Request; 12],
+) {
+  diary = site.diary_after(requests)
+  expect Diary.from_backup(json.encode(diary)) == diary
+}
+
+test "a backup can't give two halls the same id" {
+  backup = json.encode(Diary(offices()))
+  expect Diary.from_backup(backup.replace(`"id":3`, `"id":2`)) is none
 }
