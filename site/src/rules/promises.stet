@@ -5,6 +5,7 @@ import ./booking { Booking }
 import ./building { Building }
 import ./diary { Diary }
 import ./furniture { Layout }
+import ./schedule { Entry, entries }
 import ./setup { jobs, reset_minutes }
 
 spec fn holds(
@@ -27,6 +28,30 @@ pub proof fn no_part_is_held_twice(diary: Diary, date: Date, hall: Int, part: In
       not holds(diary.building, day, day[i], hall, part, minute)
         or not holds(diary.building, day, day[j], hall, part, minute)
     }
+  }
+}
+
+spec fn is_shown_in(entry: Entry, hall: Int, part: Int, minute: Int) -> Bool {
+  slot = entry.booking.slot
+  is_there = slot.room.hall == hall and slot.room.first <= part <= slot.room.last
+  is_there and entry.reset_start <= minute < slot.end
+}
+
+// The same goes for the times that the board and the caretaker's list are given.
+pub proof fn no_part_is_shown_twice(diary: Diary, date: Date, hall: Int, part: Int, minute: Int) {
+  spec list = entries(diary.building, diary.on(date))
+  claim every i in 0..list.size {
+    every j in 0..i {
+      not is_shown_in(list[i], hall, part, minute) or not is_shown_in(list[j], hall, part, minute)
+    }
+  }
+}
+
+// Starting when the list says, after 07:00, the caretaker finishes just as the booking begins.
+pub proof fn the_jobs_fill_the_time_shown(diary: Diary, date: Date) {
+  claim every entry in entries(diary.building, diary.on(date)) {
+    entry.reset_start >= 7 * 60
+      and entry.reset_start + entry.jobs.sum(job => job.minutes()) == entry.booking.slot.start
   }
 }
 

@@ -15,6 +15,10 @@ pub fn Entry.shades(self, room: Room) -> Bool {
 }
 
 pub fn entry_for(building: Building, day: [Booking], booking: Booking) -> Entry {
+  claim result.booking == booking and result.jobs == setup.jobs(building, day, booking)
+  claim result.reset_start == booking.slot.start - setup.reset_minutes(building, day, booking)
+  claim result.reset_minutes() == result.jobs.sum(job => job.minutes())
+
   jobs = setup.jobs(building, day, booking)
   Entry { booking, jobs, reset_start: setup.reset_start(building, day, booking) }
 }

@@ -11,6 +11,12 @@ pub type Job =
   | rearrange(part: Int, from: Layout, to: Layout)
 
 pub fn Job.minutes(self) -> Int {
+  claim match self {
+    :open_wall(_) | :close_wall(_) => result == 10
+    :rearrange(_, from, to) =>
+      result == change_minutes(from, to) and (from == to or 5 <= result <= 20)
+  }
+
   match self {
     :open_wall(_) | :close_wall(_) => wall_minutes
     :rearrange(_, from, to) => change_minutes(from, to)
@@ -53,11 +59,38 @@ fn is_open_before(day: [Booking], slot: Slot, wall: Int) -> Bool {
   latest.slot.room.first <= wall < latest.slot.room.last
 }
 
+spec fn has_no_repeats(list: [Job]) -> Bool {
+  every i in 0..list.size {
+    every j in 0..i { list[i] != list[j] }
+  }
+}
+
+// The walls inside a room have to be open, and those at its two ends closed.
+spec fn is_wall_due(day: [Booking], slot: Slot, job: Job) -> Bool {
+  room = slot.room
+  match job {
+    :open_wall(wall) => room.first <= wall < room.last and not is_open_before(day, slot, wall)
+    :close_wall(wall) =>
+      (wall == room.first - 1 or wall == room.last) and is_open_before(day, slot, wall)
+    :rearrange(_, _, _) => false
+  }
+}
+
 fn wall_jobs(day: [Booking], slot: Slot) -> List<Job> {
   claim every job in result { job is not :rearrange(_, _, _) }
+  claim every job: Job { result.has(job) == is_wall_due(day, slot, job) }
+  claim has_no_repeats(result)
 
   var jobs = List<Job>()
   for wall in slot.room.first - 1..=slot.room.last {
+    // This is why no job repeats, and the search is slow without it.
+    invariant every job in jobs {
+      match job {
+        :open_wall(done) | :close_wall(done) => done < wall
+        :rearrange(_, _, _) => false
+      }
+    }
+
     is_inside = slot.room.first <= wall < slot.room.last
     is_open = is_open_before(day, slot, wall)
     if is_inside and not is_open { jobs.push(:open_wall(wall)) }
@@ -77,6 +110,7 @@ spec fn is_due(building: Building, day: [Booking], booking: Booking, job: Job) -
 
 fn furniture_jobs(building: Building, day: [Booking], booking: Booking) -> List<Job> {
   claim every job: Job { result.has(job) == is_due(building, day, booking, job) }
+  claim has_no_repeats(result)
 
   var jobs = List<Job>()
   for offset, part in building.parts(booking.slot.room) {
@@ -89,6 +123,8 @@ fn furniture_jobs(building: Building, day: [Booking], booking: Booking) -> List<
 }
 
 pub fn jobs(building: Building, day: [Booking], booking: Booking) -> List<Job> {
+  claim has_no_repeats(result)
+
   wall_jobs(day, booking.slot) + furniture_jobs(building, day, booking)
 }
 
