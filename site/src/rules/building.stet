@@ -45,6 +45,14 @@ pub fn Building.hall(self, id: Int) -> read Hall? { @halls.first_where(hall => h
 
 // A room that the building doesn't have has no parts, and so seats nobody.
 pub fn Building.parts(self, room: Room) -> [Part] {
+  claim match @halls.first_where(hall => hall.id == room.hall) {
+    some(hall) if room.last < hall.parts.size => result.size == room.last - room.first + 1
+      and every part in room.first..=room.last {
+        identical(result[part - room.first], hall.parts[part])
+      }
+    else => result.is_empty()
+  }
+
   hall = @hall(room.hall) else return []
   if room.last >= hall.parts.size { return [] }
   hall.parts[room.first..room.last + 1]
@@ -53,6 +61,8 @@ pub fn Building.parts(self, room: Room) -> [Part] {
 // A combined room has the seats of all its parts, provided that each of them can take the layout.
 pub fn Building.seats(self, room: Room, layout: Layout) -> Int {
   claim result == 0 or result == @parts(room).sum(part => part.seats_in(layout))
+  claim (result > 0)
+    == (not @parts(room).is_empty() and @parts(room).all(part => part.seats_in(layout) > 0))
 
   parts = @parts(room)
   if parts.any(part => part.seats_in(layout) == 0) { return 0 }

@@ -32,9 +32,19 @@ pub fn is_sound(building: Building, day: [Booking]) -> Bool {
   }
 }
 
+// Every booking suits its room and none overlap, so only the resetting can be at fault.
+pub spec fn is_sound_but_for_resets(building: Building, day: [Booking]) -> Bool {
+  day.all(booking => is_suited(building, booking)) and every i in 0..day.size {
+    every j in 0..i { not day[i].slot.clashes_with(day[j].slot) }
+  }
+}
+
 // Looks for the plainest kind of fault first, since that's the one that a person would ask about.
 pub fn find_fault(building: Building, day: [Booking]) -> Fault? {
   claim (result is none) == is_sound(building, day)
+  claim if result is some(fault) {
+    (fault is :rushed(_, _)) == is_sound_but_for_resets(building, day)
+  }
 
   if find_misfit(building, day) is some(fault) { return fault }
   if find_clash(day) is some(fault) { return fault }
@@ -42,6 +52,7 @@ pub fn find_fault(building: Building, day: [Booking]) -> Fault? {
 }
 
 fn find_misfit(building: Building, day: [Booking]) -> Fault? {
+  claim result is none | some(:too_small(_)) | some(:lacks(_, _))
   claim (result is none) == day.all(booking => is_suited(building, booking))
 
   for booking in day {
@@ -56,6 +67,7 @@ fn find_misfit(building: Building, day: [Booking]) -> Fault? {
 }
 
 fn find_clash(day: [Booking]) -> Fault? {
+  claim result is none | some(:clash(_, _))
   claim (result is none) == every i in 0..day.size {
     every j in 0..day.size { i == j or not day[i].slot.clashes_with(day[j].slot) }
   }
@@ -75,6 +87,7 @@ fn is_in_the_way(other: Booking, booking: Booking, reset_from: Int) -> Bool {
 }
 
 fn find_rush(building: Building, day: [Booking]) -> Fault? {
+  claim result is none | some(:rushed(_, _))
   claim (result is none) == every booking in day {
     reset_start(building, day, booking) >= opening and every other in day {
       not is_in_the_way(other, booking, reset_start(building, day, booking))

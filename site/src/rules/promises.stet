@@ -3,6 +3,7 @@
 import time { Date }
 import ./booking { Booking }
 import ./building { Building }
+import ./day { find_fault, is_sound_but_for_resets, without }
 import ./diary { Diary }
 import ./furniture { Layout }
 import ./schedule { Entry, entries }
@@ -62,6 +63,14 @@ pub proof fn everyone_has_a_seat(diary: Diary, date: Date) {
   }
 }
 
+pub proof fn every_room_suits_its_booking(diary: Diary, date: Date) {
+  claim every booking in diary.on(date) {
+    parts = diary.building.parts(booking.slot.room)
+    parts.all(part => part.seats.get(booking.layout) is some(seats) and seats > 0)
+      and booking.equipment.all(item => parts.any(part => part.equipment.has(item)))
+  }
+}
+
 // Whichever booking was last in a part, among those that are left, decides how its furniture has
 // to change.
 pub proof fn setup_follows_the_last_booking(
@@ -88,4 +97,49 @@ pub proof fn setup_follows_the_last_booking(
     jobs(building, day, booking).has(:rearrange(part, from, booking.layout))
       == (from == last.layout and from != booking.layout)
   }
+}
+
+// If no earlier booking is left in a part, its furniture starts from the usual layout.
+pub proof fn the_first_setup_starts_as_usual(
+  building: Building,
+  day: [Booking],
+  booking: Booking,
+  part: Int,
+) {
+  spec room = booking.slot.room
+
+  require not building.parts(room).is_empty() and room.first <= part <= room.last
+  require every other in day {
+    other == booking
+      or not other.slot.room.covers(room.hall, part)
+      or other.slot.start > booking.slot.start
+  }
+
+  claim every from: Layout {
+    jobs(building, day, booking).has(:rearrange(part, from, booking.layout))
+      == (from == building.parts(room)[part - room.first].usual and from != booking.layout)
+  }
+}
+
+// No job moves the furniture of a part that isn't held, or into a layout that nobody asked for.
+pub proof fn furniture_moves_only_in_the_room(
+  building: Building,
+  day: [Booking],
+  booking: Booking,
+) {
+  claim every job in jobs(building, day, booking) {
+    if job is :rearrange(part, _, to) {
+      booking.slot.room.first <= part <= booking.slot.room.last and to == booking.layout
+    }
+  }
+}
+
+// The page has a question for a removal that rushes the next booking, and for nothing else.
+pub proof fn a_removal_can_only_rush(diary: Diary, date: Date, id: Int) {
+  claim if find_fault(diary.building, without(diary.on(date), id)) is some(fault) {
+    fault is :rushed(_, _)
+  }
+
+  prove is_sound_but_for_resets(diary.building, diary.on(date))
+  prove is_sound_but_for_resets(diary.building, without(diary.on(date), id))
 }
