@@ -23,15 +23,58 @@ spec fn is_alternative(
     and is_sound(building, including(day, offer))
 }
 
+// Whether the day would be sound with the booking in this slot. `including` only fails to return if
+// memory runs out.
+spec fn fits(building: Building, day: [Booking], wanted: Booking, slot: Slot) -> Bool {
+  slot.length() == wanted.slot.length()
+    and including(day, Booking { ..wanted, slot }) returns _
+    and is_sound(building, including(day, Booking { ..wanted, slot }))
+}
+
+spec fn shift(slot: Slot, wanted: Booking) -> Int { (slot.start - wanted.slot.start).abs() }
+
+spec fn is_nearest_first(starts: [Int], wanted: Int) -> Bool {
+  every i in 0..starts.size {
+    every j in 0..i { (starts[j] - wanted).abs() <= (starts[i] - wanted).abs() }
+  }
+}
+
+spec fn has_one_as_near(offers: [Booking], wanted: Booking, slot: Slot) -> Bool {
+  any offer in offers { shift(offer.slot, wanted) <= shift(slot, wanted) }
+}
+
+// The quick tests in `moved` turn away nothing that fits.
+proof fn quick_tests_pass(building: Building, day: [Booking], offer: Booking) {
+  require is_sound(building, including(day, offer))
+  claim is_suited(building, offer)
+  claim every other in day {
+    other.id == offer.id or not other.slot.clashes_with(offer.slot)
+  }
+
+  spec all = including(day, offer)
+  prove all[all.size - 1] == offer
+  prove every i in 0..all.size - 1 { not all[i].slot.clashes_with(offer.slot) }
+  prove every other in day { other.id == offer.id or all.has(other) }
+}
+
 // The booking moved to this room and time, or none if it doesn't fit there.
 fn moved(building: Building, day: [Booking], wanted: Booking, room: Room, start: Int) -> Booking? {
   claim if result is some(offer) { is_alternative(building, day, wanted, offer) }
   claim if result is some(offer) { offer.slot.room == room and offer.slot.start == start }
+  claim every slot: Slot {
+    if slot.room == room and slot.start == start and fits(building, day, wanted, slot) {
+      result is not none
+    }
+  }
 
   slot = Slot {
     room,
     start: try Minute.of(start),
     end: try Minute.of(start + wanted.slot.length()),
+  }
+
+  proof if fits(building, day, wanted, slot) {
+    quick_tests_pass(building, day, Booking { ..wanted, slot })
   }
 
   // Most times fail this test, which is much quicker than working out the whole day's resetting.
@@ -50,6 +93,14 @@ fn first_fit(
   starts: [Int],
 ) -> Booking? {
   claim if result is some(offer) { is_alternative(building, day, wanted, offer) }
+  claim if result is some(offer) { starts.has(offer.slot.start) }
+  claim if is_nearest_first(starts, wanted.slot.start) {
+    every slot: Slot {
+      if slot.room == room and starts.has(slot.start) and fits(building, day, wanted, slot) {
+        result is some(offer) and shift(offer.slot, wanted) <= shift(slot, wanted)
+      }
+    }
+  }
 
   for start in starts {
     if moved(building, day, wanted, room, start) is some(offer) { return offer }
@@ -59,7 +110,15 @@ fn first_fit(
 }
 
 fn starts_nearest_first(wanted: Minute, earliest: Int) -> List<Int> {
+  claim every slot: Slot { result.has(slot.start) == (slot.start >= earliest) }
+  claim is_nearest_first(result, wanted)
+
   starts = List.filled_by((closing - opening) / step, i => opening + i * step)
+  prove every slot: Slot { starts[(slot.start - opening) / step] == slot.start }
+  prove every slot: Slot { starts.has(slot.start) } by {
+    prove starts[(slot.start - opening) / step] == slot.start
+  }
+
   starts.filter(start => start >= earliest).sorted_by(start => (start - wanted).abs())
 }
 
@@ -72,19 +131,54 @@ pub fn nearest(
   earliest: Int = opening,
 ) -> List<Booking> {
   claim every offer in result { is_alternative(building, day, wanted, offer) }
+  claim every offer in result { offer.slot.start >= earliest }
+
+  // If it fits anywhere, there's an offer, and nowhere that it fits is nearer than the first.
+  claim every slot: Slot {
+    if building.rooms().has(slot.room)
+        and slot.start >= earliest
+        and fits(building, day, wanted, slot) {
+      result.first() is some(best) and shift(best.slot, wanted) <= shift(slot, wanted)
+    }
+  }
 
   (home, start) = (wanted.slot.room, wanted.slot.start)
   starts = starts_nearest_first(start, earliest)
   other_rooms = building.rooms().filter(room => room != home)
   var offers = other_rooms.filter_map(room => first_fit(building, day, wanted, room, starts))
+  prove every slot: Slot {
+    if other_rooms.has(slot.room) and slot.start >= earliest and fits(building, day, wanted, slot) {
+      has_one_as_near(offers, wanted, slot)
+    }
+  }
+
   offers.sort_by(offer => rank(building, wanted, offer))
+  prove every slot: Slot {
+    if other_rooms.has(slot.room) and slot.start >= earliest and fits(building, day, wanted, slot) {
+      offers.size > 0 and shift(offers[0].slot, wanted) <= shift(slot, wanted)
+    }
+  }
+
   offers.truncate(max_other_rooms)
 
   for side in [starts.filter(it => it < start), starts.filter(it => it >= start)] {
     if first_fit(building, day, wanted, home, side) is some(offer) { offers.push(offer) }
   }
 
+  prove every slot: Slot {
+    if other_rooms.has(slot.room) and slot.start >= earliest and fits(building, day, wanted, slot) {
+      has_one_as_near(offers, wanted, slot)
+    }
+  }
+
+  prove every slot: Slot {
+    if slot.room == home and slot.start >= earliest and fits(building, day, wanted, slot) {
+      has_one_as_near(offers, wanted, slot)
+    }
+  }
+
   offers.sort_by(offer => rank(building, wanted, offer))
+  prove every offer in offers { shift(offers[0].slot, wanted) <= shift(offer.slot, wanted) }
   offers
 }
 
@@ -95,10 +189,29 @@ fn rank(building: Building, wanted: Booking, offer: Booking) -> (Int, Bool, Int)
   (distance, room != wanted.slot.room, building.seats(room, offer.layout))
 }
 
+// Whether the day that's this long after `date` is a weekday with something to offer.
+spec fn has_offers(diary: Diary, date: Date, days: Int, wanted: Booking) -> Bool {
+  later = date.plus_days(days) else return false
+  later.weekday() <= 5 and not nearest(diary.building, diary.on(later), wanted).is_empty()
+}
+
 // For when `date` is full: the best offer on the next weekday that has one.
 pub fn on_a_later_day(diary: Diary, date: Date, wanted: Booking) -> (Date, Booking)? {
   claim if result is some((later, offer)) {
     is_alternative(diary.building, diary.on(later), wanted, offer)
+  }
+
+  claim if result is some((later, offer)) {
+    diary.can_take(later, offer) and any days in 1..=14 {
+      date.plus_days(days) == later
+        and has_offers(diary, date, days, wanted)
+        and every fewer in 1..days { not has_offers(diary, date, fewer, wanted) }
+    }
+  }
+
+  // A booking that's free to leave its day is offered another, unless the next two weeks are full.
+  claim if result is none and every later: Date { diary.can_spare(wanted.id, later) } {
+    every days in 1..=14 { not has_offers(diary, date, days, wanted) }
   }
 
   for days in 1..=days_searched {

@@ -29,6 +29,10 @@ pub fn Part.seats_in(self, layout: Layout) -> Seats { @seats.get(layout) else 0 
 
 // Every room that the hall's walls can make, from the largest to the smallest.
 pub fn Hall.rooms(self) -> List<Room> {
+  claim every room: Room {
+    result.has(room) == (room.hall == @id and room.last < @parts.size)
+  }
+
   var rooms = List<Room>()
   for width in reverse 1..=@parts.size {
     for first in 0..=@parts.size - width {
@@ -39,7 +43,11 @@ pub fn Hall.rooms(self) -> List<Room> {
   rooms
 }
 
-pub fn Building.rooms(self) -> List<Room> { @halls.flat_map(hall => hall.rooms()) }
+pub fn Building.rooms(self) -> List<Room> {
+  claim every room: Room { @parts(room).is_empty() or result.has(room) }
+
+  @halls.flat_map(hall => hall.rooms())
+}
 
 pub fn Building.hall(self, id: Int) -> read Hall? { @halls.first_where(hall => hall.id == id) }
 
