@@ -33,15 +33,34 @@ fn is_open(begun: [Entry], wall: Int) -> Bool {
   latest.first <= wall < latest.last
 }
 
+spec fn Space.needs(self, hall: Hall, job: Job) -> Bool {
+  match job {
+    :open_wall(_) => false
+    :close_wall(wall) => @room.first <= wall < @room.last
+    :rearrange(part, from, to) => @room.first <= part <= @room.last
+      and from == @layout
+      and from != to
+      and hall.parts.get(part)?.usual == to
+  }
+}
+
 // What's needed after the last booking, for the hall to start the next day as usual.
 pub fn closing_jobs(hall: Hall, day: [Entry]) -> List<Job> {
+  claim every job: Job {
+    result.has(job) == any space in spaces(hall, day, closing) { space.needs(hall, job) }
+  }
+
+  spaces(hall, day, closing).flat_map(space => space.jobs_to_put_back(hall))
+}
+
+fn Space.jobs_to_put_back(self, hall: Hall) -> List<Job> {
+  claim every job: Job { result.has(job) == @needs(hall, job) }
+
   var jobs = List<Job>()
-  for space in spaces(hall, day, closing) {
-    for wall in space.room.first..space.room.last { jobs.push(:close_wall(wall)) }
-    for part in space.room.first..=space.room.last {
-      usual = hall.parts[part].usual
-      if space.layout != usual { jobs.push(:rearrange(part, space.layout, usual)) }
-    }
+  for wall in @room.first..@room.last { jobs.push(:close_wall(wall)) }
+  for part in @room.first..=@room.last {
+    usual = hall.parts[part].usual
+    if @layout != usual { jobs.push(:rearrange(part, @layout, usual)) }
   }
 
   jobs
