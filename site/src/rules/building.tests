@@ -30,3 +30,10 @@ test "a room that isn't there seats nobody" {
   expect offices().seats(Room { hall: 2, first: 1, last: 2 }, :theatre) == 0
   expect offices().seats(Room { hall: 9, first: 0, last: 0 }, :theatre) == 0
 }
+
+test "changing or removing a hall leaves the others alone" {
+  [great, garden, last] = offices().halls else panic("the sample has three halls")
+  renamed = Hall { ..garden, name: "Orangery" }
+  expect offices().including(renamed).halls == [great, renamed, last]
+  expect offices().without(garden.id).halls == [great, last]
+}

@@ -46,6 +46,28 @@ test "clearing past days leaves today" {
   expect tab.count(css(".block")) == 8
 }
 
+test "on another day, clearing the past or that day still leaves today" {
+  tab = open_tab("/")
+  for (booking, date) in [
+    ("Interviews, 14:00–16:30", "2027-02-28"),
+    ("Client call, 09:30–11:00", "2027-03-09"),
+  ] {
+    tab.type("Day shown", "2027-03-01")
+    tab.click(booking)
+    tab.type("Date", date)
+    tab.click("Save")
+  }
+
+  choose(tab, "Clear past days")
+  expect blocks(tab, "Fern") == ["Client call"]
+  tab.click("More")
+  expect tab.is_disabled("Clear past days")
+  tab.click("Clear this day")
+  expect tab.count(css(".block")) == 0
+  tab.click("Today")
+  expect tab.count(css(".block")) == 7
+}
+
 test "the page says so if what was saved can't be read" {
   tab = open_blank_tab()
   tab.store(:local, "diary", "nonsense")

@@ -23,6 +23,17 @@ test "removing a booking recalculates the next one's setup, and can be undone" {
   expect blocks(tab, "Oak + Elm") == []
 }
 
+test "a removal recalculates the next setup on any day, and not just today" {
+  tab = open_tab("/")
+  tab.click("Next day")
+  book(tab, "Quiz", "Oak", "09:00", "10:00", 20, "Cabaret")
+  book(tab, "Lunch", "Oak", "12:00", "13:00", 20, "Classroom")
+  expect resets(tab, "Oak") == ["15", "20"]
+  tab.click("Quiz, 09:00–10:00")
+  tab.click("Remove")
+  expect blocks(tab, "Oak") == ["Lunch"] and resets(tab, "Oak") == ["15"]
+}
+
 test "Undo doesn't erase another tab's booking" {
   (one, two) = (open_tab("/"), open_tab("/"))
   book(one, "Chess", "Library", "10:00", "11:00", 2, "Boardroom")
@@ -65,4 +76,11 @@ test "the next booking can move instead, and one Undo puts both back" {
   expect tab.is_visible("Lunch, 11:15–12:15")
   tab.click("Undo")
   expect blocks(tab, "Oak") == ["Quiz"] and tab.is_visible("Lunch, 11:00–12:00")
+}
+
+test "the next booking isn't offered a time that has passed" {
+  tab = try_removing_the_quiz()
+
+  // Oak + Elm would also take it at 07:50, but it's now 09:00. The Great Hall needs 55 minutes.
+  expect tab.texts(css("dialog .offer span")) == ["11:15–12:15", "11:45–12:45"]
 }

@@ -13,7 +13,21 @@ test "the tables give each room's seats, and the resetting times" {
   tab.click(role(:tab, "Rooms"))
   seats = tab.texts(css(".rooms tbody tr"))
   expect seats.has("Elm + Ash 80 36 48 28 24 Screen, Microphones, Whiteboard")
-  expect tab.texts(css(".reset-times tbody tr")).has("From boardroom 10 10 20 – 5")
+  expect tab.texts(css(".reset-times tbody tr")).filter(row => not row.is_empty()) == [
+    "From theatre – 15 15 15 15",
+    "From classroom 10 – 20 10 10",
+    "From cabaret 10 20 – 20 20",
+    "From boardroom 10 10 20 – 5",
+    "From U-shape 10 10 20 5 –",
+  ]
+}
+
+test "a hall can have five parts, and no more" {
+  tab = open_tab("/")
+  tab.click(role(:tab, "Rooms"))
+  tab.click("Edit Great Hall")
+  for _ in 0..2 { tab.click("Add a folding wall") }
+  expect tab.count(css(".hall-form .part")) == 5 and tab.is_disabled("Add a folding wall")
 }
 
 test "a new hall gets its rows, once the form's mistakes are mended" {

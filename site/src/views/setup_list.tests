@@ -1,8 +1,9 @@
 import test_tabs { BrowserTab, css, open_tab }
 import ../rules/booking { Booking, Slot }
-import ../rules/helpers { meeting }
+import ../rules/building { Room }
+import ../rules/helpers { long_hall, meeting }
 import ../rules/sample { fern, ivy, library, oak_and_elm }
-import ./steps { open_with, propose }
+import ./steps { open_in, open_with, propose }
 
 with test_tabs
 
@@ -30,6 +31,22 @@ test "the list goes by when each job starts, and ends by putting the rooms back"
   ]
   tab.click("Next day")
   expect tab.is_visible("Nothing is booked on this day, so there's nothing to set up.")
+}
+
+test "a five-part hall's walls are each named, and it's put back after its last booking" {
+  tab = open_in(long_hall(), [
+    meeting(1, Room { hall: 1, first: 2, last: 4 }, 900, 1000, :boardroom),
+    meeting(2, Room { hall: 1, first: 1, last: 3 }, 1100, 1200, :boardroom),
+  ])
+  tab.click("Setup list")
+  expect lines_in(tab) == [
+    "08:35 09:00 Ash + Fern + Ivy Open the Ash–Fern wall Open the Fern–Ivy wall "
+      + "Change Ivy from U-shape to boardroom Meeting 1 Boardroom for 6, until 10:00",
+    "10:30 11:00 Elm + Ash + Fern Open the Elm–Ash wall Close the Fern–Ivy wall "
+      + "Change Elm from classroom to boardroom Meeting 2 Boardroom for 6, until 12:00",
+    "12:00 Morning Long Hall Close the Elm–Ash wall Close the Ash–Fern wall "
+      + "Change Elm from boardroom to classroom Change Ivy from boardroom to U-shape Putting back",
+  ]
 }
 
 test "removing a booking changes the jobs for the one after it" {

@@ -2,6 +2,7 @@
 import json
 import test_tabs { BrowserTab, css, open_blank_tab, role }
 import ../rules/booking { Booking, clock }
+import ../rules/building { Building }
 import ../rules/diary { Diary }
 import ../rules/helpers { monday }
 import ../rules/sample
@@ -69,8 +70,10 @@ pub fn form_slot(tab: BrowserTab) -> Text {
 }
 
 // Opens the page with these bookings in place of the sample day's.
-pub fn open_with(bookings: [Booking]) -> BrowserTab {
-  var kept = Diary(sample.offices())
+pub fn open_with(bookings: [Booking]) -> BrowserTab { open_in(sample.offices(), bookings) }
+
+pub fn open_in(building: Building, bookings: [Booking]) -> BrowserTab {
+  var kept = Diary(building)
   kept.set_day(monday, bookings)
   tab = open_blank_tab()
   tab.store(:local, "diary", json.encode(kept))
