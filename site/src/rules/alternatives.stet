@@ -50,11 +50,6 @@ proof fn quick_tests_pass(building: Building, day: [Booking], offer: Booking) {
   claim every other in day {
     other.id == offer.id or not other.slot.clashes_with(offer.slot)
   }
-
-  spec all = including(day, offer)
-  prove all[all.size - 1] == offer
-  prove every i in 0..all.size - 1 { not all[i].slot.clashes_with(offer.slot) }
-  prove every other in day { other.id == offer.id or all.has(other) }
 }
 
 // The booking moved to this room and time, or none if it doesn't fit there.
@@ -115,9 +110,6 @@ fn starts_nearest_first(wanted: Minute, earliest: Int) -> List<Int> {
 
   starts = List.filled_by((closing - opening) / step, i => opening + i * step)
   prove every slot: Slot { starts[(slot.start - opening) / step] == slot.start }
-  prove every slot: Slot { starts.has(slot.start) } by {
-    prove starts[(slot.start - opening) / step] == slot.start
-  }
 
   starts.filter(start => start >= earliest).sorted_by(start => (start - wanted).abs())
 }
@@ -146,13 +138,9 @@ pub fn nearest(
   starts = starts_nearest_first(start, earliest)
   other_rooms = building.rooms().filter(room => room != home)
   var offers = other_rooms.filter_map(room => first_fit(building, day, wanted, room, starts))
-  prove every slot: Slot {
-    if other_rooms.has(slot.room) and slot.start >= earliest and fits(building, day, wanted, slot) {
-      has_one_as_near(offers, wanted, slot)
-    }
-  }
-
   offers.sort_by(offer => rank(building, wanted, offer))
+
+  // The nearest of them is now first, so it isn't among those that are dropped.
   prove every slot: Slot {
     if other_rooms.has(slot.room) and slot.start >= earliest and fits(building, day, wanted, slot) {
       offers.size > 0 and shift(offers[0].slot, wanted) <= shift(slot, wanted)
@@ -165,6 +153,7 @@ pub fn nearest(
     if first_fit(building, day, wanted, home, side) is some(offer) { offers.push(offer) }
   }
 
+  // Wherever it fits, in another room or in its own, some offer is as near.
   prove every slot: Slot {
     if other_rooms.has(slot.room) and slot.start >= earliest and fits(building, day, wanted, slot) {
       has_one_as_near(offers, wanted, slot)

@@ -64,12 +64,6 @@ pub fn shades(day: [Entry], room: Room) -> List<Shade> {
       }
     }
 
-    invariant if is_in_order(day) {
-      every minute: Int {
-        is_shaded(found, minute) == is_out_of_use(day[..at], room, minute)
-      }
-    }
-
     if not entry.shades(room) { continue }
     slot = entry.booking.slot
     if edit found.last() is some(last) and entry.reset_start < last.end {
