@@ -1,5 +1,7 @@
 import test_tabs { css, open_tab }
-import ./steps { blocks, book, propose }
+import ../rules/helpers { meeting }
+import ../rules/sample { great_hall }
+import ./steps { blocks, book, open_with, propose }
 
 with test_tabs
 
@@ -32,6 +34,14 @@ test "a time that has passed isn't offered" {
   tab = open_tab("/")
   propose(tab, "Rally", "Great Hall", "09:30", "10:00", 100, "Theatre")
   expect tab.texts(css(".offer")) == ["Great Hall 16:10–16:40 6 h 40 later 130 seats"]
+}
+
+test "a time isn't offered if its resetting should have begun already" {
+  tab = open_with([meeting(1, great_hall, 1000, 1200, :theatre)])
+  propose(tab, "Rally", "Great Hall", "10:00", "10:30", 100, "Theatre")
+
+  // The hall is free at 09:30, but it takes 40 minutes to reset, and it's now 09:00.
+  expect tab.texts(css(".offer span")) == ["12:00–12:30"]
 }
 
 test "when the day is full, the next one is offered" {
