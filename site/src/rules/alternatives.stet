@@ -4,6 +4,7 @@ import ./booking { Booking, Minute, Slot, closing, opening, step }
 import ./building { Building, Room }
 import ./day { find_fault, including, is_sound, is_suited }
 import ./diary { Diary }
+import ./setup { reset_start }
 
 const max_other_rooms = 3
 const days_searched = 14
@@ -124,6 +125,7 @@ pub fn nearest(
 ) -> List<Booking> {
   claim every offer in result { is_alternative(building, day, wanted, offer) }
   claim every offer in result { offer.slot.start >= earliest }
+  claim every offer in result { reset_start(building, including(day, offer), offer) >= earliest }
 
   // If it fits anywhere, there's an offer, and nowhere that it fits is nearer than the first.
   claim every slot: Slot {

@@ -44,6 +44,25 @@ test "a time isn't offered if its resetting should have begun already" {
   expect tab.texts(css(".offer span")) == ["12:00–12:30"]
 }
 
+test "until a booking is over, the caretaker has time for each of its offers" {
+  tab = open_with([])
+  from = each("08:05", "08:45", "09:00", "09:10")
+  propose(tab, "Rally", "Library", from, "09:30", 60, "Theatre")
+  expect tab.count(css(".offer")) == 3
+  for room in tab.texts(css(".offer b")) {
+    tab.click(css(".offer", showing: room))
+    expect tab.has_text(css(".verdict h3"), "to reset from 09:00")
+    tab.type("Room", "Library")
+    tab.type("From", from)
+  }
+}
+
+test "a booking that's over can be recorded in another room at its own time" {
+  tab = open_with([])
+  propose(tab, "Rally", "Library", "08:00", "09:00", 100, "Theatre")
+  expect tab.texts(css(".offer")) == ["Great Hall 08:00–09:00 same time 130 seats"]
+}
+
 test "when the day is full, the next one is offered" {
   tab = open_tab("/")
   propose(tab, "Summit", "Great Hall", "10:00", "16:00", 100, "Theatre")
