@@ -24,12 +24,23 @@ spec fn is_alternative(
     and is_sound(building, including(day, offer))
 }
 
-// Whether the day would be sound with the booking in this slot. `including` only fails to return if
-// memory runs out.
-spec fn fits(building: Building, day: [Booking], wanted: Booking, slot: Slot) -> Bool {
+spec fn is_in_time(building: Building, day: [Booking], offer: Booking, earliest: Int) -> Bool {
+  reset_start(building, including(day, offer), offer) >= earliest
+}
+
+// Whether the day would be sound with the booking in this slot, and its resetting needn't begin
+// before `earliest`. `including` only fails to return if memory runs out.
+spec fn fits(
+  building: Building,
+  day: [Booking],
+  wanted: Booking,
+  earliest: Int,
+  slot: Slot,
+) -> Bool {
   slot.length() == wanted.slot.length()
     and including(day, Booking { ..wanted, slot }) returns _
     and is_sound(building, including(day, Booking { ..wanted, slot }))
+    and is_in_time(building, day, Booking { ..wanted, slot }, earliest)
 }
 
 spec fn shift(slot: Slot, wanted: Booking) -> Int { (slot.start - wanted.slot.start).abs() }
@@ -54,11 +65,19 @@ proof fn quick_tests_pass(building: Building, day: [Booking], offer: Booking) {
 }
 
 // The booking moved to this room and time, or none if it doesn't fit there.
-fn moved(building: Building, day: [Booking], wanted: Booking, room: Room, start: Int) -> Booking? {
+fn moved(
+  building: Building,
+  day: [Booking],
+  wanted: Booking,
+  earliest: Int,
+  room: Room,
+  start: Int,
+) -> Booking? {
   claim if result is some(offer) { is_alternative(building, day, wanted, offer) }
+  claim if result is some(offer) { is_in_time(building, day, offer, earliest) }
   claim if result is some(offer) { offer.slot.room == room and offer.slot.start == start }
   claim every slot: Slot {
-    if slot.room == room and slot.start == start and fits(building, day, wanted, slot) {
+    if slot.room == room and slot.start == start and fits(building, day, wanted, earliest, slot) {
       result is not none
     }
   }
@@ -69,7 +88,7 @@ fn moved(building: Building, day: [Booking], wanted: Booking, room: Room, start:
     end: try Minute.of(start + wanted.slot.length()),
   }
 
-  proof if fits(building, day, wanted, slot) {
+  proof if fits(building, day, wanted, earliest, slot) {
     quick_tests_pass(building, day, Booking { ..wanted, slot })
   }
 
@@ -77,7 +96,9 @@ fn moved(building: Building, day: [Booking], wanted: Booking, room: Room, start:
   if day.any(other => other.id != wanted.id and other.slot.clashes_with(slot)) { return none }
   offer = Booking { ..wanted, slot }
   if not is_suited(building, offer) { return none }
-  if find_fault(building, including(day, offer)) is none { offer } else { none }
+  changed = including(day, offer)
+  if reset_start(building, changed, offer) < earliest { return none }
+  if find_fault(building, changed) is none { offer } else { none }
 }
 
 // Tries each of `starts` in turn.
@@ -85,21 +106,25 @@ fn first_fit(
   building: Building,
   day: [Booking],
   wanted: Booking,
+  earliest: Int,
   room: Room,
   starts: [Int],
 ) -> Booking? {
   claim if result is some(offer) { is_alternative(building, day, wanted, offer) }
+  claim if result is some(offer) { is_in_time(building, day, offer, earliest) }
   claim if result is some(offer) { starts.has(offer.slot.start) }
   claim if is_nearest_first(starts, wanted.slot.start) {
     every slot: Slot {
-      if slot.room == room and starts.has(slot.start) and fits(building, day, wanted, slot) {
+      if slot.room == room
+          and starts.has(slot.start)
+          and fits(building, day, wanted, earliest, slot) {
         result is some(offer) and shift(offer.slot, wanted) <= shift(slot, wanted)
       }
     }
   }
 
   for start in starts {
-    if moved(building, day, wanted, room, start) is some(offer) { return offer }
+    if moved(building, day, wanted, earliest, room, start) is some(offer) { return offer }
   }
 
   none
@@ -116,7 +141,8 @@ fn starts_nearest_first(wanted: Minute, earliest: Int) -> List<Int> {
 }
 
 // Offers the nearest earlier and later times in the same room, and the nearest time in a few other
-// rooms. They're in order of how far the booking moves, and none starts before `earliest`.
+// rooms. They're in order of how far the booking moves, and none needs resetting before
+// `earliest`.
 pub fn nearest(
   building: Building,
   day: [Booking],
@@ -125,13 +151,13 @@ pub fn nearest(
 ) -> List<Booking> {
   claim every offer in result { is_alternative(building, day, wanted, offer) }
   claim every offer in result { offer.slot.start >= earliest }
-  claim every offer in result { reset_start(building, including(day, offer), offer) >= earliest }
+  claim every offer in result { is_in_time(building, day, offer, earliest) }
 
   // If it fits anywhere, there's an offer, and nowhere that it fits is nearer than the first.
   claim every slot: Slot {
     if building.rooms().has(slot.room)
         and slot.start >= earliest
-        and fits(building, day, wanted, slot) {
+        and fits(building, day, wanted, earliest, slot) {
       result.first() is some(best) and shift(best.slot, wanted) <= shift(slot, wanted)
     }
   }
@@ -139,12 +165,15 @@ pub fn nearest(
   (home, start) = (wanted.slot.room, wanted.slot.start)
   starts = starts_nearest_first(start, earliest)
   other_rooms = building.rooms().filter(room => room != home)
-  var offers = other_rooms.filter_map(room => first_fit(building, day, wanted, room, starts))
+  var offers =
+    other_rooms.filter_map(room => first_fit(building, day, wanted, earliest, room, starts))
   offers.sort_by(offer => rank(building, wanted, offer))
 
   // The nearest of them is now first, so it isn't among those that are dropped.
   prove every slot: Slot {
-    if other_rooms.has(slot.room) and slot.start >= earliest and fits(building, day, wanted, slot) {
+    if other_rooms.has(slot.room)
+        and slot.start >= earliest
+        and fits(building, day, wanted, earliest, slot) {
       offers.size > 0 and shift(offers[0].slot, wanted) <= shift(slot, wanted)
     }
   }
@@ -152,18 +181,22 @@ pub fn nearest(
   offers.truncate(max_other_rooms)
 
   for side in [starts.filter(it => it < start), starts.filter(it => it >= start)] {
-    if first_fit(building, day, wanted, home, side) is some(offer) { offers.push(offer) }
+    if first_fit(building, day, wanted, earliest, home, side) is some(offer) { offers.push(offer) }
   }
 
   // Wherever it fits, in another room or in its own, some offer is as near.
   prove every slot: Slot {
-    if other_rooms.has(slot.room) and slot.start >= earliest and fits(building, day, wanted, slot) {
+    if other_rooms.has(slot.room)
+        and slot.start >= earliest
+        and fits(building, day, wanted, earliest, slot) {
       has_one_as_near(offers, wanted, slot)
     }
   }
 
   prove every slot: Slot {
-    if slot.room == home and slot.start >= earliest and fits(building, day, wanted, slot) {
+    if slot.room == home
+        and slot.start >= earliest
+        and fits(building, day, wanted, earliest, slot) {
       has_one_as_near(offers, wanted, slot)
     }
   }

@@ -74,13 +74,20 @@ test "later days are searched for two weeks, and no further" {
 
 type TimeNow = Int where 0 <= it < 24 * 60
 
-// The starts in this room that the model can run, from the earliest to the latest.
-fn free_starts(building: Building, day: [Booking], wanted: Booking, room: Room) -> List<Int> {
+// The starts in this room that the model can run with no resetting before `earliest`, in order.
+fn free_starts(
+  building: Building,
+  day: [Booking],
+  wanted: Booking,
+  room: Room,
+  earliest: Int,
+) -> List<Int> {
   (others, length) = (day.filter(it => it.id != wanted.id), wanted.slot.length())
   var starts = List<Int>()
   for start in 420..=1260 - length by 5 {
     tried = Booking { ..wanted, slot: Slot { room, start, end: start + length } }
-    if walk_through(building, others + [tried]) is not none { starts.push(start) }
+    resets = walk_through(building, others + [tried]) else continue
+    if start - resets[tried.id] >= earliest { starts.push(start) }
   }
 
   starts
@@ -101,7 +108,7 @@ test "the offers are the nearest on each side in the same room, and the best thr
 
   var chosen = List<(Int, Int)>(), passed_over = List<(Int, Int)>()
   for room in every_room(building) {
-    free = free_starts(building, day, wanted, room).filter(it => it >= earliest)
+    free = free_starts(building, day, wanted, room, earliest)
     offered: List<Int> = offers.filter(it => it.room == room).map(it => it.start)
     if room == home {
       sides: List<Int?> = [free.last_where(it => it < start), free.first_where(it => it >= start)]

@@ -22,13 +22,9 @@ pub view Alternatives(wanted: Booking, on.pick: (Date, Slot)) {
   }
 }
 
-// Times that have passed aren't offered, unless the booking is itself in the past.
+// An offer's resetting has to be still to come, unless the booking is itself over.
 pub fn earliest_offer(wanted: Booking) -> Int {
-  if calendar.minute_now is some(now) and now < wanted.slot.end {
-    min(now, wanted.slot.start)
-  } else {
-    booking.opening
-  }
+  if calendar.minute_now is some(now) and now < wanted.slot.end { now } else { booking.opening }
 }
 
 pub view Offers(wanted: Booking, offers: [Booking], on.pick: Booking) {
