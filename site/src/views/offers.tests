@@ -1,5 +1,5 @@
 import test_tabs { css, open_tab }
-import ../rules/helpers { meeting }
+import ../rules/helpers { meeting, tight_day }
 import ../rules/sample { great_hall }
 import ./steps { blocks, book, open_with, propose }
 
@@ -81,4 +81,16 @@ test "when nothing can be offered, the form says why" {
   expect tab.is_visible("No room seats 131 in any layout.")
   tab.type("Head count", "")
   expect tab.is_visible("Give the head count to see the nearest alternatives.")
+}
+
+test "a booking that can't leave its day isn't told that the other days are full" {
+  tab = open_with(tight_day())
+  tab.click("Meeting 1, 09:00–10:00")
+  tab.type("Head count", "30")
+  tab.click("Microphones")
+  tab.type("Until", "20:00")
+  expect tab.texts(css(".no-offers")) == [
+    "There's none on this day, and it can't move to another. Without it, “Meeting 3” at 11:00 "
+      + "would need 25 minutes of resetting, but “Meeting 2” has Elm until 10:50.",
+  ]
 }
