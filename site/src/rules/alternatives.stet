@@ -233,8 +233,8 @@ pub fn on_a_later_day(diary: Diary, date: Date, wanted: Booking) -> (Date, Booki
     }
   }
 
-  // A booking that's free to leave its day is offered another, unless the next two weeks are full.
-  claim if result is none and every later: Date { diary.can_spare(wanted.id, later) } {
+  // The page says that the next two weeks are full only if they are.
+  claim if result is none {
     every days in 1..=14 { not has_offers(diary, date, days, wanted) }
   }
 
