@@ -3,7 +3,7 @@ import time { Date }
 import ./booking { Booking, Minute, Slot, closing, opening, step }
 import ./building { Building, Room }
 import ./day { find_fault, including, is_sound, is_suited }
-import ./diary { Diary }
+import ./diary { Diary, Refusal }
 import ./setup { reset_start }
 
 const max_other_rooms = 3
@@ -219,13 +219,16 @@ spec fn has_offers(diary: Diary, date: Date, days: Int, wanted: Booking) -> Bool
   later.weekday() <= 5 and not nearest(diary.building, diary.on(later), wanted).is_empty()
 }
 
+// A saved booking is `stuck` on its own day if the next one relies on its setup.
+pub type LaterDay = offered(date: Date, offer: Booking) | stuck(Refusal) | all_full
+
 // For when `date` is full: the best offer on the next weekday that has one.
-pub fn on_a_later_day(diary: Diary, date: Date, wanted: Booking) -> (Date, Booking)? {
-  claim if result is some((later, offer)) {
+pub fn on_a_later_day(diary: Diary, date: Date, wanted: Booking) -> LaterDay {
+  claim if result is :offered(later, offer) {
     is_alternative(diary.building, diary.on(later), wanted, offer)
   }
 
-  claim if result is some((later, offer)) {
+  claim if result is :offered(later, offer) {
     diary.can_take(later, offer) and any days in 1..=14 {
       date.plus_days(days) == later
         and has_offers(diary, date, days, wanted)
@@ -233,19 +236,22 @@ pub fn on_a_later_day(diary: Diary, date: Date, wanted: Booking) -> (Date, Booki
     }
   }
 
-  // The page says that the next two weeks are full only if they are.
-  claim if result is none {
+  // Whichever reason the page gives for offering no day, it's the true one.
+  claim if result is :stuck(_) {
+    any later: Date { not diary.can_spare(wanted.id, later) }
+  }
+
+  claim if result is :all_full {
     every days in 1..=14 { not has_offers(diary, date, days, wanted) }
   }
 
   for days in 1..=days_searched {
-    later = try date.plus_days(days)
+    later = date.plus_days(days) else continue
     if later.weekday() > 5 { continue }
     offer = nearest(diary.building, diary.on(later), wanted).first() else continue
-
-    // A saved booking may not be able to leave its own day, if the next one relies on its setup.
-    return if diary.refusal_of(later, offer) is none { (later, offer) } else { none }
+    if diary.refusal_of(later, offer) is some(refusal) { return :stuck(refusal) }
+    return :offered(later, offer)
   }
 
-  none
+  :all_full
 }

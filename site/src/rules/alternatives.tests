@@ -44,13 +44,14 @@ test "when Friday is full, Monday is offered" {
   diary.book(friday, meeting(1, oak, 700, 2100, :theatre))
   wanted = meeting(2, great_hall, 1200, 1300, :theatre, people: 120)
   expect nearest(offices(), diary.on(friday), wanted).is_empty()
-  expect on_a_later_day(diary, friday, wanted) == (Date { year: 2027, month: 3, day: 8 }, wanted)
+  expect on_a_later_day(diary, friday, wanted)
+    == :offered(Date { year: 2027, month: 3, day: 8 }, wanted)
 }
 
 test "a booking that can't leave its day isn't offered another" {
   var diary = Diary(offices())
   diary.set_day(monday, tight_day())
-  expect on_a_later_day(diary, monday, tight_day()[0]) is none
+  expect on_a_later_day(diary, monday, tight_day()[0]) is :stuck(_)
 }
 
 // The day of March that's offered for Monday the 1st, when the hall is taken until `last_full`.
@@ -61,7 +62,7 @@ fn day_offered(last_full: Int) -> Int? {
   }
 
   wanted = meeting(99, great_hall, 1200, 1300, :theatre, people: 120)
-  (date, _) = try on_a_later_day(diary, monday, wanted)
+  :offered(date, _) = on_a_later_day(diary, monday, wanted) else return none
   date.day
 }
 

@@ -99,6 +99,10 @@ pub fn explain_no_offers(building: Building, wanted: Booking) -> Text {
   "{which} seats {wanted.people} as {in_sentence(wanted.layout)}. Try {others}."
 }
 
+pub fn explain_stuck(building: Building, refusal: Refusal) -> Text {
+  "There's none on this day, and it can't move to another. Without it, {explain(building, refusal)}"
+}
+
 // A sentence for each booking whose resetting time differs between two versions of a day.
 pub fn describe_new_setups(before: [Entry], after: [Entry]) -> List<Text> {
   after.filter_map(entry => {

@@ -14,11 +14,15 @@ pub view Alternatives(wanted: Booking, on.pick: (Date, Slot)) {
   <h3>"Nearest alternatives"</h3>
   if not @offers.is_empty() {
     <Offers wanted={wanted} offers={@offers} on.pick={on.pick((calendar.date, value.slot))}/>
-  } else if alternatives.on_a_later_day(saved.diary, calendar.date, wanted) is some((date, offer)) {
-    day = "{locale.date(date, :short_weekday)} {locale.date(date, :month_and_day)}"
-    <Offer offer={offer} change={day} on.pick={on.pick((date, offer.slot))}/>
   } else {
-    <p class="no-offers">{wording.explain_no_offers(saved.building, wanted)}</p>
+    match alternatives.on_a_later_day(saved.diary, calendar.date, wanted) {
+      :offered(date, offer) => {
+        day = "{locale.date(date, :short_weekday)} {locale.date(date, :month_and_day)}"
+        <Offer offer={offer} change={day} on.pick={on.pick((date, offer.slot))}/>
+      }
+      :stuck(refusal) => <p class="no-offers">{wording.explain_stuck(saved.building, refusal)}</p>
+      :all_full => <p class="no-offers">{wording.explain_no_offers(saved.building, wanted)}</p>
+    }
   }
 }
 
