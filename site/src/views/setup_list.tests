@@ -2,7 +2,7 @@ import test_tabs { BrowserTab, css, open_tab }
 import ../rules/booking { Booking, Slot }
 import ../rules/building { Room }
 import ../rules/helpers { long_hall, meeting }
-import ../rules/sample { fern, ivy, library, oak_and_elm }
+import ../rules/sample { fern, great_hall, ivy, library, oak_and_elm }
 import ./steps { open_in, open_with, propose }
 
 with test_tabs
@@ -47,6 +47,18 @@ test "a five-part hall's walls are each named, and it's put back after its last 
     "12:00 Morning Long Hall Close the Elm–Ash wall Close the Ash–Fern wall "
       + "Change Elm from boardroom to classroom Change Ivy from boardroom to U-shape Putting back",
   ]
+}
+
+test "the caretaker isn't sent to put a hall back just before another room's reset" {
+  tab = open_with([
+    meeting(1, great_hall, 1000, 1200, :cabaret),
+    meeting(2, fern, 1230, 1300, :cabaret),
+  ])
+  tab.click("Setup list")
+
+  // Putting the Great Hall back takes 70 minutes, and Fern's reset is from 12:10 to 12:30.
+  expect tab.texts(css(".setup-list tbody b")).join(" ")
+    == "08:45 Great Hall 12:10 Fern 12:30 Great Hall 13:00 Garden Suite"
 }
 
 test "removing a booking changes the jobs for the one after it" {
