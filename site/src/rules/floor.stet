@@ -1,5 +1,5 @@
 // How a hall stands at one minute of the day. A reset counts as done from the moment it starts.
-import ./booking { closing }
+import ./booking { closing, opening }
 import ./building { Hall, Room }
 import ./furniture { Layout }
 import ./schedule { Entry }
@@ -42,6 +42,22 @@ spec fn Space.needs(self, hall: Hall, job: Job) -> Bool {
       and from != to
       and hall.parts.get(part)?.usual == to
   }
+}
+
+// Nobody is still to use the hall, and the caretaker has no room left to get ready.
+spec fn may_put_back(hall: Hall, day: [Entry], minute: Int) -> Bool {
+  minute >= opening and every entry in day {
+    slot = entry.booking.slot
+    slot.start <= minute and (slot.room.hall != hall.id or slot.end <= minute)
+  }
+}
+
+// When putting the hall back begins.
+pub fn closing_start(hall: Hall, day: [Entry]) -> Int {
+  claim may_put_back(hall, day, result) and not may_put_back(hall, day, result - 1)
+
+  slots = day.map(it => it.booking.slot)
+  slots.filter(it => it.room.hall == hall.id).map(it => it.end).max() else opening
 }
 
 // What's needed after the last booking, for the hall to start the next day as usual.

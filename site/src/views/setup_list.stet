@@ -54,10 +54,9 @@ fn closing_lines() -> List<Line> {
   saved.building.halls.filter_map(hall => {
     jobs = floor.closing_jobs(hall, saved.entries)
     if jobs.is_empty() { return none }
-    last_end = try saved.day.filter(it => it.slot.room.hall == hall.id).map(it => it.slot.end).max()
     some(Line {
       id: "hall-{hall.id}",
-      start: clock(last_end),
+      start: clock(floor.closing_start(hall, saved.entries)),
       ready: "Morning",
       room: hall.name,
       purpose: "Putting back",
