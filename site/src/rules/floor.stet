@@ -57,7 +57,7 @@ pub fn closing_start(hall: Hall, day: [Entry]) -> Int {
   claim may_put_back(hall, day, result) and not may_put_back(hall, day, result - 1)
 
   slots = day.map(it => it.booking.slot)
-  slots.filter(it => it.room.hall == hall.id).map(it => it.end).max() else opening
+  slots.map(it => if it.room.hall == hall.id { it.end } else { it.start }).max() else opening
 }
 
 // What's needed after the last booking, for the hall to start the next day as usual.
