@@ -87,6 +87,13 @@ test "a half-filled form isn't lost to a click on another booking" {
   expect tab.value("Title") == "Interviews" and tab.value("Head count") == "4"
 }
 
+test "a half-filled form isn't lost to a reload without a question" {
+  tab = open_tab("/")
+  propose(tab, "Retro", "Library", "10:00", "11:00", 2, "Boardroom")
+  tab.reload()
+  expect tab.browser_messages() == ["Leave site?"]
+}
+
 test "its date moves a booking, but turning the page doesn't" {
   tab = open_tab("/")
   tab.click("Interviews, 14:00–16:30")

@@ -50,6 +50,19 @@ test "a new hall gets its rows, once the form's mistakes are mended" {
     == ["Loft up to 11", "East up to 6", "West up to 5"]
 }
 
+test "a half-filled hall isn't lost to Escape" {
+  tab = open_tab("/")
+  tab.click(role(:tab, "Rooms"))
+  tab.click("Add a room")
+  tab.type("Name", "Loft")
+  tab.press("escape")
+  tab.click("Keep editing")
+  expect tab.value("Name") == "Loft"
+  tab.press("escape")
+  tab.click("Discard")
+  expect tab.count(css(".hall-form")) == 0
+}
+
 test "rooms can't be changed from under their bookings" {
   tab = open_tab("/")
   tab.click(role(:tab, "Rooms"))
