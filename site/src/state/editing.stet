@@ -1,12 +1,12 @@
 // The booking whose form is open. It's tried out on the day that's showing, and nothing is saved
 // until the form is sent.
 import time { Date }
-import widgets/dialog
 import ../rules/booking { Booking, Slot }
 import ../rules/draft { Draft }
 import ../rules/wording
 import ./calendar
 import ./saved
+import ./unsaved
 
 pub var draft: Draft? = none
 
@@ -28,12 +28,13 @@ pub live has_changes = match (@draft, @original) {
   (some(it), some(kept)) => kept != (calendar.date, it.booking())
 }
 
-pub fn new_draft(slot: Slot) -> Draft { Draft(saved.building, saved.day, saved.new_id(), slot) }
+task keep_changes {
+  run while @has_changes
 
-fn may_discard() -> Bool {
-  question = "Discard the booking details that you haven't saved?"
-  await dialog.confirm(question, accept: "Discard", decline: "Keep editing")
+  await unsaved.hold_page()
 }
+
+pub fn new_draft(slot: Slot) -> Draft { Draft(saved.building, saved.day, saved.new_id(), slot) }
 
 pub action open(next: Draft) {
   skip if running
@@ -44,7 +45,7 @@ pub action open(next: Draft) {
     return
   }
 
-  if @has_changes and not await may_discard() { return }
+  if @has_changes and not await unsaved.may_discard() { return }
   @draft = next
   Window.focus("booking-title")
 }
@@ -64,7 +65,7 @@ pub fn close() { @draft = none }
 pub action abandon() {
   skip if running
 
-  if not @has_changes or await may_discard() { close() }
+  if not @has_changes or await unsaved.may_discard() { close() }
 }
 
 // Closes the form of a saved booking that was only being looked at.

@@ -3,13 +3,14 @@ import storage
 import extra/undo
 import widgets/toasts
 import ../rules/booking { Booking }
+import ../rules/building { Hall }
 import ../rules/day { including, without }
 import ../rules/diary { Diary, Refusal }
 import ../rules/sample
 import ../rules/schedule
 import ../rules/wording
 import ./calendar
-import ../rules/building { Hall }
+import ./unsaved
 
 var history = undo.History<Diary>.new(max_steps: 50)
 
@@ -25,6 +26,13 @@ pub live is_sample = @store.found is none
 pub live is_unreadable = @store.is_unreadable
 pub live can_undo = @history.can_undo()
 pub live can_redo = @history.can_redo()
+
+// A change that the browser had no room for lasts only as long as the page.
+task keep_failed_save {
+  run while @store.has_failed
+
+  await unsaved.hold_page()
+}
 
 // Ids are random, so that two tabs don't give out the same one.
 pub fn new_id() -> Int { Random.below(1 << 50) }

@@ -8,12 +8,27 @@ import ../rules/furniture { Layout }
 import ../rules/hall_draft { HallDraft, PartDraft }
 import ../rules/wording
 import ../state/saved
+import ../state/unsaved
 import ./fields { EquipmentField }
 
 pub view HallForm(initial: HallDraft, on.close) {
   var draft = initial
   var problem: Text? = none
   live is_new = saved.building.hall(initial.id) is none
+  live has_changes = @draft != initial
+
+  task keep_changes {
+    run while @has_changes
+
+    await unsaved.hold_page()
+  }
+
+  // Escape asks first, as it does in a booking's form.
+  action abandon() {
+    skip if running
+
+    if not @has_changes or await unsaved.may_discard() { await on.close() }
+  }
 
   fn refuse(wanted: Building, refusal: Refusal) {
     @problem = wording.explain_kept_rooms(wanted, refusal, locale.date(refusal.date))
@@ -37,7 +52,7 @@ pub view HallForm(initial: HallDraft, on.close) {
     on.close()
   }
 
-  <dialog.AlertDialog class="hall-form" aria-labelledby="hall-heading" on.close={on.close()}>
+  <dialog.AlertDialog class="hall-form" aria-labelledby="hall-heading" on.close={abandon()}>
     <form class="compact" on.submit={save()}>
       <h2 id="hall-heading">
         if @is_new { "A new room" } else { "{initial.name}" }
