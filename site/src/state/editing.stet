@@ -10,6 +10,9 @@ import ./unsaved
 
 pub var draft: Draft? = none
 
+// What `original` was when the form was opened.
+var opened_from: (Date, Booking)? = none
+
 pub live proposed: Booking? = @draft.map(it => it.booking())
 
 pub live refusal = if @proposed is some(it) {
@@ -45,8 +48,10 @@ pub action open(next: Draft) {
     return
   }
 
+  kept = copy saved.diary.find(next.id)
   if @has_changes and not await unsaved.may_discard() { return }
   @draft = next
+  @opened_from = kept
   Window.focus("booking-title")
 }
 
@@ -79,9 +84,15 @@ pub fn show_day(date: Date) {
   calendar.show(date)
 }
 
-pub fn save() {
+pub action save() {
+  skip if running
+
   if @draft?.people is none { return }
   booking = copy (@proposed else return)
+  if @original != @opened_from and @original is some((_, newer)) {
+    if not await unsaved.may_replace(copy newer.title) { return }
+  }
+
   if saved.book(booking) { close() }
 }
 

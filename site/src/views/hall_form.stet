@@ -34,14 +34,20 @@ pub view HallForm(initial: HallDraft, on.close) {
     @problem = wording.explain_kept_rooms(wanted, refusal, locale.date(refusal.date))
   }
 
-  fn save() {
+  action save() {
+    skip if running
+
+    if saved.building.hall(initial.id) is some(newer) and HallDraft.from(newer) != initial {
+      if not await unsaved.may_replace(initial.name) { return }
+    }
+
     hall = @draft.finish(saved.building) catch mistake {
       @problem = mistake.message
       return
     }
 
     saved.put_hall(hall) catch refusal { return refuse(saved.building.including(hall), refusal) }
-    on.close()
+    await on.close()
   }
 
   fn remove() {
