@@ -1,4 +1,6 @@
 import test_tabs { BrowserTab, css, open_blank_tab, open_tab }
+import ../rules/helpers { tuesday }
+import ../rules/sample
 import ./steps { blocks }
 
 with test_tabs
@@ -68,9 +70,24 @@ test "on another day, clearing the past or that day still leaves today" {
   expect tab.count(css(".block")) == 7
 }
 
-test "the page says so if what was saved can't be read" {
+fn open_saved(text: Str) -> BrowserTab {
   tab = open_blank_tab()
-  tab.store(:local, "diary", "nonsense")
+  tab.store(:local, "diary", text)
   tab.visit("/")
+  tab
+}
+
+fn my_diary() -> Text {
+  json.encode(sample.busy_day(tuesday)).replace("Interviews", "Auditions")
+}
+
+test "the page says so if what was saved can't be read" {
+  tab = open_saved("nonsense")
   expect tab.has_text(css(".alert"), "couldn't be read")
+}
+
+test "the backup of a diary that can't be read isn't the sample day" {
+  tab = open_saved(my_diary().replace(`"end":630`, `"end":700`))
+  choose(tab, "Download a backup")
+  expect tab.downloads()[0].text().contains("Auditions")
 }
