@@ -1,7 +1,7 @@
 import test_tabs { BrowserTab, css, open_blank_tab, open_tab }
 import ../rules/helpers { tuesday }
 import ../rules/sample
-import ./steps { blocks }
+import ./steps { blocks, book }
 
 with test_tabs
 
@@ -90,4 +90,22 @@ test "the backup of a diary that can't be read isn't the sample day" {
   tab = open_saved(my_diary().replace(`"end":630`, `"end":700`))
   choose(tab, "Download a backup")
   expect tab.downloads()[0].text().contains("Auditions")
+}
+
+test "a backup has just what's saved, whatever state that's in" {
+  set_time_limit(120s)
+  sound = my_diary()
+  texts: List<Text> = [sound, sound.first_bytes(900), sound.replace("cabaret", "banquet"), "[]"]
+  text = each(texts)
+  tab = open_saved(text)
+  choose(tab, "Download a backup")
+  expect tab.downloads()[0].text() == text
+}
+
+test "a backup has a change that the browser had no room for" {
+  tab = open_saved(my_diary())
+  tab.set_storage_full(true)
+  book(tab, "Chess", "Library", "10:00", "11:00", 2, "Boardroom")
+  choose(tab, "Download a backup")
+  expect ["Auditions", "Chess"].all(title => tab.downloads()[0].text().contains(title))
 }
