@@ -22,7 +22,8 @@ view Page() {
     if saved.is_unreadable {
       <p class="alert warning" role="alert">
         "The saved bookings couldn't be read, so this is the sample day. "
-        "If you have a backup, restore it from the ⋯ menu."
+        "Before you change anything, download a backup from the ⋯ menu, which keeps them as they are. "
+        "If you have an earlier backup, you can then restore that."
       </p>
     }
     <main class.screen-only={commands.screen != :setup_list}>

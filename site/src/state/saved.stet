@@ -1,4 +1,5 @@
 // The diary, which is saved in the browser, and every change that's made to it.
+import json
 import storage
 import extra/undo
 import widgets/toasts
@@ -12,11 +13,13 @@ import ../rules/wording
 import ./calendar
 import ./unsaved
 
+const storage_key = "diary"
+
 var history = undo.History<Diary>.new(max_steps: 50)
 
 // Undo brings back a whole diary, so after another tab's change it would erase that tab's work.
 live store =
-  storage.slot("diary", sample.busy_day(calendar.today), on.outside_change: @history.clear())
+  storage.slot(storage_key, sample.busy_day(calendar.today), on.outside_change: @history.clear())
 
 pub live diary = @store.value
 pub live building = @diary.building
@@ -104,6 +107,12 @@ pub fn clear_day() {
 pub fn clear_past() {
   today = calendar.today
   _ = attempt("Cleared the days before today. Undo brings them back.", it => it.clear_before(today))
+}
+
+// A diary that can't be read is given as it was saved, so that someone can mend it.
+pub fn backup_text() -> Text {
+  if @is_unreadable and Storage.get(:local, storage_key) is some(text) { return text }
+  json.encode(@diary)
 }
 
 pub fn restore(backup: Diary) {

@@ -1,7 +1,6 @@
 // Clearing bookings, and keeping a copy of them outside the browser.
 import browser
 import icons { Icon }
-import json
 import uploads
 import widgets/menus
 import widgets/toasts
@@ -11,7 +10,7 @@ import ../state/editing
 import ../state/saved
 
 fn download() {
-  Files.download(File([json.encode(saved.diary)], "folding-walls-{calendar.today}.json"))
+  Files.download(File([saved.backup_text()], "folding-walls-{calendar.today}.json"))
   menus.close_popover()
 }
 
