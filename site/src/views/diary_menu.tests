@@ -110,3 +110,8 @@ test "a backup has a change that the browser had no room for" {
   choose(tab, "Download a backup")
   expect ["Auditions", "Chess"].all(title => tab.downloads()[0].text().contains(title))
 }
+
+test "a saved diary that gives two bookings one id isn't taken for a sound one" {
+  tab = open_saved(my_diary().replace(`"id":9`, `"id":8`))
+  expect tab.has_text(css(".alert"), "couldn't be read")
+}
