@@ -109,6 +109,24 @@ pub fn Diary.move_to(edit self, date: Date, booking: Booking) {
   self = changed
 }
 
+// Removes one booking and saves another as one change, since neither may fit without the other.
+pub fn Diary.replace(edit self, date: Date, id: Int, booking: Booking) {
+  claim if fails { identical(self, old self) }
+  claim identical(@building, old @building)
+  claim if succeeds {
+    @on(date)
+      == (old self).on(date).filter(it => it.id != id).filter(it => it.id != booking.id) + [booking]
+  }
+
+  claim if succeeds {
+    every day: Date {
+      day == date or @on(day) == (old self).on(day).filter(other => other.id != booking.id)
+    }
+  }
+
+  @set_day(date, including(without(@on(date), id), booking))
+}
+
 // Why `move_to` would fail, or none if it wouldn't.
 pub fn Diary.refusal_of(self, date: Date, booking: Booking) -> Refusal? {
   claim (result is none) == @can_take(date, booking)

@@ -91,6 +91,15 @@ test "a booking that moves to another day leaves the first" {
   expect diary.on(monday).is_empty() and diary.on(tuesday) == [talk]
 }
 
+// Another tab may have moved it a moment before.
+test "a booking that takes a removed one's place leaves any other day" {
+  (talk, quiz) = (meeting(1, oak, 900, 1000, :theatre), meeting(2, oak, 900, 1000, :theatre))
+  var diary = diary_of([talk])
+  diary.book(tuesday, quiz)
+  diary.replace(monday, talk.id, quiz)
+  expect diary.on(monday) == [quiz] and diary.on(tuesday).is_empty()
+}
+
 // The form goes by the refusal's date, and offers nothing to a booking that can't leave.
 test "if a booking can neither leave nor arrive, the refusal is for the day that it would leave" {
   var diary = diary_of(tight_day())

@@ -5,7 +5,6 @@ import extra/undo
 import widgets/toasts
 import ../rules/booking { Booking }
 import ../rules/building { Hall }
-import ../rules/day { including, without }
 import ../rules/diary { Diary, Refusal }
 import ../rules/sample
 import ../rules/schedule
@@ -72,7 +71,7 @@ pub fn remove(booking: Booking, remedy: Booking?) -> Bool {
   date = calendar.date
   attempt("Removed “{booking.title}”.", it => match remedy {
     none => it.remove(date, booking.id)
-    some(other) => it.set_day(date, including(without(it.on(date), booking.id), other))
+    some(other) => it.replace(date, booking.id, other)
   })
 }
 

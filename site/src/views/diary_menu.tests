@@ -1,6 +1,6 @@
 import json
 import test_tabs { BrowserTab, css, open_blank_tab, open_tab }
-import ../rules/helpers { tuesday }
+import ../rules/helpers { meeting, monday, tuesday }
 import ../rules/sample
 import ./steps { blocks, book }
 
@@ -114,4 +114,21 @@ test "a backup has a change that the browser had no room for" {
 test "a saved diary that gives two bookings one id isn't taken for a sound one" {
   tab = open_saved(my_diary().replace(`"id":9`, `"id":8`))
   expect tab.has_text(css(".alert"), "couldn't be read")
+}
+
+test "wherever an id is repeated, it's refused both in the storage and in a backup" {
+  set_time_limit(120s)
+  var two_days = sample.busy_day(tuesday)
+  two_days.book(monday, meeting(10, sample.library, 900, 1000, :boardroom))
+
+  // These repeat a hall's id, a booking's on its own day, and a booking's on another day.
+  text = each(
+    json.encode(Diary(sample.offices())).replace(`"id":3`, `"id":2`),
+    json.encode(two_days).replace(`"id":9`, `"id":8`),
+    json.encode(two_days).replace(`"id":10`, `"id":8`),
+  )
+  tab = open_saved(text)
+  expect tab.has_text(css(".alert"), "couldn't be read")
+  upload(tab, text)
+  expect tab.is_visible("That file isn't a sound backup, so nothing was changed.")
 }
