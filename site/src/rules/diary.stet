@@ -124,7 +124,12 @@ pub fn Diary.replace(edit self, date: Date, id: Int, booking: Booking) {
     }
   }
 
-  @set_day(date, including(without(@on(date), id), booking))
+  var changed = self
+  changed.set_day(date, including(without(@on(date), id), booking))
+
+  // Another tab may just have put it on another day.
+  changed.move_to(date, booking)
+  self = changed
 }
 
 // Why `move_to` would fail, or none if it wouldn't.
@@ -176,8 +181,8 @@ pub fn Diary.clear_before(edit self, first_kept: Date) {
   @days.retain((date, _) => date >= first_kept)
 }
 
-// Reading a Diary checks its rules. A file that was changed by hand might also repeat an id.
-pub fn Diary.from_backup(text: Str) -> Diary? {
+// Reading a Diary checks its rules. Text that was changed by hand might also repeat an id.
+pub fn Diary.from_saved(text: Str) -> Diary? {
   found = try json.try_decode<Diary>(text)
   hall_ids = found.building.halls.map(hall => hall.id)
   booking_ids = found.days.values().flat_map(bookings => bookings.map(booking => booking.id))

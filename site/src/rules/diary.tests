@@ -120,10 +120,10 @@ test "the backup of any building and day is restored as it was" (
   requests: [Request; 12],
 ) {
   diary = site.diary_after(requests)
-  expect Diary.from_backup(json.encode(diary)) == diary
+  expect Diary.from_saved(json.encode(diary)) == diary
 }
 
 test "a backup can't give two halls the same id" {
   backup = json.encode(Diary(offices()))
-  expect Diary.from_backup(backup.replace(`"id":3`, `"id":2`)) is none
+  expect Diary.from_saved(backup.replace(`"id":3`, `"id":2`)) is none
 }

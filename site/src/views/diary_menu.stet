@@ -22,7 +22,7 @@ fn tidy_away() {
 action restore(file: File) {
   queue if running
 
-  if await Files.read_text(file) is some(text) and Diary.from_backup(text) is some(backup) {
+  if await Files.read_text(file) is some(text) and Diary.from_saved(text) is some(backup) {
     tidy_away()
     saved.restore(backup)
   } else {

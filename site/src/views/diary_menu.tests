@@ -34,7 +34,7 @@ test "a file that would double-book a hall is refused" {
   upload(tab, good.replace(`"end":630`, `"end":700`))
   expect tab.is_visible("That file isn't a sound backup, so nothing was changed.")
   expect tab.count(css(".block")) == 0
-  expect Diary.from_backup(good.replace(`"id":9`, `"id":8`)) is none
+  expect Diary.from_saved(good.replace(`"id":9`, `"id":8`)) is none
 }
 
 test "clearing past days leaves today" {
