@@ -86,3 +86,11 @@ test "a printout from either screen has every saved booking of a long day, and n
     tab.set_printing(false)
   }
 }
+
+test "a long word in a title doesn't push the list off the paper" {
+  title = "meet/" + "0123456789".repeat(7)
+  tab = open_with([Booking { ..meeting(1, fern, 1000, 1100, :cabaret), title }])
+  tab.resize(718, 1000)
+  tab.set_printing(true)
+  expect not tab.overflows_horizontally(css("html"))
+}
