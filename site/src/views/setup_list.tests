@@ -94,3 +94,17 @@ test "a long word in a title doesn't push the list off the paper" {
   tab.set_printing(true)
   expect not tab.overflows_horizontally(css("html"))
 }
+
+test "the list fits the paper when all that's typed is one word, as long as the forms allow" {
+  var building = long_hall()
+  building.halls[0].name = "H".repeat(40)
+  for edit part in building.halls[0].parts { part.name = part.name.pad_end(40, fill: 'W') }
+  tab = open_in(building, [
+    Booking { ..meeting(1, oak_and_elm, 1000, 1100, :cabaret), title: "W".repeat(80) },
+  ])
+  tab.click(each("Board", "Setup list"))
+  tab.resize(718, 1000)
+  tab.set_printing(true)
+  expect not tab.overflows_horizontally(css("html"))
+  expect tab.bounding_boxes(css(".setup-list li")).all(job => job.width > 180.0)
+}
