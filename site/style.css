@@ -88,7 +88,9 @@
 @media print {
   .top-bar, .screen-only { display: none }
   html, body { background: white }
+  .setup-list .data-table { margin-inline: 0; padding-inline: 0 }
   .setup-list td { min-width: 0; padding-block: 0.3rem; font-size: 9pt }
+  .setup-list td.wrap { overflow-wrap: anywhere }
   .setup-list td small { font-size: 8pt }
   .app { padding: 0 }
   .setup-list tr { break-inside: avoid }
