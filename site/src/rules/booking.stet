@@ -2,7 +2,7 @@
 import ./building { Room }
 import ./furniture { Equipment, Layout }
 
-// Times are in minutes since midnight. Nothing is booked or reset outside these hours.
+// Times are in minutes since midnight. Bookings and their resetting are within these hours.
 pub const opening = 7 * 60
 pub const closing = 21 * 60
 pub const step = 5
