@@ -17,8 +17,12 @@ const storage_key = "diary"
 var history = undo.History<Diary>.new(max_steps: 50)
 
 // Undo brings back a whole diary, so after another tab's change it would erase that tab's work.
-live store =
-  storage.slot(storage_key, sample.busy_day(calendar.today), from_text: Diary.from_saved, on.outside_change: @history.clear())
+live store = storage.slot(
+  storage_key,
+  sample.busy_day(calendar.today),
+  from_text: Diary.from_saved,
+  on.outside_change: @history.clear(),
+)
 
 pub live diary = @store.value
 pub live building = @diary.building
