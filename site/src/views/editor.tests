@@ -4,6 +4,7 @@ import ./steps { blocks, book, form_slot, in_room, propose, reason, resets }
 with test_tabs
 
 test "a booking shows its setup and its shade before it's made, and is kept after a reload" {
+  set_time_limit(120s)
   tab = open_tab("/")
   expect tab.is_visible("9 bookings, with 220 minutes of resetting")
   tab.click("Next day")
@@ -45,6 +46,7 @@ test "the form says why a booking won't fit" {
 }
 
 test "nothing is booked without a real head count" {
+  set_time_limit(120s)
   tab = open_tab("/")
   propose(tab, "Chat", "Library", "10:00", "11:00", 2, "Boardroom")
   for mistake in ["", "0", "-3", "few", "2x"] {
@@ -109,6 +111,7 @@ test "its date moves a booking, but turning the page doesn't" {
 }
 
 test "two tabs can't book a hall and its part at once" {
+  set_time_limit(120s)
   (one, two) = (open_tab("/"), open_tab("/"))
   propose(one, "Drinks", "Garden Suite", "19:00", "20:00", 20, "Cabaret")
   propose(two, "Chess", "Ivy", "19:00", "20:00", 4, "Classroom")

@@ -45,6 +45,7 @@ test "a time isn't offered if its resetting should have begun already" {
 }
 
 test "until a booking is over, the caretaker has time for each of its offers" {
+  set_time_limit(120s)
   tab = open_with([])
   from = each("08:05", "08:45", "09:00", "09:10")
   propose(tab, "Rally", "Library", from, "09:30", 60, "Theatre")

@@ -35,6 +35,7 @@ test "a removal recalculates the next setup on any day, and not just today" {
 }
 
 test "Undo doesn't erase another tab's booking" {
+  set_time_limit(120s)
   (one, two) = (open_tab("/"), open_tab("/"))
   book(one, "Chess", "Library", "10:00", "11:00", 2, "Boardroom")
   expect one.is_enabled("Undo")

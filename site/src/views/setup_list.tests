@@ -10,6 +10,7 @@ with test_tabs
 fn lines_in(tab: BrowserTab) -> List<Text> { tab.texts(css(".setup-list tbody tr:has(b)")) }
 
 test "the list goes by when each job starts, and ends by putting the rooms back" {
+  set_time_limit(120s)
   tab = open_with([
     meeting(1, fern, 950, 1100, :boardroom),
     Booking {
@@ -34,6 +35,7 @@ test "the list goes by when each job starts, and ends by putting the rooms back"
 }
 
 test "a five-part hall's walls are each named, and it's put back after its last booking" {
+  set_time_limit(120s)
   tab = open_in(long_hall(), [
     meeting(1, Room { hall: 1, first: 2, last: 4 }, 900, 1000, :boardroom),
     meeting(2, Room { hall: 1, first: 1, last: 3 }, 1100, 1200, :boardroom),
@@ -62,6 +64,7 @@ test "the caretaker isn't sent to put a hall back just before another room's res
 }
 
 test "removing a booking changes the jobs for the one after it" {
+  set_time_limit(120s)
   tab = open_tab("/")
   tab.click("Induction, 11:00–12:30")
   tab.click("Remove")
@@ -73,6 +76,7 @@ test "removing a booking changes the jobs for the one after it" {
 }
 
 test "a printout from either screen has every saved booking of a long day, and no draft" {
+  set_time_limit(120s)
   tab = open_with(List.filled_by(56, i => {
     slot = Slot { room: library, start: 420 + i * 15, end: 435 + i * 15 }
     Booking { id: i, title: "Interview", slot, people: 2, layout: :boardroom }

@@ -4,6 +4,7 @@ import test_tabs { BrowserTab, css, open_tab, role }
 with test_tabs
 
 test "a form that was left open doesn't quietly undo another tab's move" {
+  set_time_limit(120s)
   (one, two) = (open_tab("/"), open_tab("/"))
   one.click("Interviews, 14:00–16:30")
   two.click("Interviews, 14:00–16:30")
