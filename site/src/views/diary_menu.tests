@@ -132,3 +132,25 @@ test "wherever an id is repeated, it's refused both in the storage and in a back
   upload(tab, text)
   expect tab.is_visible("That file isn't a sound backup, so nothing was changed.")
 }
+
+// As the first version of the page wrote it, when an early setup was an ordinary booking.
+const first_version = `{"building":{"halls":[{"id":1,"name":"Great Hall","parts":[`
+  + `{"name":"Oak","seats":[["theatre",50],["classroom",24],["cabaret",30],["boardroom",16],`
+  + `["u_shape",14]],"equipment":["screen","microphones","video"],"usual":"theatre"},`
+  + `{"name":"Elm","seats":[["theatre",40],["classroom",18],["cabaret",24],["boardroom",14],`
+  + `["u_shape",12]],"equipment":["screen","whiteboard"],"usual":"classroom"}]}]},`
+  + `"days":{"2027-03-01":[`
+  + `{"id":2,"title":"Bingo","slot":{"room":{"hall":1,"first":1,"last":1},`
+  + `"start":540,"end":650},"people":6,"layout":"cabaret","equipment":[]},`
+  + `{"id":3,"title":"Lunch","slot":{"room":{"hall":1,"first":0,"last":1},`
+  + `"start":660,"end":720},"people":50,"layout":"cabaret","equipment":[]},`
+  + `{"id":1,"title":"Early setup for Lunch","slot":{"room":{"hall":1,"first":0,"last":0},`
+  + `"start":540,"end":545},"people":1,"layout":"cabaret","equipment":[]}]}}`
+
+test "the first version's diaries and backups open with all their bookings" {
+  is_backup = each(true, false)
+  tab = if is_backup { open_tab("/") } else { open_saved(first_version) }
+  if is_backup { upload(tab, first_version) }
+  expect tab.texts(css(".block"))
+    == ["Lunch 50 · Cabaret", "Early setup for Lunch 1 · Cabaret", "Bingo 6 · Cabaret"]
+}
