@@ -1,5 +1,5 @@
 import test_tabs { BrowserTab, css, open_tab }
-import ./steps { book }
+import ./steps { book, in_room }
 
 with test_tabs
 
@@ -21,4 +21,44 @@ test "the caretaker isn't sent to set out a room for one" {
   tab = tuesday_with_an_early_setup()
   tab.click("Setup list")
   expect tab.texts(css(".setup-list td:last-child small"))[1] == "Cabaret, setup only, until 09:05"
+}
+
+fn rename_lunch(tab: BrowserTab) {
+  tab.click("Lunch, 11:00–12:00")
+  tab.type("Title", "Banquet")
+  tab.click("Save")
+}
+
+type Since = nothing | reloaded | saved_again | renamed
+
+test "every screen shows an early setup as a setup, whatever has happened since" {
+  set_time_limit(120s)
+  tab = tuesday_with_an_early_setup()
+  since = each(Since.all)
+  match since {
+    :nothing => {}
+    :reloaded => {
+      tab.reload()
+      tab.click("Next day")
+    }
+    :saved_again => {
+      tab.press_in("Early setup for Lunch, 09:00–09:05", "enter")
+      expect not tab.is_visible("Head count") and tab.is_focused("Save")
+      tab.click("Save")
+    }
+    :renamed => rename_lunch(tab)
+  }
+
+  name = if since == :renamed { "Early setup for Banquet" } else { "Early setup for Lunch" }
+  expect tab.texts(in_room("Oak", ".block")) == ["{name} Setup · Cabaret"]
+  expect tab.is_visible("2 bookings, with 45 minutes of resetting")
+  for minute in ["530", "540"] {
+    tab.type("Time of the plan", minute)
+    expect tab.texts(css("figcaption div"))[0] == "Oak {name}"
+  }
+
+  // Only the six at bingo are drawn.
+  expect tab.count(css(".plan .taken")) == 6
+  tab.click("Setup list")
+  expect tab.texts(css(".setup-list td:last-child")).has("{name} Cabaret, setup only, until 09:05")
 }
