@@ -7,9 +7,10 @@ import ./booking { Booking, Slot, step }
 pub fn early_setup(removed: Booking, next: Booking) -> Booking {
   Booking {
     ..removed,
-    title: "Early setup for {next.title}",
+    title: "Early setup",
     slot: Slot { ..removed.slot, end: removed.slot.start + step },
     people: 1,
     equipment: [],
+    kind: :early_setup(next.id),
   }
 }

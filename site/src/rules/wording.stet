@@ -12,6 +12,12 @@ pub fn in_sentence(layout: Layout) -> Text {
   if layout == :u_shape { layout.label } else { unicode.lower(layout.label) }
 }
 
+// An early setup is named after its booking, for as long as that's on the same day.
+pub fn title_in(day: [Booking], booking: Booking) -> Text {
+  served = day.first_where(it => booking.is_for(it)) else return booking.title
+  "{booking.title} for {served.title}"
+}
+
 pub fn describe_job(building: Building, hall_id: Int, job: Job) -> Text {
   hall = building.hall(hall_id) else panic("only a hall that's there has jobs")
   parts = hall.parts
@@ -31,8 +37,8 @@ pub fn describe_tasks(building: Building, entry: Entry) -> List<Text> {
   tasks
 }
 
-pub fn describe_booking(building: Building, booking: Booking) -> Text {
-  "“{booking.title}” has {building.name(booking.slot.room)} {booking.slot.times()}."
+pub fn describe_booking(building: Building, day: [Booking], booking: Booking) -> Text {
+  "“{title_in(day, booking)}” has {building.name(booking.slot.room)} {booking.slot.times()}."
 }
 
 // `subject` is the id of the booking that the person is working on, if there is one.
@@ -41,16 +47,17 @@ pub fn explain(building: Building, refusal: Refusal, subject: Int? = none) -> Te
     :too_small(booking) => explain_seats(building, booking)
     :lacks(booking, item) =>
       "{building.name(booking.slot.room)} has no {unicode.lower(item.label)}."
-    :clash(one, two) => describe_booking(building, if one.id == subject { two } else { one })
+    :clash(one, two) => describe_booking(building, refusal.bookings, if one.id == subject { two } else { one })
     :rushed(booking, after) => {
       who = if booking.id == subject {
         "This"
       } else {
-        "“{booking.title}” at {clock(booking.slot.start)}"
+        "“{title_in(refusal.bookings, booking)}” at {clock(booking.slot.start)}"
       }
 
       needed = reset_minutes(building, refusal.bookings, booking)
-      "{who} would need {needed} minutes of resetting, but {explain_wait(building, after)}."
+      wait = explain_wait(building, refusal.bookings, after)
+      "{who} would need {needed} minutes of resetting, but {wait}."
     }
   }
 }
@@ -65,9 +72,9 @@ fn explain_seats(building: Building, booking: Booking) -> Text {
   }
 }
 
-fn explain_wait(building: Building, after: Booking?) -> Text {
+fn explain_wait(building: Building, day: [Booking], after: Booking?) -> Text {
   other = after else return "the building opens at {clock(opening)}"
-  "“{other.title}” has {building.name(other.slot.room)} until {clock(other.slot.end)}"
+  "“{title_in(day, other)}” has {building.name(other.slot.room)} until {clock(other.slot.end)}"
 }
 
 pub fn describe_shift(minutes: Int) -> Text {
@@ -105,11 +112,12 @@ pub fn explain_stuck(building: Building, refusal: Refusal) -> Text {
 
 // A sentence for each booking whose resetting time differs between two versions of a day.
 pub fn describe_new_setups(before: [Entry], after: [Entry]) -> List<Text> {
+  day = after.map(entry => entry.booking)
   after.filter_map(entry => {
     earlier = try before.first_where(it => it.booking == entry.booking)
     (was, now) = (earlier.reset_minutes(), entry.reset_minutes())
     if was == now { return none }
-    some("“{entry.booking.title}” now takes {now} min to reset, not {was}.")
+    some("“{title_in(day, entry.booking)}” now takes {now} min to reset, not {was}.")
   })
 }
 
@@ -117,7 +125,7 @@ pub fn describe_new_setups(before: [Entry], after: [Entry]) -> List<Text> {
 pub fn explain_kept_rooms(wanted: Building, refusal: Refusal, date: Str) -> Text {
   title = match refusal.fault {
     :too_small(booking) | :lacks(booking, _) | :clash(booking, _) | :rushed(booking, _) =>
-      booking.title
+      title_in(refusal.bookings, booking)
   }
 
   "“{title}” on {date} would no longer fit. {explain(wanted, refusal)} Move or remove it first."

@@ -43,6 +43,8 @@ task keep_failed_save {
 // Ids are random, so that two tabs don't give out the same one.
 pub fn new_id() -> Int { Random.below(1 << 50) }
 
+pub fn title_of(booking: Booking) -> Text { wording.title_in(@day, booking) }
+
 fn change(make_change: pure fn(edit Diary) fails Refusal) {
   before = @store.change(it => {
     unchanged = copy it
@@ -68,12 +70,12 @@ fn attempt(news: Str, make_change: pure fn(edit Diary) fails Refusal) -> Bool {
 
 pub fn book(booking: Booking) -> Bool {
   date = calendar.date
-  attempt(wording.describe_booking(@building, booking), it => it.move_to(date, booking))
+  attempt(wording.describe_booking(@building, @day, booking), it => it.move_to(date, booking))
 }
 
 pub fn remove(booking: Booking, remedy: Booking?) -> Bool {
   date = calendar.date
-  attempt("Removed “{booking.title}”.", it => match remedy {
+  attempt("Removed “{title_of(booking)}”.", it => match remedy {
     none => it.remove(date, booking.id)
     some(other) => it.replace(date, booking.id, other)
   })

@@ -90,6 +90,7 @@ b, small, .shade span { overflow: hidden; text-overflow: ellipsis; white-space: 
 }
 
 .reset + .block button { border-radius: 0 6px 6px 0 }
+.setup button { background: var(--card); border: 1px solid var(--solid); color: var(--ink) }
 .block b { font-weight: 600 }
 .block small { color: inherit; font-size: 0.68rem }
 

@@ -105,6 +105,8 @@ view Shaded(shade: Shade) {
 view Block(entry: Entry) {
   live booking = entry.booking
   live slot = @booking.slot
+  live title = saved.title_of(@booking)
+  live who = if @booking.is_setup() { "Setup" } else { "{@booking.people}" }
   live is_trial = preview.trial?.id == @booking.id
   live is_refused = @is_trial and preview.is_refused
 
@@ -116,7 +118,7 @@ view Block(entry: Entry) {
       start={entry.reset_start}
       end={@slot.start}
       data-layout={@booking.layout}
-      data-tip="Resetting for {@booking.title} from {clock(entry.reset_start)}"
+      data-tip="Resetting for {@title} from {clock(entry.reset_start)}"
       on.pointerdown={dragging.grab(Draft.from(@booking), :body, event)}
     >
       <span>"{entry.reset_minutes()}"</span>
@@ -124,6 +126,7 @@ view Block(entry: Entry) {
   }
   <Span
     class="block"
+    class.setup={@booking.is_setup()}
     class.trial={@is_trial}
     class.refused={@is_refused}
     start={@slot.start}
@@ -134,11 +137,11 @@ view Block(entry: Entry) {
       class="plain"
       on.click={editing.open(Draft.from(@booking))}
       on.pointerdown={dragging.grab(Draft.from(@booking), :body, event)}
-      aria-label="{@booking.title}, {@slot.times()}"
-      data-tip="{@booking.title}, {@slot.times()}"
+      aria-label="{@title}, {@slot.times()}"
+      data-tip="{@title}, {@slot.times()}"
     >
-      <b>{@booking.title}</b>
-      <small>"{@booking.people} · {@booking.layout.label}"</small>
+      <b>{@title}</b>
+      <small>"{@who} · {@booking.layout.label}"</small>
     </button>
     <span
       class="grip from"

@@ -4,6 +4,7 @@ header input { width: auto }
 .what, .where { display: grid; gap: 0.4rem }
 .what { grid-template-columns: minmax(0, 1fr) 5.4rem }
 .where { grid-template-columns: minmax(0, 1fr) 5.4rem 5.4rem }
+.setup-title { margin: 0; font-weight: 600; overflow-wrap: anywhere }
 .remove { margin-right: auto }
 
 footer {

@@ -6,6 +6,7 @@ import ../rules/draft { Draft }
 import ../state/calendar
 import ../state/editing { change }
 import ../state/removing
+import ../state/saved
 import ./fields { EquipmentField, LayoutField, RoomField, TimeFields }
 import ./offers { Alternatives }
 import ./verdict { Verdict }
@@ -13,6 +14,7 @@ import ./verdict { Verdict }
 pub view Editor(draft: Draft) {
   var people = draft.people
   live is_new = editing.original is none
+  live is_setup = draft.booking().is_setup()
 
   fn accept(date: Date, slot: Slot) {
     calendar.show(date)
@@ -23,32 +25,36 @@ pub view Editor(draft: Draft) {
   <form class="editor compact" aria-labelledby="editor-heading" on.submit={editing.save()}>
     <header>
       <h2 id="editor-heading">
-        if @is_new { "Add a booking" } else { "Edit booking" }
+        if @is_new { "Add a booking" } else if @is_setup { "Edit setup" } else { "Edit booking" }
       </h2>
       <input type="date" aria-label="Date" value={calendar.date} on.change={calendar.show(value)}/>
     </header>
-    <div class="what">
-      <label>
-        "Title"
-        <input
-          id="booking-title"
-          placeholder="Meeting"
-          maxlength="80"
-          autocomplete="off"
-          value={draft.title}
-          on.input={change(Draft { ..draft, title: value })}
-        />
-      </label>
-      <label>
-        "Head count"
-        <input
-          inputmode="numeric"
-          required
-          value={edit @people}
-          on.input={change(Draft { ..draft, people: @people })}
-        />
-      </label>
-    </div>
+    if @is_setup {
+      <p class="setup-title">{saved.title_of(draft.booking())}</p>
+    } else {
+      <div class="what">
+        <label>
+          "Title"
+          <input
+            id="booking-title"
+            placeholder="Meeting"
+            maxlength="80"
+            autocomplete="off"
+            value={draft.title}
+            on.input={change(Draft { ..draft, title: value })}
+          />
+        </label>
+        <label>
+          "Head count"
+          <input
+            inputmode="numeric"
+            required
+            value={edit @people}
+            on.input={change(Draft { ..draft, people: @people })}
+          />
+        </label>
+      </div>
+    }
     <div class="where">
       <RoomField
         room={draft.slot.room}
@@ -62,7 +68,9 @@ pub view Editor(draft: Draft) {
       people={draft.people else 1}
       on.pick={change(Draft { ..draft, layout: value })}
     />
-    <EquipmentField chosen={draft.equipment} on.pick={change(Draft { ..draft, equipment: value })}/>
+    if not @is_setup {
+      <EquipmentField chosen={draft.equipment} on.pick={change(Draft { ..draft, equipment: value })}/>
+    }
     <Verdict booking={draft.booking()}/>
     // No other time or room helps if the trouble is on the day that the booking is leaving.
     if editing.refusal?.date == calendar.date {

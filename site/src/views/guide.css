@@ -7,6 +7,7 @@ i { display: grid; place-items: center; height: 1.8rem; border-radius: 6px; font
 .sample { display: grid; justify-items: start; gap: 0.6rem; padding: 0.8rem; background: var(--paper); border-radius: 8px }
 .booked { background: var(--solid) }
 .resetting { background: var(--stripes); color: var(--ink) }
+.setup { border: 1px solid var(--solid) }
 .shaded { background: var(--shade) }
 
 @media (pointer: coarse) { .for-mice { display: none } }

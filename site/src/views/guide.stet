@@ -8,6 +8,7 @@ import ../state/editing
 import ../state/saved
 
 pub view Guide() {
+  live meetings = saved.day.count(it => not it.is_setup())
   live resetting = saved.entries.sum(entry => entry.reset_minutes())
 
   <div class="guide">
@@ -17,7 +18,7 @@ pub view Guide() {
         if saved.day.is_empty() {
           "Nothing is booked yet."
         } else {
-          "{saved.day.size.with_noun("booking", "bookings")}, with {@resetting} minutes of resetting"
+          "{@meetings.with_noun("booking", "bookings")}, with {@resetting} minutes of resetting"
         }
       </p>
     </hgroup>
@@ -46,6 +47,12 @@ pub view Guide() {
           <b>"Resetting. "</b>"The minutes to move walls and furniture from how they were left."
         </span>
       </li>
+      if saved.day.any(it => it.is_setup()) {
+        <li>
+          <i class="setup"></i>
+          <span><b>"Setup only. "</b>"The room is set out, but nobody meets in it."</span>
+        </li>
+      }
       <li>
         <i class="shaded"></i>
         <span><b>"Out of use. "</b>"Another room has some of the same floor."</span>

@@ -34,13 +34,14 @@ const columns = [
 fn line_for(entry: Entry) -> Line {
   (held, room) = (entry.booking, entry.booking.slot.room)
   others = schedule.rooms_reset_with(saved.entries, entry).map(it => saved.building.name(it))
+  who = if held.is_setup() { ", setup only" } else { " for {held.people}" }
   Line {
     id: "booking-{held.id}",
     start: clock(entry.reset_start),
     ready: clock(held.slot.start),
     room: saved.building.name(room),
-    purpose: held.title,
-    detail: "{held.layout.label} for {held.people}, until {clock(held.slot.end)}",
+    purpose: saved.title_of(held),
+    detail: "{held.layout.label}{who}, until {clock(held.slot.end)}",
     tasks: wording.describe_tasks(saved.building, entry),
     warning: if others.is_empty() {
       ""

@@ -17,15 +17,16 @@ pub view SnagDialog(snag: Snag) {
   )
 
   (leaving, next) = (snag.leaving, snag.next)
+  next_title = saved.title_of(next)
 
   <dialog.Dialog aria-labelledby="snag-heading" on.close={removing.give_up()}>
     <div class="stack">
-      <h2 id="snag-heading">"“{next.title}” relies on this setup"</h2>
+      <h2 id="snag-heading">"“{next_title}” relies on this setup"</h2>
       <p class="why">
-        "Without “{leaving.title}”, {wording.explain(saved.building, snag.refusal)}"
+        "Without “{saved.title_of(leaving)}”, {wording.explain(saved.building, snag.refusal)}"
       </p>
-      if leaving == early_setup(leaving, next) {
-        <p>"It can go once “{next.title}” has been moved or removed."</p>
+      if leaving.is_setup() {
+        <p>"It can go once “{next_title}” has been moved or removed."</p>
       } else {
         <p>
           "Nobody has to move if the caretaker still sets out {saved.building.name(leaving.slot.room)} "
@@ -37,7 +38,7 @@ pub view SnagDialog(snag: Snag) {
       }
       if not @offers.is_empty() {
         <div>
-          <p>"Or remove it, and move “{next.title}” to:"</p>
+          <p>"Or remove it, and move “{next_title}” to:"</p>
           <Offers wanted={next} offers={@offers} on.pick={removing.finish(leaving, value)}/>
         </div>
       }
