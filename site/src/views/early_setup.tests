@@ -1,5 +1,5 @@
 import test_tabs { BrowserTab, css, open_tab }
-import ./steps { book, in_room }
+import ./steps { book, in_room, remove }
 
 with test_tabs
 
@@ -10,8 +10,7 @@ fn tuesday_with_an_early_setup() -> BrowserTab {
   book(tab, "Quiz", "Oak", "09:00", "10:00", 6, "Cabaret")
   book(tab, "Bingo", "Elm", "09:00", "10:50", 6, "Cabaret")
   book(tab, "Lunch", "Oak + Elm", "11:00", "12:00", 50, "Cabaret")
-  tab.click("Quiz, 09:00–10:00")
-  tab.click("Remove")
+  remove(tab, "Quiz, 09:00–10:00")
   tab.click("Remove it, and keep its setup")
   tab
 }

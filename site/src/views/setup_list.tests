@@ -3,11 +3,9 @@ import ../rules/booking { Booking, Slot }
 import ../rules/building { Room }
 import ../rules/helpers { long_hall, meeting }
 import ../rules/sample { fern, great_hall, ivy, library, oak_and_elm }
-import ./steps { open_in, open_with, propose }
+import ./steps { lines_in, open_in, open_with, propose }
 
 with test_tabs
-
-fn lines_in(tab: BrowserTab) -> List<Text> { tab.texts(css(".setup-list tbody tr:has(b)")) }
 
 test "the list goes by when each job starts, and ends by putting the rooms back" {
   set_time_limit(120s)

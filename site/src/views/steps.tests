@@ -15,6 +15,8 @@ pub fn blocks(tab: BrowserTab, room: Str) -> List<Text> { tab.texts(in_room(room
 
 pub fn resets(tab: BrowserTab, room: Str) -> List<Text> { tab.texts(in_room(room, ".reset")) }
 
+pub fn lines_in(tab: BrowserTab) -> List<Text> { tab.texts(css(".setup-list tbody tr:has(b)")) }
+
 // The times that things in a row are drawn at, as measured on the screen.
 pub fn drawn_times(tab: BrowserTab, room: Str, selector: Str) -> List<(Int, Int)> {
   track = tab.bounding_box(in_room(room, ".track"))
@@ -60,6 +62,12 @@ pub fn book(
 ) {
   propose(tab, title, room, from, until, people, layout)
   tab.click("Book")
+}
+
+// `label` is the booking's title and times. The keyboard can open even a sliver of a booking.
+pub fn remove(tab: BrowserTab, label: Str) {
+  tab.press_in(label, "enter")
+  tab.click("Remove")
 }
 
 pub fn reason(tab: BrowserTab) -> Text { tab.texts(css(".verdict p")).join("") }
