@@ -1,4 +1,4 @@
-import test_tabs { BrowserTab, css, open_tab }
+import test_tabs { BrowserTab, css, open_tab, wait }
 import ./steps { lines_in, remove, resets }
 
 with test_tabs
@@ -25,4 +25,39 @@ test "a late cancellation doesn't forget that the room is set out" {
   remove(tab, "All-hands, 09:00–10:30")
   tab.click("No, just remove it")
   expect later_resets(tab) == ["15", "", "50"]
+}
+
+// How long after 09:00 each one's resetting begins, if it has any.
+table Sample | label: Str                   | minutes_to_reset: Int? {
+  all_hands  | "All-hands, 09:00–10:30"     | -40
+  call       | "Client call, 09:30–11:00"   | none
+  induction  | "Induction, 11:00–12:30"     | 95
+  budget     | "Budget review, 11:15–13:00" | 110
+  dinner     | "Awards dinner, 18:00–20:30" | 510
+}
+
+// When and where each line of the list starts, and all that it moves.
+fn work(tab: BrowserTab) -> List<Text> {
+  tab.click("Setup list")
+  found = tab.texts(css(".setup-list tbody :is(b, li)"))
+  tab.click("Board")
+  found.filter(it => not it.starts_with("Check the equipment"))
+}
+
+test "a removal asks just if its resetting has begun, and a yes leaves all the work as it was" {
+  set_time_limit(120s)
+  (booking, waited) = (each(Sample.all), each(0, 95))
+  tab = open_tab("/")
+  before = work(tab)
+  wait(1m * waited)
+  remove(tab, booking.label)
+  has_begun = booking.minutes_to_reset is some(minutes) and minutes <= waited
+  expect tab.is_visible("Has the room been set out?") == has_begun
+  if has_begun {
+    tab.click("Yes, keep its setup")
+    tab.reload()
+    expect work(tab) == before
+  }
+
+  expect not tab.is_visible(booking.label)
 }
