@@ -14,7 +14,7 @@ pub data Slot { room: Room, start: Minute, end: Minute } where start < end
 
 // A setup is what's left of a removed booking whose room is still set out. An early one has the id
 // of the booking that it's for.
-pub type Kind = meeting | early_setup(booking: Int)
+pub type Kind = meeting | early_setup(booking: Int) | kept_setup
 
 // Nobody comes to a setup. Its head count is 1, so that its room only has to take the layout.
 pub data Booking {

@@ -5,6 +5,7 @@ import time { Date }
 import ./booking { Booking }
 import ./building { Building }
 import ./day { Fault, find_fault, including, is_sound, without }
+import ./removal { setup_of }
 
 pub type Diary { pub readonly building: Building, days: Map<Date, List<Booking>> }
   claim every _, bookings in @days { is_sound(@building, bookings) }
@@ -62,6 +63,13 @@ pub fn Diary.remove(edit self, date: Date, id: Int) {
   claim @is_same_except(date, old self)
 
   @set_day(date, without(@on(date), id))
+}
+
+// Removes a booking, and leaves its setup in its place.
+pub fn Diary.keep_setup(edit self, date: Date, id: Int, needed_by: Int?) {
+  // Another tab may just have removed it.
+  removed = @on(date).first_where(it => it.id == id and not it.is_setup()) else return
+  @book(date, setup_of(removed, needed_by))
 }
 
 // Whether every day but `date` could do without the booking that has this id.

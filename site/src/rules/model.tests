@@ -7,7 +7,6 @@ import ./diary { Diary }
 import ./furniture { change_minutes }
 import ./generated { Id, Request, Site }
 import ./helpers { long_hall, meeting, monday }
-import ./removal { early_setup }
 import ./schedule
 import ./setup { reset_minutes }
 
@@ -155,14 +154,16 @@ test "every offer can be run, and nothing nearer than the first can" (
   }
 }
 
-test "any booking can be cut down to an early setup, and no resetting time changes" (
+test "any booking can be cut down to a setup, and no resetting time changes" (
   site: Site,
   requests: [Request; 24],
+  needed_by: Id?,
 ) {
   var diary = site.diary_after(requests)
   day: List<Booking> = diary.on(monday)
   for booking in day {
-    diary.book(monday, early_setup(booking, booking))
+    diary.keep_setup(monday, booking.id, needed_by)
+    expect diary.find(booking.id) is some((_, left)) and left.is_setup() and left.slot.length() == 5
     expect walk_through(diary.building, diary.on(monday)) == walk_through(diary.building, day)
   }
 }

@@ -1,16 +1,16 @@
-// Removing a booking can give the next one more furniture to change. In a combined room, there may
-// not be time for that, since another of its parts can be in use until just before.
+// What a removed booking leaves behind.
 import ./booking { Booking, Slot, step }
 
-// What's left of a booking whose furniture `next` relies on: a few minutes for the caretaker alone.
-// It has the same start and layout, so nobody's setup changes, and it always fits.
-pub fn early_setup(removed: Booking, next: Booking) -> Booking {
+// A few minutes for the caretaker alone, with the same start, room and layout. It's an early setup
+// if the booking with the id `needed_by` hasn't the time to change all of that furniture itself.
+// Otherwise it's kept because the room has been set out already.
+pub fn setup_of(removed: Booking, needed_by: Int?) -> Booking {
   Booking {
     ..removed,
-    title: "Early setup",
+    title: if needed_by is none { "Setup kept from {removed.title}" } else { "Early setup" },
     slot: Slot { ..removed.slot, end: removed.slot.start + step },
     people: 1,
     equipment: [],
-    kind: :early_setup(next.id),
+    kind: if needed_by is some(id) { :early_setup(id) } else { :kept_setup },
   }
 }

@@ -135,6 +135,12 @@ pub fn reset_minutes(building: Building, day: [Booking], booking: Booking) -> In
   jobs(building, day, booking).sum(job => job.minutes())
 }
 
+// Whether the caretaker has been sent to the room by this minute.
+pub fn has_begun(building: Building, day: [Booking], booking: Booking, minute: Int) -> Bool {
+  start = reset_start(building, day, booking)
+  start < booking.slot.start and start <= minute
+}
+
 pub fn reset_start(building: Building, day: [Booking], booking: Booking) -> Int {
   booking.slot.start - reset_minutes(building, day, booking)
 }

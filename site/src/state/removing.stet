@@ -1,7 +1,9 @@
-// Removing a booking, and what's done when the next one relies on it.
+// Removing a booking, and what's asked first if its room may have been set out, or if the next one
+// relies on it.
 import ../rules/booking { Booking }
 import ../rules/day { find_fault, including, without }
 import ../rules/diary { Refusal }
+import ../rules/setup
 import ./calendar
 import ./editing
 import ./saved
@@ -9,7 +11,11 @@ import ./saved
 // `next` is the booking that would be rushed without `leaving`.
 pub data Snag { leaving: Booking, next: Booking, refusal: Refusal }
 
+var under_way: Int? = none
 var held_up: Int? = none
+
+// The booking whose room may have been set out.
+pub live in_doubt: Booking? = saved.day.first_where(it => it.id == @under_way)
 
 pub live snag = if @held_up is some(id) { snag_for(id) } else { none }
 
@@ -21,21 +27,38 @@ fn snag_for(id: Int) -> Snag? {
   Snag { leaving, next, refusal: Refusal { date: calendar.date, bookings, fault } }
 }
 
-// Another tab can clear the snag, and then the question mustn't come back later by itself.
-task forget_cleared_snag {
-  run while @held_up is not none and @snag is none
+// Another tab can settle a question, and then it mustn't come back later by itself.
+task forget_settled_question {
+  run while (@held_up is not none and @snag is none) or (@under_way is not none and @in_doubt is none)
 
-  @held_up = none
+  stop_asking()
 }
 
 pub fn remove(booking: Booking) {
+  if calendar.minute_now is some(now) and setup.has_begun(saved.building, saved.day, booking, now) {
+    @under_way = booking.id
+  } else {
+    remove_with_setup(booking)
+  }
+}
+
+pub fn remove_with_setup(booking: Booking) {
+  stop_asking()
   if snag_for(booking.id) is not none { @held_up = booking.id } else { finish(booking, none) }
 }
 
 // `remedy` is booked in the same change, which is therefore one step to undo.
 pub fn finish(leaving: Booking, remedy: Booking?) {
-  @held_up = none
+  stop_asking()
   if saved.remove(leaving, remedy) { editing.close() }
 }
 
-pub fn give_up() { @held_up = none }
+pub fn keep_setup(leaving: Booking, needed_by: Int?) {
+  stop_asking()
+  if saved.keep_setup(leaving, needed_by) { editing.close() }
+}
+
+pub fn stop_asking() {
+  @under_way = none
+  @held_up = none
+}

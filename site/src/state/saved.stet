@@ -81,6 +81,12 @@ pub fn remove(booking: Booking, remedy: Booking?) -> Bool {
   })
 }
 
+pub fn keep_setup(booking: Booking, needed_by: Int?) -> Bool {
+  date = calendar.date
+  news = "Removed “{booking.title}”, and kept its setup."
+  attempt(news, it => it.keep_setup(date, booking.id, needed_by))
+}
+
 // It turns to the day that changes, so that nothing is undone out of sight.
 fn bring_back(version: Diary) {
   changed = version.days_unlike(@diary)

@@ -49,6 +49,7 @@ fn try_removing_the_quiz() -> BrowserTab {
   tab = open_with(tight_day().map(it => Booking { ..it, title: titles[it.id - 1] }))
   tab.click("Quiz, 09:00–10:00")
   tab.click("Remove")
+  tab.click("No, just remove it")
   tab
 }
 
@@ -60,6 +61,7 @@ test "a removal that would rush the next booking asks first" {
   tab.click("Don't remove it")
   expect blocks(tab, "Oak") == ["Quiz"]
   tab.click("Remove")
+  tab.click("No, just remove it")
   tab.click("Remove it, and keep its setup")
   expect tab.is_visible("Early setup for Lunch, 09:00–09:05")
   expect resets(tab, "Oak") == ["15"] and resets(tab, "Oak + Elm") == ["10"]
@@ -67,6 +69,7 @@ test "a removal that would rush the next booking asks first" {
   // The setup can't be replaced by itself.
   tab.press_in("Early setup for Lunch, 09:00–09:05", "enter")
   tab.click("Remove")
+  tab.click("No, just remove it")
   expect tab.is_visible("It can go once “Lunch” has been moved or removed.")
 }
 

@@ -1,5 +1,5 @@
 import test_tabs { BrowserTab, css, open_tab, wait }
-import ./steps { lines_in, remove, resets }
+import ./steps { book, lines_in, remove, resets }
 
 with test_tabs
 
@@ -60,4 +60,47 @@ test "a removal asks just if its resetting has begun, and a yes leaves all the w
   }
 
   expect not tab.is_visible(booking.label)
+}
+
+test "she can back out of the question" {
+  tab = open_tab("/")
+  remove(tab, "All-hands, 09:00–10:30")
+  if each(true, false) { tab.click("Don't remove it") } else { tab.press("escape") }
+  expect not tab.is_visible("Has the room been set out?") and tab.is_disabled("Undo")
+  expect tab.value("Title") == "All-hands"
+}
+
+test "a kept setup is drawn with nobody in it, and removing it asks too" {
+  set_time_limit(120s)
+  tab = open_tab("/")
+  remove(tab, "All-hands, 09:00–10:30")
+  tab.click("Yes, keep its setup")
+  expect tab.is_visible("Removed “All-hands”, and kept its setup.")
+  expect tab.texts(css(".block.setup")) == ["Setup kept from All-hands Setup · Theatre"]
+  expect tab.texts(css("figcaption div"))[0] == "Great Hall Setup kept from All-hands"
+  expect tab.count(css(".plan .wall.open")) == 2 and tab.count(css(".plan .taken")) == 0
+  remove(tab, "Setup kept from All-hands, 09:00–09:05")
+  tab.click("Yes, keep this setup")
+  expect later_resets(tab) == ["25", "25", "45"]
+  tab.click("Remove")
+  tab.click("No, just remove it")
+  expect later_resets(tab) == ["15", "", "50"]
+}
+
+test "only today's bookings are asked about" {
+  set_time_limit(120s)
+  tab = open_tab("/")
+  tab.click(each("Previous day", "Next day"))
+  book(tab, "Quiz", "Oak", "08:00", "10:00", 6, "Cabaret")
+  remove(tab, "Quiz, 08:00–10:00")
+  expect tab.count(css(".block")) == 0
+}
+
+test "a question that another tab has settled doesn't come back" {
+  set_time_limit(120s)
+  (one, two) = (open_tab("/"), open_tab("/"))
+  for tab in [one, two] { remove(tab, "All-hands, 09:00–10:30") }
+  two.click("No, just remove it")
+  two.click("Undo")
+  expect not one.is_visible("Has the room been set out?")
 }

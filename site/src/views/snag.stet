@@ -2,7 +2,6 @@
 import widgets/dialog
 import ../rules/alternatives
 import ../rules/booking { clock }
-import ../rules/removal { early_setup }
 import ../rules/wording
 import ../state/removing { Snag }
 import ../state/saved
@@ -19,7 +18,7 @@ pub view SnagDialog(snag: Snag) {
   (leaving, next) = (snag.leaving, snag.next)
   next_title = saved.title_of(next)
 
-  <dialog.Dialog aria-labelledby="snag-heading" on.close={removing.give_up()}>
+  <dialog.Dialog aria-labelledby="snag-heading" on.close={removing.stop_asking()}>
     <div class="stack">
       <h2 id="snag-heading">"“{next_title}” relies on this setup"</h2>
       <p class="why">
@@ -32,7 +31,7 @@ pub view SnagDialog(snag: Snag) {
           "Nobody has to move if the caretaker still sets out {saved.building.name(leaving.slot.room)} "
           "as {wording.in_sentence(leaving.layout)} for {clock(leaving.slot.start)}."
         </p>
-        <button class="primary" on.click={removing.finish(leaving, early_setup(leaving, next))}>
+        <button class="primary" on.click={removing.keep_setup(leaving, next.id)}>
           "Remove it, and keep its setup"
         </button>
       }
@@ -42,7 +41,7 @@ pub view SnagDialog(snag: Snag) {
           <Offers wanted={next} offers={@offers} on.pick={removing.finish(leaving, value)}/>
         </div>
       }
-      <button on.click={removing.give_up()}>"Don't remove it"</button>
+      <button on.click={removing.stop_asking()}>"Don't remove it"</button>
     </div>
   </dialog.Dialog>
 }

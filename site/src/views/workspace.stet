@@ -5,6 +5,7 @@ import ./board { Board }
 import ./editor { Editor }
 import ./guide { Guide }
 import ./plan { Plan }
+import ./set_out { SetOutDialog }
 import ./snag { SnagDialog }
 
 pub view Workspace() {
@@ -13,6 +14,7 @@ pub view Workspace() {
     <aside class="side-panel" tabindex="-1">
       if editing.draft is some(draft) { <Editor key={draft.id} draft={draft}/> } else { <Guide/> }
     </aside>
+    if removing.in_doubt is some(leaving) { <SetOutDialog leaving={leaving}/> }
     if removing.snag is some(snag) { <SnagDialog snag={snag}/> }
   </div>
 }
