@@ -1,5 +1,5 @@
 import test_tabs { BrowserTab, css, open_tab }
-import ./steps { book, in_room, remove }
+import ./steps { book, in_room, lines_in, remove, resets }
 
 with test_tabs
 
@@ -60,4 +60,34 @@ test "every screen shows an early setup as a setup, whatever has happened since"
   expect tab.count(css(".plan .taken")) == 6
   tab.click("Setup list")
   expect tab.texts(css(".setup-list td:last-child")).has("{name} Cabaret, setup only, until 09:05")
+}
+
+test "an early setup goes with its booking, even after a rename, and one Undo brings both back" {
+  set_time_limit(120s)
+  tab = tuesday_with_an_early_setup()
+  rename_lunch(tab)
+  tab.reload()
+  tab.click("Next day")
+  remove(tab, "Banquet, 11:00–12:00")
+  expect tab.texts(css(".block b")) == ["Bingo"]
+  expect tab.is_visible(
+    "Removed “Banquet”. “Early setup for Banquet” is no longer needed, and was removed."
+  )
+  tab.click("Setup list")
+  expect lines_in(tab)[1..]
+    == ["10:50 Morning Great Hall Change Elm from cabaret to classroom Putting back"]
+  tab.click("Board")
+  tab.click("Undo")
+  expect tab.texts(css(".block b")) == ["Banquet", "Early setup for Banquet", "Bingo"]
+  expect resets(tab, "Oak + Elm") == ["10"]
+
+  tab.click("Banquet, 11:00–12:00")
+  tab.type("Date", "2027-03-03")
+  tab.click("Save")
+  expect tab.is_visible(
+    "“Banquet” has Oak + Elm 11:00–12:00. “Early setup for Banquet” is no longer needed, and was removed."
+  )
+  expect tab.texts(css(".block b")) == ["Banquet"] and resets(tab, "Oak + Elm") == ["45"]
+  tab.click("Previous day")
+  expect tab.texts(css(".block b")) == ["Bingo"]
 }
