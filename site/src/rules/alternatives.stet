@@ -4,6 +4,7 @@ import ./booking { Booking, Minute, Slot, closing, opening, step }
 import ./building { Building, Room }
 import ./day { find_fault, including, is_sound, is_suited }
 import ./diary { Diary, Refusal }
+import ./now { Now }
 import ./setup { reset_start }
 
 const max_other_rooms = 3
@@ -223,13 +224,13 @@ spec fn has_offers(diary: Diary, date: Date, days: Int, wanted: Booking) -> Bool
 pub type LaterDay = offered(date: Date, offer: Booking) | stuck(Refusal) | all_full
 
 // For when `date` is full: the best offer on the next weekday that has one.
-pub fn on_a_later_day(diary: Diary, date: Date, wanted: Booking) -> LaterDay {
+pub fn on_a_later_day(diary: Diary, date: Date, wanted: Booking, now: Now) -> LaterDay {
   claim if result is :offered(later, offer) {
     is_alternative(diary.building, diary.on(later), wanted, offer)
   }
 
   claim if result is :offered(later, offer) {
-    diary.can_take(later, offer) and any days in 1..=14 {
+    diary.can_take(later, offer, now) and any days in 1..=14 {
       date.plus_days(days) == later
         and has_offers(diary, date, days, wanted)
         and every fewer in 1..days { not has_offers(diary, date, fewer, wanted) }
@@ -238,7 +239,7 @@ pub fn on_a_later_day(diary: Diary, date: Date, wanted: Booking) -> LaterDay {
 
   // Whichever reason the page gives for offering no day, it's the true one.
   claim if result is :stuck(_) {
-    any later: Date { not diary.can_spare(wanted.id, later) }
+    any later: Date { not diary.can_spare(wanted.id, later, now) }
   }
 
   claim if result is :all_full {
@@ -249,7 +250,7 @@ pub fn on_a_later_day(diary: Diary, date: Date, wanted: Booking) -> LaterDay {
     later = date.plus_days(days) else continue
     if later.weekday() > 5 { continue }
     offer = nearest(diary.building, diary.on(later), wanted).first() else continue
-    if diary.refusal_of(later, offer) is some(refusal) { return :stuck(refusal) }
+    if diary.refusal_of(later, offer, now) is some(refusal) { return :stuck(refusal) }
     return :offered(later, offer)
   }
 

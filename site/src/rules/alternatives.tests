@@ -1,5 +1,5 @@
 import ./generated { Request, Site }
-import ./helpers { at, meeting, monday, tight_day }
+import ./helpers { at, dawn, meeting, monday, tight_day }
 import ./model { every_room, walk_through }
 import ./sample { elm, great_hall, ivy, oak, offices }
 
@@ -44,14 +44,14 @@ test "when Friday is full, Monday is offered" {
   diary.book(friday, meeting(1, oak, 700, 2100, :theatre))
   wanted = meeting(2, great_hall, 1200, 1300, :theatre, people: 120)
   expect nearest(offices(), diary.on(friday), wanted).is_empty()
-  expect on_a_later_day(diary, friday, wanted)
+  expect on_a_later_day(diary, friday, wanted, dawn)
     == :offered(Date { year: 2027, month: 3, day: 8 }, wanted)
 }
 
 test "a booking that can't leave its day isn't offered another" {
   var diary = Diary(offices())
   diary.set_day(monday, tight_day())
-  expect on_a_later_day(diary, monday, tight_day()[0]) is :stuck(_)
+  expect on_a_later_day(diary, monday, tight_day()[0], dawn) is :stuck(_)
 }
 
 // The day of March that's offered for Monday the 1st, when the hall is taken until `last_full`.
@@ -62,7 +62,7 @@ fn day_offered(last_full: Int) -> Int? {
   }
 
   wanted = meeting(99, great_hall, 1200, 1300, :theatre, people: 120)
-  :offered(date, _) = on_a_later_day(diary, monday, wanted) else return none
+  :offered(date, _) = on_a_later_day(diary, monday, wanted, dawn) else return none
   date.day
 }
 

@@ -5,7 +5,8 @@ import time { Date }
 import ./booking { Booking }
 import ./building { Building }
 import ./day { Fault, find_fault, including, is_sound, without }
-import ./removal { setup_of }
+import ./now { Now }
+import ./removal { after_leaving, setup_of }
 
 pub type Diary { pub readonly building: Building, days: Map<Date, List<Booking>> }
   claim every _, bookings in @days { is_sound(@building, bookings) }
@@ -52,17 +53,19 @@ pub fn Diary.book(edit self, date: Date, booking: Booking) {
   @set_day(date, including(@on(date), booking))
 }
 
-// Even this can be refused, since the next booking may then have more furniture to change.
-pub fn Diary.remove(edit self, date: Date, id: Int) {
-  claim succeeds == is_sound(old @building, without((old self).on(date), id))
-  claim if fails { identical(self, old self) }
-  claim if succeeds {
-    @on(date) == (old self).on(date).filter(other => other.id != id)
-  }
+// What a day would have left if this booking were taken off it.
+pub fn Diary.left_by(self, id: Int, date: Date, now: Now) -> List<Booking> {
+  after_leaving(@building, @on(date), id, now.minute_on(date))
+}
 
+// Even this can be refused, since the next booking may then have more furniture to change.
+pub fn Diary.remove(edit self, date: Date, id: Int, now: Now) {
+  claim succeeds == is_sound(old @building, (old self).left_by(id, date, now))
+  claim if fails { identical(self, old self) }
+  claim if succeeds { @on(date) == (old self).left_by(id, date, now) }
   claim @is_same_except(date, old self)
 
-  @set_day(date, without(@on(date), id))
+  @set_day(date, @left_by(id, date, now))
 }
 
 // Removes a booking, and leaves its setup in its place.
@@ -73,27 +76,30 @@ pub fn Diary.keep_setup(edit self, date: Date, id: Int, needed_by: Int?) {
 }
 
 // Whether every day but `date` could do without the booking that has this id.
-pub spec fn Diary.can_spare(self, id: Int, date: Date) -> Bool {
+pub spec fn Diary.can_spare(self, id: Int, date: Date, now: Now) -> Bool {
   every other: Date {
-    other == date or is_sound(@building, without(@on(other), id))
+    other == date or is_sound(@building, @left_by(id, other, now))
   }
 }
 
-pub spec fn Diary.can_take(self, date: Date, booking: Booking) -> Bool {
-  @can_spare(booking.id, date) and is_sound(@building, including(@on(date), booking))
+pub spec fn Diary.can_take(self, date: Date, booking: Booking, now: Now) -> Bool {
+  @can_spare(booking.id, date, now) and is_sound(@building, including(@on(date), booking))
 }
 
 // Books it as `book` does, and takes it off any other day that it was on.
-pub fn Diary.move_to(edit self, date: Date, booking: Booking) {
-  claim succeeds == (old self).can_take(date, booking)
+pub fn Diary.move_to(edit self, date: Date, booking: Booking, now: Now) {
+  claim succeeds == (old self).can_take(date, booking, now)
   claim if fails { identical(self, old self) } else { @on(date).has(booking) }
   claim identical(@building, old @building)
 
-  // Every day keeps all of its other bookings, and this one is on `date` alone, once.
+  // It's on `date` alone, once, and that day keeps all of its other bookings.
+  claim if succeeds {
+    @on(date) == (old self).on(date).filter(other => other.id != booking.id) + [booking]
+  }
+
   claim if succeeds {
     every day: Date {
-      kept = (old self).on(day).filter(other => other.id != booking.id)
-      if day == date { @on(day) == kept + [booking] } else { @on(day) == kept }
+      day == date or @on(day) == (old self).left_by(booking.id, day, now)
     }
   }
 
@@ -104,12 +110,12 @@ pub fn Diary.move_to(edit self, date: Date, booking: Booking) {
       if day == date or _rest.has(day) {
         changed.on(day) == @on(day)
       } else {
-        changed.on(day) == without(@on(day), booking.id)
+        changed.on(day) == @left_by(booking.id, day, now)
       }
     }
 
     if other_date != date and bookings.any(other => other.id == booking.id) {
-      changed.remove(other_date, booking.id)
+      changed.remove(other_date, booking.id, now)
     }
   }
 
@@ -118,7 +124,7 @@ pub fn Diary.move_to(edit self, date: Date, booking: Booking) {
 }
 
 // Removes one booking and saves another as one change, since neither may fit without the other.
-pub fn Diary.replace(edit self, date: Date, id: Int, booking: Booking) {
+pub fn Diary.replace(edit self, date: Date, id: Int, booking: Booking, now: Now) {
   claim if fails { identical(self, old self) }
   claim identical(@building, old @building)
   claim if succeeds {
@@ -128,7 +134,7 @@ pub fn Diary.replace(edit self, date: Date, id: Int, booking: Booking) {
 
   claim if succeeds {
     every day: Date {
-      day == date or @on(day) == (old self).on(day).filter(other => other.id != booking.id)
+      day == date or @on(day) == (old self).left_by(booking.id, day, now)
     }
   }
 
@@ -136,16 +142,16 @@ pub fn Diary.replace(edit self, date: Date, id: Int, booking: Booking) {
   changed.set_day(date, including(without(@on(date), id), booking))
 
   // Another tab may just have put it on another day.
-  changed.move_to(date, booking)
+  changed.move_to(date, booking, now)
   self = changed
 }
 
 // Why `move_to` would fail, or none if it wouldn't.
-pub fn Diary.refusal_of(self, date: Date, booking: Booking) -> Refusal? {
-  claim (result is none) == @can_take(date, booking)
+pub fn Diary.refusal_of(self, date: Date, booking: Booking, now: Now) -> Refusal? {
+  claim (result is none) == @can_take(date, booking, now)
 
   var trial = copy self
-  trial.move_to(date, booking) catch refusal { return refusal }
+  trial.move_to(date, booking, now) catch refusal { return refusal }
   none
 }
 

@@ -1,5 +1,5 @@
 import ./generated { Request, Site }
-import ./helpers { meeting, monday, tight_day, tuesday }
+import ./helpers { dawn, meeting, monday, tight_day, tuesday }
 import ./sample { ash, elm, elm_and_ash, great_hall, ivy, oak, oak_and_elm, offices }
 import ./setup { reset_minutes }
 
@@ -72,22 +72,26 @@ test "removing a booking changes the setup of the one after it" {
   last = meeting(2, oak, 1100, 1200, :cabaret)
   var diary = diary_of([meeting(1, oak, 900, 1000, :classroom), last])
   expect reset_minutes(diary.building, diary.on(monday), last) == 20
-  diary.remove(monday, 1)
+  diary.remove(monday, 1, dawn)
   expect reset_minutes(diary.building, diary.on(monday), last) == 15
 }
 
 test "a booking can't leave if the next would then have too little time" {
   var diary = diary_of(tight_day())
-  expect diary.remove(monday, 1) fails Refusal { fault: :rushed(Booking { id: 3, .. }, _), .. }
-  expect diary.move_to(tuesday, tight_day()[0]) fails Refusal { .. }
+  expect diary.remove(monday, 1, dawn) fails Refusal {
+    fault: :rushed(Booking { id: 3, .. }, _),
+    ..,
+  }
+
+  expect diary.move_to(tuesday, tight_day()[0], dawn) fails Refusal { .. }
   expect diary.on(monday) == tight_day() and diary.on(tuesday).is_empty()
 }
 
 test "a booking that moves to another day leaves the first" {
   talk = meeting(1, oak, 900, 1000, :theatre)
   var diary = diary_of([talk])
-  diary.move_to(tuesday, talk)
-  diary.move_to(tuesday, talk)
+  diary.move_to(tuesday, talk, dawn)
+  diary.move_to(tuesday, talk, dawn)
   expect diary.on(monday).is_empty() and diary.on(tuesday) == [talk]
 }
 
@@ -96,7 +100,7 @@ test "a booking that takes a removed one's place leaves any other day" {
   (talk, quiz) = (meeting(1, oak, 900, 1000, :theatre), meeting(2, oak, 900, 1000, :theatre))
   var diary = diary_of([talk])
   diary.book(tuesday, quiz)
-  diary.replace(monday, talk.id, quiz)
+  diary.replace(monday, talk.id, quiz, dawn)
   expect diary.on(monday) == [quiz] and diary.on(tuesday).is_empty()
 }
 
@@ -104,8 +108,8 @@ test "a booking that takes a removed one's place leaves any other day" {
 test "if a booking can neither leave nor arrive, the refusal is for the day that it would leave" {
   var diary = diary_of(tight_day())
   diary.book(tuesday, meeting(4, oak, 900, 1200, :theatre))
-  expect diary.refusal_of(tuesday, tight_day()[0])?.date == monday
-  expect diary.refusal_of(tuesday, tight_day()[2])?.date == tuesday
+  expect diary.refusal_of(tuesday, tight_day()[0], dawn)?.date == monday
+  expect diary.refusal_of(tuesday, tight_day()[2], dawn)?.date == tuesday
 }
 
 test "a saved diary reads back, unless it breaks the rules" {

@@ -2,6 +2,7 @@ import time { Date }
 import ./booking { Booking, HeadCount, Minute, Slot }
 import ./building { Building, Hall, Room }
 import ./furniture { Layout }
+import ./now { Now }
 import ./sample { elm, oak, oak_and_elm, offices }
 
 // Tests write half past nine as 930.
@@ -24,6 +25,7 @@ pub fn meeting(
 
 pub const monday = Date { year: 2027, month: 3, day: 1 }
 pub const tuesday = Date { year: 2027, month: 3, day: 2 }
+pub const dawn = Now { date: monday, minute: 6 * 60 }
 
 // Meeting 3 has just the time to open the wall, so it relies on meeting 1 leaving Oak in cabaret.
 pub fn tight_day() -> List<Booking> {

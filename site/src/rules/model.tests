@@ -6,7 +6,7 @@ import ./building { Building, Hall, Room }
 import ./diary { Diary }
 import ./furniture { change_minutes }
 import ./generated { Id, Request, Site }
-import ./helpers { long_hall, meeting, monday }
+import ./helpers { dawn, long_hall, meeting, monday }
 import ./schedule
 import ./setup { reset_minutes }
 
@@ -102,7 +102,7 @@ test "the diary accepts just what the model can run, with the same resetting tim
       }
       :remove(id) => {
         wanted.retain(other => other.id != id)
-        diary.remove(monday, id) catch _ {}
+        diary.remove(monday, id, dawn) catch _ {}
       }
     }
 

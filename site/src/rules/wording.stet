@@ -47,7 +47,8 @@ pub fn explain(building: Building, refusal: Refusal, subject: Int? = none) -> Te
     :too_small(booking) => explain_seats(building, booking)
     :lacks(booking, item) =>
       "{building.name(booking.slot.room)} has no {unicode.lower(item.label)}."
-    :clash(one, two) => describe_booking(building, refusal.bookings, if one.id == subject { two } else { one })
+    :clash(one, two) =>
+      describe_booking(building, refusal.bookings, if one.id == subject { two } else { one })
     :rushed(booking, after) => {
       who = if booking.id == subject {
         "This"

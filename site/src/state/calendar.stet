@@ -1,15 +1,17 @@
 // The time now, and the day that the page is showing.
 import locale
 import time { Date }
+import ../rules/now { Now }
 
-var now = Clock.now()
+var moment = Clock.now()
 
 pub var date = local_date(Clock.now())
 
-pub live today = local_date(@now)
+pub live today = local_date(@moment)
+pub live now = Now { date: @today, minute: local_minute(@moment) }
 
 // The minute of the day that it is now, or none if the page is showing another day.
-pub live minute_now: Int? = if @date == @today { local_minute(@now) } else { none }
+pub live minute_now: Int? = if @date == @today { @now.minute } else { none }
 
 fn on_local_clock(moment: Moment) -> Moment { moment + (locale.utc_offset(moment) else 0s) }
 
@@ -23,7 +25,7 @@ fn local_minute(moment: Moment) -> Int {
 task keep_time {
   loop {
     await sleep(20s)
-    @now = Clock.now()
+    @moment = Clock.now()
   }
 }
 

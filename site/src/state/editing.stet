@@ -16,7 +16,7 @@ var opened_from: (Date, Booking)? = none
 pub live proposed: Booking? = @draft.map(it => it.booking())
 
 pub live refusal = if @proposed is some(it) {
-  saved.diary.refusal_of(calendar.date, it)
+  saved.diary.refusal_of(calendar.date, it, calendar.now)
 } else {
   none
 }
@@ -100,7 +100,9 @@ pub action save() {
 pub fn drop(dropped: Draft) {
   if @draft?.id != dropped.id and saved.diary.find(dropped.id) is some((_, kept)) {
     moved = Booking { ..kept, slot: dropped.slot }
-    if saved.diary.refusal_of(calendar.date, moved) is none and saved.book(moved) { return }
+    if saved.diary.refusal_of(calendar.date, moved, calendar.now) is none and saved.book(moved) {
+      return
+    }
   }
 
   open(dropped)

@@ -7,7 +7,9 @@ import ./editing
 import ./saved
 
 pub live trial = if dragging.carried is none { editing.proposed } else { dragging.carried }
-pub live is_refused = @trial is some(it) and saved.diary.refusal_of(calendar.date, it) is not none
+
+pub live is_refused =
+  @trial is some(it) and saved.diary.refusal_of(calendar.date, it, calendar.now) is not none
 
 live bookings = if @trial is some(it) { including(saved.day, it) } else { saved.day }
 

@@ -1,7 +1,7 @@
 // Removing a booking, and what's asked first if its room may have been set out, or if the next one
 // relies on it.
 import ../rules/booking { Booking }
-import ../rules/day { find_fault, including, without }
+import ../rules/day { find_fault }
 import ../rules/diary { Refusal }
 import ../rules/setup
 import ./calendar
@@ -21,7 +21,7 @@ pub live snag = if @held_up is some(id) { snag_for(id) } else { none }
 
 fn snag_for(id: Int) -> Snag? {
   leaving = try saved.day.first_where(it => it.id == id)
-  bookings = without(saved.day, id)
+  bookings = saved.diary.left_by(id, calendar.date, calendar.now)
   fault = try find_fault(saved.building, bookings)
   :rushed(next, _) = fault else panic("a removal can only change resetting times")
   Snag { leaving, next, refusal: Refusal { date: calendar.date, bookings, fault } }
@@ -29,7 +29,8 @@ fn snag_for(id: Int) -> Snag? {
 
 // Another tab can settle a question, and then it mustn't come back later by itself.
 task forget_settled_question {
-  run while (@held_up is not none and @snag is none) or (@under_way is not none and @in_doubt is none)
+  run while (@held_up is not none and @snag is none)
+    or (@under_way is not none and @in_doubt is none)
 
   stop_asking()
 }

@@ -69,15 +69,15 @@ fn attempt(news: Str, make_change: pure fn(edit Diary) fails Refusal) -> Bool {
 }
 
 pub fn book(booking: Booking) -> Bool {
-  date = calendar.date
-  attempt(wording.describe_booking(@building, @day, booking), it => it.move_to(date, booking))
+  (date, now) = (calendar.date, calendar.now)
+  attempt(wording.describe_booking(@building, @day, booking), it => it.move_to(date, booking, now))
 }
 
 pub fn remove(booking: Booking, remedy: Booking?) -> Bool {
-  date = calendar.date
+  (date, now) = (calendar.date, calendar.now)
   attempt("Removed “{title_of(booking)}”.", it => match remedy {
-    none => it.remove(date, booking.id)
-    some(other) => it.replace(date, booking.id, other)
+    none => it.remove(date, booking.id, now)
+    some(other) => it.replace(date, booking.id, other, now)
   })
 }
 

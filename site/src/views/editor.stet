@@ -69,7 +69,10 @@ pub view Editor(draft: Draft) {
       on.pick={change(Draft { ..draft, layout: value })}
     />
     if not @is_setup {
-      <EquipmentField chosen={draft.equipment} on.pick={change(Draft { ..draft, equipment: value })}/>
+      <EquipmentField
+        chosen={draft.equipment}
+        on.pick={change(Draft { ..draft, equipment: value })}
+      />
     }
     <Verdict booking={draft.booking()}/>
     // No other time or room helps if the trouble is on the day that the booking is leaving.

@@ -15,7 +15,7 @@ pub view Alternatives(wanted: Booking, on.pick: (Date, Slot)) {
   if not @offers.is_empty() {
     <Offers wanted={wanted} offers={@offers} on.pick={on.pick((calendar.date, value.slot))}/>
   } else {
-    match alternatives.on_a_later_day(saved.diary, calendar.date, wanted) {
+    match alternatives.on_a_later_day(saved.diary, calendar.date, wanted, calendar.now) {
       :offered(date, offer) => {
         day = "{locale.date(date, :short_weekday)} {locale.date(date, :month_and_day)}"
         <Offer offer={offer} change={day} on.pick={on.pick((date, offer.slot))}/>

@@ -89,8 +89,8 @@ fn describe(space: Space, minute: Int) -> Text {
 
 view SpacePlan(space: Space) {
   live parts = space.room.last - space.room.first + 1
-  live is_resetting = space.holder is some(it)
-    and (playhead.minute < it.booking.slot.start or it.booking.is_setup())
+  live is_resetting =
+    space.holder is some(it) and (playhead.minute < it.booking.slot.start or it.booking.is_setup())
   live people = if @is_resetting { 0 } else { space.holder?.booking.people else 0 }
   live seats = saved.building.seats(space.room, space.layout)
   live chairs = min(@seats, @parts * most_chairs)
