@@ -6,7 +6,7 @@ import ./booking { Booking }
 import ./building { Building }
 import ./day { Fault, find_fault, including, is_sound, without }
 import ./now { Now }
-import ./removal { after_leaving, setup_of }
+import ./removal { after_keeping, after_leaving, without_idle }
 
 pub type Diary { pub readonly building: Building, days: Map<Date, List<Booking>> }
   claim every _, bookings in @days { is_sound(@building, bookings) }
@@ -69,10 +69,10 @@ pub fn Diary.remove(edit self, date: Date, id: Int, now: Now) {
 }
 
 // Removes a booking, and leaves its setup in its place.
-pub fn Diary.keep_setup(edit self, date: Date, id: Int, needed_by: Int?) {
+pub fn Diary.keep_setup(edit self, date: Date, id: Int, needed_by: Int?, now: Now) {
   // Another tab may just have removed it.
   removed = @on(date).first_where(it => it.id == id and not it.is_setup()) else return
-  @book(date, setup_of(removed, needed_by))
+  @set_day(date, after_keeping(@building, @on(date), removed, needed_by, now.minute_on(date)))
 }
 
 // Whether every day but `date` could do without the booking that has this id.
@@ -128,8 +128,9 @@ pub fn Diary.replace(edit self, date: Date, id: Int, booking: Booking, now: Now)
   claim if fails { identical(self, old self) }
   claim identical(@building, old @building)
   claim if succeeds {
-    @on(date)
-      == (old self).on(date).filter(it => it.id != id).filter(it => it.id != booking.id) + [booking]
+    before = (old self).on(date)
+    left = including(without(before, id), booking)
+    @on(date) == including(without_idle(@building, before, left, now.minute_on(date)), booking)
   }
 
   claim if succeeds {
@@ -138,8 +139,9 @@ pub fn Diary.replace(edit self, date: Date, id: Int, booking: Booking, now: Now)
     }
   }
 
+  left = including(without(@on(date), id), booking)
   var changed = self
-  changed.set_day(date, including(without(@on(date), id), booking))
+  changed.set_day(date, without_idle(@building, @on(date), left, now.minute_on(date)))
 
   // Another tab may just have put it on another day.
   changed.move_to(date, booking, now)

@@ -36,6 +36,11 @@ pub fn tight_day() -> List<Booking> {
   ]
 }
 
+// Meeting 5 has just the time to open the wall, so it too relies on finding Oak in cabaret.
+pub fn tight_afternoon() -> List<Booking> {
+  [meeting(4, elm, 1300, 1450, :cabaret), meeting(5, oak_and_elm, 1500, 1600, :cabaret)]
+}
+
 // One hall of the largest size: Oak, Elm, Ash, Fern and Ivy.
 pub fn long_hall() -> Building {
   parts = offices().halls[0].parts + offices().halls[1].parts

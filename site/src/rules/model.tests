@@ -1,12 +1,15 @@
 // Checks the diary against a plain model, which walks through the day and moves the walls and the
 // furniture as it goes. All that it shares with the rules is their table of minutes.
 import ./alternatives { nearest }
-import ./booking { Booking, Slot }
+import ./booking { Booking, Minute, Slot }
 import ./building { Building, Hall, Room }
 import ./diary { Diary }
 import ./furniture { change_minutes }
 import ./generated { Id, Request, Site }
-import ./helpers { dawn, long_hall, meeting, monday }
+import ./helpers { dawn, long_hall, meeting, monday, tight_afternoon, tight_day, tuesday }
+import ./now { Now }
+import ./removal { setup_of }
+import ./sample { offices }
 import ./schedule
 import ./setup { reset_minutes }
 
@@ -162,9 +165,68 @@ test "any booking can be cut down to a setup, and no resetting time changes" (
   var diary = site.diary_after(requests)
   day: List<Booking> = diary.on(monday)
   for booking in day {
-    diary.keep_setup(monday, booking.id, needed_by)
-    expect diary.find(booking.id) is some((_, left)) and left.is_setup() and left.slot.length() == 5
+    diary.book(monday, setup_of(booking, needed_by))
     expect walk_through(diary.building, diary.on(monday)) == walk_through(diary.building, day)
+  }
+}
+
+type Way = removed | moved | kept
+type Place = Int where 0 <= it < 24
+
+// A drawn day seldom has a booking that relies on another's setup, and this one has two.
+fn tight_diary() -> Diary {
+  var diary = Diary(offices())
+  diary.set_day(monday, tight_day() + tight_afternoon())
+  diary
+}
+
+test "however a booking leaves, just the setups that the model can spare go with it" (
+  site: Site,
+  requests: [Request; 24],
+  links: [(Place, Place); 4],
+  minute: Minute,
+) {
+  var diary = if each(true, false) { site.diary_after(requests) } else { tight_diary() }
+  booked: List<Booking> = diary.on(monday)
+  if booked.is_empty() { return }
+  for (from, to) in links {
+    diary.book(monday, setup_of(booked[from % booked.size], booked[to % booked.size].id))
+  }
+
+  (building, day, now) = (diary.building, diary.on(monday), Now { date: monday, minute })
+  resets = walk_through(building, day) else panic("a diary's day can be run")
+  for leaving in day.filter(it => it.kind == :meeting) {
+    others = day.filter(it => it != leaving)
+    idle = others.filter(it => {
+      :early_setup(id) = it.kind else return false
+      has_begun = resets[it.id] > 0 and it.slot.start - resets[it.id] <= minute
+      not has_begun and not others.any(other => other.id == id and other.kind == :meeting)
+    })
+
+    for way in Way.all {
+      var changed = copy diary
+      match way {
+        :removed => changed.remove(monday, leaving.id, now)
+        :moved => changed.move_to(tuesday, leaving, now)
+        :kept => changed.keep_setup(monday, leaving.id, none, now)
+      } catch refusal {
+        expect way != :kept
+        expect refusal.date == tuesday or walk_through(building, others) is none
+        continue
+      }
+
+      left = changed.on(monday)
+      after = walk_through(building, left) else panic("a diary's day can be run")
+      expect others.all(it => left.has(it) or idle.has(it))
+      if way == :kept {
+        expect after[leaving.id] == resets[leaving.id]
+        expect others.all(it => it.kind != :meeting or after[it.id] == resets[it.id])
+      } else {
+        for stayed in idle.filter(it => left.has(it)) {
+          expect walk_through(building, left.filter(it => it != stayed)) is none
+        }
+      }
+    }
   }
 }
 

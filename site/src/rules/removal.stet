@@ -1,8 +1,8 @@
 // What a removed booking leaves behind, and what goes with it.
 import ./booking { Booking, Slot, step }
 import ./building { Building }
-import ./day { is_sound, without }
-import ./setup { has_begun }
+import ./day { find_fault, is_sound, without }
+import ./setup { has_begun, jobs }
 
 // A few minutes for the caretaker alone, with the same start, room and layout. It's an early setup
 // if the booking with the id `needed_by` hasn't the time to change all of that furniture itself.
@@ -31,6 +31,67 @@ pub spec fn is_idle(
     and every other in left { other.id != id or other.kind != :meeting }
 }
 
+// Whether `fewer` is sound, and has the same jobs as `day` for each of the `fixed` bookings.
+spec fn would_do(building: Building, day: [Booking], fewer: [Booking], fixed: [Booking]) -> Bool {
+  is_sound(building, fewer)
+    and every it in fixed { jobs(building, fewer, it) == jobs(building, day, it) }
+}
+
+fn can_become(building: Building, day: [Booking], fewer: [Booking], fixed: [Booking]) -> Bool {
+  claim result == would_do(building, day, fewer, fixed)
+
+  find_fault(building, fewer) is none
+    and fixed.all(it => jobs(building, fewer, it) == jobs(building, day, it))
+}
+
+proof fn dropping_keeps_the_rest(day: [Booking], gone: Booking, stays: fn(Booking) -> Bool) {
+  require not stays(gone)
+  claim day.filter(it => it != gone).filter(stays) == day.filter(stays)
+
+  if day.size > 0 { dropping_keeps_the_rest(day[1..], gone, stays) }
+}
+
+// `left` is what a change has made of `day`. This takes out the idle setups that it can do without.
+pub fn without_idle(
+  building: Building,
+  day: [Booking],
+  left: [Booking],
+  minute: Int,
+  fixed: [Booking] = [],
+) -> List<Booking> {
+  claim every it in result { left.has(it) }
+  claim result.filter(it => not is_idle(building, day, left, minute, it))
+    == left.filter(it => not is_idle(building, day, left, minute, it))
+  claim result == left or would_do(building, left, result, fixed)
+  claim every it in result {
+    not is_idle(building, day, left, minute, it)
+      or not would_do(building, left, result.filter(other => other != it), fixed)
+  }
+
+  idle = left.filter(it => {
+    it.kind is :early_setup(_)
+      and not left.any(other => it.is_for(other))
+      and not has_begun(building, day, it, minute)
+  })
+
+  // Two may be able to go together, though neither could go alone.
+  needed = left.filter(it => not idle.has(it))
+  if can_become(building, left, needed, fixed) { return needed }
+
+  var kept: List<Booking> = left
+  loop {
+    invariant kept.filter(it => not is_idle(building, day, left, minute, it))
+      == left.filter(it => not is_idle(building, day, left, minute, it))
+
+    spare = idle.first_where(it => {
+      kept.has(it) and can_become(building, left, kept.filter(other => other != it), fixed)
+    }) else return kept
+
+    proof dropping_keeps_the_rest(kept, spare, it => not is_idle(building, day, left, minute, it))
+    kept = kept.filter(other => other != spare)
+  }
+}
+
 // The day once the booking with this id has been removed or has moved to another, at `minute`.
 pub fn after_leaving(building: Building, day: [Booking], id: Int, minute: Int) -> List<Booking> {
   spec others = day.filter(it => it.id != id)
@@ -50,5 +111,20 @@ pub fn after_leaving(building: Building, day: [Booking], id: Int, minute: Int) -
     }
   }
 
-  without(day, id)
+  if day.all(it => it.id != id) { return day }
+  without_idle(building, day, without(day, id), minute)
+}
+
+// The day once `removed` has been cut down to its setup. That mustn't change anyone's jobs, so an
+// idle setup also stays if any of its work would fall to a meeting, or to a room that's set out.
+pub fn after_keeping(
+  building: Building,
+  day: [Booking],
+  removed: Booking,
+  needed_by: Int?,
+  minute: Int,
+) -> List<Booking> {
+  left = day.map(it => if it == removed { setup_of(it, needed_by) } else { it })
+  fixed = left.filter(it => it.kind is not :early_setup(_) or has_begun(building, day, it, minute))
+  without_idle(building, day, left, minute, fixed)
 }

@@ -3,7 +3,7 @@ import unicode
 import ./booking { Booking, clock, opening }
 import ./building { Building }
 import ./day { is_suited }
-import ./diary { Refusal }
+import ./diary { Diary, Refusal }
 import ./furniture { Layout }
 import ./schedule { Entry }
 import ./setup { Job, reset_minutes }
@@ -109,6 +109,14 @@ pub fn explain_no_offers(building: Building, wanted: Booking) -> Text {
 
 pub fn explain_stuck(building: Building, refusal: Refusal) -> Text {
   "There's none on this day, and it can't move to another. Without it, {explain(building, refusal)}"
+}
+
+// A sentence for each early setup that a change to the booking with this id took along.
+pub fn describe_gone_setups(before: Diary, after: Diary, id: Int) -> List<Text> {
+  (date, _) = before.find(id) else return []
+  day = before.on(date)
+  day.filter(it => it.id != id and after.on(date).all(other => other.id != it.id))
+    .map(it => "“{title_in(day, it)}” is no longer needed, and was removed.")
 }
 
 // A sentence for each booking whose resetting time differs between two versions of a day.

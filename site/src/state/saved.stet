@@ -45,7 +45,8 @@ pub fn new_id() -> Int { Random.below(1 << 50) }
 
 pub fn title_of(booking: Booking) -> Text { wording.title_in(@day, booking) }
 
-fn change(make_change: pure fn(edit Diary) fails Refusal) {
+// Gives the diary as it was.
+fn change(make_change: pure fn(edit Diary) fails Refusal) -> ignorable Diary {
   before = @store.change(it => {
     unchanged = copy it
     make_change(edit it)
@@ -53,38 +54,44 @@ fn change(make_change: pure fn(edit Diary) fails Refusal) {
   })
 
   if before != @diary { @history.record(before) }
+  before
 }
 
 // Makes a change and tells the person how it went, including what it did to other bookings' setups.
-// One that seemed to fit can still be refused, if another tab has just taken the room.
-fn attempt(news: Str, make_change: pure fn(edit Diary) fails Refusal) -> Bool {
-  before = copy @entries
-  change(make_change) catch refusal {
+// One that seemed to fit can still be refused, if another tab has just taken the room. `subject` is
+// the id of the booking that's saved or removed, if the change is to one.
+fn attempt(news: Str, subject: Int?, make_change: pure fn(edit Diary) fails Refusal) -> Bool {
+  shown = copy @entries
+  before = change(make_change) catch refusal {
     toasts.show(wording.explain(@building, refusal), kind: :warning)
     return false
   }
 
-  toasts.show(([news] + wording.describe_new_setups(before, @entries)).join(" "), kind: :success)
+  var sentences: List<Text> = [news]
+  if subject is some(id) { sentences += wording.describe_gone_setups(before, @diary, id) }
+  sentences += wording.describe_new_setups(shown, @entries)
+  toasts.show(sentences.join(" "), kind: :success)
   true
 }
 
 pub fn book(booking: Booking) -> Bool {
   (date, now) = (calendar.date, calendar.now)
-  attempt(wording.describe_booking(@building, @day, booking), it => it.move_to(date, booking, now))
+  news = wording.describe_booking(@building, @day, booking)
+  attempt(news, booking.id, it => it.move_to(date, booking, now))
 }
 
 pub fn remove(booking: Booking, remedy: Booking?) -> Bool {
   (date, now) = (calendar.date, calendar.now)
-  attempt("Removed “{title_of(booking)}”.", it => match remedy {
+  attempt("Removed “{title_of(booking)}”.", booking.id, it => match remedy {
     none => it.remove(date, booking.id, now)
     some(other) => it.replace(date, booking.id, other, now)
   })
 }
 
 pub fn keep_setup(booking: Booking, needed_by: Int?) -> Bool {
-  date = calendar.date
+  (date, now) = (calendar.date, calendar.now)
   news = "Removed “{booking.title}”, and kept its setup."
-  attempt(news, it => it.keep_setup(date, booking.id, needed_by))
+  attempt(news, booking.id, it => it.keep_setup(date, booking.id, needed_by, now))
 }
 
 // It turns to the day that changes, so that nothing is undone out of sight.
@@ -112,12 +119,13 @@ pub fn remove_hall(id: Int) { change(it => it.rebuild(it.building.without(id))) 
 
 pub fn clear_day() {
   date = calendar.date
-  _ = attempt("Cleared the day. Undo brings it back.", it => it.set_day(date, []))
+  _ = attempt("Cleared the day. Undo brings it back.", none, it => it.set_day(date, []))
 }
 
 pub fn clear_past() {
   today = calendar.today
-  _ = attempt("Cleared the days before today. Undo brings them back.", it => it.clear_before(today))
+  news = "Cleared the days before today. Undo brings them back."
+  _ = attempt(news, none, it => it.clear_before(today))
 }
 
 // A diary that can't be read is given as it was saved, so that someone can mend it.
@@ -127,5 +135,6 @@ pub fn backup_text() -> Text {
 }
 
 pub fn restore(backup: Diary) {
-  _ = attempt("Restored the backup. Undo brings back what it replaced.", it => it = copy backup)
+  news = "Restored the backup. Undo brings back what it replaced."
+  _ = attempt(news, none, it => it = copy backup)
 }

@@ -1,15 +1,19 @@
 import test_tabs { BrowserTab, css, open_tab }
-import ./steps { book, in_room, lines_in, remove, resets }
+import ./steps { book, in_room, lines_in, open_with, remove, resets }
 
 with test_tabs
 
 // Lunch has just the time to open its wall, so it relies on the quiz leaving Oak in cabaret.
-fn tuesday_with_an_early_setup() -> BrowserTab {
-  tab = open_tab("/")
-  tab.click("Next day")
+fn book_tight_day(tab: BrowserTab) {
   book(tab, "Quiz", "Oak", "09:00", "10:00", 6, "Cabaret")
   book(tab, "Bingo", "Elm", "09:00", "10:50", 6, "Cabaret")
   book(tab, "Lunch", "Oak + Elm", "11:00", "12:00", 50, "Cabaret")
+}
+
+fn tuesday_with_an_early_setup() -> BrowserTab {
+  tab = open_tab("/")
+  tab.click("Next day")
+  book_tight_day(tab)
   remove(tab, "Quiz, 09:00–10:00")
   tab.click("Remove it, and keep its setup")
   tab
@@ -90,4 +94,34 @@ test "an early setup goes with its booking, even after a rename, and one Undo br
   expect tab.texts(css(".block b")) == ["Banquet"] and resets(tab, "Oak + Elm") == ["45"]
   tab.click("Previous day")
   expect tab.texts(css(".block b")) == ["Bingo"]
+}
+
+test "a setup that has begun stays when its booking goes, and its room is put back" {
+  set_time_limit(120s)
+  tab = open_with([])
+  book_tight_day(tab)
+  remove(tab, "Quiz, 09:00–10:00")
+  if each(true, false) {
+    tab.click("Yes, keep its setup")
+  } else {
+    tab.click("No, just remove it")
+    tab.click("Remove it, and keep its setup")
+  }
+
+  remove(tab, "Lunch, 11:00–12:00")
+  expect resets(tab, "Oak") == ["15"] and tab.is_visible("Removed “Lunch”.")
+  tab.click("Setup list")
+  expect lines_in(tab)[2]
+    == "10:50 Morning Great Hall Change Oak from cabaret to theatre "
+      + "Change Elm from cabaret to classroom Putting back"
+}
+
+test "a real booking that looks like an early setup stays" {
+  set_time_limit(120s)
+  tab = open_tab("/")
+  tab.click("Next day")
+  book(tab, "Early setup for Lunch", "Oak", "09:00", "09:05", 1, "Cabaret")
+  book(tab, "Lunch", "Oak + Elm", "11:00", "12:00", 50, "Cabaret")
+  remove(tab, "Lunch, 11:00–12:00")
+  expect tab.texts(css(".block")) == ["Early setup for Lunch 1 · Cabaret"]
 }
