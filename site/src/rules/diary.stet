@@ -7,6 +7,7 @@ import ./building { Building }
 import ./day { Fault, find_fault, including, is_sound, without }
 import ./now { Now }
 import ./removal { after_keeping, after_leaving, without_idle }
+import ./setup { has_same_jobs }
 
 pub type Diary { pub readonly building: Building, days: Map<Date, List<Booking>> }
   claim every _, bookings in @days { is_sound(@building, bookings) }
@@ -27,6 +28,13 @@ pub fn Diary.on(self, date: Date) -> [Booking] {
 spec fn Diary.is_same_except(self, date: Date, before: Diary) -> Bool {
   identical(@building, before.building)
     and every other: Date { other == date or @on(other) == before.on(other) }
+}
+
+// No real booking has gone from any day, other than those with these ids.
+spec fn Diary.has_meetings_of(self, before: Diary, ids: [Int]) -> Bool {
+  every date: Date {
+    every it in before.on(date) { it.kind != :meeting or ids.has(it.id) or @on(date).has(it) }
+  }
 }
 
 // Replaces all of one day's bookings.
@@ -63,6 +71,7 @@ pub fn Diary.remove(edit self, date: Date, id: Int, now: Now) {
   claim succeeds == is_sound(old @building, (old self).left_by(id, date, now))
   claim if fails { identical(self, old self) }
   claim if succeeds { @on(date) == (old self).left_by(id, date, now) }
+  claim @has_meetings_of(old self, [id])
   claim @is_same_except(date, old self)
 
   @set_day(date, @left_by(id, date, now))
@@ -70,6 +79,17 @@ pub fn Diary.remove(edit self, date: Date, id: Int, now: Now) {
 
 // Removes a booking, and leaves its setup in its place.
 pub fn Diary.keep_setup(edit self, date: Date, id: Int, needed_by: Int?, now: Now) {
+  claim succeeds
+  claim @is_same_except(date, old self)
+
+  // Every other real booking is still there, with the same jobs.
+  claim every other in (old self).on(date) {
+    if other.id != id and other.kind == :meeting {
+      @on(date).has(other)
+        and has_same_jobs(@building, (old self).on(date), other, @on(date), other)
+    }
+  }
+
   // Another tab may just have removed it.
   removed = @on(date).first_where(it => it.id == id and not it.is_setup()) else return
   @set_day(date, after_keeping(@building, @on(date), removed, needed_by, now.minute_on(date)))
@@ -91,6 +111,7 @@ pub fn Diary.move_to(edit self, date: Date, booking: Booking, now: Now) {
   claim succeeds == (old self).can_take(date, booking, now)
   claim if fails { identical(self, old self) } else { @on(date).has(booking) }
   claim identical(@building, old @building)
+  claim @has_meetings_of(old self, [booking.id])
 
   // It's on `date` alone, once, and that day keeps all of its other bookings.
   claim if succeeds {
@@ -127,6 +148,7 @@ pub fn Diary.move_to(edit self, date: Date, booking: Booking, now: Now) {
 pub fn Diary.replace(edit self, date: Date, id: Int, booking: Booking, now: Now) {
   claim if fails { identical(self, old self) }
   claim identical(@building, old @building)
+  claim @has_meetings_of(old self, [id, booking.id])
   claim if succeeds {
     before = (old self).on(date)
     left = including(without(before, id), booking)
@@ -142,6 +164,7 @@ pub fn Diary.replace(edit self, date: Date, id: Int, booking: Booking, now: Now)
   left = including(without(@on(date), id), booking)
   var changed = self
   changed.set_day(date, without_idle(@building, @on(date), left, now.minute_on(date)))
+  prove changed.has_meetings_of(self, [id, booking.id])
 
   // Another tab may just have put it on another day.
   changed.move_to(date, booking, now)

@@ -2,7 +2,7 @@
 import ./booking { Booking, Slot, step }
 import ./building { Building }
 import ./day { find_fault, is_sound, without }
-import ./setup { has_begun, jobs }
+import ./setup { alike_days_have_the_same_jobs, has_begun, has_same_jobs, jobs }
 
 // A few minutes for the caretaker alone, with the same start, room and layout. It's an early setup
 // if the booking with the id `needed_by` hasn't the time to change all of that furniture itself.
@@ -124,7 +124,30 @@ pub fn after_keeping(
   needed_by: Int?,
   minute: Int,
 ) -> List<Booking> {
+  proved require is_sound(building, day)
+  claim is_sound(building, result)
+  claim every it in result {
+    it == setup_of(removed, needed_by) or (it != removed and day.has(it))
+  }
+
+  claim if day.has(removed) and needed_by is none {
+    setup = setup_of(removed, none)
+    result.has(setup) and has_same_jobs(building, day, removed, result, setup)
+  }
+
+  claim every other in day {
+    if other != removed and other.kind == :meeting {
+      result.has(other) and has_same_jobs(building, day, other, result, other)
+    }
+  }
+
   left = day.map(it => if it == removed { setup_of(it, needed_by) } else { it })
+  prove every i in 0..day.size { has_same_jobs(building, day, day[i], left, left[i]) } by {
+    alike_days_have_the_same_jobs(building, day, left, i)
+  }
+
+  prove is_sound(building, left)
+
   fixed = left.filter(it => it.kind is not :early_setup(_) or has_begun(building, day, it, minute))
   without_idle(building, day, left, minute, fixed)
 }

@@ -1,7 +1,7 @@
 // What has to be done to a room before a booking. It's never stored: it's worked out from the
 // day's bookings each time, so it can't be left over from a booking that has gone.
 import ./booking { Booking, Slot }
-import ./building { Building, Room }
+import ./building { Building, Room, max_parts }
 import ./furniture { Layout, change_minutes, wall_minutes }
 
 // Wall n is the one between parts n and n + 1 of a hall.
@@ -80,9 +80,12 @@ fn wall_jobs(day: [Booking], slot: Slot) -> List<Job> {
   claim every job in result { job is not :rearrange(_, _, _) }
   claim every job: Job { result.has(job) == is_wall_due(day, slot, job) }
   claim has_no_repeats(result)
+  claim result.size <= max_parts + 1
 
   var jobs = List<Job>()
   for wall in slot.room.first - 1..=slot.room.last {
+    invariant jobs.size <= wall + 1
+
     // This is why no job repeats, and the search is slow without it.
     invariant every job in jobs {
       match job {
@@ -111,9 +114,12 @@ spec fn is_due(building: Building, day: [Booking], booking: Booking, job: Job) -
 fn furniture_jobs(building: Building, day: [Booking], booking: Booking) -> List<Job> {
   claim every job: Job { result.has(job) == is_due(building, day, booking, job) }
   claim has_no_repeats(result)
+  claim result.size <= max_parts
 
   var jobs = List<Job>()
   for offset, part in building.parts(booking.slot.room) {
+    invariant jobs.size <= offset
+
     index = booking.slot.room.first + offset
     found = layout_before(day, booking.slot, index, part.usual)
     if found != booking.layout { jobs.push(:rearrange(index, found, booking.layout)) }
@@ -142,5 +148,61 @@ pub fn has_begun(building: Building, day: [Booking], booking: Booking, minute: I
 }
 
 pub fn reset_start(building: Building, day: [Booking], booking: Booking) -> Int {
+  claim never panics
+  claim terminates
+
   booking.slot.start - reset_minutes(building, day, booking)
+}
+
+pub spec fn has_same_jobs(
+  building: Building,
+  day: [Booking],
+  booking: Booking,
+  other_day: [Booking],
+  other: Booking,
+) -> Bool {
+  reset_start(building, day, booking) == reset_start(building, other_day, other)
+    and every job: Job {
+      jobs(building, day, booking).has(job) == jobs(building, other_day, other).has(job)
+    }
+}
+
+spec fn are_alike(day: [Booking], other: [Booking]) -> Bool {
+  day.size == other.size and every i in 0..day.size {
+    day[i].slot.room == other[i].slot.room
+      and day[i].slot.start == other[i].slot.start
+      and day[i].layout == other[i].layout
+  }
+}
+
+// Setups go only by the bookings' rooms, starts and layouts.
+pub proof fn alike_days_have_the_same_jobs(
+  building: Building,
+  day: [Booking],
+  other: [Booking],
+  at: Int,
+) {
+  require are_alike(day, other) and 0 <= at < day.size
+  require every i in 0..day.size {
+    every j in 0..i { not day[i].slot.clashes_with(day[j].slot) }
+  }
+
+  claim has_same_jobs(building, day, day[at], other, other[at])
+
+  prove every wall: Int {
+    is_open_before(day, day[at].slot, wall) == is_open_before(other, other[at].slot, wall)
+  }
+
+  prove every part: Int {
+    every usual: Layout {
+      layout_before(day, day[at].slot, part, usual)
+        == layout_before(other, other[at].slot, part, usual)
+    }
+  }
+
+  prove every job: Job {
+    jobs(building, day, day[at]).has(job) == jobs(building, other, other[at]).has(job)
+  }
+
+  prove is_permutation(jobs(building, day, day[at]), jobs(building, other, other[at]))
 }

@@ -115,7 +115,8 @@ pub fn explain_stuck(building: Building, refusal: Refusal) -> Text {
 pub fn describe_gone_setups(before: Diary, after: Diary, id: Int) -> List<Text> {
   (date, _) = before.find(id) else return []
   day = before.on(date)
-  day.filter(it => it.id != id and after.on(date).all(other => other.id != it.id))
+  day
+    .filter(it => it.id != id and after.on(date).all(other => other.id != it.id))
     .map(it => "“{title_in(day, it)}” is no longer needed, and was removed.")
 }
 

@@ -68,7 +68,10 @@ fn attempt(news: Str, subject: Int?, make_change: pure fn(edit Diary) fails Refu
   }
 
   var sentences: List<Text> = [news]
-  if subject is some(id) { sentences += wording.describe_gone_setups(before, @diary, id) }
+  if subject is some(id) {
+    sentences += wording.describe_gone_setups(before, @diary, id)
+  }
+
   sentences += wording.describe_new_setups(shown, @entries)
   toasts.show(sentences.join(" "), kind: :success)
   true
