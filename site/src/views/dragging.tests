@@ -1,24 +1,7 @@
-import test_tabs { BrowserTab, css, open_tab, role }
-import ./steps { blocks, drawn_times, form_slot, in_room, reason, resets }
+import test_tabs { css, open_tab, role }
+import ./steps { blocks, drag, drawn_times, form_slot, in_room, pixels_to, pull, reason, resets }
 
 with test_tabs
-
-fn pixels_to(tab: BrowserTab, time: Int) -> F64 {
-  width = tab.bounding_box(in_room("Oak", ".track")).width
-  F64(time / 100 * 60 + time % 100 - 420) / 840.0 * width
-}
-
-// Presses at one room and time, and moves to another without letting go.
-fn pull(tab: BrowserTab, room: Str, time: Int, to_room: Str, to_time: Int) {
-  tab.point_at(in_room(room, ".track"), pixels_to(tab, time), 20.0)
-  tab.pointer_down()
-  tab.point_at(in_room(to_room, ".track"), pixels_to(tab, to_time), 20.0)
-}
-
-fn drag(tab: BrowserTab, room: Str, time: Int, to_room: Str, to_time: Int) {
-  pull(tab, room, time, to_room, to_time)
-  tab.pointer_up()
-}
 
 test "drawing shades the other rooms as it goes, and drawing again keeps what was typed" {
   tab = open_tab("/")

@@ -32,6 +32,23 @@ fn time_at(share: F64) -> Int {
   minute / 60 * 100 + minute % 60
 }
 
+pub fn pixels_to(tab: BrowserTab, time: Int) -> F64 {
+  width = tab.bounding_box(in_room("Oak", ".track")).width
+  F64(time / 100 * 60 + time % 100 - 420) / 840.0 * width
+}
+
+// Presses at one room and time, and moves to another without letting go.
+pub fn pull(tab: BrowserTab, room: Str, time: Int, to_room: Str, to_time: Int) {
+  tab.point_at(in_room(room, ".track"), pixels_to(tab, time), 20.0)
+  tab.pointer_down()
+  tab.point_at(in_room(to_room, ".track"), pixels_to(tab, to_time), 20.0)
+}
+
+pub fn drag(tab: BrowserTab, room: Str, time: Int, to_room: Str, to_time: Int) {
+  pull(tab, room, time, to_room, to_time)
+  tab.pointer_up()
+}
+
 // Fills in the form for a new booking, and doesn't send it.
 pub fn propose(
   tab: BrowserTab,

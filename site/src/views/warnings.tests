@@ -1,17 +1,136 @@
-import test_tabs { BrowserTab, css, open_tab }
-import ./steps { blocks, open_with, propose }
+import test_tabs { BrowserTab, css, open_tab, role, wait }
+import ../rules/helpers { meeting }
+import ../rules/sample { oak }
+import ./steps { blocks, drag, open_with, propose, remove }
 
 with test_tabs
 
 fn form_warnings(tab: BrowserTab) -> List<Text> { tab.texts(css("form .caution")) }
 fn told(tab: BrowserTab) -> Text { tab.texts(css("[data-kind=warning]")).join(" ") }
 
+fn late(title: Str, time: Str) -> Text {
+  "The resetting for “{title}” should have begun at {time}."
+}
+
+const not_made =
+  "The list now takes the old setup for “All-hands”, in Great Hall from 08:20, as not made."
+
+// The message after a change has just these warnings.
+fn check_told(tab: BrowserTab, warnings: [Text]) {
+  if warnings.is_empty() {
+    expect told(tab) == ""
+  } else {
+    expect told(tab).ends_with("{warnings.join(" ")} ×")
+    expect told(tab).split_text("The ").list().size == warnings.size + 1
+  }
+}
+
+// The form has just these warnings before it's sent, and so has the message afterwards.
+fn check_sending(tab: BrowserTab, warnings: [Text]) {
+  expect form_warnings(tab) == warnings
+  tab.click(css("form .primary"))
+  expect tab.count(css("form.compact")) == 0
+  check_told(tab, warnings)
+}
+
 test "a setup that it's too late to make is warned of, and still saved" {
   set_time_limit(120s)
   tab = open_with([])
   propose(tab, "Briefing", "Great Hall", "09:30", "10:30", 100, "Theatre")
-  warning = "The resetting for “Briefing” should have begun at 08:50."
+  warning = late("Briefing", "08:50")
   expect form_warnings(tab) == [warning]
   tab.click("Book")
   expect blocks(tab, "Great Hall") == ["Briefing"] and told(tab).contains(warning)
+}
+
+test "a new booking is warned of just if it's unfinished today, and its resetting is overdue" {
+  set_time_limit(120s)
+  (date, from, until, overdue) = each(
+    ("2027-03-01", "09:35", "10:30", some("08:55")),
+    ("2027-03-01", "09:40", "10:30", none),
+    ("2027-03-01", "09:45", "10:30", none),
+    ("2027-03-01", "08:00", "09:05", some("07:20")),
+    ("2027-03-01", "08:00", "09:00", none),
+    ("2027-03-02", "09:30", "10:30", none),
+    ("2027-02-28", "09:30", "10:30", none),
+  )
+  tab = open_with([])
+  tab.type("Day shown", date)
+  propose(tab, "Briefing", "Great Hall", from, until, 100, "Theatre")
+  check_sending(tab, [overdue].filter_map(it => it.map(time => late("Briefing", time))))
+}
+
+type Edit = title | head_count | end | start | layout | room | day
+
+test "a booking that's set out is warned of just if an edit changes what should have been done" {
+  set_time_limit(120s)
+  tab = open_tab("/")
+  tab.click("All-hands, 09:00–10:30")
+  var warnings = List<Text>()
+  match each(Edit.all) {
+    :title => tab.type("Title", "Town hall")
+    :head_count => tab.type("Head count", "70")
+    :end => tab.type("Until", "10:00")
+    :start => {
+      tab.type("From", "09:05")
+      warnings = [late("All-hands", "08:25")]
+    }
+    :layout => {
+      tab.type("Head count", "50")
+      tab.click(role(:radio, "Classroom"))
+      warnings = [late("All-hands", "08:15"), not_made]
+    }
+    :room => {
+      tab.type("Head count", "50")
+      tab.type("Room", "Oak")
+      warnings = [not_made]
+    }
+    :day => {
+      tab.type("Date", "2027-03-02")
+      warnings = [not_made]
+    }
+  }
+
+  check_sending(tab, warnings)
+}
+
+type Cause = removal | move_away | new_layout | drag_away
+
+test "a booking is warned of when a change to another gives it overdue resetting" {
+  set_time_limit(120s)
+  tab = open_with([meeting(1, oak, 730, 830, :cabaret), meeting(2, oak, 910, 1000, :cabaret)])
+  overdue = late("Meeting 2", "08:55")
+  old_setup = "The list now takes the old setup for “Meeting 1”, in Oak from 07:15, as not made."
+  match each(Cause.all) {
+    :removal => {
+      remove(tab, "Meeting 1, 07:30–08:30")
+      tab.click("No, just remove it")
+      check_told(tab, [overdue])
+    }
+    :move_away => {
+      tab.click("Meeting 1, 07:30–08:30")
+      tab.type("Date", "2027-03-02")
+      check_sending(tab, [overdue, old_setup])
+    }
+    :new_layout => {
+      tab.click("Meeting 1, 07:30–08:30")
+      tab.click(role(:radio, "Theatre"))
+      check_sending(tab, [overdue, old_setup])
+    }
+    :drag_away => {
+      drag(tab, "Oak", 800, "Fern", 800)
+      check_told(tab, [overdue, old_setup])
+    }
+  }
+}
+
+test "a hall's form warns if a new usual layout makes a resetting overdue" {
+  set_time_limit(120s)
+  tab = open_tab("/")
+  wait(20m)
+  tab.click(role(:tab, "Rooms"))
+  tab.click("Edit Garden Suite")
+  is_slow = each(true, false)
+  tab.type(css("[aria-label='Part 1'] select"), if is_slow { "Theatre" } else { "U-shape" })
+  check_sending(tab, if is_slow { [late("Client call", "09:15")] } else { [] })
 }
