@@ -206,6 +206,12 @@ pub fn Diary.rebuild(edit self, take building: Building) {
   @building = building
 }
 
+pub fn Diary.only(self, date: Date) -> Diary {
+  var days = Map<Date, List<Booking>>()
+  days[date] = @on(date)
+  Diary { building: @building, days }
+}
+
 pub fn Diary.has_bookings_before(self, date: Date) -> Bool {
   @days.any((other, bookings) => other < date and not bookings.is_empty())
 }

@@ -5,8 +5,10 @@ import ./building { Building }
 import ./day { is_suited }
 import ./diary { Diary, Refusal }
 import ./furniture { Layout }
-import ./schedule { Entry }
-import ./setup { Job, reset_minutes }
+import ./now { Now }
+import ./overdue { abandoned, newly_overdue }
+import ./schedule { Entry, entries }
+import ./setup { Job, reset_minutes, reset_start }
 
 pub fn in_sentence(layout: Layout) -> Text {
   if layout == :u_shape { layout.label } else { unicode.lower(layout.label) }
@@ -129,6 +131,26 @@ pub fn describe_new_setups(before: [Entry], after: [Entry]) -> List<Text> {
     if was == now { return none }
     some("“{title_in(day, entry.booking)}” now takes {now} min to reset, not {was}.")
   })
+}
+
+// A sentence for each thing in a change that it's too late for.
+pub fn warnings(before: Diary, after: Diary, now: Now) -> List<Text> {
+  (was, day) = (before.on(now.date), after.on(now.date))
+  late = newly_overdue(entries(before.building, was), entries(after.building, day), now.minute)
+  var sentences = late.map(entry => {
+    title = title_in(day, entry.booking)
+    "The resetting for “{title}” should have begun at {clock(entry.reset_start)}."
+  })
+
+  for booking in abandoned(before, after, now) {
+    (title, room) = (title_in(was, booking), before.building.name(booking.slot.room))
+    from = clock(reset_start(before.building, was, booking))
+    sentences.push(
+      "The list now takes the old setup for “{title}”, in {room} from {from}, as not made."
+    )
+  }
+
+  sentences
 }
 
 // Says which booking stops the rooms from being changed to `wanted`.

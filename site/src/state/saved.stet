@@ -73,8 +73,32 @@ fn attempt(news: Str, subject: Int?, make_change: pure fn(edit Diary) fails Refu
   }
 
   sentences += wording.describe_new_setups(shown, @entries)
-  toasts.show(sentences.join(" "), kind: :success)
+  warnings: List<Text> = if subject is none {
+    []
+  } else {
+    wording.warnings(before, @diary, calendar.now)
+  }
+
+  if warnings.is_empty() {
+    toasts.show(sentences.join(" "), kind: :success)
+  } else {
+    warn(sentences + warnings)
+  }
+
   true
+}
+
+fn warn(sentences: [Text]) {
+  toasts.show(sentences.join(" "), kind: :warning, duration: 12s)
+}
+
+// What a form says before it makes this change. It has other words for one that would be refused.
+pub fn warnings_of(make_change: pure fn(edit Diary) fails Refusal) -> List<Text> {
+  // This runs at each key, and no other day can be warned of.
+  today = @diary.only(calendar.today)
+  var trial = copy today
+  make_change(edit trial) catch _ { return [] }
+  wording.warnings(today, trial, calendar.now)
 }
 
 pub fn book(booking: Booking) -> Bool {
@@ -116,7 +140,11 @@ pub fn redo_change() {
   if @history.redo(edit restored) { bring_back(restored) }
 }
 
-pub fn put_hall(hall: Hall) { change(it => it.rebuild(it.building.including(hall))) }
+pub fn put_hall(hall: Hall) {
+  before = change(it => it.rebuild(it.building.including(hall)))
+  warnings = wording.warnings(before, @diary, calendar.now)
+  if not warnings.is_empty() { warn(warnings) }
+}
 
 pub fn remove_hall(id: Int) { change(it => it.rebuild(it.building.without(id))) }
 

@@ -11,6 +11,11 @@ import ../state/saved
 import ../state/unsaved
 import ./fields { EquipmentField }
 
+fn warnings_for(draft: HallDraft) -> List<Text> {
+  hall = draft.finish(saved.building) catch _ { return [] }
+  saved.warnings_of(it => it.rebuild(it.building.including(hall)))
+}
+
 pub view HallForm(initial: HallDraft, on.close) {
   var draft = initial
   var problem: Text? = none
@@ -83,6 +88,9 @@ pub view HallForm(initial: HallDraft, on.close) {
           </button>
         }
       </div>
+      for i, warning in warnings_for(@draft) key i {
+        <p class="alert warning caution" role="status">{warning}</p>
+      }
       if @problem is some(message) { <p class="alert danger" role="alert">{message}</p> }
       <footer>
         if not @is_new {

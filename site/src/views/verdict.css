@@ -8,6 +8,8 @@
 }
 
 .wont-fit { --tone: var(--alarm) }
+.too-late { --tone: light-dark(#8f5200, #ffc266) }
+.caution { color: var(--tone); font-weight: 600 }
 h3 { display: flex; align-items: center; gap: 0.35rem; margin: 0; color: var(--tone); font: 600 0.85rem var(--font-sans) }
 p { margin: 0.2rem 0 0 }
 ul { margin: 0; padding: 0 }

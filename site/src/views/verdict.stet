@@ -9,8 +9,20 @@ import ../state/calendar
 import ../state/editing
 import ../state/saved
 
+fn warnings_for(booking: Booking) -> List<Text> {
+  (date, now) = (calendar.date, calendar.now)
+  saved.warnings_of(it => it.move_to(date, booking, now))
+}
+
 pub view Verdict(booking: Booking) {
-  <div class="verdict" class.wont-fit={editing.refusal is not none} role="status">
+  live warnings = warnings_for(booking)
+
+  <div
+    class="verdict"
+    class.wont-fit={editing.refusal is not none}
+    class.too-late={not @warnings.is_empty()}
+    role="status"
+  >
     if editing.refusal is some(refusal) {
       <h3>
         <Icon name={icons.circle_alert}/>
@@ -22,22 +34,23 @@ pub view Verdict(booking: Booking) {
       </h3>
       <p>{wording.explain(saved.building, refusal, booking.id)}</p>
     } else {
-      <Setup booking={booking}/>
+      <Setup booking={booking} warnings={@warnings}/>
     }
   </div>
 }
 
-view Setup(booking: Booking) {
+view Setup(booking: Booking, warnings: [Text]) {
   live entry = schedule.entry_for(saved.building, including(saved.day, booking), booking)
 
   <h3>
-    <Icon name={icons.circle_check}/>
+    <Icon name={if warnings.is_empty() { icons.circle_check } else { icons.triangle_alert }}/>
     if @entry.jobs.is_empty() {
       "It fits, with no resetting"
     } else {
       "It fits, with {@entry.reset_minutes()} min to reset from {clock(@entry.reset_start)}"
     }
   </h3>
+  for i, warning in warnings key i { <p class="caution">{warning}</p> }
   <ul>
     for i, job in @entry.jobs key i {
       <li>

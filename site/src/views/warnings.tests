@@ -41,6 +41,10 @@ test "a setup that it's too late to make is warned of, and still saved" {
   expect form_warnings(tab) == [warning]
   tab.click("Book")
   expect blocks(tab, "Great Hall") == ["Briefing"] and told(tab).contains(warning)
+  wait(20s)
+  tab.click("Briefing, 09:30–10:30")
+  tab.type("Title", "Town hall")
+  check_sending(tab, [])
 }
 
 test "a new booking is warned of just if it's unfinished today, and its resetting is overdue" {
