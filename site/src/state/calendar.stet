@@ -7,6 +7,9 @@ var moment = Clock.now()
 
 pub var date = local_date(Clock.now())
 
+// This is `today`, except after midnight, until the page has turned.
+pub var working_day = local_date(Clock.now())
+
 pub live today = local_date(@moment)
 pub live now = Now { date: @today, minute: local_minute(@moment) }
 
@@ -29,4 +32,13 @@ task keep_time {
   }
 }
 
-pub fn show(date: Date) { @date = date }
+// A day that's chosen after midnight isn't then turned away from.
+pub fn show(date: Date) {
+  if date != @date { @working_day = @today }
+  @date = date
+}
+
+pub fn begin_new_day() {
+  if @date == @working_day { @date = @today }
+  @working_day = @today
+}

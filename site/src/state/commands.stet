@@ -3,6 +3,7 @@ import widgets/shortcuts { Command }
 import ./calendar
 import ./dragging
 import ./editing
+import ./hall_editing
 import ./saved
 
 pub table Screen | label: Str {
@@ -24,6 +25,17 @@ pub const all: List<Command<Action>> = [
 ]
 
 pub var screen = Screen.board
+
+// Every question is asked over a form, so this covers those too.
+live is_busy = editing.draft is not none or hall_editing.opened is not none or dragging.is_pressed
+
+task turn_with_the_date {
+  run while calendar.working_day != calendar.today and not @is_busy
+
+  // A press that has only just been let go was on the old day.
+  dragging.forget_tap()
+  calendar.begin_new_day()
+}
 
 pub fn show(screen: Screen) { @screen = screen }
 

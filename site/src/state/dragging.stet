@@ -27,6 +27,8 @@ var press: Press? = none
 // opens.
 var tapped: Draft? = none
 
+pub live is_pressed = @press is not none
+
 pub live carried: Booking? = if @press is some(it) and it.slot is some(slot) {
   Draft { ..it.held, slot }.booking()
 } else {
@@ -91,5 +93,7 @@ pub fn release(event: PointerEvent) {
 }
 
 pub fn click() { editing.open(@tapped.take() else return) }
+
+pub fn forget_tap() { @tapped = none }
 
 pub fn cancel() { @press = none }

@@ -19,7 +19,7 @@ var history = undo.History<Diary>.new(max_steps: 50)
 // Undo brings back a whole diary, so after another tab's change it would erase that tab's work.
 live store = storage.slot(
   storage_key,
-  sample.busy_day(calendar.today),
+  sample.busy_day(calendar.working_day),
   from_text: Diary.from_saved,
   on.outside_change: @history.clear(),
 )

@@ -6,6 +6,7 @@ import ../rules/building { Hall, Room }
 import ../rules/furniture { Equipment, Layout, change_minutes, wall_minutes }
 import ../rules/hall_draft { HallDraft }
 import ../rules/wording
+import ../state/hall_editing
 import ../state/saved
 import ./hall_form { HallForm }
 
@@ -14,15 +15,13 @@ data Line { name: Text, figures: List<Int>, equipment: Text = "" }
 pub Line is fields.Fields
 
 pub view Rooms() {
-  var opened: HallDraft? = none
-
   <article class="sheet rooms">
     <header>
       <hgroup>
         <h2>"Rooms and their seats"</h2>
         <p>"A combined room has the seats and the equipment of all its parts."</p>
       </hgroup>
-      <button class="primary" on.click={@opened = HallDraft { id: saved.new_id() }}>
+      <button class="primary" on.click={hall_editing.open(HallDraft { id: saved.new_id() })}>
         <Icon name={icons.plus}/>"Add a room"
       </button>
     </header>
@@ -35,7 +34,7 @@ pub view Rooms() {
         <button
           class="small"
           aria-label="Edit {hall.name}"
-          on.click={@opened = HallDraft.from(hall)}
+          on.click={hall_editing.open(HallDraft.from(hall))}
         >
           <Icon name={icons.pencil}/>"Edit"
         </button>
@@ -49,7 +48,9 @@ pub view Rooms() {
     }
   </article>
   <ResetTimes/>
-  if @opened is some(draft) { <HallForm initial={draft} on.close={@opened = none}/> }
+  if hall_editing.opened is some(draft) {
+    <HallForm initial={draft} on.close={hall_editing.close()}/>
+  }
 }
 
 fn line_for(room: Room) -> Line {
