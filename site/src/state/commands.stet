@@ -43,7 +43,6 @@ pub fn run(action: Action) {
   // Any command could change what's under a drag, so each one ends it.
   was_dragging = dragging.carried is not none
   dragging.cancel()
-  if action is :undo | :redo { editing.close_if_unchanged() }
 
   match action {
     :new_booking => {
@@ -53,8 +52,8 @@ pub fn run(action: Action) {
     :previous_day => turn_days(-1)
     :next_day => turn_days(1)
     :today => editing.show_day(calendar.today)
-    :undo => saved.undo_change()
-    :redo => saved.redo_change()
+    :undo => editing.retrace(:back)
+    :redo => editing.retrace(:forward)
     :cancel => if not was_dragging { editing.abandon() }
   }
 }

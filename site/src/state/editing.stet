@@ -84,6 +84,19 @@ pub fn show_day(date: Date) {
   calendar.show(date)
 }
 
+// Undo and Redo never take a form to another day, since the person didn't choose that day.
+pub action retrace(direction: saved.Direction) {
+  skip if running
+
+  close_if_unchanged()
+  if @draft is not none and saved.would_turn_day(direction) {
+    if @has_changes and not await unsaved.may_discard() { return }
+    close()
+  }
+
+  saved.retrace(direction)
+}
+
 pub action save() {
   skip if running
 

@@ -1,6 +1,7 @@
 // The diary, which is saved in the browser, and every change that's made to it.
 import json
 import storage
+import time { Date }
 import extra/undo
 import widgets/toasts
 import ../rules/booking { Booking }
@@ -121,23 +122,37 @@ pub fn keep_setup(booking: Booking, needed_by: Int?) -> Bool {
   attempt(news, booking.id, it => it.keep_setup(date, booking.id, needed_by, now))
 }
 
-// It turns to the day that changes, so that nothing is undone out of sight.
-fn bring_back(version: Diary) {
+pub type Direction = back | forward
+
+fn step(direction: Direction, edit version: Diary) -> ignorable Bool {
+  match direction {
+    :back => @history.undo(edit version)
+    :forward => @history.redo(edit version)
+  }
+}
+
+// Undo and Redo turn to the day that changes, so that nothing is undone out of sight.
+fn day_to_turn_to(version: Diary) -> Date? {
   changed = version.days_unlike(@diary)
-  if changed.first() is some(date) and not changed.has(calendar.date) { calendar.show(date) }
+  if changed.has(calendar.date) { none } else { changed.first() }
+}
+
+// The history can only be seen by taking a step, so this takes it back again.
+pub fn would_turn_day(direction: Direction) -> Bool {
+  @store.read_again()
+  var version = copy @diary
+  if not step(direction, edit version) { return false }
+  turns = day_to_turn_to(version) is not none
+  step(if direction == :back { :forward } else { :back }, edit version)
+  turns
+}
+
+pub fn retrace(direction: Direction) {
+  @store.read_again()
+  var version = copy @diary
+  if not step(direction, edit version) { return }
+  if day_to_turn_to(version) is some(date) { calendar.show(date) }
   @store.set(version)
-}
-
-pub fn undo_change() {
-  @store.read_again()
-  var restored = copy @diary
-  if @history.undo(edit restored) { bring_back(restored) }
-}
-
-pub fn redo_change() {
-  @store.read_again()
-  var restored = copy @diary
-  if @history.redo(edit restored) { bring_back(restored) }
 }
 
 pub fn put_hall(hall: Hall) {
