@@ -1,5 +1,5 @@
 import test_tabs { css, open_blank_tab, open_tab }
-import ./steps { blocks, drawn_times, in_room, resets }
+import ./steps { blocks, drawn_times, in_room, propose, resets }
 
 with test_tabs
 
@@ -36,4 +36,13 @@ test "today is the reader's own" {
   tab.set_time_zone("Pacific/Honolulu")
   tab.visit("/")
   expect tab.value("Day shown") == "2027-02-28"
+}
+
+test "a draft that won't fit doesn't shade other rows or change their resetting" {
+  set_time_limit(120s)
+  tab = open_tab("/")
+  propose(tab, "Gala", "Great Hall", "10:30", "11:00", 60, "Cabaret")
+  expect drawn_times(tab, "Great Hall", ".block.refused") == [(1030, 1100)]
+  expect resets(tab, "Oak") == ["25"] and resets(tab, "Ash") == ["25"]
+  expect drawn_times(tab, "Elm", ".shade") == [(820, 1030), (1245, 1530), (1730, 2030)]
 }
