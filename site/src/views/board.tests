@@ -1,5 +1,5 @@
-import test_tabs { css, open_blank_tab, open_tab }
-import ./steps { blocks, drawn_times, in_room, propose, resets }
+import test_tabs { BrowserTab, css, open_blank_tab, open_tab, role }
+import ./steps { blocks, drawn_times, in_room, propose, pull, resets }
 
 with test_tabs
 
@@ -45,4 +45,29 @@ test "a draft that won't fit doesn't shade other rows or change their resetting"
   expect drawn_times(tab, "Great Hall", ".block.refused") == [(1030, 1100)]
   expect resets(tab, "Oak") == ["25"] and resets(tab, "Ash") == ["25"]
   expect drawn_times(tab, "Elm", ".shade") == [(820, 1030), (1245, 1530), (1730, 2030)]
+}
+
+fn all_but_the_draft(tab: BrowserTab) -> (List<Text>, List<(F64, F64)>) {
+  drawn = css(".track > :not(.refused)")
+  (tab.texts(drawn), tab.bounding_boxes(drawn).map(box => (box.x, box.width)))
+}
+
+type Attempt = typed | edited | drawn | dragged
+
+test "however a draft comes to be refused, it's drawn over the day as that's saved" {
+  set_time_limit(120s)
+  tab = open_tab("/")
+  saved_day = all_but_the_draft(tab)
+  match each(Attempt.all) {
+    :typed => propose(tab, "Crowd", "Fern", "18:00", "19:00", 99, "Cabaret")
+    :edited => {
+      tab.click("Design workshop, 13:30–15:30")
+      tab.click(role(:radio, "Boardroom"))
+    }
+    :drawn => pull(tab, "Elm + Ash", 1100, "Elm + Ash", 1700)
+    :dragged => pull(tab, "Oak + Elm", 1430, "Garden Suite", 1630)
+  }
+
+  expect tab.count(css(".block.refused")) == 1
+  expect all_but_the_draft(tab) == saved_day
 }
