@@ -71,6 +71,9 @@ view RoomRow(room: Room, parts: Int) {
       for entry in preview.entries key entry.booking.id {
         if entry.booking.slot.room == room { <Block entry={entry}/> }
       }
+      if preview.refused is some(entry) and entry.booking.slot.room == room {
+        <Block entry={entry} is_refused={true}/>
+      }
     </div>
   </div>
 }
@@ -102,19 +105,18 @@ view Shaded(shade: Shade) {
   </Span>
 }
 
-view Block(entry: Entry) {
+view Block(entry: Entry, is_refused: Bool = false) {
   live booking = entry.booking
   live slot = @booking.slot
   live title = saved.title_of(@booking)
   live who = if @booking.is_setup() { "Setup" } else { "{@booking.people}" }
-  live is_trial = preview.trial?.id == @booking.id
-  live is_refused = @is_trial and preview.is_refused
+  live is_trial = is_refused or (preview.refused is none and preview.trial?.id == @booking.id)
 
   if entry.reset_minutes() > 0 {
     <Span
       class="reset"
       class.trial={@is_trial}
-      class.refused={@is_refused}
+      class.refused={is_refused}
       start={entry.reset_start}
       end={@slot.start}
       data-layout={@booking.layout}
@@ -128,7 +130,7 @@ view Block(entry: Entry) {
     class="block"
     class.setup={@booking.is_setup()}
     class.trial={@is_trial}
-    class.refused={@is_refused}
+    class.refused={is_refused}
     start={@slot.start}
     end={@slot.end}
     data-layout={@booking.layout}

@@ -70,3 +70,17 @@ test "a finger opens a booking and then drags it, unless the touch is interrupte
 
   expect form_slot(tab) == "11:00–13:30"
 }
+
+test "a finger keeps hold of a booking as it passes over times where it won't fit" {
+  tab = open_tab("/")
+  track = in_room("Fern", ".track")
+  tab.tap("Client call, 09:30–11:00")
+  tab.finger_down(track, pixels_to(tab, 1000), 20.0)
+  for (time, refused) in [(1300, 1), (1800, 0), (1900, 0)] {
+    tab.finger_move(track, pixels_to(tab, time), 20.0)
+    expect tab.count(css(".block.refused")) == refused
+  }
+
+  tab.finger_up()
+  expect form_slot(tab) == "18:30–20:00"
+}

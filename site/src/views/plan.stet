@@ -46,8 +46,7 @@ pub view Plan() {
 }
 
 view HallPlan(hall: Hall) {
-  live day = if preview.is_refused { saved.entries } else { preview.entries }
-  live spaces = floor.spaces(hall, @day, playhead.minute)
+  live spaces = floor.spaces(hall, preview.entries, playhead.minute)
   live width = hall.parts.size * part_width
 
   <figure style.--parts={hall.parts.size}>
