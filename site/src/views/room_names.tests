@@ -34,3 +34,16 @@ test "each of a conference hall's 15 rows can be told by its name" {
   tab.resize(each(1280, 360), 800)
   check_rows(tab, building)
 }
+
+test "no room's name is cut on the board or the plan, wherever the longest names differ" {
+  set_time_limit(120s)
+  building = each(
+    hall_named("W".repeat(39)),
+    hall_named("", after: "W".repeat(39)),
+    hall_named("The Queen's Suite, ", after: ", on the fifth floor"),
+  )
+  tab = open_in(building, [])
+  tab.resize(each(1280, 360), 800)
+  expect not tab.overflows_horizontally(css("html, figcaption b"))
+  check_rows(tab, building)
+}
