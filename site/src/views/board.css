@@ -11,9 +11,9 @@
 
 .rows { position: relative; min-width: 54rem }
 .hall-rows { border-top: 2px solid var(--border) }
-.room-row { display: grid; grid-template-columns: var(--names) 1fr; height: 2.9rem }
+.room-row { display: grid; grid-template-columns: var(--names) 1fr; min-height: 2.9rem }
 .room-row + .room-row { border-top: 1px solid var(--faint) }
-.axis { height: 1.8rem }
+.axis { min-height: 1.8rem }
 
 .room-name {
   position: sticky;
@@ -24,12 +24,13 @@
   align-content: center;
   align-items: center;
   gap: 0 0.4rem;
-  padding: 0 0.4rem 0 0.75rem;
+  padding: 0.25rem 0.4rem 0.25rem 0.75rem;
   background: var(--card);
   line-height: 1.25;
 }
 
-.room-name b { grid-column: span 2; font-weight: 600 }
+/* Two names may differ only at their ends, so a long one wraps, and makes its row taller. */
+.room-name b { grid-column: span 2; font-weight: 600; white-space: normal; overflow-wrap: anywhere }
 .room-name small { color: var(--muted-foreground); font-size: 0.72rem }
 b, small, .shade span { overflow: hidden; text-overflow: ellipsis; white-space: nowrap }
 
@@ -126,4 +127,7 @@ b, small, .shade span { overflow: hidden; text-overflow: ellipsis; white-space: 
 .now::before { content: ""; position: absolute; margin: -4px; width: 7px; height: 7px; border-radius: 50%; background: var(--alarm) }
 .playhead { border-left: 1px dashed var(--primary-text) }
 
-@media (width < 40rem) { .board { --names: 7rem } }
+@media (width < 40rem) {
+  .board { --names: 7rem }
+  .room-name b { font-size: 0.75rem }
+}

@@ -10,10 +10,12 @@ h2 { margin: 0; font: 600 0.8rem var(--font-sans); font-variant-numeric: tabular
 figure { flex: var(--parts) 1 calc(var(--parts) * 6rem); min-width: 0; max-width: calc(var(--parts) * 15rem); margin: 0 }
 figure svg { display: block; width: 100%; border-radius: 2px; outline: 2px solid var(--muted-foreground) }
 figcaption { display: flex; margin-top: 0.35rem; font-size: 0.78rem; line-height: 1.25; text-align: center }
-figcaption div { display: grid; flex: var(--parts) 1 0; min-width: 0 }
-figcaption b { color: var(--foreground); font-weight: 600 }
+figcaption div { display: grid; align-content: start; flex: var(--parts) 1 0; min-width: 0 }
+figcaption b { color: var(--foreground); font-weight: 600; overflow-wrap: anywhere }
 figcaption small { font-size: 0.72rem }
-b, small { overflow: hidden; text-overflow: ellipsis; white-space: nowrap }
+small { overflow: hidden; text-overflow: ellipsis; white-space: nowrap }
+
+@media (width < 40rem) { figcaption { font-size: 0.68rem } }
 
 .floor { fill: transparent; transition: fill 0.3s }
 .in-use .floor, .resetting .floor { fill: var(--wash) }

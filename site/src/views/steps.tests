@@ -8,7 +8,7 @@ import ../rules/helpers { monday }
 import ../rules/sample
 
 pub fn in_room(room: Str, selector: Str) -> Text {
-  css(".room-row[aria-label='{room}'] {selector}")
+  css(".room-row[aria-label=\"{room}\"] {selector}")
 }
 
 pub fn blocks(tab: BrowserTab, room: Str) -> List<Text> { tab.texts(in_room(room, ".block b")) }
