@@ -17,16 +17,17 @@ pub view SetOutDialog(leaving: Booking) {
         "The caretaker was to set out {room} as {wording.in_sentence(leaving.layout)} from {from}. "
         "If that's been done, the setup stays on the list, and later jobs start from it."
       </p>
-      if leaving.is_setup() {
-        <button class="primary" on.click={removing.stop_asking()}>"Yes, keep this setup"</button>
-        <button on.click={removing.remove_with_setup(leaving)}>"No, just remove it"</button>
-      } else {
-        <button class="primary" on.click={removing.keep_setup(leaving, none)}>
-          "Yes, keep its setup"
-        </button>
+      <div class="row">
+        if leaving.is_setup() {
+          <button class="primary" on.click={removing.stop_asking()}>"Yes, keep this setup"</button>
+        } else {
+          <button class="primary" on.click={removing.keep_setup(leaving, none)}>
+            "Yes, keep its setup"
+          </button>
+        }
         <button on.click={removing.remove_with_setup(leaving)}>"No, just remove it"</button>
         <button on.click={removing.stop_asking()}>"Don't remove it"</button>
-      }
+      </div>
     </div>
   </dialog.Dialog>
 }
