@@ -14,9 +14,10 @@ pub data Slot { room: Room, start: Minute, end: Minute } where start < end
 
 // A setup is what's left of a removed booking whose room is still set out. An early one has the id
 // of the booking that it's for.
-pub type Kind = meeting | early_setup(booking: Int) | kept_setup
+pub type Leftover = early_setup(booking: Int) | kept_setup
 
-// Nobody comes to a setup. Its head count is 1, so that its room only has to take the layout.
+// A real meeting has no `leftover`. Nobody comes to a setup, but its head count is 1, so that its
+// room only has to take the layout.
 pub data Booking {
   key id: Int,
   title: Text,
@@ -24,13 +25,13 @@ pub data Booking {
   people: HeadCount,
   layout: Layout,
   equipment: List<Equipment> = [],
-  kind: Kind = :meeting,
+  leftover: Leftover? = none,
 }
 
-pub fn Booking.is_setup(self) -> Bool { @kind != :meeting }
+pub fn Booking.is_setup(self) -> Bool { @leftover is not none }
 
 pub fn Booking.is_for(self, other: Booking) -> Bool {
-  @kind == :early_setup(other.id) and not other.is_setup()
+  @leftover == :early_setup(other.id) and not other.is_setup()
 }
 
 pub fn Slot.length(self) -> Int { @end - @start }

@@ -33,7 +33,7 @@ spec fn Diary.is_same_except(self, date: Date, before: Diary) -> Bool {
 // No real booking has gone from any day, other than those with these ids.
 spec fn Diary.has_meetings_of(self, before: Diary, ids: [Int]) -> Bool {
   every date: Date {
-    every it in before.on(date) { it.kind != :meeting or ids.has(it.id) or @on(date).has(it) }
+    every it in before.on(date) { it.is_setup() or ids.has(it.id) or @on(date).has(it) }
   }
 }
 
@@ -84,7 +84,7 @@ pub fn Diary.keep_setup(edit self, date: Date, id: Int, needed_by: Int?, now: No
 
   // Every other real booking is still there, with the same jobs.
   claim every other in (old self).on(date) {
-    if other.id != id and other.kind == :meeting {
+    if other.id != id and not other.is_setup() {
       @on(date).has(other)
         and has_same_jobs(@building, (old self).on(date), other, @on(date), other)
     }

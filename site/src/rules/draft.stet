@@ -1,6 +1,6 @@
 // A booking while its form is being filled in.
 import unicode
-import ./booking { Booking, HeadCount, Kind, Slot }
+import ./booking { Booking, HeadCount, Leftover, Slot }
 import ./building { Building }
 import ./furniture { Equipment, Layout }
 import ./setup { reset_minutes }
@@ -12,7 +12,7 @@ pub data Draft {
   title: Text = "",
   people: HeadCount? = none,
   equipment: List<Equipment> = [],
-  kind: Kind = :meeting,
+  leftover: Leftover? = none,
 }
 
 // A new draft starts in whichever of the room's layouts is the least work.
@@ -24,8 +24,8 @@ pub fn Draft.new(building: Building, day: [Booking], id: Int, slot: Slot) -> Dra
 }
 
 pub fn Draft.from(booking: Booking) -> Draft {
-  Booking { id, title, slot, people, layout, equipment, kind } = booking
-  Draft { id, title, slot, people, layout, equipment, kind }
+  Booking { id, title, slot, people, layout, equipment, leftover } = booking
+  Draft { id, title, slot, people, layout, equipment, leftover }
 }
 
 // Until there's a head count, it's tried out as a booking for one.
@@ -38,6 +38,6 @@ pub fn Draft.booking(self) -> Booking {
     people: @people else 1,
     layout: @layout,
     equipment: @equipment,
-    kind: @kind,
+    leftover: @leftover,
   }
 }

@@ -3,8 +3,8 @@ import ./generated { Request, Site }
 test "a booking that's opened and saved again is unchanged" (
   site: Site,
   request: Request,
-  kind: Kind,
+  leftover: Leftover?,
 ) {
-  booking = Booking { ..site.booking(request), kind }
+  booking = Booking { ..site.booking(request), leftover }
   expect Draft.from(booking).booking() == booking
 }

@@ -195,12 +195,12 @@ test "however a booking leaves, just the setups that the model can spare go with
 
   (building, day, now) = (diary.building, diary.on(monday), Now { date: monday, minute })
   resets = walk_through(building, day) else panic("a diary's day can be run")
-  for leaving in day.filter(it => it.kind == :meeting) {
+  for leaving in day.filter(it => not it.is_setup()) {
     others = day.filter(it => it != leaving)
     idle = others.filter(it => {
-      :early_setup(id) = it.kind else return false
+      :early_setup(id) = it.leftover else return false
       has_begun = resets[it.id] > 0 and it.slot.start - resets[it.id] <= minute
-      not has_begun and not others.any(other => other.id == id and other.kind == :meeting)
+      not has_begun and not others.any(other => other.id == id and not other.is_setup())
     })
 
     for way in Way.all {
@@ -220,7 +220,7 @@ test "however a booking leaves, just the setups that the model can spare go with
       expect others.all(it => left.has(it) or idle.has(it))
       if way == :kept {
         expect after[leaving.id] == resets[leaving.id]
-        expect others.all(it => it.kind != :meeting or after[it.id] == resets[it.id])
+        expect others.all(it => it.is_setup() or after[it.id] == resets[it.id])
       } else {
         for stayed in idle.filter(it => left.has(it)) {
           expect walk_through(building, left.filter(it => it != stayed)) is none

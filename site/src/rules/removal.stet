@@ -14,7 +14,7 @@ pub fn setup_of(removed: Booking, needed_by: Int?) -> Booking {
     slot: Slot { ..removed.slot, end: removed.slot.start + step },
     people: 1,
     equipment: [],
-    kind: if needed_by is some(id) { :early_setup(id) } else { :kept_setup },
+    leftover: if needed_by is some(id) { :early_setup(id) } else { :kept_setup },
   }
 }
 
@@ -26,9 +26,9 @@ pub spec fn is_idle(
   minute: Int,
   it: Booking,
 ) -> Bool {
-  :early_setup(id) = it.kind else return false
+  :early_setup(id) = it.leftover else return false
   not has_begun(building, day, it, minute)
-    and every other in left { other.id != id or other.kind != :meeting }
+    and every other in left { other.id != id or other.is_setup() }
 }
 
 // Whether `fewer` is sound, and has the same jobs as `day` for each of the `fixed` bookings.
@@ -69,7 +69,7 @@ pub fn without_idle(
   }
 
   idle = left.filter(it => {
-    it.kind is :early_setup(_)
+    it.leftover is :early_setup(_)
       and not left.any(other => it.is_for(other))
       and not has_begun(building, day, it, minute)
   })
@@ -136,7 +136,7 @@ pub fn after_keeping(
   }
 
   claim every other in day {
-    if other != removed and other.kind == :meeting {
+    if other != removed and not other.is_setup() {
       result.has(other) and has_same_jobs(building, day, other, result, other)
     }
   }
@@ -148,6 +148,7 @@ pub fn after_keeping(
 
   prove is_sound(building, left)
 
-  fixed = left.filter(it => it.kind is not :early_setup(_) or has_begun(building, day, it, minute))
+  fixed =
+    left.filter(it => it.leftover is not :early_setup(_) or has_begun(building, day, it, minute))
   without_idle(building, day, left, minute, fixed)
 }

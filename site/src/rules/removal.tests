@@ -1,3 +1,4 @@
+import json
 import ./diary { Diary }
 import ./helpers { at, dawn, meeting, monday, tight_afternoon, tight_day, tuesday }
 import ./now { Now }
@@ -86,4 +87,10 @@ test "keeping a booking's setup takes its early setup only if no meeting's jobs 
   if is_used { diary.book(monday, meeting(4, oak, 1400, 1500, :cabaret)) }
   diary.keep_setup(monday, 3, none, Now { date: monday, minute: at(720) })
   expect ids(diary).has(1) == is_used and ids(diary).has(3)
+}
+
+test "both kinds of setup are restored from a backup" {
+  var diary = with_early_setup()
+  diary.keep_setup(monday, 2, none, dawn)
+  expect Diary.from_saved(json.encode(diary)) == diary
 }

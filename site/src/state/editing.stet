@@ -52,7 +52,7 @@ pub action open(next: Draft) {
   if @has_changes and not await unsaved.may_discard() { return }
   @draft = next
   @opened_from = kept
-  Window.focus(if next.kind == :meeting { "booking-title" } else { "send-booking" })
+  Window.focus(if next.leftover is none { "booking-title" } else { "send-booking" })
 }
 
 // For those who don't draw it: the next whole hour, in the first room.

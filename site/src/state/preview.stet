@@ -11,7 +11,11 @@ pub live trial = if dragging.carried is none { editing.proposed } else { draggin
 live is_refused =
   @trial is some(it) and saved.diary.refusal_of(calendar.date, it, calendar.now) is not none
 
-live bookings = if @trial is some(it) and not @is_refused { including(saved.day, it) } else { saved.day }
+live bookings = if @trial is some(it) and not @is_refused {
+  including(saved.day, it)
+} else {
+  saved.day
+}
 
 pub live entries = schedule.entries(saved.building, @bookings)
 

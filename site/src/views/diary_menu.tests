@@ -154,3 +154,8 @@ test "the first version's diaries and backups open with all their bookings" {
   expect tab.texts(css(".block"))
     == ["Lunch 50 · Cabaret", "Early setup for Lunch 1 · Cabaret", "Bingo 6 · Cabaret"]
 }
+
+test "a diary from the first version takes no more room when it's saved again" {
+  expect Diary.from_saved(first_version) is some(opened)
+    and json.encode(opened).size <= first_version.size
+}
