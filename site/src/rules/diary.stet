@@ -6,7 +6,7 @@ import ./booking { Booking }
 import ./building { Building }
 import ./day { Fault, find_fault, including, is_sound, without }
 import ./now { Now }
-import ./removal { after_keeping, after_leaving, without_idle }
+import ./removal { after_keeping, after_leaving, setup_of, without_idle }
 import ./setup { has_same_jobs }
 
 pub type Diary { pub readonly building: Building, days: Map<Date, List<Booking>> }
@@ -81,6 +81,15 @@ pub fn Diary.remove(edit self, date: Date, id: Int, now: Now) {
 pub fn Diary.keep_setup(edit self, date: Date, id: Int, needed_by: Int?, now: Now) {
   claim succeeds
   claim @is_same_except(date, old self)
+
+  // A room that has been set out keeps just the jobs that were done there.
+  claim if needed_by is none
+      and (old self).on(date).first_where(it => it.id == id and not it.is_setup()) is some(was) {
+    kept = setup_of(was, none)
+    not @on(date).has(was)
+      and @on(date).has(kept)
+      and has_same_jobs(@building, (old self).on(date), was, @on(date), kept)
+  }
 
   // Every other real booking is still there, with the same jobs.
   claim every other in (old self).on(date) {

@@ -116,7 +116,7 @@ pub fn after_leaving(building: Building, day: [Booking], id: Int, minute: Int) -
 }
 
 // The day once `removed` has been cut down to its setup. That mustn't change anyone's jobs, so an
-// idle setup also stays if any of its work would fall to a meeting, or to a room that's set out.
+// idle setup also stays if its work would fall to anything but an early setup that's made here.
 pub fn after_keeping(
   building: Building,
   day: [Booking],
@@ -148,7 +148,11 @@ pub fn after_keeping(
 
   prove is_sound(building, left)
 
-  fixed =
-    left.filter(it => it.leftover is not :early_setup(_) or has_begun(building, day, it, minute))
+  fixed = left.filter(it => {
+    it.leftover is not :early_setup(_)
+      or has_begun(building, day, it, minute)
+      or (it.id != removed.id and left.any(other => it.is_for(other)))
+  })
+
   without_idle(building, day, left, minute, fixed)
 }

@@ -80,11 +80,11 @@ test "an early setup goes when its booking is removed and the next is moved" {
   expect ids(diary) == [2, 4, 5]
 }
 
-test "keeping a booking's setup takes its early setup only if no meeting's jobs change" {
+test "keeping a booking's setup takes its early setup only if no other jobs change" {
   // Meeting 3 has been moved to before its early setup, which meeting 4 may still gain by.
   var diary = with_early_setup([meeting(3, elm, 730, 800, :cabaret)])
-  is_used = each(true, false)
-  if is_used { diary.book(monday, meeting(4, oak, 1400, 1500, :cabaret)) }
+  (is_used, later) = (each(true, false), meeting(4, oak, 1400, 1500, :cabaret))
+  if is_used { diary.book(monday, each(later, setup_of(later, 2))) }
   diary.keep_setup(monday, 3, none, Now { date: monday, minute: at(720) })
   expect ids(diary).has(1) == is_used and ids(diary).has(3)
 }

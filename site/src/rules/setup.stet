@@ -143,6 +143,9 @@ pub fn reset_minutes(building: Building, day: [Booking], booking: Booking) -> In
 
 // Whether the caretaker has been sent to the room by this minute.
 pub fn has_begun(building: Building, day: [Booking], booking: Booking, minute: Int) -> Bool {
+  spec minutes = reset_minutes(building, day, booking)
+  claim result == (minutes > 0 and minute + minutes >= booking.slot.start)
+
   start = reset_start(building, day, booking)
   start < booking.slot.start and start <= minute
 }
