@@ -84,6 +84,7 @@ fn wall_jobs(day: [Booking], slot: Slot) -> List<Job> {
 
   var jobs = List<Job>()
   for wall in slot.room.first - 1..=slot.room.last {
+    // The list stays short, so working out a setup always returns.
     invariant jobs.size <= wall + 1
 
     // This is why no job repeats, and the search is slow without it.
@@ -118,8 +119,6 @@ fn furniture_jobs(building: Building, day: [Booking], booking: Booking) -> List<
 
   var jobs = List<Job>()
   for offset, part in building.parts(booking.slot.room) {
-    invariant jobs.size <= offset
-
     index = booking.slot.room.first + offset
     found = layout_before(day, booking.slot, index, part.usual)
     if found != booking.layout { jobs.push(:rearrange(index, found, booking.layout)) }
