@@ -95,6 +95,14 @@ b, small, .shade span { overflow: hidden; text-overflow: ellipsis; white-space: 
 .block b { font-weight: 600 }
 .block small { color: inherit; font-size: 0.68rem }
 
+/* A setup is seldom wide enough for words, so one outline makes a shape of it and its resetting. */
+.reset:has(+ .setup) { border: 1px solid var(--solid); border-right: 0 }
+
+@container (width < 2.5rem) {
+  .block.setup button { padding: 0; border-radius: 0 3px 3px 0 }
+  .setup button > * { display: none }
+}
+
 .track { cursor: crosshair }
 .reset, .block button { cursor: grab }
 .grip { position: absolute; inset-block: 0; width: min(7px, 25%); cursor: ew-resize }

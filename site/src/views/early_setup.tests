@@ -1,5 +1,5 @@
 import test_tabs { BrowserTab, css, open_tab }
-import ./steps { book, in_room, lines_in, open_with, remove, resets }
+import ./steps { book, lines_in, open_with, remove, resets, setup_in }
 
 with test_tabs
 
@@ -53,7 +53,7 @@ test "every screen shows an early setup as a setup, whatever has happened since"
   }
 
   name = if since == :renamed { "Early setup for Banquet" } else { "Early setup for Lunch" }
-  expect tab.texts(in_room("Oak", ".block")) == ["{name} Setup · Cabaret"]
+  expect setup_in(tab, "Oak", :cabaret) == "{name}, 09:00–09:05"
   expect tab.is_visible("2 bookings, with 45 minutes of resetting")
   for minute in ["530", "540"] {
     tab.type("Time of the plan", minute)
@@ -82,7 +82,8 @@ test "an early setup goes with its booking, even after a rename, and one Undo br
     == ["10:50 Morning Great Hall Change Elm from cabaret to classroom Putting back"]
   tab.click("Board")
   tab.click("Undo")
-  expect tab.texts(css(".block b")) == ["Banquet", "Early setup for Banquet", "Bingo"]
+  expect tab.texts(css(".block b")) == ["Banquet", "Bingo"]
+  expect setup_in(tab, "Oak", :cabaret) == "Early setup for Banquet, 09:00–09:05"
   expect resets(tab, "Oak + Elm") == ["10"]
 
   tab.click("Banquet, 11:00–12:00")

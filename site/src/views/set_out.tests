@@ -1,5 +1,5 @@
 import test_tabs { BrowserTab, css, open_tab, wait }
-import ./steps { book, lines_in, remove, resets }
+import ./steps { book, lines_in, remove, resets, setup_in }
 
 with test_tabs
 
@@ -76,7 +76,7 @@ test "a kept setup is drawn with nobody in it, and removing it asks too" {
   remove(tab, "All-hands, 09:00–10:30")
   tab.click("Yes, keep its setup")
   expect tab.is_visible("Removed “All-hands”, and kept its setup.")
-  expect tab.texts(css(".block.setup")) == ["Setup kept from All-hands Setup · Theatre"]
+  expect setup_in(tab, "Great Hall", :theatre) == "Setup kept from All-hands, 09:00–09:05"
   expect tab.texts(css("figcaption div"))[0] == "Great Hall Setup kept from All-hands"
   expect tab.count(css(".plan .wall.open")) == 2 and tab.count(css(".plan .taken")) == 0
   remove(tab, "Setup kept from All-hands, 09:00–09:05")
@@ -85,6 +85,17 @@ test "a kept setup is drawn with nobody in it, and removing it asks too" {
   tab.click("Remove")
   tab.click("No, just remove it")
   expect later_resets(tab) == ["15", "", "50"]
+}
+
+test "a setup has no words in it, unless it has been stretched to hold them" {
+  tab = open_tab("/")
+  remove(tab, "All-hands, 09:00–10:30")
+  tab.click("Yes, keep its setup")
+  expect tab.texts(css(".block.setup")) == [""]
+  tab.press_in("Setup kept from All-hands, 09:00–09:05", "enter")
+  tab.type("Until", "10:30")
+  tab.click("Save")
+  expect tab.texts(css(".block.setup")) == ["Setup kept from All-hands Setup · Theatre"]
 }
 
 test "only today's bookings are asked about" {

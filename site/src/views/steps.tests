@@ -4,6 +4,7 @@ import test_tabs { BrowserTab, css, open_blank_tab, role }
 import ../rules/booking { Booking, clock }
 import ../rules/building { Building }
 import ../rules/diary { Diary }
+import ../rules/furniture { Layout }
 import ../rules/helpers { monday }
 import ../rules/sample
 
@@ -12,6 +13,11 @@ pub fn in_room(room: Str, selector: Str) -> Text {
 }
 
 pub fn blocks(tab: BrowserTab, room: Str) -> List<Text> { tab.texts(in_room(room, ".block b")) }
+
+// A setup is too narrow for words, so this is its tooltip.
+pub fn setup_in(tab: BrowserTab, room: Str, layout: Layout) -> Text? {
+  tab.attribute(in_room(room, ".setup[data-layout={layout.name}] button"), "data-tip")
+}
 
 pub fn resets(tab: BrowserTab, room: Str) -> List<Text> { tab.texts(in_room(room, ".reset")) }
 
