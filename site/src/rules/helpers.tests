@@ -23,6 +23,12 @@ pub fn meeting(
   Booking { id, title: "Meeting {id}", slot: slot(room, start, end), people, layout }
 }
 
+pub fn day_of(year: Int, month: Int, day: Int) -> Date {
+  Date.of(year, month, day) else panic("there's no such date")
+}
+
+pub fn march(day: Int) -> Date { day_of(2027, 3, day) }
+
 pub const monday = Date { year: 2027, month: 3, day: 1 }
 pub const tuesday = Date { year: 2027, month: 3, day: 2 }
 pub const dawn = Now { date: monday, minute: 6 * 60 }
