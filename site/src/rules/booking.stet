@@ -17,7 +17,7 @@ pub data Slot { room: Room, start: Minute, end: Minute } where start < end
 pub type Leftover = early_setup(booking: Int) | kept_setup
 
 // A real meeting has no `leftover`. Nobody comes to a setup, but its head count is 1, so that its
-// room only has to take the layout.
+// room only has to take the layout. A meeting that repeats has the id of its `series`.
 pub data Booking {
   key id: Int,
   title: Text,
@@ -26,9 +26,12 @@ pub data Booking {
   layout: Layout,
   equipment: List<Equipment> = [],
   leftover: Leftover? = none,
+  series: Int? = none,
 }
 
 pub fn Booking.is_setup(self) -> Bool { @leftover is not none }
+
+pub fn Booking.is_in(self, series: Int) -> Bool { @series == series and not @is_setup() }
 
 pub fn Booking.is_for(self, other: Booking) -> Bool {
   @leftover == :early_setup(other.id) and not other.is_setup()

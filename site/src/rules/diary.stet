@@ -6,13 +6,21 @@ import ./booking { Booking }
 import ./building { Building }
 import ./day { Fault, find_fault, including, is_sound, without }
 import ./now { Now }
+import ./pattern { Pattern }
 import ./removal { after_keeping, after_leaving, setup_of, without_idle }
 import ./setup { has_same_jobs }
 
-pub type Diary { pub readonly building: Building, days: Map<Date, List<Booking>> }
+// `patterns` has the pattern of each series, by its id.
+pub type Diary {
+  pub readonly building: Building,
+  days: Map<Date, List<Booking>>,
+  patterns: Map<Int, Pattern> = Map(),
+}
   claim every _, bookings in @days { is_sound(@building, bookings) }
 
-pub Diary is Json
+pub Diary is Json { omits_defaults = true }
+
+pub data Meeting { date: Date, booking: Booking }
 
 // `bookings` is the day as the change would have left it.
 pub data Refusal { date: Date, bookings: List<Booking>, fault: Fault }
@@ -202,6 +210,38 @@ pub fn Diary.find(self, id: Int) -> (Date, Booking)? {
   none
 }
 
+pub fn Diary.pattern(self, series: Int) -> Pattern? { @patterns.get(series) }
+
+// A series keeps the pattern that it began with, and its last date can only get later. That's why
+// a date that was skipped or removed never comes back.
+pub fn Diary.record_pattern(edit self, series: Int, pattern: Pattern) {
+  claim match (old self).pattern(series) {
+    none => @pattern(series) == pattern
+    some(was) => @pattern(series) is some(kept)
+      and (kept.repeat, kept.first) == (was.repeat, was.first)
+      and kept.last == if was.last < pattern.last { pattern.last } else { was.last }
+  }
+
+  claim identical(@days, old @days) and identical(@building, old @building)
+
+  edit kept = @patterns.get_or_insert(series, pattern)
+  if kept.last < pattern.last { kept.last = pattern.last }
+}
+
+// A series' meetings as they now stand, with the earliest first.
+pub fn Diary.meetings(self, series: Int) -> List<Meeting> {
+  claim every it: Meeting {
+    result.has(it) == (@on(it.date).has(it.booking) and it.booking.is_in(series))
+  }
+
+  var found = List<Meeting>()
+  for date, bookings in @days {
+    found += bookings.filter(it => it.is_in(series)).map(booking => Meeting { date, booking })
+  }
+
+  found.sorted_by(it => (it.date, it.booking.slot.start))
+}
+
 // The rooms can only change in ways that every booking still fits.
 pub fn Diary.rebuild(edit self, take building: Building) {
   claim succeeds == every date: Date { is_sound(building, (old self).on(date)) }
@@ -218,7 +258,7 @@ pub fn Diary.rebuild(edit self, take building: Building) {
 pub fn Diary.only(self, date: Date) -> Diary {
   var days = Map<Date, List<Booking>>()
   days[date] = @on(date)
-  Diary { building: @building, days }
+  Diary { building: @building, days, patterns: @patterns }
 }
 
 pub fn Diary.has_bookings_before(self, date: Date) -> Bool {
@@ -233,6 +273,8 @@ pub fn Diary.clear_before(edit self, first_kept: Date) {
   claim identical(@building, old @building)
 
   @days.retain((date, _) => date >= first_kept)
+  in_use = Set.of(@days.values().flat_map(bookings => bookings.filter_map(it => it.series)))
+  @patterns.retain((series, _) => in_use.has(series))
 }
 
 // Reading a Diary checks its rules. Text that was changed by hand might also repeat an id.

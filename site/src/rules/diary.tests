@@ -1,5 +1,5 @@
 import ./generated { Request, Site }
-import ./helpers { dawn, meeting, monday, tight_day, tuesday }
+import ./helpers { dawn, march, meeting, monday, tight_day, tuesday }
 import ./sample { ash, elm, elm_and_ash, great_hall, ivy, oak, oak_and_elm, offices }
 import ./setup { reset_minutes }
 
@@ -130,4 +130,37 @@ test "the backup of any building and day is restored as it was" (
 test "a backup can't give two halls the same id" {
   backup = json.encode(Diary(offices()))
   expect Diary.from_saved(backup.replace(`"id":3`, `"id":2`)) is none
+}
+
+const daily = Pattern { repeat: :weekdays, first: monday, last: tuesday }
+
+fn in_series(id: Int) -> Booking {
+  Booking { ..meeting(id, oak, 900, 1000, :cabaret), series: 7 }
+}
+
+fn with_a_series() -> Diary {
+  var diary = diary_of([in_series(1), meeting(3, ivy, 900, 1000, :theatre)])
+  diary.book(tuesday, in_series(2))
+  diary.record_pattern(7, daily)
+  diary
+}
+
+test "a meeting that's moved stays in its series, and its setup doesn't" {
+  var diary = with_a_series()
+  diary.move_to(march(5), in_series(1), dawn)
+  expect diary.meetings(7).map(it => it.date) == [tuesday, march(5)]
+  diary.keep_setup(tuesday, 2, none, dawn)
+  expect diary.on(tuesday)[0].series is none and diary.meetings(7).size == 1
+}
+
+test "a backup has its series" {
+  expect Diary.from_saved(json.encode(with_a_series())) == with_a_series()
+}
+
+test "clearing past days forgets a pattern only along with its last meeting" {
+  var diary = with_a_series()
+  diary.clear_before(tuesday)
+  expect diary.pattern(7) == daily
+  diary.clear_before(march(3))
+  expect diary.pattern(7) is none
 }

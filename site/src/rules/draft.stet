@@ -13,6 +13,7 @@ pub data Draft {
   people: HeadCount? = none,
   equipment: List<Equipment> = [],
   leftover: Leftover? = none,
+  series: Int? = none,
 }
 
 // A new draft starts in whichever of the room's layouts is the least work.
@@ -24,8 +25,8 @@ pub fn Draft.new(building: Building, day: [Booking], id: Int, slot: Slot) -> Dra
 }
 
 pub fn Draft.from(booking: Booking) -> Draft {
-  Booking { id, title, slot, people, layout, equipment, leftover } = booking
-  Draft { id, title, slot, people, layout, equipment, leftover }
+  Booking { id, title, slot, people, layout, equipment, leftover, series } = booking
+  Draft { id, title, slot, people, layout, equipment, leftover, series }
 }
 
 // Until there's a head count, it's tried out as a booking for one.
@@ -39,5 +40,6 @@ pub fn Draft.booking(self) -> Booking {
     layout: @layout,
     equipment: @equipment,
     leftover: @leftover,
+    series: @series,
   }
 }

@@ -15,6 +15,7 @@ pub fn setup_of(removed: Booking, needed_by: Int?) -> Booking {
     people: 1,
     equipment: [],
     leftover: if needed_by is some(id) { :early_setup(id) } else { :kept_setup },
+    series: none,
   }
 }
 

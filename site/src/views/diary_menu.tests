@@ -159,3 +159,10 @@ test "a diary from the first version takes no more room when it's saved again" {
   expect Diary.from_saved(first_version) is some(opened)
     and json.encode(opened).size <= first_version.size
 }
+
+test "a diary from before meetings could repeat opens, and is saved again as it was" {
+  second_version = first_version.replace(`[]}]}}`, `[],"leftover":{"early_setup":3}}]}}`)
+  expect Diary.from_saved(second_version) is some(opened)
+    and opened.on(monday)[2].is_setup()
+    and json.encode(opened) == second_version
+}
