@@ -1,0 +1,141 @@
+// What a form would do on each date of a series, and doing all of that or none of it.
+import time { Date }
+import ./booking { Booking, Slot }
+import ./building { Building }
+import ./day { find_fault }
+import ./diary { Diary, Meeting, Refusal }
+import ./now { Now }
+import ./pattern { Pattern }
+import ./setup { reset_minutes }
+
+// How a date that won't fit is settled. Skipping a saved meeting leaves it as it was.
+pub type Choice = skip | pick(Slot)
+
+// `booking` and `date` are the form's. A new meeting's id is `new_ids` plus its day's number, so
+// `choices`, which go by id, stay with their dates as the form changes.
+pub data Request {
+  date: Date,
+  booking: Booking,
+  series: Int,
+  pattern: Pattern,
+  new_ids: Int,
+  choices: Map<Int, Choice> = Map(),
+}
+
+// One meeting of a request. `was` is how it's saved, or none if it's new.
+pub data Wish { date: Date, was: Meeting?, wanted: Booking, choice: Choice? }
+
+pub type Outcome = fits(reset_minutes: Int) | skipped | wont_fit(Refusal)
+pub data Line { wish: Wish, outcome: Outcome }
+
+// The diary is no longer as the page listed it.
+pub data Outdated {}
+
+pub fn Wish.booking(self) -> Booking {
+  if @choice is some(:pick(slot)) { Booking { ..@wanted, slot } } else { @wanted }
+}
+
+// The day that a saved meeting is leaving, if it's moving to another.
+pub fn Wish.day_left(self) -> Date? {
+  was = try @was
+  if was.date == @date or @choice == :skip { none } else { was.date }
+}
+
+fn Request.wish(self, date: Date, was: Meeting?, booking: Booking) -> Wish {
+  Wish {
+    date,
+    was,
+    wanted: Booking { ..booking, series: @series },
+    choice: @choices.get(booking.id),
+  }
+}
+
+fn Request.new_wish(self, date: Date) -> Wish {
+  @wish(date, none, Booking { ..@booking, id: @new_ids + date.day_number() })
+}
+
+// The form's own meeting is first.
+pub fn wishes(diary: Diary, request: Request) -> List<Wish> {
+  own = match diary.find(request.booking.id) {
+    some((date, booking)) => request.wish(request.date, Meeting { date, booking }, request.booking)
+    none => request.new_wish(request.date)
+  }
+
+  added = request.pattern.dates_after(request.date).map(date => request.new_wish(date))
+  [own][..] + added
+}
+
+pub fn going_ahead(all: [Wish], date: Date) -> List<Wish> {
+  all.filter(it => it.date == date and it.choice != :skip)
+}
+
+// A day before any wish is granted, but after the form's own meeting has left it.
+pub fn starting_day(diary: Diary, own: Wish, date: Date, now: Now) -> List<Booking> {
+  if own.day_left() == date { diary.left_by(own.wanted.id, date, now) } else { diary.on(date) }
+}
+
+pub fn day_with(day: [Booking], granted: [Wish]) -> List<Booking> {
+  day.filter(it => granted.all(wish => wish.was?.booking != it)) + granted.map(it => it.booking())
+}
+
+// `here` is all the wishes for one day. Two may fit together though neither would alone, so only
+// if they don't are they tried in turn.
+fn outcome_among(building: Building, day: [Booking], here: [Wish], wish: Wish) -> Outcome {
+  var settled = day_with(day, here)
+  if find_fault(building, settled) is not none {
+    settled = day
+    for other in here {
+      bookings = day_with(settled, [other])
+      match find_fault(building, bookings) {
+        none => settled = bookings
+        some(fault) => if other == wish {
+          return :wont_fit(Refusal { date: wish.date, bookings, fault })
+        }
+      }
+    }
+  }
+
+  :fits(reset_minutes(building, settled, wish.booking()))
+}
+
+fn outcome_of(diary: Diary, all: [Wish], wish: Wish, now: Now) -> Outcome {
+  if wish.choice == :skip { return :skipped }
+  if wish.day_left() is some(date) {
+    bookings = starting_day(diary, wish, date, now)
+    if find_fault(diary.building, bookings) is some(fault) {
+      return :wont_fit(Refusal { date, bookings, fault })
+    }
+  }
+
+  day = starting_day(diary, all[0], wish.date, now)
+  outcome_among(diary.building, day, going_ahead(all, wish.date), wish)
+}
+
+// What the form lists.
+pub fn lines(diary: Diary, request: Request, now: Now) -> List<Line> {
+  all = wishes(diary, request)
+  all.map(wish => Line { wish, outcome: outcome_of(diary, all, wish, now) })
+}
+
+pub fn is_settled(listed: [Line]) -> Bool {
+  listed.all(it => it.outcome is not :wont_fit(_)) and listed.any(it => it.outcome is :fits(_))
+}
+
+// Grants every wish that isn't skipped, or none.
+pub fn grant(edit diary: Diary, all: [Wish], now: Now) {
+  var dates = all.map(it => it.date)
+  if all[0].day_left() is some(date) { dates.push(date) }
+  var changed = diary
+  for date in dates {
+    changed.set_day(date, day_with(starting_day(diary, all[0], date, now), going_ahead(all, date)))
+  }
+
+  diary = changed
+}
+
+// `listed` is what the page showed, perhaps for a diary that another tab has just changed.
+pub fn save(edit diary: Diary, request: Request, listed: [Line], now: Now) {
+  if lines(diary, request, now) != listed or not is_settled(listed) { fail Outdated {} }
+  grant(edit diary, listed.map(it => it.wish), now)
+  diary.record_pattern(request.series, request.pattern)
+}

@@ -1,0 +1,68 @@
+import ./helpers { dawn, march, meeting, slot, tight_day }
+import ./sample { garden_suite, oak, offices }
+import ./training {
+  after, id_on, training, training_days, training_id, with_clashes, with_settled_training,
+}
+
+test "a new booking and a saved one make the same five meetings" {
+  var diary = Diary(offices())
+  if each(none, some(2), some(9), some(10)) is some(day) {
+    diary.book(march(day), training().booking)
+  }
+
+  expect lines(diary, training(), dawn).all(it => it.outcome == :fits(15))
+  booked = after(diary, training())
+  expect training_days(booked) == [2, 9, 16, 23, 30]
+  expect march(1).through(march(31)).sum(date => booked.on(date).size) == 5
+  expect booked.pattern(training_id) == training().pattern
+}
+
+test "nothing is saved until each date that won't fit is skipped or has a pick" {
+  var diary = with_clashes(), request = training()
+  expect lines(diary, request, dawn).map(it => it.outcome is :wont_fit(_))
+    == [false, true, true, false, false]
+  request.choices[id_on(16)] = :skip
+  listed = lines(diary, request, dawn)
+  expect save(edit diary, request, listed, dawn) fails Outdated {}
+  expect diary == with_clashes()
+
+  booked = with_settled_training()
+  picked = booked.on(march(9))[1]
+  expect training_days(booked) == [2, 9, 23, 30] and picked.slot == slot(garden_suite, 1000, 1100)
+  expect reset_minutes(offices(), booked.on(march(9)), picked) == 30
+}
+
+test "at least one date has to be left, and it needn't be the first" {
+  var request = training()
+  for day in [2, 9, 16, 23] { request.choices[id_on(day)] = :skip }
+  expect training_days(after(with_clashes(), request)) == [30]
+  request.choices[id_on(30)] = :skip
+  expect not is_settled(lines(with_clashes(), request, dawn))
+}
+
+test "nothing is saved if a room has been taken, or a resetting time has changed" {
+  var diary = Diary(offices())
+  listed = lines(diary, training(), dawn)
+  diary.book(march(23), meeting(3, oak, 800, each(900, 1100), :cabaret))
+  before = copy diary
+  expect save(edit diary, training(), listed, dawn) fails Outdated {}
+  expect diary == before
+}
+
+test "another tab's booking that changes nothing listed is kept, along with the series" {
+  var diary = Diary(offices())
+  listed = lines(diary, training(), dawn)
+  diary.book(march(23), meeting(3, garden_suite, 1000, 1100, :cabaret))
+  save(edit diary, training(), listed, dawn)
+  expect diary.on(march(23)).size == 2
+}
+
+test "a saved booking that can't leave its day is refused, and if it's skipped, stays as it was" {
+  var diary = Diary(offices())
+  diary.set_day(march(1), tight_day())
+  var request = Request { ..training(), booking: tight_day()[0] }
+  expect lines(diary, request, dawn)[0].outcome is :wont_fit(refusal) and refusal.date == march(1)
+  request.choices[1] = :skip
+  booked = after(diary, request)
+  expect training_days(booked) == [9, 16, 23, 30] and booked.on(march(1)) == tight_day()
+}

@@ -1,0 +1,48 @@
+// The weekly Training that the tests of series share, and the bookings that get in its way.
+import ./booking { Booking }
+import ./diary { Diary }
+import ./helpers { dawn, march, meeting, slot }
+import ./pattern { Pattern }
+import ./sample { garden_suite, great_hall, oak, offices }
+import ./series { Request }
+
+pub const training_id = 7
+
+pub fn training() -> Request {
+  Request {
+    date: march(2),
+    booking: Booking { ..meeting(99, oak, 1000, 1100, :classroom, people: 20), title: "Training" },
+    series: training_id,
+    pattern: Pattern { repeat: :weekly, first: march(2), last: march(30) },
+    new_ids: 100,
+  }
+}
+
+// The id of the Training that's made for this day of March.
+pub fn id_on(day: Int) -> Int { 100 + march(day).day_number() }
+
+pub fn with_clashes() -> Diary {
+  var diary = Diary(offices())
+  conference = meeting(2, great_hall, 900, 1030, :theatre, people: 100)
+  diary.book(march(9), Booking { ..meeting(1, oak, 900, 945, :cabaret), title: "Quiz" })
+  diary.book(march(16), Booking { ..conference, title: "Conference" })
+  diary
+}
+
+pub fn after(take diary: Diary, request: Request) -> Diary {
+  listed = series.lines(diary, request, dawn)
+  series.save(edit diary, request, listed, dawn)
+  diary
+}
+
+// 9 March is in the Garden Suite, and 16 March is skipped.
+pub fn with_settled_training() -> Diary {
+  var request = training()
+  request.choices[id_on(9)] = :pick(slot(garden_suite, 1000, 1100))
+  request.choices[id_on(16)] = :skip
+  after(with_clashes(), request)
+}
+
+pub fn training_days(diary: Diary) -> List<Int> {
+  diary.meetings(training_id).map(it => Int(it.date.day))
+}
