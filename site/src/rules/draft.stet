@@ -1,8 +1,10 @@
 // A booking while its form is being filled in.
+import time { Date }
 import unicode
 import ./booking { Booking, HeadCount, Leftover, Slot }
 import ./building { Building }
 import ./furniture { Equipment, Layout }
+import ./pattern { Repeat }
 import ./setup { reset_minutes }
 
 pub data Draft {
@@ -14,6 +16,8 @@ pub data Draft {
   equipment: List<Equipment> = [],
   leftover: Leftover? = none,
   series: Int? = none,
+  repeat: Repeat? = none,
+  last_date: Date? = none,
 }
 
 // A new draft starts in whichever of the room's layouts is the least work.

@@ -41,6 +41,14 @@ pub fn Wish.day_left(self) -> Date? {
   if was.date == @date or @choice == :skip { none } else { was.date }
 }
 
+pub fn Wish.touches(self, date: Date) -> Bool { @date == date or @day_left() == date }
+
+pub fn Line.wont_fit(self) -> Bool { @outcome is :wont_fit(_) }
+
+pub fn Request.untitled(self) -> Request {
+  Request { ..self, booking: Booking { ..@booking, title: "" } }
+}
+
 fn Request.wish(self, date: Date, was: Meeting?, booking: Booking) -> Wish {
   Wish {
     date,
@@ -69,9 +77,10 @@ pub fn going_ahead(all: [Wish], date: Date) -> List<Wish> {
   all.filter(it => it.date == date and it.choice != :skip)
 }
 
-// A day before any wish is granted, but after the form's own meeting has left it.
-pub fn starting_day(diary: Diary, own: Wish, date: Date, now: Now) -> List<Booking> {
-  if own.day_left() == date { diary.left_by(own.wanted.id, date, now) } else { diary.on(date) }
+// A day before any wish is granted, but after the form's own meeting, if it's moving, has left.
+pub fn starting_day(diary: Diary, all: [Wish], date: Date, now: Now) -> List<Booking> {
+  leaving = all.first_where(it => it.day_left() == date) else return diary.on(date)
+  diary.left_by(leaving.wanted.id, date, now)
 }
 
 pub fn day_with(day: [Booking], granted: [Wish]) -> List<Booking> {
@@ -101,13 +110,13 @@ fn outcome_among(building: Building, day: [Booking], here: [Wish], wish: Wish) -
 fn outcome_of(diary: Diary, all: [Wish], wish: Wish, now: Now) -> Outcome {
   if wish.choice == :skip { return :skipped }
   if wish.day_left() is some(date) {
-    bookings = starting_day(diary, wish, date, now)
+    bookings = starting_day(diary, all, date, now)
     if find_fault(diary.building, bookings) is some(fault) {
       return :wont_fit(Refusal { date, bookings, fault })
     }
   }
 
-  day = starting_day(diary, all[0], wish.date, now)
+  day = starting_day(diary, all, wish.date, now)
   outcome_among(diary.building, day, going_ahead(all, wish.date), wish)
 }
 
@@ -118,16 +127,14 @@ pub fn lines(diary: Diary, request: Request, now: Now) -> List<Line> {
 }
 
 pub fn is_settled(listed: [Line]) -> Bool {
-  listed.all(it => it.outcome is not :wont_fit(_)) and listed.any(it => it.outcome is :fits(_))
+  listed.all(it => not it.wont_fit()) and listed.any(it => it.outcome is :fits(_))
 }
 
 // Grants every wish that isn't skipped, or none.
 pub fn grant(edit diary: Diary, all: [Wish], now: Now) {
-  var dates = all.map(it => it.date)
-  if all[0].day_left() is some(date) { dates.push(date) }
   var changed = diary
-  for date in dates {
-    changed.set_day(date, day_with(starting_day(diary, all[0], date, now), going_ahead(all, date)))
+  for date in all.map(it => it.date) + all.filter_map(it => it.day_left()) {
+    changed.set_day(date, day_with(starting_day(diary, all, date, now), going_ahead(all, date)))
   }
 
   diary = changed

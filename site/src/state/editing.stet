@@ -5,6 +5,7 @@ import ../rules/booking { Booking, Slot }
 import ../rules/draft { Draft }
 import ../rules/wording
 import ./calendar
+import ./repeating
 import ./saved
 import ./unsaved
 
@@ -21,10 +22,12 @@ pub live refusal = if @proposed is some(it) {
   none
 }
 
+pub live can_save = if repeating.is_active { repeating.can_save } else { @refusal is none }
+
 // The draft's booking as it's saved, or none if it's new.
 pub live original = if @draft is some(it) { saved.diary.find(it.id) } else { none }
 
-pub live has_changes = match (@draft, @original) {
+pub live has_changes = repeating.is_active or match (@draft, @original) {
   (none, _) => false
   (some(it), none) =>
     it.people is not none or not it.title.is_blank() or not it.equipment.is_empty()
@@ -43,8 +46,9 @@ pub action open(next: Draft) {
   skip if running
 
   // The form is already open on this one, so whatever has been typed stays.
-  if edit @draft is some(it) and it.id == next.id {
-    it.slot = next.slot
+  if @draft is some(it) and it.id == next.id {
+    // A click on a date's pick doesn't move the whole series there.
+    if next.slot != repeating.own_meeting?.slot { change(Draft { ..it, slot: next.slot }) }
     return
   }
 
@@ -52,6 +56,7 @@ pub action open(next: Draft) {
   if @has_changes and not await unsaved.may_discard() { return }
   @draft = next
   @opened_from = kept
+  repeating.start_over()
   Window.focus(if next.leftover is none { "booking-title" } else { "send-booking" })
 }
 
@@ -100,13 +105,19 @@ pub action retrace(direction: saved.Direction) {
 pub action save() {
   skip if running
 
-  if @draft?.people is none { return }
+  if @draft?.people is none or not @can_save { return }
   booking = copy (@proposed else return)
+  listing = repeating.listing()
   if @original != @opened_from and @original is some((_, newer)) {
     if not await unsaved.may_replace(copy newer.title) { return }
   }
 
-  if saved.book(booking) { close() }
+  is_saved = match listing {
+    some((request, listed)) => saved.book_series(request, listed)
+    none => saved.book(booking)
+  }
+
+  if is_saved { close() }
 }
 
 // A saved booking that's dropped where it fits just moves. Anything else needs the form.

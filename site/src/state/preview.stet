@@ -3,10 +3,10 @@ import ../rules/day { including }
 import ../rules/schedule { Entry }
 import ./calendar
 import ./dragging
-import ./editing
+import ./repeating
 import ./saved
 
-pub live trial = if dragging.carried is none { editing.proposed } else { dragging.carried }
+pub live trial = if dragging.carried is none { repeating.own_meeting } else { dragging.carried }
 
 live is_refused =
   @trial is some(it) and saved.diary.refusal_of(calendar.date, it, calendar.now) is not none

@@ -9,6 +9,7 @@ import ../rules/building { Hall }
 import ../rules/diary { Diary, Refusal }
 import ../rules/sample
 import ../rules/schedule
+import ../rules/series { Line, Outdated, Request }
 import ../rules/wording
 import ./calendar
 import ./unsaved
@@ -47,7 +48,7 @@ pub fn new_id() -> Int { Random.below(1 << 50) }
 pub fn title_of(booking: Booking) -> Text { wording.title_in(@day, booking) }
 
 // Gives the diary as it was.
-fn change(make_change: pure fn(edit Diary) fails Refusal) -> ignorable Diary {
+fn change<E>(make_change: pure fn(edit Diary) fails E) -> ignorable Diary fails E {
   before = @store.change(it => {
     unchanged = copy it
     make_change(edit it)
@@ -61,10 +62,20 @@ fn change(make_change: pure fn(edit Diary) fails Refusal) -> ignorable Diary {
 // Makes a change and tells the person how it went, including what it did to other bookings' setups.
 // One that seemed to fit can still be refused, if another tab has just taken the room. `subject` is
 // the id of the booking that's saved or removed, if the change is to one.
-fn attempt(news: Str, subject: Int?, make_change: pure fn(edit Diary) fails Refusal) -> Bool {
+fn attempt(
+  news: Str,
+  subject: Int?,
+  make_change: pure fn(edit Diary) fails Refusal | Outdated,
+) -> Bool {
   shown = copy @entries
-  before = change(make_change) catch refusal {
-    toasts.show(wording.explain(@building, refusal), kind: :warning)
+  before = change(make_change) catch failure {
+    why: Text = match failure {
+      Refusal(refusal) => wording.explain(@building, refusal)
+      Outdated(_) =>
+        "Nothing was changed, since another tab has just changed those dates. Look at them again."
+    }
+
+    toasts.show(why, kind: :warning)
     return false
   }
 
@@ -106,6 +117,13 @@ pub fn book(booking: Booking) -> Bool {
   (date, now) = (calendar.date, calendar.now)
   news = wording.describe_booking(@building, @day, booking)
   attempt(news, booking.id, it => it.move_to(date, booking, now))
+}
+
+pub fn book_series(request: Request, listed: [Line]) -> Bool {
+  now = calendar.now
+  count = listed.count(it => it.outcome is :fits(_)).with_noun("meeting", "meetings")
+  news = "Saved {count} of “{request.booking.title}”."
+  attempt(news, request.booking.id, it => series.save(edit it, request, listed, now))
 }
 
 pub fn remove(booking: Booking, remedy: Booking?) -> Bool {

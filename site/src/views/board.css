@@ -94,6 +94,7 @@ b, small, .shade span { overflow: hidden; text-overflow: ellipsis; white-space: 
 .setup button { background: var(--card); border: 1px solid var(--solid); color: var(--ink) }
 .block b { font-weight: 600 }
 .block small { color: inherit; font-size: 0.68rem }
+.block .repeats { display: inline; width: 1em; height: 1em; margin-right: 0.2em; vertical-align: -0.12em; stroke-width: 3 }
 
 /* A setup is seldom wide enough for words, so one outline makes a shape of it and its resetting. */
 .reset:has(+ .setup) { border: 1px solid var(--solid); border-right: 0 }

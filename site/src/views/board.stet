@@ -1,4 +1,5 @@
 // The day's board, which has a row for each room.
+import icons { Icon }
 import ../rules/booking { clock, closing, opening }
 import ../rules/building { Room }
 import ../rules/draft { Draft }
@@ -110,6 +111,8 @@ view Block(entry: Entry, is_refused: Bool = false) {
   live slot = @booking.slot
   live title = saved.title_of(@booking)
   live who = if @booking.is_setup() { "Setup" } else { "{@booking.people}" }
+  live repeats = @booking.series is not none
+  live label = "{@title}, {@slot.times()}{if @repeats { ", repeats" } else { "" }}"
   live is_trial = is_refused or (preview.refused is none and preview.trial?.id == @booking.id)
 
   if entry.reset_minutes() > 0 {
@@ -139,11 +142,14 @@ view Block(entry: Entry, is_refused: Bool = false) {
       class="plain"
       on.click={editing.open(Draft.from(@booking))}
       on.pointerdown={dragging.grab(Draft.from(@booking), :body, event)}
-      aria-label="{@title}, {@slot.times()}"
-      data-tip="{@title}, {@slot.times()}"
+      aria-label={@label}
+      data-tip={@label}
     >
       <b>{@title}</b>
-      <small>"{@who} · {@booking.layout.label}"</small>
+      <small>
+        if @repeats { <Icon class="repeats" name={icons.repeat}/> }
+        "{@who} · {@booking.layout.label}"
+      </small>
     </button>
     <span
       class="grip from"

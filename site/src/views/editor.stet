@@ -6,10 +6,13 @@ import ../rules/draft { Draft }
 import ../state/calendar
 import ../state/editing { change }
 import ../state/removing
+import ../state/repeating
 import ../state/saved
+import ./date_list { DateList }
 import ./fields { EquipmentField, LayoutField, RoomField, TimeFields }
 import ./offers { Alternatives }
-import ./verdict { Verdict }
+import ./repeat_fields { RepeatFields }
+import ./verdict { SeriesVerdict, Verdict }
 
 pub view Editor(draft: Draft) {
   var people = draft.people
@@ -73,10 +76,16 @@ pub view Editor(draft: Draft) {
         chosen={draft.equipment}
         on.pick={change(Draft { ..draft, equipment: value })}
       />
+      <RepeatFields draft={draft}/>
     }
-    <Verdict booking={draft.booking()}/>
+    if repeating.is_active {
+      <SeriesVerdict/>
+      <DateList/>
+    } else {
+      <Verdict booking={draft.booking()}/>
+    }
     // No other time or room helps if the trouble is on the day that the booking is leaving.
-    if editing.refusal?.date == calendar.date {
+    if not repeating.is_active and editing.refusal?.date == calendar.date {
       <div>
         if draft.people is none {
           <small>"Give the head count to see the nearest alternatives."</small>
@@ -92,7 +101,7 @@ pub view Editor(draft: Draft) {
         </button>
       }
       <button type="button" on.click={editing.close()}>"Cancel"</button>
-      <button id="send-booking" class="primary" disabled={editing.refusal is not none}>
+      <button id="send-booking" class="primary" disabled={not editing.can_save}>
         if @is_new { "Book" } else { "Save" }
       </button>
     </footer>

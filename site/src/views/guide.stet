@@ -41,6 +41,12 @@ pub view Guide() {
       <li>
         <i class="booked"></i><span><b>"Booked. "</b>"The color is its seating layout."</span>
       </li>
+      if saved.day.any(it => it.series is not none) {
+        <li>
+          <i class="booked"><Icon name={icons.repeat}/></i>
+          <span><b>"Repeats. "</b>"Its form has the other dates."</span>
+        </li>
+      }
       <li>
         <i class="resetting">"25"</i>
         <span>

@@ -8,8 +8,12 @@ import ../state/calendar
 import ../state/saved
 
 pub view Alternatives(wanted: Booking, on.pick: (Date, Slot)) {
-  live offers =
-    alternatives.nearest(saved.building, saved.day, wanted, earliest: earliest_offer(wanted))
+  live offers = alternatives.nearest(
+    saved.building,
+    saved.day,
+    wanted,
+    earliest: earliest_offer(calendar.date, wanted),
+  )
 
   <h3>"Nearest alternatives"</h3>
   if not @offers.is_empty() {
@@ -27,8 +31,9 @@ pub view Alternatives(wanted: Booking, on.pick: (Date, Slot)) {
 }
 
 // An offer's resetting has to be still to come, unless the booking is itself over.
-pub fn earliest_offer(wanted: Booking) -> Int {
-  if calendar.minute_now is some(now) and now < wanted.slot.end { now } else { booking.opening }
+pub fn earliest_offer(date: Date, wanted: Booking) -> Int {
+  now = calendar.now
+  if date == now.date and now.minute < wanted.slot.end { now.minute } else { booking.opening }
 }
 
 pub view Offers(wanted: Booking, offers: [Booking], on.pick: Booking) {

@@ -12,7 +12,7 @@ pub view SnagDialog(snag: Snag) {
     saved.building,
     snag.refusal.bookings,
     snag.next,
-    earliest: earliest_offer(snag.next),
+    earliest: earliest_offer(snag.refusal.date, snag.next),
   )
 
   (leaving, next) = (snag.leaving, snag.next)

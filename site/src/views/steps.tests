@@ -106,6 +106,10 @@ pub fn open_with(bookings: [Booking]) -> BrowserTab { open_in(sample.offices(), 
 pub fn open_in(building: Building, bookings: [Booking]) -> BrowserTab {
   var kept = Diary(building)
   kept.set_day(monday, bookings)
+  open_diary(kept)
+}
+
+pub fn open_diary(kept: Diary) -> BrowserTab {
   tab = open_blank_tab()
   tab.store(:local, "diary", json.encode(kept))
   tab.visit("/")

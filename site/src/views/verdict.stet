@@ -7,7 +7,9 @@ import ../rules/schedule
 import ../rules/wording
 import ../state/calendar
 import ../state/editing
+import ../state/repeating
 import ../state/saved
+import ./dates { day_name, pattern_name }
 
 fn warnings_for(booking: Booking) -> List<Text> {
   (date, now) = (calendar.date, calendar.now)
@@ -59,4 +61,44 @@ view Setup(booking: Booking, warnings: [Text]) {
       </li>
     }
   </ul>
+}
+
+fn describe_dates() -> Text {
+  match repeating.fault {
+    some(:missing) => return "Give a last date"
+    some(:too_late(latest)) =>
+      return "The last date can be a year on at most, which is {day_name(latest)}"
+    some(:adds_nothing) => return "That last date gives no second date"
+    none => {}
+  }
+
+  lines = repeating.lines
+  (misfits, fitting) = (lines.count(it => it.wont_fit()), lines.count(it => it.outcome is :fits(_)))
+  if misfits > 0 { return "{misfits} of {lines.size} dates won't fit" }
+  if not repeating.can_save { return "At least one date has to be left" }
+  if fitting == lines.size {
+    "All {fitting} dates fit"
+  } else {
+    "{fitting} of {lines.size} dates will be saved"
+  }
+}
+
+pub view SeriesVerdict() {
+  live is_late = not repeating.warnings.is_empty()
+  live icon = match (repeating.can_save, @is_late) {
+    (false, _) => icons.circle_alert
+    (true, true) => icons.triangle_alert
+    (true, false) => icons.circle_check
+  }
+
+  <div
+    class="verdict"
+    class.wont-fit={not repeating.can_save}
+    class.too-late={@is_late and repeating.can_save}
+    role="status"
+  >
+    <h3><Icon name={@icon}/>{describe_dates()}</h3>
+    if repeating.pattern is some(pattern) { <p>"{pattern_name(pattern)}."</p> }
+    for i, warning in repeating.warnings key i { <p class="caution">{warning}</p> }
+  </div>
 }
