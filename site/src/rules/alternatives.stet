@@ -8,6 +8,7 @@ import ./now { Now }
 import ./setup { reset_start }
 
 const max_other_rooms = 3
+const max_series_rooms = 3
 const days_searched = 14
 
 // An alternative is the same booking somewhere else, where everyone has a seat and it would be
@@ -255,4 +256,48 @@ pub fn on_a_later_day(diary: Diary, date: Date, wanted: Booking, now: Now) -> La
   }
 
   :all_full
+}
+
+// One date of a series, with the bookings that its meeting has to fit among.
+pub data Day { date: Date, bookings: List<Booking> }
+
+fn fits_on(building: Building, day: Day, wanted: Booking, slot: Slot, now: Now) -> Bool {
+  // Today's resetting has to be still to come, unless the meeting is over either way.
+  is_to_come = day.date == now.date and now.minute < max(wanted.slot.end, slot.end)
+  earliest = if is_to_come { now.minute } else { opening }
+  moved(building, day.bookings, wanted, earliest, slot.room, slot.start) is not none
+}
+
+// The booking at every time, in every room that suits it, with the best offer first.
+fn candidates(building: Building, wanted: Booking) -> List<Booking> {
+  length = wanted.slot.length()
+  rooms = building.rooms()
+    .filter(room => is_suited(building, Booking { ..wanted, slot: wanted.slot.in_room(room) }))
+  var slots = List<Slot>()
+  for room in rooms {
+    for start in opening..=closing - length by step {
+      slots.push(Slot { room, start, end: start + length })
+    }
+  }
+
+  slots.map(slot => Booking { ..wanted, slot }).sorted_by(offer => rank(building, wanted, offer))
+}
+
+// Offers a few rooms for a whole series, each at its nearest time that fits on every one of `days`.
+pub fn on_every_day(building: Building, days: [Day], wanted: Booking, now: Now) -> List<Booking> {
+  var offers = List<Booking>()
+
+  // A day that has turned one time away is likely to turn away the next, so it's asked first.
+  var awkward = List<Day>()
+  for offer in candidates(building, wanted) {
+    if offers.size == max_series_rooms { break }
+    if offers.any(it => it.slot.room == offer.slot.room) { continue }
+    if awkward.any(day => not fits_on(building, day, wanted, offer.slot, now)) { continue }
+    match days.first_where(day => not fits_on(building, day, wanted, offer.slot, now)) {
+      some(day) => awkward.push(day)
+      none => offers.push(offer)
+    }
+  }
+
+  offers
 }

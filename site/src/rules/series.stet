@@ -1,5 +1,6 @@
 // What a form would do on each date of a series, and doing all of that or none of it.
 import time { Date }
+import ./alternatives { Day }
 import ./booking { Booking, Slot }
 import ./building { Building }
 import ./day { find_fault }
@@ -107,15 +108,16 @@ fn outcome_among(building: Building, day: [Booking], here: [Wish], wish: Wish) -
   :fits(reset_minutes(building, settled, wish.booking()))
 }
 
+fn refusal_to_leave(diary: Diary, wish: Wish, now: Now) -> Refusal? {
+  date = try wish.day_left()
+  bookings = diary.left_by(wish.wanted.id, date, now)
+  fault = try find_fault(diary.building, bookings)
+  Refusal { date, bookings, fault }
+}
+
 fn outcome_of(diary: Diary, all: [Wish], wish: Wish, now: Now) -> Outcome {
   if wish.choice == :skip { return :skipped }
-  if wish.day_left() is some(date) {
-    bookings = starting_day(diary, all, date, now)
-    if find_fault(diary.building, bookings) is some(fault) {
-      return :wont_fit(Refusal { date, bookings, fault })
-    }
-  }
-
+  if refusal_to_leave(diary, wish, now) is some(refusal) { return :wont_fit(refusal) }
   day = starting_day(diary, all, wish.date, now)
   outcome_among(diary.building, day, going_ahead(all, wish.date), wish)
 }
@@ -124,6 +126,22 @@ fn outcome_of(diary: Diary, all: [Wish], wish: Wish, now: Now) -> Outcome {
 pub fn lines(diary: Diary, request: Request, now: Now) -> List<Line> {
   all = wishes(diary, request)
   all.map(wish => Line { wish, outcome: outcome_of(diary, all, wish, now) })
+}
+
+// The form's booking, in the rooms that every date that isn't skipped could have. Picks don't
+// count.
+pub fn offers(diary: Diary, request: Request, now: Now) -> List<Booking> {
+  all = wishes(diary, request)
+  dates = all.filter(it => it.choice != :skip).map(it => it.date)
+
+  // No room helps two meetings to share a time, or a booking to leave a day that relies on it.
+  if Set.of(dates).size < dates.size
+      or all.any(it => refusal_to_leave(diary, it, now) is not none) {
+    return []
+  }
+
+  days = dates.map(date => Day { date, bookings: starting_day(diary, all, date, now) })
+  alternatives.on_every_day(diary.building, days, request.booking, now)
 }
 
 pub fn is_settled(listed: [Line]) -> Bool {

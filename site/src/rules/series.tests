@@ -1,5 +1,5 @@
-import ./helpers { dawn, march, meeting, slot, tight_day }
-import ./sample { garden_suite, oak, offices }
+import ./helpers { at, dawn, march, meeting, slot, tight_day }
+import ./sample { garden_suite, great_hall, oak, offices }
 import ./training {
   after, id_on, training, training_days, training_id, with_clashes, with_settled_training,
 }
@@ -65,4 +65,34 @@ test "a saved booking that can't leave its day is refused, and if it's skipped, 
   request.choices[1] = :skip
   booked = after(diary, request)
   expect training_days(booked) == [9, 16, 23, 30] and booked.on(march(1)) == tight_day()
+}
+
+fn offered(diary: Diary, request: Request, now: Now = dawn) -> List<Text> {
+  offers(diary, request, now).map(it => "{offices().name(it.slot.room)} {it.slot.times()}")
+}
+
+test "the offers for a whole series go by the dates that aren't skipped, and not by the picks" {
+  var request = training()
+  if each(true, false) {
+    request.choices[id_on(9)] = :pick(slot(garden_suite, 1000, 1100))
+  }
+
+  expect offered(with_clashes(), request)
+    == ["Garden Suite 10:00–11:00", "Oak 10:55–11:55", "Elm + Ash 11:10–12:10"]
+  request.choices[id_on(16)] = :skip
+  expect offered(with_clashes(), request)
+    == ["Garden Suite 10:00–11:00", "Elm + Ash 10:00–11:00", "Oak 10:05–11:05"]
+}
+
+test "no offer for a series has overdue resetting, though one may be over if the meeting is" {
+  var diary = Diary(offices())
+  diary.book(march(9), meeting(1, great_hall, 800, 1030, :theatre))
+  request = Request {
+    ..training(),
+    booking: meeting(99, great_hall, 1000, 1100, :theatre, people: 100),
+  }
+
+  (time, times) =
+    each((950, "10:30–11:30"), (951, "10:35–11:35"), (1110, "11:50–12:50"), (1130, "10:30–11:30"))
+  expect offered(diary, request, Now { date: march(2), minute: at(time) }) == ["Great Hall {times}"]
 }

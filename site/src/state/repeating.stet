@@ -52,6 +52,15 @@ pub live lines: List<Line> = if @untitled is some(it) {
 
 pub live can_save = series.is_settled(@lines)
 
+// Whether the form's room and time are in doubt on some date that isn't skipped.
+pub live needs_offers = @lines.any(it => it.wont_fit() or it.wish.choice is some(:pick(_)))
+
+pub live offers: List<Booking> = if @untitled is some(it) {
+  series.offers(saved.diary, it, calendar.now)
+} else {
+  []
+}
+
 pub live warnings: List<Text> = if @request is some(it) { warnings_for(it) } else { [] }
 
 // What the board shows of the form, on the form's own date.

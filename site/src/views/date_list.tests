@@ -5,7 +5,7 @@ import ../rules/helpers { march, meeting }
 import ../rules/sample { oak, offices }
 import ../rules/training { with_clashes }
 import ./series_steps { days_of, misfits, propose_training, repeat, settled, stored_diary, verdict }
-import ./steps { blocks, lines_in, open_with, propose, resets }
+import ./steps { blocks, form_slot, lines_in, open_with, propose, resets }
 
 with test_tabs
 
@@ -137,4 +137,23 @@ test "today's overdue resetting is warned of, and the series is still booked" {
   tab.click("Book")
   expect days_of(tab, "Briefing") == [301, 302, 303, 304, 305]
   expect tab.is_visible("Saved 5 meetings of “Briefing”. {warning}")
+}
+
+test "an offer for the whole series fills in the form, and the form says if there's none" {
+  set_time_limit(120s)
+  tab = propose_training(with_clashes())
+  offers = css(".series-offers .offer > :is(b, span)")
+  expect tab.texts(offers).join(" ")
+    == "Garden Suite 10:00–11:00 Oak 10:55–11:55 Elm + Ash 11:10–12:10"
+  tab.type("Head count", "61")
+  expect tab.is_visible("No room has one time that fits on every date.")
+  expect tab.is_visible("There's no other time or room for it on this day.")
+  tab.type("Head count", "20")
+  tab.click("Skip Tue Mar 16")
+  expect tab.texts(offers).join(" ")
+    == "Garden Suite 10:00–11:00 Elm + Ash 10:00–11:00 Oak 10:05–11:05"
+  tab.click(css(".series-offers b", text: "Oak"))
+  expect form_slot(tab) == "10:05–11:05" and tab.count(offers) == 0
+  tab.click("Book")
+  expect days_of(tab, "Training") == [302, 309, 323, 330]
 }

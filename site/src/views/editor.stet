@@ -10,7 +10,7 @@ import ../state/repeating
 import ../state/saved
 import ./date_list { DateList }
 import ./fields { EquipmentField, LayoutField, RoomField, TimeFields }
-import ./offers { Alternatives }
+import ./offers { Alternatives, SeriesOffers }
 import ./repeat_fields { RepeatFields }
 import ./verdict { SeriesVerdict, Verdict }
 
@@ -80,6 +80,9 @@ pub view Editor(draft: Draft) {
     }
     if repeating.is_active {
       <SeriesVerdict/>
+      if repeating.needs_offers and draft.people is not none {
+        <SeriesOffers wanted={draft.booking()} on.pick={accept(calendar.date, value)}/>
+      }
       <DateList/>
     } else {
       <Verdict booking={draft.booking()}/>

@@ -5,6 +5,7 @@ import ../rules/alternatives
 import ../rules/booking { Booking, Slot }
 import ../rules/wording
 import ../state/calendar
+import ../state/repeating
 import ../state/saved
 
 pub view Alternatives(wanted: Booking, on.pick: (Date, Slot)) {
@@ -28,6 +29,16 @@ pub view Alternatives(wanted: Booking, on.pick: (Date, Slot)) {
       :all_full => <p class="no-offers">{wording.explain_no_offers(saved.building, wanted)}</p>
     }
   }
+}
+
+pub view SeriesOffers(wanted: Booking, on.pick: Slot) {
+  <div class="series-offers">
+    <h3>"For the whole series"</h3>
+    <Offers wanted={wanted} offers={repeating.offers} on.pick={on.pick(value.slot)}/>
+    if repeating.offers.is_empty() {
+      <p class="no-offers">"No room has one time that fits on every date."</p>
+    }
+  </div>
 }
 
 // An offer's resetting has to be still to come, unless the booking is itself over.
