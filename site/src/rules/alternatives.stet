@@ -272,7 +272,7 @@ fn fits_on(building: Building, day: Day, wanted: Booking, slot: Slot, now: Now) 
 fn candidates(building: Building, wanted: Booking) -> List<Booking> {
   length = wanted.slot.length()
   rooms = building.rooms()
-    .filter(room => is_suited(building, Booking { ..wanted, slot: wanted.slot.in_room(room) }))
+    .filter(room => is_suited(building, Booking { ..copy wanted, slot: wanted.slot.in_room(room) }))
   var slots = List<Slot>()
   for room in rooms {
     for start in opening..=closing - length by step {

@@ -35,6 +35,8 @@ pub fn after(take diary: Diary, request: Request) -> Diary {
   diary
 }
 
+pub fn with_training() -> Diary { after(Diary(offices()), training()) }
+
 // 9 March is in the Garden Suite, and 16 March is skipped.
 pub fn with_settled_training() -> Diary {
   var request = training()

@@ -14,7 +14,9 @@ pub var draft: Draft? = none
 // What `original` was when the form was opened.
 var opened_from: (Date, Booking)? = none
 
-pub live proposed: Booking? = @draft.map(it => it.booking())
+// Another tab or an Undo can put the booking in a series, or take it out, while its form is open.
+pub live proposed: Booking? =
+  @draft.map(it => Booking { ..it.booking(), series: repeating.saved_series })
 
 pub live refusal = if @proposed is some(it) {
   saved.diary.refusal_of(calendar.date, it, calendar.now)
@@ -31,7 +33,7 @@ pub live has_changes = repeating.is_active or match (@draft, @original) {
   (none, _) => false
   (some(it), none) =>
     it.people is not none or not it.title.is_blank() or not it.equipment.is_empty()
-  (some(it), some(kept)) => kept != (calendar.date, it.booking())
+  (some(_), some(kept)) => kept.0 != calendar.date or kept.1 != @proposed
 }
 
 task keep_changes {
@@ -42,7 +44,8 @@ task keep_changes {
 
 pub fn new_draft(slot: Slot) -> Draft { Draft(saved.building, saved.day, saved.new_id(), slot) }
 
-pub action open(next: Draft) {
+// The page turns to `date` if there is one, and only once the old form has been given up.
+pub action open(next: Draft, date: Date? = none) {
   skip if running
 
   // The form is already open on this one, so whatever has been typed stays.
@@ -54,6 +57,7 @@ pub action open(next: Draft) {
 
   kept = copy saved.diary.find(next.id)
   if @has_changes and not await unsaved.may_discard() { return }
+  if date is some(day) { calendar.show(day) }
   @draft = next
   @opened_from = kept
   repeating.start_over()

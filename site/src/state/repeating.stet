@@ -1,5 +1,6 @@
 // The dates that the open form would book, and how those that won't fit have been settled.
 import ../rules/booking { Booking }
+import ../rules/diary { Meeting }
 import ../rules/draft { Draft }
 import ../rules/pattern { BadLastDate, Pattern }
 import ../rules/series { Choice, Line, Request }
@@ -10,8 +11,23 @@ import ./saved
 var choices: Map<Int, Choice> = Map()
 var new_ids = 0
 
+// The series that the form's booking is in, as it's saved.
+pub live saved_series: Int? = if editing.original is some((_, kept)) { kept.series } else { none }
+
+pub live saved_pattern: Pattern? = if @saved_series is some(id) {
+  saved.diary.pattern(id)
+} else {
+  none
+}
+
+pub live meetings: List<Meeting> = if @saved_series is some(id) {
+  saved.diary.meetings(id)
+} else {
+  []
+}
+
 // Whether the form is for more than one meeting.
-pub live is_active = editing.draft?.repeat is not none
+pub live is_active = @saved_pattern is none and editing.draft?.repeat is not none
 
 pub live pattern: Pattern? = if editing.draft is some(it)
     and it.repeat is some(repeat)

@@ -2,6 +2,8 @@ import json
 import test_tabs { BrowserTab, css, open_blank_tab, open_tab }
 import ../rules/helpers { meeting, monday, tuesday }
 import ../rules/sample
+import ../rules/training { with_training }
+import ./series_steps { open_training, series_dates }
 import ./steps { blocks, book }
 
 with test_tabs
@@ -24,6 +26,18 @@ test "a backup brings back a day that was cleared" {
   expect tab.count(css(".block")) == 0
   upload(tab, tab.downloads()[0].text())
   expect tab.count(css(".block")) == 9
+}
+
+test "a series is still one series after a backup and a reload" {
+  set_time_limit(120s)
+  old_tab = open_training(with_training(), 2)
+  choose(old_tab, "Download a backup")
+  tab = open_tab("/", browser: "another")
+  upload(tab, old_tab.downloads()[0].text())
+  tab.reload()
+  tab.click("Next day")
+  tab.click("Training, 10:00–11:00, repeats")
+  expect series_dates(tab).size == 5 and tab.is_visible("Every week on Tuesday")
 }
 
 test "a file that would double-book a hall is refused" {

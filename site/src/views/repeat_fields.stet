@@ -1,11 +1,45 @@
 // The part of a booking's form that says how it repeats.
+import icons { Icon }
 import time { Date }
 import ../rules/draft { Draft }
-import ../rules/pattern { Repeat }
+import ../rules/pattern { Pattern, Repeat }
 import ../state/editing { change }
-import ./dates { repeat_name }
+import ../state/repeating
+import ./dates { day_name, pattern_name, repeat_name }
 
 pub view RepeatFields(draft: Draft) {
+  if repeating.saved_pattern is some(pattern) {
+    <p class="pattern"><Icon name={icons.repeat}/>{pattern_name(pattern)}</p>
+    <SeriesDates open_id={draft.id}/>
+  } else {
+    <NewPattern draft={draft}/>
+  }
+}
+
+// A long series starts folded, so that the keyboard needn't go through every date.
+const max_unfolded_dates = 12
+
+view SeriesDates(open_id: Int) {
+  <details open={repeating.meetings.size <= max_unfolded_dates}>
+    <summary>"{repeating.meetings.size.with_noun("meeting", "meetings")} in this series"</summary>
+    <div class="series-dates">
+      for meeting in repeating.meetings key meeting.booking.id {
+        is_open = meeting.booking.id == open_id
+        <button
+          type="button"
+          class="small"
+          aria-current={if is_open { "date" } else { "false" }}
+          disabled={is_open}
+          on.click={editing.open(Draft.from(meeting.booking), date: meeting.date)}
+        >
+          {day_name(meeting.date)}
+        </button>
+      }
+    </div>
+  </details>
+}
+
+view NewPattern(draft: Draft) {
   <div class="repeat">
     <label>
       "Repeat"

@@ -18,6 +18,15 @@ pub fn propose_training(diary: Diary) -> BrowserTab {
   tab
 }
 
+pub fn open_training(diary: Diary, day: Int) -> BrowserTab {
+  tab = open_diary(diary)
+  tab.type("Day shown", "{march(day)}")
+  tab.click("Training, 10:00–11:00, repeats")
+  tab
+}
+
+pub fn series_dates(tab: BrowserTab) -> List<Text> { tab.texts(css(".series-dates button")) }
+
 pub fn verdict(tab: BrowserTab) -> Text { tab.texts(css(".verdict h3")).join("") }
 
 pub fn misfits(tab: BrowserTab) -> List<Text> { tab.texts(css(".misfits li > :is(b, p)")) }
