@@ -18,6 +18,7 @@ pub data Draft {
   series: Int? = none,
   repeat: Repeat? = none,
   last_date: Date? = none,
+  includes_later: Bool = false,
 }
 
 // A new draft starts in whichever of the room's layouts is the least work.

@@ -13,7 +13,8 @@ import ./setup { reset_minutes }
 pub type Choice = skip | pick(Slot)
 
 // `booking` and `date` are the form's. A new meeting's id is `new_ids` plus its day's number, so
-// `choices`, which go by id, stay with their dates as the form changes.
+// `choices`, which go by id, stay with their dates as the form changes. If the later meetings are
+// to change too, `opened_as` is the booking as it was when its form was opened.
 pub data Request {
   date: Date,
   booking: Booking,
@@ -21,6 +22,7 @@ pub data Request {
   pattern: Pattern,
   new_ids: Int,
   choices: Map<Int, Choice> = Map(),
+  opened_as: Booking? = none,
 }
 
 // One meeting of a request. `was` is how it's saved, or none if it's new.
@@ -47,10 +49,11 @@ pub fn Wish.touches(self, date: Date) -> Bool { @date == date or @day_left() == 
 pub fn Line.wont_fit(self) -> Bool { @outcome is :wont_fit(_) }
 
 pub fn Request.untitled(self) -> Request {
-  Request { ..self, booking: Booking { ..@booking, title: "" } }
+  opened_as = @opened_as.map(it => Booking { ..it, title: "" })
+  Request { ..self, booking: Booking { ..@booking, title: "" }, opened_as }
 }
 
-fn Request.wish(self, date: Date, was: Meeting?, booking: Booking) -> Wish {
+fn Request.wish(self, date: Date, take was: Meeting?, booking: Booking) -> Wish {
   Wish {
     date,
     was,
@@ -63,6 +66,29 @@ fn Request.new_wish(self, date: Date) -> Wish {
   @wish(date, none, Booking { ..@booking, id: @new_ids + date.day_number() })
 }
 
+// `other`, with each detail that differs between `was` and `now`.
+fn with_changes(other: Booking, was: Booking, now: Booking) -> Booking {
+  has_new_times = (was.slot.start, was.slot.end) != (now.slot.start, now.slot.end)
+  times = if has_new_times { now.slot } else { other.slot }
+  Booking {
+    ..other,
+    title: if was.title != now.title { now.title } else { other.title },
+    people: if was.people != now.people { now.people } else { other.people },
+    slot: times.in_room(
+      if was.slot.room != now.slot.room { now.slot.room } else { other.slot.room }
+    ),
+    layout: if was.layout != now.layout { now.layout } else { other.layout },
+    equipment: if was.equipment != now.equipment { now.equipment } else { other.equipment },
+  }
+}
+
+fn later_wishes(diary: Diary, request: Request) -> List<Wish> {
+  was = request.opened_as else return []
+  diary.meetings(request.series)
+    .filter(it => it.date > request.date and it.booking.id != request.booking.id)
+    .map(it => request.wish(it.date, it, with_changes(it.booking, was, request.booking)))
+}
+
 // The form's own meeting is first.
 pub fn wishes(diary: Diary, request: Request) -> List<Wish> {
   own = match diary.find(request.booking.id) {
@@ -70,8 +96,9 @@ pub fn wishes(diary: Diary, request: Request) -> List<Wish> {
     none => request.new_wish(request.date)
   }
 
-  added = request.pattern.dates_after(request.date).map(date => request.new_wish(date))
-  [own][..] + added
+  reached = diary.pattern(request.series)?.last else request.date
+  added = request.pattern.dates_after(reached).map(date => request.new_wish(date))
+  [own][..] + later_wishes(diary, request) + added
 }
 
 pub fn going_ahead(all: [Wish], date: Date) -> List<Wish> {

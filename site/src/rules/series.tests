@@ -1,7 +1,8 @@
 import ./helpers { at, dawn, march, meeting, slot, tight_day }
 import ./sample { garden_suite, great_hall, oak, offices }
 import ./training {
-  after, id_on, training, training_days, training_id, with_clashes, with_settled_training,
+  after, from_day, with_training, id_on, training, training_days, training_id, with_clashes,
+  with_settled_training,
 }
 
 test "a new booking and a saved one make the same five meetings" {
@@ -95,4 +96,60 @@ test "no offer for a series has overdue resetting, though one may be over if the
   (time, times) =
     each((950, "10:30–11:30"), (951, "10:35–11:35"), (1110, "11:50–12:50"), (1130, "10:30–11:30"))
   expect offered(diary, request, Now { date: march(2), minute: at(time) }) == ["Great Hall {times}"]
+}
+
+test "only the details that were changed are copied, and only to later days" {
+  var diary = with_training()
+  odd = Booking {
+    id: id_on(23),
+    title: "Exam",
+    slot: slot(garden_suite, 1400, 1630),
+    people: 9,
+    layout: :boardroom,
+    equipment: [:video],
+    series: training_id,
+  }
+
+  diary.book(march(23), odd)
+  usual = diary.on(march(9))[0]
+  (typed, expected) = each(
+    (usual, odd),
+    (Booking { ..usual, title: "Class" }, Booking { ..odd, title: "Class" }),
+    (Booking { ..usual, people: 12 }, Booking { ..odd, people: 12 }),
+    (Booking { ..usual, layout: :theatre }, Booking { ..odd, layout: :theatre }),
+    (Booking { ..usual, equipment: [:screen] }, Booking { ..odd, equipment: [:screen] }),
+    (
+      Booking { ..usual, slot: slot(great_hall, 1000, 1100) },
+      Booking { ..odd, slot: slot(great_hall, 1400, 1630) },
+    ),
+    (
+      Booking { ..usual, slot: slot(oak, 1000, 1130) },
+      Booking { ..odd, slot: slot(garden_suite, 1000, 1130) },
+    ),
+  )
+  changed = after(diary, from_day(diary, 9, _ => typed))
+  expect changed.on(march(9)) == [typed] and changed.on(march(23)) == [expected]
+  expect changed.on(march(2)) == diary.on(march(2))
+}
+
+test "two meetings on one day change together if they can, and the second gives way if they can't" {
+  var diary = with_training()
+  diary.move_to(march(23), Booking { ..diary.on(march(30))[0], slot: slot(oak, 1100, 1200) }, dawn)
+
+  // Neither could become a cabaret without the other.
+  changed = after(diary, from_day(diary, 16, it => Booking { ..it, layout: :cabaret }))
+  expect changed.on(march(23)).map(it => it.layout) == [:cabaret, :cabaret]
+  later = from_day(diary, 16, it => Booking { ..it, slot: slot(oak, 1400, 1500) })
+  expect lines(diary, later, dawn).map(it => it.wont_fit()) == [false, false, true]
+
+  // The same day isn't later.
+  expect lines(diary, from_day(diary, 23, it => it), dawn).size == 1
+}
+
+test "nothing is saved if another tab has just moved a meeting to a later day" {
+  var diary = with_training()
+  request = from_day(diary, 16, it => Booking { ..it, people: 5 })
+  listed = lines(diary, request, dawn)
+  diary.move_to(march(25), copy diary.on(march(each(9, 16, 23)))[0], dawn)
+  expect save(edit diary, request, listed, dawn) fails Outdated {}
 }

@@ -45,6 +45,19 @@ pub fn with_settled_training() -> Diary {
   after(with_clashes(), request)
 }
 
+// The form of the first Training on this day of March, set to "this and later ones".
+pub fn from_day(diary: Diary, day: Int, change: fn(Booking) -> Booking) -> Request {
+  opened = diary.meetings(training_id).first_where(it => it.date == march(day))?.booking
+    else panic("there's no Training then")
+  Request {
+    ..training(),
+    date: march(day),
+    booking: change(opened),
+    opened_as: opened,
+    new_ids: 900,
+  }
+}
+
 pub fn training_days(diary: Diary) -> List<Int> {
   diary.meetings(training_id).map(it => Int(it.date.day))
 }

@@ -12,7 +12,7 @@ import ./unsaved
 pub var draft: Draft? = none
 
 // What `original` was when the form was opened.
-var opened_from: (Date, Booking)? = none
+pub var opened_from: (Date, Booking)? = none
 
 // Another tab or an Undo can put the booking in a series, or take it out, while its form is open.
 pub live proposed: Booking? =
@@ -29,7 +29,7 @@ pub live can_save = if repeating.is_active { repeating.can_save } else { @refusa
 // The draft's booking as it's saved, or none if it's new.
 pub live original = if @draft is some(it) { saved.diary.find(it.id) } else { none }
 
-pub live has_changes = repeating.is_active or match (@draft, @original) {
+pub live has_changes = repeating.adds_dates or match (@draft, @original) {
   (none, _) => false
   (some(it), none) =>
     it.people is not none or not it.title.is_blank() or not it.equipment.is_empty()
@@ -50,8 +50,11 @@ pub action open(next: Draft, date: Date? = none) {
 
   // The form is already open on this one, so whatever has been typed stays.
   if @draft is some(it) and it.id == next.id {
-    // A click on a date's pick doesn't move the whole series there.
-    if next.slot != repeating.own_meeting?.slot { change(Draft { ..it, slot: next.slot }) }
+    // A click on a date's pick doesn't move the whole series there, and a drag moves no later ones.
+    if next.slot != repeating.own_meeting?.slot {
+      change(Draft { ..it, slot: next.slot, includes_later: false })
+    }
+
     return
   }
 

@@ -26,36 +26,28 @@ pub live meetings: List<Meeting> = if @saved_series is some(id) {
   []
 }
 
-// Whether the form is for more than one meeting.
-pub live is_active = @saved_pattern is none and editing.draft?.repeat is not none
-
-pub live pattern: Pattern? = if editing.draft is some(it)
-    and it.repeat is some(repeat)
-    and it.last_date is some(last) {
-  Pattern { repeat, first: calendar.date, last }
+// The meetings on later days than the form's. A change of date affects none of them.
+pub live later: List<Meeting> = if editing.original is some((date, _)) and date == calendar.date {
+  @meetings.filter(it => it.date > date)
 } else {
-  none
+  []
 }
+
+pub live includes_later = editing.draft?.includes_later == true and not @later.is_empty()
+pub live adds_dates = @saved_pattern is none and editing.draft?.repeat is not none
+
+// Whether the form is for more than one meeting.
+pub live is_active = @adds_dates or @includes_later
+
+pub live pattern: Pattern? = if editing.draft is some(it) { pattern_in(it) } else { none }
 
 pub live fault: BadLastDate? = match @pattern {
+  _ if not @adds_dates => none
   some(it) => it.fault(calendar.date, calendar.date)
-  none => if @is_active { :missing } else { none }
+  none => :missing
 }
 
-live request: Request? = if @fault is none
-    and @pattern is some(pattern)
-    and editing.proposed is some(booking) {
-  Request {
-    date: calendar.date,
-    booking,
-    series: @new_ids,
-    pattern,
-    new_ids: @new_ids,
-    choices: @choices,
-  }
-} else {
-  none
-}
+live request: Request? = if @is_active and @fault is none { form_as_request() } else { none }
 
 // A title has no bearing on what fits, so typing one doesn't have a year of days worked out again.
 live untitled: Request? = @request.map(it => it.untitled())
@@ -68,8 +60,10 @@ pub live lines: List<Line> = if @untitled is some(it) {
 
 pub live can_save = series.is_settled(@lines)
 
-// Whether the form's room and time are in doubt on some date that isn't skipped.
-pub live needs_offers = @lines.any(it => it.wont_fit() or it.wish.choice is some(:pick(_)))
+// An offer fills in the form, so there's none for later meetings, which take only what changes
+// there.
+pub live needs_offers =
+  not @includes_later and @lines.any(it => it.wont_fit() or it.wish.choice is some(:pick(_)))
 
 pub live offers: List<Booking> = if @untitled is some(it) {
   series.offers(saved.diary, it, calendar.now)
@@ -84,6 +78,23 @@ pub live own_meeting: Booking? = match @lines.first()?.wish.choice {
   none => editing.proposed
   some(:skip) => none
   some(:pick(slot)) => editing.proposed.map(it => Booking { ..it, slot })
+}
+
+fn pattern_in(draft: Draft) -> Pattern? {
+  if @saved_pattern is some(kept) { return kept }
+  Pattern { repeat: try draft.repeat, first: calendar.date, last: try draft.last_date }
+}
+
+fn form_as_request() -> Request? {
+  Request {
+    date: calendar.date,
+    booking: try editing.proposed,
+    series: @saved_series else @new_ids,
+    pattern: try @pattern,
+    new_ids: @new_ids,
+    choices: @choices,
+    opened_as: if @includes_later { editing.opened_from.map(it => it.1) } else { none },
+  }
 }
 
 fn warnings_for(request: Request) -> List<Text> {

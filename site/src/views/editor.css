@@ -11,6 +11,7 @@ footer {
   position: sticky;
   bottom: -1rem;
   display: flex;
+  flex-wrap: wrap;
   justify-content: end;
   gap: 0.4rem;
   margin: 0 0 -1rem;

@@ -9,7 +9,7 @@ import ../state/removing
 import ../state/repeating
 import ../state/saved
 import ./date_list { DateList }
-import ./fields { EquipmentField, LayoutField, RoomField, TimeFields }
+import ./fields { EquipmentField, LayoutField, RoomField, ScopeField, TimeFields }
 import ./offers { Alternatives, SeriesOffers }
 import ./repeat_fields { RepeatFields }
 import ./verdict { SeriesVerdict, Verdict }
@@ -98,6 +98,12 @@ pub view Editor(draft: Draft) {
       </div>
     }
     <footer>
+      if not repeating.later.is_empty() {
+        <ScopeField
+          includes_later={draft.includes_later}
+          on.pick={change(Draft { ..draft, includes_later: value })}
+        />
+      }
       if editing.original is some((date, kept)) and date == calendar.date {
         <button type="button" class="ghost danger remove" on.click={removing.remove(kept)}>
           <Icon name={icons.trash_2}/>"Remove"

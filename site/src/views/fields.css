@@ -30,3 +30,6 @@ legend { margin-bottom: 0.2rem; padding: 0; font-size: 0.78rem; font-weight: 500
 .layouts .choice { flex: 1; flex-direction: column }
 .layouts b { font-size: 0.8rem }
 .too-few b { color: var(--alarm); font-weight: 400 }
+
+.scope { width: 100% }
+.scope .choice { gap: 0.3rem; font-size: 0.78rem }

@@ -80,3 +80,21 @@ pub view EquipmentField(chosen: [Equipment], on.pick: List<Equipment>) {
     }
   </fieldset>
 }
+
+pub view ScopeField(includes_later: Bool, on.pick: Bool) {
+  <fieldset class="scope">
+    <legend>"Save changes to"</legend>
+    for (label, is_later) in [("This one", false), ("This and later ones", true)] key label {
+      <label class="choice">
+        <input
+          type="radio"
+          name="scope"
+          checked={is_later == includes_later}
+          on.change={on.pick(is_later)}
+        />
+        <Icon name={if is_later == includes_later { icons.circle_dot } else { icons.circle }}/>
+        {label}
+      </label>
+    }
+  </fieldset>
+}

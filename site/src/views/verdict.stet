@@ -98,7 +98,9 @@ pub view SeriesVerdict() {
     role="status"
   >
     <h3><Icon name={@icon}/>{describe_dates()}</h3>
-    if repeating.pattern is some(pattern) { <p>"{pattern_name(pattern)}."</p> }
+    if repeating.saved_pattern is none and repeating.pattern is some(pattern) {
+      <p>"{pattern_name(pattern)}."</p>
+    }
     for i, warning in repeating.warnings key i { <p class="caution">{warning}</p> }
   </div>
 }

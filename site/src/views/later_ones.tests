@@ -1,0 +1,80 @@
+import test_tabs { BrowserTab, css, role }
+import ../rules/booking { Booking }
+import ../rules/diary { Diary }
+import ../rules/helpers { march, slot }
+import ../rules/pattern { Pattern }
+import ../rules/sample { oak, offices }
+import ../rules/series { Request }
+import ../rules/training { after, training, with_settled_training, with_training }
+import ./series_steps { misfits, open_training, settled, stored }
+import ./steps { drag, open_diary }
+
+with test_tabs
+
+fn trainings(tab: BrowserTab) -> List<Text> {
+  stored(tab, "Training").map(((day, it)) => "{day} {offices().name(it.slot.room)} {it.people}")
+}
+
+fn propose_head_count(tab: BrowserTab, people: Int) {
+  tab.type("Head count", "{people}")
+  tab.click(role(:radio, "This and later ones"))
+}
+
+test "later ones keep their own rooms, and one that won't fit can be left as it was" {
+  set_time_limit(120s)
+  tab = open_training(with_settled_training(), 2)
+  propose_head_count(tab, 22)
+  expect settled(tab)[1] == "Tue Mar 9 30 min to reset Garden Suite, 10:00–11:00"
+  tab.click("Save")
+  expect trainings(tab) == ["302 Oak 22", "309 Garden Suite 22", "323 Oak 22", "330 Oak 22"]
+
+  tab.click("Training, 10:00–11:00, repeats")
+  propose_head_count(tab, 24)
+  expect misfits(tab) == ["Tue Mar 9", "Garden Suite seats 22 as classroom, not 24."]
+  expect tab.is_disabled("Save")
+  expect tab.texts(css(".offer > :is(b, span)"))[..6].join(" ")
+    == "Elm + Ash 10:00–11:00 Oak 10:05–11:05 Oak + Elm 10:15–11:15"
+  is_left = each(true, false)
+  tab.click(if is_left { "Leave Tue Mar 9 as it was" } else { css(".offer b", text: "Elm + Ash") })
+  tab.click("Save")
+  ninth = if is_left { "309 Garden Suite 22" } else { "309 Elm + Ash 24" }
+  expect trainings(tab) == ["302 Oak 24", ninth, "323 Oak 24", "330 Oak 24"]
+}
+
+test "a save is for this one unless she chooses, and a drag or a new date undoes the choice" {
+  set_time_limit(120s)
+  tab = open_training(with_training(), 16)
+  propose_head_count(tab, 5)
+  match each(1, 2, 3) {
+    1 => tab.click(role(:radio, "This one"))
+    2 => drag(tab, "Oak", 1030, "Oak", 1230)
+    else => tab.type("Date", "2027-03-17")
+  }
+
+  tab.click("Save")
+  expect stored(tab, "Training").map(it => Int(it.1.people)) == [20, 20, 5, 20, 20]
+}
+
+test "a change from a past meeting on warns about today's" {
+  set_time_limit(120s)
+  sunday = march(1).plus_days(-1) else panic("there was a Sunday")
+  tab = open_diary(after(Diary(offices()), Request {
+    ..training(),
+    date: sunday,
+    booking: Booking { ..training().booking, slot: slot(oak, 910, 1000) },
+    pattern: Pattern { repeat: :weekdays, first: sunday, last: march(3) },
+  }))
+
+  tab.click("Previous day")
+  tab.click("Training, 09:10–10:00, repeats")
+  tab.click(role(:radio, "Cabaret"))
+  expect tab.count(css(".caution")) == 0 and tab.is_checked(role(:radio, "This one"))
+  tab.click(role(:radio, "This and later ones"))
+  warnings: List<Text> = [
+    "The resetting for “Training” should have begun at 08:55.",
+    "The list now takes the old setup for “Training”, in Oak from 08:55, as not made.",
+  ]
+  expect tab.texts(css(".caution")) == warnings
+  tab.click("Save")
+  expect tab.is_visible("Saved 4 meetings of “Training”. {warnings.join(" ")}")
+}
