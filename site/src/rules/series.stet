@@ -44,6 +44,8 @@ pub fn Wish.day_left(self) -> Date? {
   if was.date == @date or @choice == :skip { none } else { was.date }
 }
 
+pub fn Wish.joins_series(self) -> Bool { @was?.booking.series != @wanted.series }
+
 pub fn Wish.touches(self, date: Date) -> Bool { @date == date or @day_left() == date }
 
 pub fn Line.wont_fit(self) -> Bool { @outcome is :wont_fit(_) }
@@ -171,8 +173,11 @@ pub fn offers(diary: Diary, request: Request, now: Now) -> List<Booking> {
   alternatives.on_every_day(diary.building, days, request.booking, now)
 }
 
+// At least one date has to be left, and if any are being added, one of those.
 pub fn is_settled(listed: [Line]) -> Bool {
-  listed.all(it => not it.wont_fit()) and listed.any(it => it.outcome is :fits(_))
+  is_adding = listed.any(it => it.wish.joins_series())
+  listed.all(it => not it.wont_fit())
+    and listed.any(it => it.outcome is :fits(_) and it.wish.joins_series() == is_adding)
 }
 
 // Grants every wish that isn't skipped, or none.

@@ -1,4 +1,4 @@
-import ./helpers { at, dawn, march, meeting, slot, tight_day }
+import ./helpers { at, dawn, day_of, march, meeting, slot, tight_day }
 import ./sample { garden_suite, great_hall, oak, offices }
 import ./training {
   after, from_day, with_training, id_on, training, training_days, training_id, with_clashes,
@@ -152,4 +152,40 @@ test "nothing is saved if another tab has just moved a meeting to a later day" {
   listed = lines(diary, request, dawn)
   diary.move_to(march(25), copy diary.on(march(each(9, 16, 23)))[0], dawn)
   expect save(edit diary, request, listed, dawn) fails Outdated {}
+}
+
+fn extension(diary: Diary, day: Int, last: Date) -> Request {
+  request = from_day(diary, day, it => it)
+  Request { ..request, pattern: Pattern { ..request.pattern, last }, opened_as: none }
+}
+
+test "an extension follows the pattern from any meeting, and brings back no date" {
+  var diary = with_settled_training()
+  diary.remove(march(30), id_on(30), dawn)
+  diary.move_to(march(11), copy diary.on(march(9))[1], dawn)
+  diary = after(diary, extension(diary, 11, day_of(2027, 4, 14)))
+  expect training_days(diary) == [2, 11, 23, 6, 13]
+  added = copy diary.meetings(training_id)[4]
+  expect added.booking.slot.room == garden_suite
+
+  diary.remove(added.date, added.booking.id, dawn)
+  diary = after(diary, from_day(diary, 2, it => Booking { ..it, people: 5 }))
+  diary = after(diary, extension(diary, 2, day_of(2027, 4, 20)))
+  expect training_days(diary) == [2, 11, 23, 6, 20]
+}
+
+test "an extension has to add a meeting" {
+  sixth = day_of(2027, 4, 6)
+  var request = extension(with_training(), 2, sixth)
+  request.choices[request.new_ids + sixth.day_number()] = :skip
+  expect not is_settled(lines(with_training(), request, dawn))
+}
+
+test "two tabs can't both add the same dates" {
+  var diary = with_settled_training()
+  (mine, theirs) =
+    (extension(diary, 2, day_of(2027, 4, 6)), extension(diary, 9, day_of(2027, 4, 6)))
+  listed = lines(diary, mine, dawn)
+  diary = after(diary, Request { ..theirs, new_ids: 5000 })
+  expect save(edit diary, mine, listed, dawn) fails Outdated {}
 }

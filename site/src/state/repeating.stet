@@ -34,7 +34,11 @@ pub live later: List<Meeting> = if editing.original is some((date, _)) and date 
 }
 
 pub live includes_later = editing.draft?.includes_later == true and not @later.is_empty()
-pub live adds_dates = @saved_pattern is none and editing.draft?.repeat is not none
+
+pub live adds_dates = match @saved_pattern {
+  some(kept) => @pattern != kept
+  none => editing.draft?.repeat is not none
+}
 
 // Whether the form is for more than one meeting.
 pub live is_active = @adds_dates or @includes_later
@@ -43,7 +47,7 @@ pub live pattern: Pattern? = if editing.draft is some(it) { pattern_in(it) } els
 
 pub live fault: BadLastDate? = match @pattern {
   _ if not @adds_dates => none
-  some(it) => it.fault(calendar.date, calendar.date)
+  some(it) => it.fault(calendar.date, @saved_pattern?.last else calendar.date)
   none => :missing
 }
 
@@ -81,7 +85,10 @@ pub live own_meeting: Booking? = match @lines.first()?.wish.choice {
 }
 
 fn pattern_in(draft: Draft) -> Pattern? {
-  if @saved_pattern is some(kept) { return kept }
+  if @saved_pattern is some(kept) {
+    return Pattern { ..kept, last: draft.last_date else kept.last }
+  }
+
   Pattern { repeat: try draft.repeat, first: calendar.date, last: try draft.last_date }
 }
 

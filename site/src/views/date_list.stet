@@ -126,6 +126,9 @@ view Settled(line: Line) {
 
   <li data-date="{@date}" class.skipped={line.outcome == :skipped}>
     <b>{@day}</b>
+    if line.wish.was is none and repeating.saved_pattern is not none {
+      <span class="badge">"New"</span>
+    }
     <span>
       match line.outcome {
         :fits(0) => "No resetting"

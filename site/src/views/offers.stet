@@ -33,7 +33,13 @@ pub view Alternatives(wanted: Booking, on.pick: (Date, Slot)) {
 
 pub view SeriesOffers(wanted: Booking, on.pick: Slot) {
   <div class="series-offers">
-    <h3>"For the whole series"</h3>
+    <h3>
+      if repeating.saved_pattern is none {
+        "For the whole series"
+      } else {
+        "For this meeting and the new ones"
+      }
+    </h3>
     <Offers wanted={wanted} offers={repeating.offers} on.pick={on.pick(value.slot)}/>
     if repeating.offers.is_empty() {
       <p class="no-offers">"No room has one time that fits on every date."</p>

@@ -9,7 +9,14 @@ import ./dates { day_name, pattern_name, repeat_name }
 
 pub view RepeatFields(draft: Draft) {
   if repeating.saved_pattern is some(pattern) {
-    <p class="pattern"><Icon name={icons.repeat}/>{pattern_name(pattern)}</p>
+    <div class="repeat">
+      <p class="pattern"><Icon name={icons.repeat}/>{pattern_name(pattern)}</p>
+      <LastDate
+        key={pattern.last}
+        initial={draft.last_date else pattern.last}
+        on.pick={change(Draft { ..draft, last_date: value })}
+      />
+    </div>
     <SeriesDates open_id={draft.id}/>
   } else {
     <NewPattern draft={draft}/>

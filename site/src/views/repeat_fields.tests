@@ -1,6 +1,10 @@
-import test_tabs { css }
+import test_tabs { css, role }
+import ../rules/helpers { day_of, meeting }
+import ../rules/sample { oak }
 import ../rules/training { with_training }
-import ./series_steps { open_training, series_dates, stored, stored_diary }
+import ./series_steps {
+  misfits, open_training, series_dates, settled, stored, stored_diary, verdict,
+}
 import ./steps { drag }
 
 with test_tabs
@@ -33,4 +37,34 @@ test "a drag or a change of date affects one meeting, which stays in its series"
     == [(302, 600), (316, 600), (323, 600), (325, 720), (330, 600)]
   tab.click("Training, 12:00–13:00, repeats")
   expect series_dates(tab) == ["Tue Mar 2", "Tue Mar 16", "Tue Mar 23", "Thu Mar 25", "Tue Mar 30"]
+}
+
+test "a later last date adds meetings with the form's details, once their clashes are settled" {
+  set_time_limit(120s)
+  var diary = with_training()
+  diary.book(day_of(2027, 4, 6), meeting(1, oak, 900, 1200, :theatre))
+  tab = open_training(diary, 23)
+  for (last, why) in [
+    ("2027-03-23", "That last date adds no meeting after Tue Mar 30"),
+    ("2027-04-05", "That last date adds no meeting after Tue Mar 30"),
+    ("2028-03-24", "The last date can be a year on at most, which is Thu Mar 23, 2028"),
+    ("2027-04-06", "1 of 2 dates won't fit"),
+  ] {
+    tab.type("Last date", last)
+    expect verdict(tab) == why and tab.is_disabled("Save")
+  }
+
+  expect misfits(tab)[0] == "Tue Apr 6" and tab.is_visible("For this meeting and the new ones")
+  tab.click("Skip Tue Apr 6")
+  expect verdict(tab) == "At least one date has to be left" and tab.is_disabled("Save")
+  tab.type("Last date", "2027-04-13")
+  tab.type("Head count", "5")
+  expect settled(tab)[1..] == ["Tue Mar 23 15 min to reset", "Tue Apr 13 New 15 min to reset"]
+  (scope, on_the_30th) = each(("This one", 20), ("This and later ones", 5))
+  tab.click(role(:radio, scope))
+  tab.click("Save")
+  expect stored(tab, "Training").map(((day, it)) => (day, Int(it.people)))
+    == [(302, 20), (309, 20), (316, 20), (323, 5), (330, on_the_30th), (413, 5)]
+  tab.click("Undo")
+  expect stored_diary(tab) == diary
 }

@@ -68,7 +68,10 @@ fn describe_dates() -> Text {
     some(:missing) => return "Give a last date"
     some(:too_late(latest)) =>
       return "The last date can be a year on at most, which is {day_name(latest)}"
-    some(:adds_nothing) => return "That last date gives no second date"
+    some(:adds_nothing) => {
+      kept = repeating.saved_pattern else return "That last date gives no second date"
+      return "That last date adds no meeting after {day_name(kept.last)}"
+    }
     none => {}
   }
 
