@@ -1,7 +1,7 @@
 // The weekly Training that the tests of series share, and the bookings that get in its way.
 import ./booking { Booking }
 import ./diary { Diary }
-import ./helpers { dawn, march, meeting, slot }
+import ./helpers { dawn, march, meeting, slot, tight_day }
 import ./pattern { Pattern }
 import ./sample { garden_suite, great_hall, oak, offices }
 import ./series { Request }
@@ -43,6 +43,18 @@ pub fn with_settled_training() -> Diary {
   request.choices[id_on(9)] = :pick(slot(garden_suite, 1000, 1100))
   request.choices[id_on(16)] = :skip
   after(with_clashes(), request)
+}
+
+// On 9 March, Lunch relies on the Quiz leaving Oak in cabaret.
+pub fn with_weekly_quiz() -> Diary {
+  var diary = after(Diary(offices()), Request {
+    ..training(),
+    booking: Booking { ..tight_day()[0], title: "Quiz" },
+    pattern: Pattern { ..training().pattern, last: march(16) },
+  })
+  diary.book(march(9), Booking { ..tight_day()[1], title: "Bingo" })
+  diary.book(march(9), Booking { ..tight_day()[2], title: "Lunch" })
+  diary
 }
 
 // The form of the first Training on this day of March, set to "this and later ones".
