@@ -52,6 +52,7 @@ pub fn with_weekly_quiz() -> Diary {
     booking: Booking { ..tight_day()[0], title: "Quiz" },
     pattern: Pattern { ..training().pattern, last: march(16) },
   })
+
   diary.book(march(9), Booking { ..tight_day()[1], title: "Bingo" })
   diary.book(march(9), Booking { ..tight_day()[2], title: "Lunch" })
   diary

@@ -113,13 +113,21 @@ pub fn explain_stuck(building: Building, refusal: Refusal) -> Text {
   "There's none on this day, and it can't move to another. Without it, {explain(building, refusal)}"
 }
 
-// A sentence for each early setup that a change to the booking with this id took along.
+// A sentence for each early setup that a change to the booking with this id, or to its series, took
+// along. Those that have the same name share one.
 pub fn describe_gone_setups(before: Diary, after: Diary, id: Int) -> List<Text> {
-  (date, _) = before.find(id) else return []
-  day = before.on(date)
-  day
-    .filter(it => it.id != id and after.on(date).all(other => other.id != it.id))
-    .map(it => "“{title_in(day, it)}” is no longer needed, and was removed.")
+  var sentences = List<Text>()
+  for date in before.days_unlike(after) {
+    day = before.on(date)
+    for it in day.filter(it => it.is_setup() and it.id != id) {
+      sentence = "“{title_in(day, it)}” is no longer needed, and was removed."
+      if after.on(date).all(other => other.id != it.id) and not sentences.has(sentence) {
+        sentences.push(sentence)
+      }
+    }
+  }
+
+  sentences
 }
 
 // A sentence for each booking whose resetting time differs between two versions of a day.

@@ -7,6 +7,7 @@ import widgets/toasts
 import ../rules/booking { Booking }
 import ../rules/building { Hall }
 import ../rules/diary { Diary, Refusal }
+import ../rules/ending { Ending }
 import ../rules/sample
 import ../rules/schedule
 import ../rules/series { Line, Outdated, Request }
@@ -69,13 +70,11 @@ fn attempt(
 ) -> Bool {
   shown = copy @entries
   before = change(make_change) catch failure {
-    why: Text = match failure {
-      Refusal(refusal) => wording.explain(@building, refusal)
-      Outdated(_) =>
-        "Nothing was changed, since another tab has just changed those dates. Look at them again."
+    match failure {
+      Refusal(refusal) => toasts.show(wording.explain(@building, refusal), kind: :warning)
+      Outdated(_) => say_outdated()
     }
 
-    toasts.show(why, kind: :warning)
     return false
   }
 
@@ -102,6 +101,10 @@ fn attempt(
 
 fn warn(sentences: [Text]) {
   toasts.show(sentences.join(" "), kind: :warning, duration: 12s)
+}
+
+pub fn say_outdated() {
+  warn(["Nothing was changed, since those dates are no longer as they were listed. Look again."])
 }
 
 // What a form says before it makes this change. It has other words for one that would be refused.
@@ -138,6 +141,14 @@ pub fn keep_setup(booking: Booking, needed_by: Int?) -> Bool {
   (date, now) = (calendar.date, calendar.now)
   news = "Removed “{booking.title}”, and kept its setup."
   attempt(news, booking.id, it => it.keep_setup(date, booking.id, needed_by, now))
+}
+
+pub fn end_series(asked: Ending) -> Bool {
+  now = calendar.now
+  setups = asked.agreed.size + asked.set_out.count((_, is_set_out) => is_set_out)
+  kept = if setups == 0 { "" } else { ", and kept {setups.with_noun("setup", "setups")}" }
+  news = "Removed {asked.meetings.size} meetings of “{asked.meetings[0].booking.title}”{kept}."
+  attempt(news, asked.first, it => asked.carry_out(edit it, now))
 }
 
 pub type Direction = back | forward

@@ -1,10 +1,11 @@
 // The form for a new or changed booking.
 import icons { Icon }
 import time { Date }
-import ../rules/booking { Slot }
+import ../rules/booking { Booking, Slot }
 import ../rules/draft { Draft }
 import ../state/calendar
 import ../state/editing { change }
+import ../state/ending_series
 import ../state/removing
 import ../state/repeating
 import ../state/saved
@@ -23,6 +24,10 @@ pub view Editor(draft: Draft) {
     calendar.show(date)
     change(Draft { ..draft, slot })
     Window.focus("send-booking")
+  }
+
+  fn remove(kept: Booking) {
+    if repeating.later.is_empty() { removing.remove(kept) } else { ending_series.begin(kept.id) }
   }
 
   <form class="editor compact" aria-labelledby="editor-heading" on.submit={editing.save()}>
@@ -105,7 +110,7 @@ pub view Editor(draft: Draft) {
         />
       }
       if editing.original is some((date, kept)) and date == calendar.date {
-        <button type="button" class="ghost danger remove" on.click={removing.remove(kept)}>
+        <button type="button" class="ghost danger remove" on.click={remove(kept)}>
           <Icon name={icons.trash_2}/>"Remove"
         </button>
       }

@@ -1,16 +1,16 @@
 // Asks how a room stands, when its booking is removed after the resetting was due to begin.
+import time { Date }
 import widgets/dialog
 import ../rules/booking { Booking, clock }
 import ../rules/setup { reset_start }
 import ../rules/wording
-import ../state/removing
 import ../state/saved
 
-pub view SetOutDialog(leaving: Booking) {
+pub view SetOutDialog(leaving: Booking, date: Date, on.answer: Bool, on.close) {
   room = saved.building.name(leaving.slot.room)
-  from = clock(reset_start(saved.building, saved.day, leaving))
+  from = clock(reset_start(saved.building, saved.diary.on(date), leaving))
 
-  <dialog.Dialog aria-labelledby="set-out-heading" on.close={removing.stop_asking()}>
+  <dialog.Dialog aria-labelledby="set-out-heading" on.close={on.close()}>
     <div class="stack">
       <h2 id="set-out-heading">"Has the room been set out?"</h2>
       <p>
@@ -19,14 +19,12 @@ pub view SetOutDialog(leaving: Booking) {
       </p>
       <div class="row">
         if leaving.is_setup() {
-          <button class="primary" on.click={removing.stop_asking()}>"Yes, keep this setup"</button>
+          <button class="primary" on.click={on.close()}>"Yes, keep this setup"</button>
         } else {
-          <button class="primary" on.click={removing.keep_setup(leaving, none)}>
-            "Yes, keep its setup"
-          </button>
+          <button class="primary" on.click={on.answer(true)}>"Yes, keep its setup"</button>
         }
-        <button on.click={removing.remove_with_setup(leaving)}>"No, just remove it"</button>
-        <button on.click={removing.stop_asking()}>"Don't remove it"</button>
+        <button on.click={on.answer(false)}>"No, just remove it"</button>
+        <button on.click={on.close()}>"Don't remove it"</button>
       </div>
     </div>
   </dialog.Dialog>

@@ -1,10 +1,13 @@
 // The main screen: the board and the floor plan, with the open booking beside them.
+import ../state/calendar
 import ../state/editing
+import ../state/ending_series
 import ../state/removing
 import ./board { Board }
 import ./editor { Editor }
 import ./guide { Guide }
 import ./plan { Plan }
+import ./series_questions { SeriesQuestion }
 import ./set_out { SetOutDialog }
 import ./snag { SnagDialog }
 
@@ -14,7 +17,21 @@ pub view Workspace() {
     <aside class="side-panel" tabindex="-1">
       if editing.draft is some(draft) { <Editor key={draft.id} draft={draft}/> } else { <Guide/> }
     </aside>
-    if removing.in_doubt is some(leaving) { <SetOutDialog leaving={leaving}/> }
+    if removing.in_doubt is some(leaving) {
+      <SetOutDialog
+        leaving={leaving}
+        date={calendar.date}
+        on.answer={
+          if value {
+            removing.keep_setup(leaving, none)
+          } else {
+            removing.remove_with_setup(leaving)
+          }
+        }
+        on.close={removing.stop_asking()}
+      />
+    }
     if removing.snag is some(snag) { <SnagDialog snag={snag}/> }
+    if ending_series.question is some(question) { <SeriesQuestion question={question}/> }
   </div>
 }

@@ -1,0 +1,67 @@
+// Removing a meeting that has later ones, and each thing that's asked first.
+import ../rules/diary { Meeting }
+import ../rules/ending { Ending, this_and_later }
+import ./calendar
+import ./editing
+import ./saved
+
+// It's `choosing` between this one, which has this id, and this and later ones.
+type Stage = choosing(id: Int) | asking(Ending)
+
+pub type Question = which_ones(List<Meeting>) | is_set_out(Meeting) | keep_setups(List<Meeting>)
+
+var stage: Stage? = none
+
+pub live question: Question? = if @stage is some(it) { question_at(it) } else { none }
+
+fn question_at(stage: Stage) -> Question? {
+  match stage {
+    :choosing(id) => {
+      meetings = this_and_later(saved.diary, id)
+      if meetings.size > 1 and meetings[0].date == calendar.date {
+        :which_ones(meetings)
+      } else {
+        none
+      }
+    }
+    :asking(asked) => {
+      if this_and_later(saved.diary, asked.first) != asked.meetings { return none }
+      if asked.in_doubt(saved.diary, calendar.now) is some(meeting) { return :is_set_out(meeting) }
+      rushed = asked.rushed(saved.diary, calendar.now)
+      if rushed == asked.agreed { none } else { :keep_setups(rushed) }
+    }
+  }
+}
+
+// Another tab can settle a question, and then it mustn't come back later by itself.
+task forget_settled_question {
+  run while @stage is not none and @question is none
+
+  saved.say_outdated()
+  stop_asking()
+}
+
+pub fn begin(id: Int) { @stage = :choosing(id) }
+
+pub fn remove_all(meetings: [Meeting]) { go_on(Ending { first: meetings[0].booking.id, meetings }) }
+
+pub fn answer_set_out(id: Int, is_set_out: Bool) {
+  some(:asking(asked)) = @stage else return
+  var answered = copy asked
+  answered.set_out[id] = is_set_out
+  go_on(answered)
+}
+
+pub fn keep_setups(agreed: [Meeting]) {
+  some(:asking(asked)) = @stage else return
+  go_on(Ending { ..asked, agreed })
+}
+
+fn go_on(answered: Ending) {
+  @stage = :asking(answered)
+  if @question is not none { return }
+  stop_asking()
+  if saved.end_series(answered) { editing.close() }
+}
+
+pub fn stop_asking() { @stage = none }

@@ -1,0 +1,73 @@
+// What's asked before a meeting that has later ones is removed.
+import widgets/dialog
+import ../rules/booking { clock }
+import ../rules/diary { Meeting }
+import ../rules/wording
+import ../state/ending_series { Question, stop_asking }
+import ../state/removing
+import ../state/saved
+import ./dates { day_name }
+import ./set_out { SetOutDialog }
+
+pub view SeriesQuestion(question: Question) {
+  match question {
+    :which_ones(meetings) => <WhichOnes meetings={meetings}/>
+    :is_set_out(meeting) => <SetOutDialog
+      leaving={meeting.booking}
+      date={meeting.date}
+      on.answer={ending_series.answer_set_out(meeting.booking.id, value)}
+      on.close={stop_asking()}
+    />
+    :keep_setups(rushed) => <KeepSetups rushed={rushed}/>
+  }
+}
+
+view WhichOnes(meetings: [Meeting]) {
+  fn remove_one() {
+    stop_asking()
+    removing.remove(meetings[0].booking)
+  }
+
+  later = meetings[1..].map(it => day_name(it.date))
+
+  <dialog.Dialog aria-labelledby="which-heading" on.close={stop_asking()}>
+    <div class="stack">
+      <h2 id="which-heading">"“{meetings[0].booking.title}” repeats"</h2>
+      <p>
+        "This one is on {day_name(meetings[0].date)}, and has {later.size.with_noun("later one", "later ones")}:"
+      </p>
+      <ul class="later">
+        for i, day in later key i { <li class="badge">{day}</li> }
+      </ul>
+      <div class="row">
+        <button class="danger" autofocus on.click={remove_one()}>"Remove this one"</button>
+        <button class="danger" on.click={ending_series.remove_all(meetings)}>
+          "Remove this and later ones"
+        </button>
+        <button on.click={stop_asking()}>"Don't remove any"</button>
+      </div>
+    </div>
+  </dialog.Dialog>
+}
+
+view KeepSetups(rushed: [Meeting]) {
+  <dialog.Dialog aria-labelledby="rushed-heading" on.close={stop_asking()}>
+    <div class="stack">
+      <h2 id="rushed-heading">"Other bookings rely on these setups"</h2>
+      <p>"Without these meetings, there would be too little time to reset for:"</p>
+      <ul class="rushed">
+        for i, next in rushed key i {
+          title = wording.title_in(saved.diary.on(next.date), next.booking)
+          <li><b>"{day_name(next.date)}: "</b>"“{title}” at {clock(next.booking.slot.start)}"</li>
+        }
+      </ul>
+      <p>"Nobody has to move if the caretaker still sets out the room early on those days."</p>
+      <div class="row">
+        <button class="primary" on.click={ending_series.keep_setups(rushed)}>
+          "Remove, and keep those setups"
+        </button>
+        <button on.click={stop_asking()}>"Don't remove any"</button>
+      </div>
+    </div>
+  </dialog.Dialog>
+}
