@@ -2,7 +2,7 @@
 import time { Date }
 import ./booking { Booking, Minute, Slot, closing, opening, step }
 import ./building { Building, Room }
-import ./day { find_fault, including, is_sound, is_suited }
+import ./day { find_fault, in_hall, including, is_sound, is_suited }
 import ./diary { Diary, Refusal }
 import ./now { Now }
 import ./setup { reset_start }
@@ -265,22 +265,37 @@ fn fits_on(building: Building, day: Day, wanted: Booking, slot: Slot, now: Now) 
   // Today's resetting has to be still to come, unless the meeting is over either way.
   is_to_come = day.date == now.date and now.minute < max(wanted.slot.end, slot.end)
   earliest = if is_to_come { now.minute } else { opening }
-  moved(building, day.bookings, wanted, earliest, slot.room, slot.start) is not none
-}
 
-// The booking at every time, in every room that suits it, with the best offer first.
-fn candidates(building: Building, wanted: Booking) -> List<Booking> {
-  length = wanted.slot.length()
-  rooms = building.rooms()
-    .filter(room => is_suited(building, Booking { ..copy wanted, slot: wanted.slot.in_room(room) }))
-  var slots = List<Slot>()
-  for room in rooms {
-    for start in opening..=closing - length by step {
-      slots.push(Slot { room, start, end: start + length })
-    }
+  // Only one hall is affected, unless a saved booking is leaving another, and that's much quicker.
+  affected: List<Booking> = if day.bookings.any(it => it.id == wanted.id) {
+    day.bookings
+  } else {
+    in_hall(day.bookings, slot.room.hall)
   }
 
-  slots.map(slot => Booking { ..wanted, slot }).sorted_by(offer => rank(building, wanted, offer))
+  moved(building, affected, wanted, earliest, slot.room, slot.start) is not none
+}
+
+fn free_slots(room: Room, length: Int, taken: [Slot]) -> List<Slot> {
+  in_the_way = taken.filter(it => it.room.shares_floor(room))
+  var slots = List<Slot>()
+  for start in opening..=closing - length by step {
+    slot = Slot { room, start, end: start + length }
+    if not in_the_way.any(it => it.clashes_with(slot)) { slots.push(slot) }
+  }
+
+  slots
+}
+
+// The booking in each room that suits it, at each time when nobody meets there on any of `days`,
+// with the best offer first. That leaves few times whose resetting has to be worked out.
+fn candidates(building: Building, days: [Day], wanted: Booking) -> List<Booking> {
+  taken = days.flat_map(day => day.bookings.filter(it => it.id != wanted.id).map(it => it.slot))
+  building.rooms()
+    .filter(room => is_suited(building, Booking { ..copy wanted, slot: wanted.slot.in_room(room) }))
+    .flat_map(room => free_slots(room, wanted.slot.length(), taken))
+    .map(slot => Booking { ..wanted, slot })
+    .sorted_by(offer => rank(building, wanted, offer))
 }
 
 // Offers a few rooms for a whole series, each at its nearest time that fits on every one of `days`.
@@ -289,12 +304,12 @@ pub fn on_every_day(building: Building, days: [Day], wanted: Booking, now: Now) 
 
   // A day that has turned one time away is likely to turn away the next, so it's asked first.
   var awkward = List<Day>()
-  for offer in candidates(building, wanted) {
+  for offer in candidates(building, days, wanted) {
     if offers.size == max_series_rooms { break }
     if offers.any(it => it.slot.room == offer.slot.room) { continue }
     if awkward.any(day => not fits_on(building, day, wanted, offer.slot, now)) { continue }
     match days.first_where(day => not fits_on(building, day, wanted, offer.slot, now)) {
-      some(day) => awkward.push(day)
+      some(day) => awkward.insert(0, day)
       none => offers.push(offer)
     }
   }

@@ -107,6 +107,10 @@ fn find_rush(building: Building, day: [Booking]) -> Fault? {
 
 pub fn without(day: [Booking], id: Int) -> List<Booking> { day.filter(other => other.id != id) }
 
+pub fn in_hall(day: [Booking], hall: Int) -> List<Booking> {
+  day.filter(it => it.slot.room.hall == hall)
+}
+
 // The day with `booking` in it, in place of any earlier version.
 pub fn including(day: [Booking], booking: Booking) -> List<Booking> {
   without(day, booking.id) + [booking]

@@ -3,7 +3,7 @@ import time { Date }
 import ./alternatives { Day }
 import ./booking { Booking, Slot }
 import ./building { Building }
-import ./day { find_fault }
+import ./day { Fault, find_fault }
 import ./diary { Diary, Meeting, Refusal }
 import ./now { Now }
 import ./pattern { Pattern }
@@ -117,24 +117,29 @@ pub fn day_with(day: [Booking], granted: [Wish]) -> List<Booking> {
   day.filter(it => granted.all(wish => wish.was?.booking != it)) + granted.map(it => it.booking())
 }
 
+// Halls have no bearing on each other, so with a year of days to try, this leaves out those that
+// the wishes don't touch. The whole day is still checked when it's saved.
+fn fault_with(building: Building, day: [Booking], granted: [Wish]) -> Fault? {
+  halls = granted.map(it => it.booking().slot.room.hall)
+    + granted.filter_map(it => it.was?.booking.slot.room.hall)
+  find_fault(building, day_with(day.filter(it => halls.has(it.slot.room.hall)), granted))
+}
+
 // `here` is all the wishes for one day. Two may fit together though neither would alone, so only
 // if they don't are they tried in turn.
-fn outcome_among(building: Building, day: [Booking], here: [Wish], wish: Wish) -> Outcome {
-  var settled = day_with(day, here)
-  if find_fault(building, settled) is not none {
-    settled = day
-    for other in here {
-      bookings = day_with(settled, [other])
-      match find_fault(building, bookings) {
-        none => settled = bookings
-        some(fault) => if other == wish {
-          return :wont_fit(Refusal { date: wish.date, bookings, fault })
-        }
-      }
+fn refusals(building: Building, day: [Booking], here: [Wish]) -> List<(Wish, Refusal)> {
+  if here.size > 1 and fault_with(building, day, here) is none { return [] }
+  var granted = List<Wish>(), refused = List<(Wish, Refusal)>()
+  for wish in here {
+    tried = granted + [wish]
+    match fault_with(building, day, tried) {
+      none => granted = tried
+      some(fault) =>
+        refused.push((wish, Refusal { date: wish.date, bookings: day_with(day, tried), fault }))
     }
   }
 
-  :fits(reset_minutes(building, settled, wish.booking()))
+  refused
 }
 
 fn refusal_to_leave(diary: Diary, wish: Wish, now: Now) -> Refusal? {
@@ -148,7 +153,11 @@ fn outcome_of(diary: Diary, all: [Wish], wish: Wish, now: Now) -> Outcome {
   if wish.choice == :skip { return :skipped }
   if refusal_to_leave(diary, wish, now) is some(refusal) { return :wont_fit(refusal) }
   day = starting_day(diary, all, wish.date, now)
-  outcome_among(diary.building, day, going_ahead(all, wish.date), wish)
+  here = going_ahead(all, wish.date)
+  refused = refusals(diary.building, day, here)
+  if refused.first_where(it => it.0 == wish) is some((_, refusal)) { return :wont_fit(refusal) }
+  granted = here.filter(other => refused.all(it => it.0 != other))
+  :fits(reset_minutes(diary.building, day_with(day, granted), wish.booking()))
 }
 
 // What the form lists.

@@ -49,7 +49,8 @@ live has_head_count = editing.draft?.people is not none
 live form_slot = editing.draft?.slot
 
 view Misfit(wish: Wish, refusal: Refusal, is_unfolded: Bool, on.unfold) {
-  live day = day_name(wish.date)
+  live date = wish.date
+  live day = day_name(@date)
   live reason = wording.explain(saved.building, refusal, wish.wanted.id)
 
   // No other time or room helps if the trouble is on the day that the booking is leaving.
@@ -57,7 +58,7 @@ view Misfit(wish: Wish, refusal: Refusal, is_unfolded: Bool, on.unfold) {
 
   fn choose(choice: Choice) { repeating.choose(wish.wanted.id, choice) }
 
-  <li data-date="{wish.date}">
+  <li>
     <b>{@day}</b>
     if not is_unfolded and not @is_stuck {
       <button
@@ -124,7 +125,7 @@ view Settled(line: Line) {
   live day = day_name(@date)
   live slot = line.wish.booking().slot
 
-  <li data-date="{@date}" class.skipped={line.outcome == :skipped}>
+  <li class.skipped={line.outcome == :skipped}>
     <b>{@day}</b>
     if line.wish.was is none and repeating.saved_pattern is not none {
       <span class="badge">"New"</span>
