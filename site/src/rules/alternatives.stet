@@ -4,6 +4,7 @@ import ./booking { Booking, Minute, Slot, closing, opening, step }
 import ./building { Building, Room }
 import ./day { find_fault, in_hall, including, is_sound, is_suited }
 import ./diary { Diary, Refusal }
+import ./halls { fitting_its_hall_is_enough }
 import ./now { Now }
 import ./setup { reset_start }
 
@@ -261,22 +262,44 @@ pub fn on_a_later_day(diary: Diary, date: Date, wanted: Booking, now: Now) -> La
 // One date of a series, with the bookings that its meeting has to fit among.
 pub data Day { date: Date, bookings: List<Booking> }
 
+// It's an alternative on that day, and if it's still to finish today, its resetting isn't overdue.
+pub spec fn suits_day(
+  building: Building,
+  day: Day,
+  wanted: Booking,
+  offer: Booking,
+  now: Now,
+) -> Bool {
+  is_alternative(building, day.bookings, wanted, offer)
+    and (day.date != now.date
+      or offer.slot.end <= now.minute
+      or is_in_time(building, day.bookings, offer, now.minute))
+}
+
 fn fits_on(building: Building, day: Day, wanted: Booking, slot: Slot, now: Now) -> Bool {
+  proved require is_sound(building, day.bookings) and slot.length() == wanted.slot.length()
+  claim if result and including(day.bookings, Booking { ..wanted, slot }) returns _ {
+    suits_day(building, day, wanted, Booking { ..wanted, slot }, now)
+  }
+
   // Today's resetting has to be still to come, unless the meeting is over either way.
   is_to_come = day.date == now.date and now.minute < max(wanted.slot.end, slot.end)
   earliest = if is_to_come { now.minute } else { opening }
 
   // Only one hall is affected, unless a saved booking is leaving another, and that's much quicker.
-  affected: List<Booking> = if day.bookings.any(it => it.id == wanted.id) {
-    day.bookings
-  } else {
-    in_hall(day.bookings, slot.room.hall)
+  if day.bookings.any(it => it.id == wanted.id) {
+    return moved(building, day.bookings, wanted, earliest, slot.room, slot.start) is not none
   }
 
-  moved(building, affected, wanted, earliest, slot.room, slot.start) is not none
+  hall = in_hall(day.bookings, slot.room.hall)
+  offer = moved(building, hall, wanted, earliest, slot.room, slot.start) else return false
+  proof fitting_its_hall_is_enough(building, day.bookings, offer)
+  true
 }
 
 fn free_slots(room: Room, length: Int, taken: [Slot]) -> List<Slot> {
+  claim every slot in result { slot.length() == length }
+
   in_the_way = taken.filter(it => it.room.shares_floor(room))
   var slots = List<Slot>()
   for start in opening..=closing - length by step {
@@ -290,6 +313,10 @@ fn free_slots(room: Room, length: Int, taken: [Slot]) -> List<Slot> {
 // The booking in each room that suits it, at each time when nobody meets there on any of `days`,
 // with the best offer first. That leaves few times whose resetting has to be worked out.
 fn candidates(building: Building, days: [Day], wanted: Booking) -> List<Booking> {
+  claim every it in result {
+    it == Booking { ..wanted, slot: it.slot } and it.slot.length() == wanted.slot.length()
+  }
+
   taken = days.flat_map(day => day.bookings.filter(it => it.id != wanted.id).map(it => it.slot))
   building.rooms()
     .filter(room => is_suited(building, Booking { ..copy wanted, slot: wanted.slot.in_room(room) }))
@@ -300,6 +327,13 @@ fn candidates(building: Building, days: [Day], wanted: Booking) -> List<Booking>
 
 // Offers a few rooms for a whole series, each at its nearest time that fits on every one of `days`.
 pub fn on_every_day(building: Building, days: [Day], wanted: Booking, now: Now) -> List<Booking> {
+  proved require every day in days { is_sound(building, day.bookings) }
+  claim every offer in result {
+    every day in days {
+      if including(day.bookings, offer) returns _ { suits_day(building, day, wanted, offer, now) }
+    }
+  }
+
   var offers = List<Booking>()
 
   // A day that has turned one time away is likely to turn away the next, so it's asked first.

@@ -236,6 +236,11 @@ pub fn Diary.meetings(self, series: Int) -> List<Meeting> {
 
   var found = List<Meeting>()
   for date, bookings in @days {
+    invariant every it: Meeting {
+      found.has(it)
+        == (not _rest.has(it.date) and @on(it.date).has(it.booking) and it.booking.is_in(series))
+    }
+
     found += bookings.filter(it => it.is_in(series)).map(booking => Meeting { date, booking })
   }
 

@@ -1,8 +1,10 @@
 // Removing one of a series' meetings along with the later ones.
+import time { Date }
+import ./booking { Booking }
 import ./day { find_fault }
 import ./diary { Diary, Meeting }
 import ./now { Now }
-import ./removal { without_idle }
+import ./removal { after_keeping, without_idle }
 import ./series { Outdated }
 import ./setup { has_begun }
 
@@ -16,6 +18,16 @@ pub data Ending {
 }
 
 pub fn this_and_later(diary: Diary, id: Int) -> List<Meeting> {
+  claim every it in result { not it.booking.is_setup() }
+  claim if diary.find(id) is some((from, own)) and own.series is some(series_id) {
+    every it: Meeting {
+      result.has(it)
+        == (diary.on(it.date).has(it.booking)
+          and it.booking.is_in(series_id)
+          and (it.date > from or (it.date == from and it.booking == own)))
+    }
+  }
+
   (date, booking) = diary.find(id) else return []
   first = Meeting { date, booking }
   diary.meetings(booking.series else return []).filter(it => it == first or it.date > date)
@@ -32,37 +44,60 @@ pub fn Ending.in_doubt(self, diary: Diary, now: Now) -> Meeting? {
 
 fn Ending.is_set_out(self, id: Int) -> Bool { @set_out.get(id) == true }
 
+// Only real bookings among `meetings` have gone, and only setups in no series have come.
+spec fn loses_only(before: Diary, after: Diary, meetings: [Meeting]) -> Bool {
+  identical(before.building, after.building) and every date: Date {
+    before.on(date).all(booking => {
+      booking.is_setup() or after.on(date).has(booking) or meetings.has(Meeting { date, booking })
+    })
+      and after.on(date).all(it => before.on(date).has(it) or (it.is_setup() and it.series is none))
+  }
+}
+
 // Gives the booking that the meeting had to leave an early setup for, if any.
 fn Ending.take_out(self, edit diary: Diary, meeting: Meeting, now: Now) -> Meeting? {
-  (date, id) = (meeting.date, meeting.booking.id)
-  if not diary.on(date).has(meeting.booking) { return none }
-  if @is_set_out(id) {
-    diary.keep_setup(date, id, none, now)
-    return none
+  proved require @meetings.has(meeting)
+  claim succeeds and loses_only(old diary, diary, @meetings)
+  claim meeting.booking.is_setup() or not diary.on(meeting.date).has(meeting.booking)
+
+  Meeting { date, booking } = meeting
+  (building, day, minute) = (diary.building, diary.on(date), now.minute_on(date))
+  if not day.has(booking) { return none }
+  var rushed: Booking? = none
+  if not @is_set_out(booking.id) {
+    // Two on one day may be able to go together, though this one couldn't go alone.
+    without_any =
+      day.filter(it => @is_set_out(it.id) or not @meetings.has(Meeting { date, booking: it }))
+    for others in [without_any, day.filter(it => it != booking)] {
+      left = without_idle(building, day, others, minute)
+      fault = find_fault(building, left) else {
+        diary.set_day(date, left)
+        return none
+      }
+
+      :rushed(next, _) = fault else panic("a removal can only change resetting times")
+      rushed = next
+    }
   }
 
-  // Two on one day may be able to go together, though this one couldn't go alone.
-  others = diary.on(date)
-    .filter(it => @is_set_out(it.id) or not @meetings.has(Meeting { date, booking: it }))
-  left = without_idle(diary.building, diary.on(date), others, now.minute_on(date))
-  if find_fault(diary.building, left) is none {
-    diary.set_day(date, left)
-    return none
-  }
-
-  diary.remove(date, id, now) catch refusal {
-    :rushed(next, _) = refusal.fault else panic("a removal can only change resetting times")
-    diary.keep_setup(date, id, next.id, now)
-    return Meeting { date, booking: next }
-  }
-
-  none
+  diary.set_day(date, after_keeping(building, day, booking, rushed?.id, minute))
+  Meeting { date, booking: try rushed }
 }
 
 // The latest goes first, so that no setup is kept for a meeting that's going too.
 fn Ending.take_all_out(self, edit diary: Diary, now: Now) -> List<Meeting> {
+  claim succeeds and loses_only(old diary, diary, @meetings)
+  claim every it in @meetings {
+    it.booking.is_setup() or not diary.on(it.date).has(it.booking)
+  }
+
   var rushed = List<Meeting>()
-  for meeting in reverse @meetings {
+  for at, meeting in reverse @meetings {
+    invariant loses_only(old diary, diary, @meetings)
+    invariant every it in @meetings[at..] {
+      it.booking.is_setup() or not diary.on(it.date).has(it.booking)
+    }
+
     if @take_out(edit diary, meeting, now) is some(next) { rushed.insert(0, next) }
   }
 
@@ -75,11 +110,47 @@ pub fn Ending.rushed(self, take diary: Diary, now: Now) -> List<Meeting> {
 }
 
 pub fn Ending.carry_out(self, edit diary: Diary, now: Now) {
+  claim if fails { identical(diary, old diary) }
+  claim loses_only(old diary, diary, @meetings)
+  claim if succeeds {
+    every it in @meetings { not diary.on(it.date).has(it.booking) }
+  }
+
+  // Whatever was listed, the real bookings that go are the first, and its series' on later days.
+  claim if succeeds
+      and (old diary).find(@first) is some((from, first))
+      and first.series is some(id) {
+    every date: Date {
+      every it in (old diary).on(date) {
+        it.is_setup()
+          or diary.on(date).has(it)
+            != ((date == from and it == first) or (date > from and it.series == id))
+      }
+    }
+  }
+
   if this_and_later(diary, @first) != @meetings or @in_doubt(diary, now) is not none {
     fail Outdated {}
   }
 
+  prove if diary.find(@first) is some((from, first)) and first.series is some(id) {
+    every date: Date {
+      every booking in diary.on(date) {
+        booking.is_setup()
+          or @meetings.has(Meeting { date, booking })
+            == ((date == from and booking == first) or (date > from and booking.series == id))
+      }
+    }
+  }
+
   var changed = diary
   if @take_all_out(edit changed, now) != @agreed { fail Outdated {} }
+  prove every date: Date {
+    every booking in diary.on(date) {
+      booking.is_setup()
+        or changed.on(date).has(booking) != @meetings.has(Meeting { date, booking })
+    }
+  }
+
   diary = changed
 }

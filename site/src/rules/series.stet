@@ -1,9 +1,9 @@
 // What a form would do on each date of a series, and doing all of that or none of it.
 import time { Date }
-import ./alternatives { Day }
+import ./alternatives { Day, suits_day }
 import ./booking { Booking, Slot }
 import ./building { Building }
-import ./day { Fault, find_fault }
+import ./day { Fault, find_fault, including }
 import ./diary { Diary, Meeting, Refusal }
 import ./now { Now }
 import ./pattern { Pattern }
@@ -39,12 +39,12 @@ pub fn Wish.booking(self) -> Booking {
 }
 
 // The day that a saved meeting is leaving, if it's moving to another.
-pub fn Wish.day_left(self) -> Date? {
+fn Wish.day_left(self) -> Date? {
   was = try @was
   if was.date == @date or @choice == :skip { none } else { was.date }
 }
 
-pub fn Wish.joins_series(self) -> Bool { @was?.booking.series != @wanted.series }
+fn Wish.joins_series(self) -> Bool { @was?.booking.series != @wanted.series }
 
 pub fn Wish.touches(self, date: Date) -> Bool { @date == date or @day_left() == date }
 
@@ -70,6 +70,9 @@ fn Request.new_wish(self, date: Date) -> Wish {
 
 // `other`, with each detail that differs between `was` and `now`.
 fn with_changes(other: Booking, was: Booking, now: Booking) -> Booking {
+  claim if was == now { result == other }
+  claim (result.id, result.series, result.leftover) == (other.id, other.series, other.leftover)
+
   has_new_times = (was.slot.start, was.slot.end) != (now.slot.start, now.slot.end)
   times = if has_new_times { now.slot } else { other.slot }
   Booking {
@@ -84,6 +87,20 @@ fn with_changes(other: Booking, was: Booking, now: Booking) -> Booking {
   }
 }
 
+// Whether a saved booking is the form's own, or one of the later ones that are to change with it.
+spec fn Request.reaches(self, date: Date, it: Booking) -> Bool {
+  it.id == @booking.id or (@opened_as is not none and it.series == @series and date > @date)
+}
+
+// A wish has just the choice that she made, and only the form's own can change a meeting's date.
+spec fn Request.allows(self, wish: Wish) -> Bool {
+  if wish.choice != @choices.get(wish.wanted.id) { return false }
+  was = wish.was else return true
+  was.booking.id == wish.wanted.id
+    and @reaches(was.date, was.booking)
+    and (was.date == wish.date or was.booking.id == @booking.id)
+}
+
 fn later_wishes(diary: Diary, request: Request) -> List<Wish> {
   was = request.opened_as else return []
   diary.meetings(request.series)
@@ -93,6 +110,16 @@ fn later_wishes(diary: Diary, request: Request) -> List<Wish> {
 
 // The form's own meeting is first.
 pub fn wishes(diary: Diary, request: Request) -> List<Wish> {
+  claim every wish in result { request.allows(wish) }
+
+  // No date is left out, and none comes back from before the old last date.
+  spec reached_before = diary.pattern(request.series)?.last else request.date
+  claim every date: Date {
+    date == request.date
+      or result.any(it => it.date == date and it.was is none)
+        == (reached_before < date <= request.pattern.last and request.pattern.falls_on(date))
+  }
+
   own = match diary.find(request.booking.id) {
     some((date, booking)) => request.wish(request.date, Meeting { date, booking }, request.booking)
     none => request.new_wish(request.date)
@@ -103,17 +130,35 @@ pub fn wishes(diary: Diary, request: Request) -> List<Wish> {
   [own][..] + later_wishes(diary, request) + added
 }
 
-pub fn going_ahead(all: [Wish], date: Date) -> List<Wish> {
+fn going_ahead(all: [Wish], date: Date) -> List<Wish> {
   all.filter(it => it.date == date and it.choice != :skip)
 }
 
 // A day before any wish is granted, but after the form's own meeting, if it's moving, has left.
-pub fn starting_day(diary: Diary, all: [Wish], date: Date, now: Now) -> List<Booking> {
+fn starting_day(diary: Diary, all: [Wish], date: Date, now: Now) -> List<Booking> {
+  claim every it in result { diary.on(date).has(it) }
+  claim every it in diary.on(date) {
+    it.is_setup() or result.has(it) or any wish in all { wish.replaces(date, it) }
+  }
+
+  claim result == diary.on(date) or any wish in all {
+    wish.day_left() == date and result == diary.left_by(wish.wanted.id, date, now)
+  }
+
   leaving = all.first_where(it => it.day_left() == date) else return diary.on(date)
   diary.left_by(leaving.wanted.id, date, now)
 }
 
-pub fn day_with(day: [Booking], granted: [Wish]) -> List<Booking> {
+fn day_with(day: [Booking], granted: [Wish]) -> List<Booking> {
+  claim every wish in granted { result.has(wish.booking()) }
+  claim every it in result {
+    day.has(it) or any wish in granted { wish.booking() == it }
+  }
+
+  claim every it in day {
+    result.has(it) or any wish in granted { wish.was?.booking == it }
+  }
+
   day.filter(it => granted.all(wish => wish.was?.booking != it)) + granted.map(it => it.booking())
 }
 
@@ -150,6 +195,8 @@ fn refusal_to_leave(diary: Diary, wish: Wish, now: Now) -> Refusal? {
 }
 
 fn outcome_of(diary: Diary, all: [Wish], wish: Wish, now: Now) -> Outcome {
+  claim (result == :skipped) == (wish.choice == :skip)
+
   if wish.choice == :skip { return :skipped }
   if refusal_to_leave(diary, wish, now) is some(refusal) { return :wont_fit(refusal) }
   day = starting_day(diary, all, wish.date, now)
@@ -162,6 +209,11 @@ fn outcome_of(diary: Diary, all: [Wish], wish: Wish, now: Now) -> Outcome {
 
 // What the form lists.
 pub fn lines(diary: Diary, request: Request, now: Now) -> List<Line> {
+  claim result.map(line => line.wish) == wishes(diary, request)
+  claim every line in result {
+    request.allows(line.wish) and (line.outcome == :skipped) == (line.wish.choice == :skip)
+  }
+
   all = wishes(diary, request)
   all.map(wish => Line { wish, outcome: outcome_of(diary, all, wish, now) })
 }
@@ -169,6 +221,22 @@ pub fn lines(diary: Diary, request: Request, now: Now) -> List<Line> {
 // The form's booking, in the rooms that every date that isn't skipped could have. Picks don't
 // count.
 pub fn offers(diary: Diary, request: Request, now: Now) -> List<Booking> {
+  claim every offer in result {
+    every wish in wishes(diary, request) {
+      if wish.choice != :skip
+          and starting_day(diary, wishes(diary, request), wish.date, now) returns others
+          and including(others, offer) returns _ {
+        suits_day(
+          diary.building,
+          Day { date: wish.date, bookings: others },
+          request.booking,
+          offer,
+          now,
+        )
+      }
+    }
+  }
+
   all = wishes(diary, request)
   dates = all.filter(it => it.choice != :skip).map(it => it.date)
 
@@ -179,6 +247,11 @@ pub fn offers(diary: Diary, request: Request, now: Now) -> List<Booking> {
   }
 
   days = dates.map(date => Day { date, bookings: starting_day(diary, all, date, now) })
+  prove every wish in all {
+    wish.choice == :skip
+      or days.has(Day { date: wish.date, bookings: starting_day(diary, all, wish.date, now) })
+  }
+
   alternatives.on_every_day(diary.building, days, request.booking, now)
 }
 
@@ -189,11 +262,73 @@ pub fn is_settled(listed: [Line]) -> Bool {
     and listed.any(it => it.outcome is :fits(_) and it.wish.joins_series() == is_adding)
 }
 
+spec fn Wish.replaces(self, date: Date, it: Booking) -> Bool {
+  was = @was else return false
+  @choice != :skip
+    and if date == @date { was.booking == it } else { date == was.date and @wanted.id == it.id }
+}
+
+fn day_after(diary: Diary, all: [Wish], date: Date, now: Now) -> List<Booking> {
+  claim every wish in all {
+    wish.choice == :skip or wish.date != date or result.has(wish.booking())
+  }
+
+  claim every it in result {
+    diary.on(date).has(it) or any wish in all {
+      wish.choice != :skip and wish.date == date and wish.booking() == it
+    }
+  }
+
+  claim every it in diary.on(date) {
+    it.is_setup() or result.has(it) or any wish in all { wish.replaces(date, it) }
+  }
+
+  day_with(starting_day(diary, all, date, now), going_ahead(all, date))
+}
+
 // Grants every wish that isn't skipped, or none.
 pub fn grant(edit diary: Diary, all: [Wish], now: Now) {
+  claim if fails { identical(diary, old diary) }
+  claim identical(diary.building, old diary.building)
+  claim every date: Date {
+    all.any(wish => wish.touches(date)) or diary.on(date) == (old diary).on(date)
+  }
+
+  claim if succeeds {
+    every wish in all {
+      wish.choice == :skip or diary.on(wish.date).has(wish.booking())
+    }
+  }
+
+  claim every date: Date {
+    every it in diary.on(date) {
+      (old diary).on(date).has(it) or any wish in all {
+        wish.choice != :skip and wish.date == date and wish.booking() == it
+      }
+    }
+  }
+
+  claim every date: Date {
+    every it in (old diary).on(date) {
+      it.is_setup() or diary.on(date).has(it) or any wish in all { wish.replaces(date, it) }
+    }
+  }
+
+  dates = all.map(it => it.date) + all.filter_map(it => it.day_left())
+  prove every wish in all { dates.has(wish.date) }
+
   var changed = diary
-  for date in all.map(it => it.date) + all.filter_map(it => it.day_left()) {
-    changed.set_day(date, day_with(starting_day(diary, all, date, now), going_ahead(all, date)))
+  for at, date in dates {
+    invariant identical(changed.building, diary.building)
+    invariant every other: Date {
+      if dates[..at].has(other) {
+        changed.on(other) == day_after(diary, all, other, now)
+      } else {
+        changed.on(other) == diary.on(other)
+      }
+    }
+
+    changed.set_day(date, day_after(diary, all, date, now))
   }
 
   diary = changed
@@ -201,6 +336,41 @@ pub fn grant(edit diary: Diary, all: [Wish], now: Now) {
 
 // `listed` is what the page showed, perhaps for a diary that another tab has just changed.
 pub fn save(edit diary: Diary, request: Request, listed: [Line], now: Now) {
+  claim if fails { identical(diary, old diary) }
+  claim identical(diary.building, old diary.building)
+
+  // Each listed meeting is saved as it was listed, unless she chose to skip it.
+  claim if succeeds {
+    every line in listed {
+      line.wish.choice == request.choices.get(line.wish.wanted.id)
+        and (line.wish.choice == :skip or diary.on(line.wish.date).has(line.wish.booking()))
+    }
+  }
+
+  // Nothing else is added, and no real booking goes unless a listed one takes its place.
+  claim every date: Date {
+    every it in diary.on(date) {
+      (old diary).on(date).has(it) or any line in listed {
+        line.outcome is :fits(_) and line.wish.date == date and line.wish.booking() == it
+      }
+    }
+  }
+
+  claim every date: Date {
+    every it in (old diary).on(date) {
+      it.is_setup()
+        or diary.on(date).has(it)
+        or any line in listed { line.outcome is :fits(_) and line.wish.wanted.id == it.id }
+    }
+  }
+
+  // Whatever was listed, no real booking outside the series is touched, and nor is an earlier one.
+  claim every date: Date {
+    every it in (old diary).on(date) {
+      it.is_setup() or diary.on(date).has(it) or request.reaches(date, it)
+    }
+  }
+
   if lines(diary, request, now) != listed or not is_settled(listed) { fail Outdated {} }
   grant(edit diary, listed.map(it => it.wish), now)
   diary.record_pattern(request.series, request.pattern)

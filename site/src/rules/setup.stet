@@ -208,3 +208,37 @@ pub proof fn alike_days_have_the_same_jobs(
 
   prove is_permutation(jobs(building, day, day[at]), jobs(building, other, other[at]))
 }
+
+// Nor do they go by any other hall's bookings.
+pub proof fn jobs_go_by_the_hall(
+  building: Building,
+  day: [Booking],
+  other: [Booking],
+  it: Booking,
+) {
+  require every booking: Booking {
+    booking.slot.room.hall != it.slot.room.hall or day.has(booking) == other.has(booking)
+  }
+
+  require every i in 0..day.size {
+    every j in 0..i { not day[i].slot.clashes_with(day[j].slot) }
+  }
+
+  claim reset_start(building, day, it) == reset_start(building, other, it)
+
+  prove every wall: Int {
+    is_open_before(day, it.slot, wall) == is_open_before(other, it.slot, wall)
+  }
+
+  prove every part: Int {
+    every usual: Layout {
+      layout_before(day, it.slot, part, usual) == layout_before(other, it.slot, part, usual)
+    }
+  }
+
+  prove every job: Job {
+    jobs(building, day, it).has(job) == jobs(building, other, it).has(job)
+  }
+
+  prove is_permutation(jobs(building, day, it), jobs(building, other, it))
+}
