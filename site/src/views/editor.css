@@ -7,6 +7,9 @@ header input { width: auto }
 .setup-title { margin: 0; font-weight: 600; overflow-wrap: anywhere }
 .remove { margin-right: auto }
 
+/* A control that takes the focus scrolls clear of the footer. */
+.editor :global(:is(input, select, button)) { scroll-margin-bottom: 8rem }
+
 footer {
   position: sticky;
   bottom: -1rem;

@@ -31,5 +31,5 @@ legend { margin-bottom: 0.2rem; padding: 0; font-size: 0.78rem; font-weight: 500
 .layouts b { font-size: 0.8rem }
 .too-few b { color: var(--alarm); font-weight: 400 }
 
-.scope { width: 100% }
+.scope { flex: 1 0 100% }
 .scope .choice { gap: 0.3rem; font-size: 0.78rem }

@@ -55,6 +55,19 @@ test "a save is for this one unless she chooses, and a drag or a new date undoes
   expect stored(tab, "Training").map(it => Int(it.1.people)) == [20, 20, 5, 20, 20]
 }
 
+test "on a phone, the choice has a row of its own, and a year of dates fits the screen" {
+  set_time_limit(120s)
+  tab = open_training(with_settled_training(), 2)
+  tab.resize(360, 740)
+  propose_head_count(tab, 24)
+  tab.type("Last date", "2028-03-02")
+  expect tab.bounding_box(css(".scope")).width == tab.bounding_box(css(".editor")).width
+  expect not ["html", ".editor", ".settled"].any(it => tab.overflows_horizontally(css(it)))
+  tab.click("Leave Tue Mar 9 as it was")
+  tab.click("Save")
+  expect tab.is_visible("Saved 51 meetings of “Training”.")
+}
+
 test "a change from a past meeting on warns about today's" {
   set_time_limit(120s)
   sunday = march(1).plus_days(-1) else panic("there was a Sunday")
