@@ -1,5 +1,5 @@
 import json
-import test_tabs { BrowserTab, css, role }
+import test_tabs { BrowserTab, browser_only, css, role }
 import ../rules/diary { Diary }
 import ../rules/helpers { march, meeting }
 import ../rules/sample { oak, offices }
@@ -112,6 +112,15 @@ test "a change to anything but the title drops the picks, and keeps the skips" {
     and settled(tab)[2] == "Tue Mar 23 15 min to reset"
   tab.click("Take back the choice for Tue Mar 16")
   expect misfits(tab)[0] == "Tue Mar 16" and tab.is_disabled("Book")
+}
+
+test "a double click settles one date, though the next then moves under the pointer" {
+  set_time_limit(120s)
+  tab = propose_training(Diary(offices()))
+  browser_only()
+  tab.type("Head count", "30")
+  tab.double_click(each("Skip Tue Mar 2", css(".misfits .offer b", text: "Elm + Ash")))
+  expect verdict(tab) == "4 of 5 dates won't fit"
 }
 
 test "nothing is saved if another tab has just taken a room" {

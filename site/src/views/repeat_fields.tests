@@ -1,9 +1,9 @@
-import test_tabs { css, role }
+import test_tabs { css, open_tab, role }
 import ../rules/helpers { day_of, meeting }
 import ../rules/sample { oak }
 import ../rules/training { with_training }
 import ./series_steps {
-  misfits, open_training, series_dates, settled, stored, stored_diary, verdict,
+  misfits, open_training, repeat, series_dates, settled, stored, stored_diary, verdict,
 }
 import ./steps { drag }
 
@@ -67,4 +67,22 @@ test "a later last date adds meetings with the form's details, once their clashe
     == [(302, 20), (309, 20), (316, 20), (323, 5), (330, on_the_30th), (413, 5)]
   tab.click("Undo")
   expect stored_diary(tab) == diary
+}
+
+test "a form that was open before another tab made it repeat leaves its meeting in the series" {
+  set_time_limit(120s)
+  (one, two) = (open_tab("/"), open_tab("/"))
+  for tab in [one, two] { tab.click("Interviews, 14:00–16:30") }
+  repeat(two, "Every week", "2027-03-08")
+  two.click("Save")
+  one.type("Head count", "5")
+  one.click("Save")
+  one.click("Replace it")
+  expect stored(one, "Interviews").map(((_, it)) => (Int(it.people), it.series is not none))
+    == [(5, true), (4, true)]
+}
+
+test "nothing panics when a series is used at random" {
+  set_time_limit(120s)
+  open_training(with_training(), 9).run_random_steps(60)
 }

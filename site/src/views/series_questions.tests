@@ -69,6 +69,8 @@ test "a removal that would rush another booking asks once, and names the date" {
   tab.type("Day shown", "2027-03-09")
   expect setup_in(tab, "Oak", :cabaret) == "Early setup for Lunch, 09:00–09:05"
   expect resets(tab, "Oak + Elm") == ["10"] and days_of(tab, "Quiz") == []
+  tab.press_in("Early setup for Lunch, 09:00–09:05", "enter")
+  expect tab.is_visible("Edit setup") and not tab.is_visible("Repeat")
 }
 
 test "nothing is removed if another tab changes the series during a question" {
