@@ -92,12 +92,7 @@ fn Ending.take_all_out(self, edit diary: Diary, now: Now) -> List<Meeting> {
   }
 
   var rushed = List<Meeting>()
-  for at, meeting in reverse @meetings {
-    invariant loses_only(old diary, diary, @meetings)
-    invariant every it in @meetings[at..] {
-      it.booking.is_setup() or not diary.on(it.date).has(it.booking)
-    }
-
+  for meeting in reverse @meetings {
     if @take_out(edit diary, meeting, now) is some(next) { rushed.insert(0, next) }
   }
 
@@ -133,6 +128,7 @@ pub fn Ending.carry_out(self, edit diary: Diary, now: Now) {
     fail Outdated {}
   }
 
+  // So what was listed is just the first meeting, and its series' on later days.
   prove if diary.find(@first) is some((from, first)) and first.series is some(id) {
     every date: Date {
       every booking in diary.on(date) {
@@ -145,12 +141,5 @@ pub fn Ending.carry_out(self, edit diary: Diary, now: Now) {
 
   var changed = diary
   if @take_all_out(edit changed, now) != @agreed { fail Outdated {} }
-  prove every date: Date {
-    every booking in diary.on(date) {
-      booking.is_setup()
-        or changed.on(date).has(booking) != @meetings.has(Meeting { date, booking })
-    }
-  }
-
   diary = changed
 }

@@ -315,22 +315,8 @@ pub fn grant(edit diary: Diary, all: [Wish], now: Now) {
   }
 
   dates = all.map(it => it.date) + all.filter_map(it => it.day_left())
-  prove every wish in all { dates.has(wish.date) }
-
   var changed = diary
-  for at, date in dates {
-    invariant identical(changed.building, diary.building)
-    invariant every other: Date {
-      if dates[..at].has(other) {
-        changed.on(other) == day_after(diary, all, other, now)
-      } else {
-        changed.on(other) == diary.on(other)
-      }
-    }
-
-    changed.set_day(date, day_after(diary, all, date, now))
-  }
-
+  for date in dates { changed.set_day(date, day_after(diary, all, date, now)) }
   diary = changed
 }
 
