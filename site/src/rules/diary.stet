@@ -212,13 +212,13 @@ pub fn Diary.find(self, id: Int) -> (Date, Booking)? {
 
 pub fn Diary.pattern(self, series: Int) -> Pattern? { @patterns.get(series) }
 
-// A series keeps the pattern that it began with, and its last date can only get later. That's why
-// a date that was skipped or removed never comes back.
+// A series keeps the pattern that it began with, and here its last date can only get later. That's
+// why a date that was skipped or removed never comes back.
 pub fn Diary.record_pattern(edit self, series: Int, pattern: Pattern) {
   claim match (old self).pattern(series) {
     none => @pattern(series) == pattern
     some(was) => @pattern(series) is some(kept)
-      and (kept.repeat, kept.first) == (was.repeat, was.first)
+      and (kept.repeat, kept.first, kept.gaps) == (was.repeat, was.first, was.gaps)
       and kept.last == if was.last < pattern.last { pattern.last } else { was.last }
   }
 
@@ -226,6 +226,26 @@ pub fn Diary.record_pattern(edit self, series: Int, pattern: Pattern) {
 
   edit kept = @patterns.get_or_insert(series, pattern)
   if kept.last < pattern.last { kept.last = pattern.last }
+}
+
+// Brings a series' last date forward, before its later meetings are removed.
+pub fn Diary.shorten_pattern(edit self, series: Int, last: Date) {
+  claim identical(@days, old @days) and identical(@building, old @building)
+  claim every other: Int {
+    other == series or @pattern(other) == (old self).pattern(other)
+  }
+
+  claim if (old self).pattern(series) is some(was) {
+    @pattern(series) is some(kept) and kept.last == last and every date: Date {
+      kept.falls_on(date)
+        == (was.falls_on(date)
+          and (date <= last or date > was.last or @on(date).any(it => it.is_in(series))))
+    }
+  }
+
+  was = @pattern(series) else panic("only a series with a pattern has a last date")
+  empty = was.dates_after(last).filter(date => not @on(date).any(it => it.is_in(series)))
+  @patterns[series] = Pattern { ..was, last, gaps: was.gaps + empty }
 }
 
 // A series' meetings as they now stand, with the earliest first.

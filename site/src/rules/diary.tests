@@ -164,3 +164,14 @@ test "clearing past days forgets a pattern only along with its last meeting" {
   diary.clear_before(march(3))
   expect diary.pattern(7) is none
 }
+
+test "an earlier last date notes the dates that were empty, and a backup keeps them" {
+  var diary = with_a_series()
+  diary.record_pattern(7, Pattern { ..daily, last: march(8) })
+  diary.book(march(3), meeting(4, oak, 900, 1000, :theatre))
+  diary.book(march(4), in_series(5))
+  diary.shorten_pattern(7, march(4))
+  diary.shorten_pattern(7, monday)
+  expect diary.pattern(7) == Pattern { ..daily, last: monday, gaps: [5, 8, 3].map(march) }
+  expect Diary.from_saved(json.encode(diary)) == diary
+}

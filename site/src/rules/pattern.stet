@@ -1,10 +1,15 @@
 // The dates that a meeting repeats on.
+import json { Json }
 import time { Date }
 
 pub type Repeat = weekdays | weekly | fortnightly | monthly
 
 // `first` and `last` are the dates that were given, whatever has become of their meetings since.
-pub data Pattern { repeat: Repeat, first: Date, last: Date }
+// `gaps` are dates that had no meeting when `last` was brought forward past them. The pattern no
+// longer falls on those, so that an extension can't bring back one that was skipped or removed.
+pub data Pattern { repeat: Repeat, first: Date, last: Date, gaps: List<Date> = [] }
+
+pub Pattern is Json { omits_defaults = true }
 
 // Which of its month's Tuesdays, say, this is, from 1 to 5.
 pub fn week_of_month(date: Date) -> Int { (date.day + 6) / 7 }
@@ -12,6 +17,9 @@ pub fn week_of_month(date: Date) -> Int { (date.day + 6) / 7 }
 fn is_in_last_week(date: Date) -> Bool { date.day + 7 > time.days_in_month(date.year, date.month) }
 
 pub fn Pattern.falls_on(self, date: Date) -> Bool {
+  claim if result { date >= @first and not @gaps.has(date) }
+
+  if date < @first or @gaps.has(date) { return false }
   days: Int = date.day_number() - @first.day_number()
   week = week_of_month(@first)
   date == @first or match @repeat {

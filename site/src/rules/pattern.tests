@@ -43,3 +43,8 @@ test "the last date is within a year, and gives a second date" {
   expect fault(:weekly, march(2), march(each(1, 2, 8))) == :adds_nothing
   expect fault(:weekdays, day_of(9999, 12, 1), day_of(9999, 12, 31)) is none
 }
+
+test "a pattern has no date before its first, or in a gap" {
+  pattern = Pattern { repeat: :weekly, first: march(9), last: march(30), gaps: [march(23)] }
+  expect pattern.dates_after(march(1)) == [9, 16, 30].map(march)
+}

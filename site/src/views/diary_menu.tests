@@ -1,6 +1,6 @@
 import json
 import test_tabs { BrowserTab, css, open_blank_tab, open_tab }
-import ../rules/helpers { meeting, monday, tuesday }
+import ../rules/helpers { march, meeting, monday, tuesday }
 import ../rules/sample
 import ../rules/training { with_training }
 import ./series_steps { open_training, series_dates }
@@ -172,6 +172,15 @@ test "the first version's diaries and backups open with all their bookings" {
 test "a diary from the first version takes no more room when it's saved again" {
   expect Diary.from_saved(first_version) is some(opened)
     and json.encode(opened).size <= first_version.size
+}
+
+test "a diary from before a series could end sooner opens, and is saved again as it was" {
+  patterns = `"patterns":[[7,{"repeat":"weekly","first":"2027-03-01","last":"2027-03-29"}]]`
+  third_version = first_version.replace(`[]}]}}`, `[],"series":7}]},` + patterns + "}")
+  expect Diary.from_saved(third_version) is some(opened)
+    and opened.meetings(7).size == 1
+    and opened.pattern(7)?.last == march(29)
+    and json.encode(opened) == third_version
 }
 
 test "a diary from before meetings could repeat opens, and is saved again as it was" {
