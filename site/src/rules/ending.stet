@@ -1,4 +1,4 @@
-// Removing one of a series' meetings along with the later ones.
+// Removing a series' later meetings, from one of them on, or after an earlier last date.
 import time { Date }
 import ./booking { Booking }
 import ./day { find_fault }
@@ -8,10 +8,13 @@ import ./removal { after_keeping, without_idle }
 import ./series { Outdated }
 import ./setup { has_begun }
 
-// `meetings` are those that the page listed, from the one with the id `first`. `set_out` has the
-// answers about today's rooms, by id, and `agreed` the bookings that early setups may be kept for.
+// Only `after_date` changes the series' last date.
+pub type Cut = from_meeting(id: Int) | after_date(series: Int, last: Date)
+
+// `meetings` are those that the page listed. `set_out` has the answers about today's rooms, by id,
+// and `agreed` the bookings that early setups may be kept for.
 pub data Ending {
-  first: Int,
+  cut: Cut,
   meetings: List<Meeting>,
   set_out: Map<Int, Bool> = Map(),
   agreed: List<Meeting> = [],
@@ -31,6 +34,35 @@ pub fn this_and_later(diary: Diary, id: Int) -> List<Meeting> {
   (date, booking) = diary.find(id) else return []
   first = Meeting { date, booking }
   diary.meetings(booking.series else return []).filter(it => it == first or it.date > date)
+}
+
+// The meetings that a series would lose by ending on `last`. It's none unless that's earlier than
+// its last date, and leaves it a meeting.
+pub fn lost_after(diary: Diary, series_id: Int, last: Date) -> List<Meeting>? {
+  claim (result is not none)
+    == (diary.pattern(series_id) is some(kept) and last < kept.last and any date: Date {
+      date <= last and diary.on(date).any(it => it.is_in(series_id))
+    })
+
+  claim if result is some(lost) {
+    every it: Meeting {
+      lost.has(it)
+        == (it.date > last and diary.on(it.date).has(it.booking) and it.booking.is_in(series_id))
+    }
+  }
+
+  kept = try diary.pattern(series_id)
+  meetings = diary.meetings(series_id)
+  if last >= kept.last or meetings.all(it => it.date > last) { return none }
+  meetings.filter(it => it.date > last)
+}
+
+// Whether the cut would still take just the meetings that were listed.
+pub fn Ending.is_current(self, diary: Diary) -> Bool {
+  match @cut {
+    :from_meeting(id) => this_and_later(diary, id) == @meetings
+    :after_date(series_id, last) => lost_after(diary, series_id, last) == @meetings
+  }
 }
 
 // One of today's meetings whose resetting has begun, and that hasn't been asked about.
@@ -58,6 +90,7 @@ spec fn loses_only(before: Diary, after: Diary, meetings: [Meeting]) -> Bool {
 fn Ending.take_out(self, edit diary: Diary, meeting: Meeting, now: Now) -> Meeting? {
   proved require @meetings.has(meeting)
   claim succeeds and loses_only(old diary, diary, @meetings)
+  claim every id: Int { diary.pattern(id) == (old diary).pattern(id) }
   claim meeting.booking.is_setup() or not diary.on(meeting.date).has(meeting.booking)
 
   Meeting { date, booking } = meeting
@@ -87,6 +120,7 @@ fn Ending.take_out(self, edit diary: Diary, meeting: Meeting, now: Now) -> Meeti
 // The latest goes first, so that no setup is kept for a meeting that's going too.
 fn Ending.take_all_out(self, edit diary: Diary, now: Now) -> List<Meeting> {
   claim succeeds and loses_only(old diary, diary, @meetings)
+  claim every id: Int { diary.pattern(id) == (old diary).pattern(id) }
   claim every it in @meetings {
     it.booking.is_setup() or not diary.on(it.date).has(it.booking)
   }
@@ -113,7 +147,8 @@ pub fn Ending.carry_out(self, edit diary: Diary, now: Now) {
 
   // Whatever was listed, the real bookings that go are the first, and its series' on later days.
   claim if succeeds
-      and (old diary).find(@first) is some((from, first))
+      and @cut is :from_meeting(first_id)
+      and (old diary).find(first_id) is some((from, first))
       and first.series is some(id) {
     every date: Date {
       every it in (old diary).on(date) {
@@ -124,12 +159,49 @@ pub fn Ending.carry_out(self, edit diary: Diary, now: Now) {
     }
   }
 
-  if this_and_later(diary, @first) != @meetings or @in_doubt(diary, now) is not none {
-    fail Outdated {}
+  // Whatever was listed, the real bookings that go are just the series' after its new last date.
+  claim if succeeds and @cut is :after_date(id, last) {
+    diary.pattern(id)?.last == last and every date: Date {
+      every it in (old diary).on(date) {
+        it.is_setup() or diary.on(date).has(it) != (date > last and it.series == id)
+      }
+    }
   }
 
+  // Nobody comes to a meeting after the last date, and the series isn't lost altogether.
+  claim if succeeds and @cut is :after_date(id, last) {
+    every date: Date {
+      date <= last or diary.on(date).all(it => it.series != id or it.is_setup())
+    }
+  }
+
+  claim if succeeds and @cut is :after_date(id, _) {
+    any date: Date { diary.on(date).any(it => it.is_in(id)) }
+  }
+
+  // No extension can bring back a date that had no meeting.
+  claim if succeeds
+      and @cut is :after_date(id, last)
+      and (old diary).pattern(id) is some(was)
+      and diary.pattern(id) is some(kept) {
+    every date: Date {
+      kept.falls_on(date)
+        == (was.falls_on(date)
+          and (date <= last or date > was.last or (old diary).on(date).any(it => it.is_in(id))))
+    }
+  }
+
+  claim every id: Int {
+    (@cut is :after_date(shortened, _) and shortened == id)
+      or diary.pattern(id) == (old diary).pattern(id)
+  }
+
+  if not @is_current(diary) or @in_doubt(diary, now) is not none { fail Outdated {} }
+
   // So what was listed is just the first meeting, and its series' on later days.
-  prove if diary.find(@first) is some((from, first)) and first.series is some(id) {
+  prove if @cut is :from_meeting(first_id)
+      and diary.find(first_id) is some((from, first))
+      and first.series is some(id) {
     every date: Date {
       every booking in diary.on(date) {
         booking.is_setup()
@@ -140,6 +212,7 @@ pub fn Ending.carry_out(self, edit diary: Diary, now: Now) {
   }
 
   var changed = diary
+  if @cut is :after_date(id, last) { changed.shorten_pattern(id, last) }
   if @take_all_out(edit changed, now) != @agreed { fail Outdated {} }
   diary = changed
 }

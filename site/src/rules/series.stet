@@ -359,5 +359,9 @@ pub fn save(edit diary: Diary, request: Request, listed: [Line], now: Now) {
 
   if lines(diary, request, now) != listed or not is_settled(listed) { fail Outdated {} }
   grant(edit diary, listed.map(it => it.wish), now)
-  diary.record_pattern(request.series, request.pattern)
+
+  // A form that adds nothing mustn't put back a last date that another tab has just changed.
+  if listed.any(it => it.wish.joins_series()) {
+    diary.record_pattern(request.series, request.pattern)
+  }
 }

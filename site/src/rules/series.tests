@@ -1,8 +1,8 @@
 import ./helpers { at, dawn, day_of, march, meeting, slot, tight_day }
 import ./sample { garden_suite, great_hall, oak, offices }
 import ./training {
-  after, from_day, with_training, id_on, training, training_days, training_id, with_clashes,
-  with_settled_training,
+  after, extension, from_day, with_training, id_on, training, training_days, training_id,
+  with_clashes, with_settled_training,
 }
 
 test "a new booking and a saved one make the same five meetings" {
@@ -152,11 +152,6 @@ test "nothing is saved if another tab has just moved a meeting to a later day" {
   listed = lines(diary, request, dawn)
   diary.move_to(march(25), copy diary.on(march(each(9, 16, 23)))[0], dawn)
   expect save(edit diary, request, listed, dawn) fails Outdated {}
-}
-
-fn extension(diary: Diary, day: Int, last: Date) -> Request {
-  request = from_day(diary, day, it => it)
-  Request { ..request, pattern: Pattern { ..request.pattern, last }, opened_as: none }
 }
 
 test "an extension follows the pattern from any meeting, and brings back no date" {

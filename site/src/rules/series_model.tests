@@ -3,7 +3,7 @@ import time { Date }
 import ./alternatives { nearest }
 import ./booking { Booking, Minute, Slot }
 import ./diary { Diary }
-import ./ending { Ending, this_and_later }
+import ./ending { Ending, lost_after, this_and_later }
 import ./generated { Site }
 import ./helpers { dawn, march, monday }
 import ./model { walk_through }
@@ -141,7 +141,11 @@ test "a series with two meetings on a day can be changed and removed, and nothin
   save_and_check(edit diary, Request { ..daily(booking), opened_as: first.booking }, true)
 
   now = Now { date: second.date, minute }
-  var ending = Ending { first: booking.id, meetings: this_and_later(diary, booking.id) }
+  var ending = Ending {
+    cut: :from_meeting(booking.id),
+    meetings: this_and_later(diary, booking.id),
+  }
+
   while ending.in_doubt(diary, now) is some(it) { ending.set_out[it.booking.id] = is_set_out }
   ending.agreed = ending.rushed(diary, now)
   ending.carry_out(edit diary, now)
@@ -151,4 +155,30 @@ test "a series with two meetings on a day can be changed and removed, and nothin
 
   kept = diary.on(now.date).count(it => it.leftover == :kept_setup)
   expect kept == if is_set_out { ending.set_out.size } else { 0 }
+}
+
+test "an earlier last date takes the series' meetings after it, and no other real booking" (
+  site: Site,
+  others: Others,
+  asked: generated.Request,
+  minute: Minute,
+  is_set_out: Bool,
+) {
+  var diary = busy_diary(site, others)
+  save_and_check(edit diary, daily(Booking { ..site.booking(asked), id: 99 }), true)
+  (before, last, now) = (copy diary, march(each(1, 2)), Now { date: march(2), minute })
+  lost = lost_after(diary, series_id, last)
+  expect (lost is none)
+    == monday.through(last).all(date => before.on(date).all(it => it.series is none))
+
+  var ending = Ending { cut: :after_date(series_id, last), meetings: lost else return }
+  while ending.in_doubt(diary, now) is some(it) { ending.set_out[it.booking.id] = is_set_out }
+  ending.agreed = ending.rushed(diary, now)
+  ending.carry_out(edit diary, now)
+  expect diary.pattern(series_id)?.last == last
+  for date in dates() {
+    expect walk_through(diary.building, diary.on(date)) is not none
+    expect diary.on(date).filter(it => not it.is_setup())
+      == before.on(date).filter(it => date <= last or it.series is none)
+  }
 }

@@ -1,4 +1,5 @@
 // The weekly Training that the tests of series share, and the bookings that get in its way.
+import time { Date }
 import ./booking { Booking }
 import ./diary { Diary }
 import ./helpers { dawn, march, meeting, slot, tight_day }
@@ -69,6 +70,11 @@ pub fn from_day(diary: Diary, day: Int, change: fn(Booking) -> Booking) -> Reque
     opened_as: opened,
     new_ids: 900,
   }
+}
+
+pub fn extension(diary: Diary, day: Int, last: Date) -> Request {
+  kept = diary.pattern(training_id) else panic("there's no Training")
+  Request { ..from_day(diary, day, it => it), pattern: Pattern { ..kept, last }, opened_as: none }
 }
 
 pub fn training_days(diary: Diary) -> List<Int> {

@@ -25,7 +25,7 @@ fn question_at(stage: Stage) -> Question? {
       }
     }
     :asking(asked) => {
-      if this_and_later(saved.diary, asked.first) != asked.meetings { return none }
+      if not asked.is_current(saved.diary) { return none }
       if asked.in_doubt(saved.diary, calendar.now) is some(meeting) { return :is_set_out(meeting) }
       rushed = asked.rushed(saved.diary, calendar.now)
       if rushed == asked.agreed { none } else { :keep_setups(rushed) }
@@ -43,7 +43,7 @@ task forget_settled_question {
 
 pub fn begin(id: Int) { @stage = :choosing(id) }
 
-pub fn remove_all(meetings: [Meeting]) { go_on(Ending { first: meetings[0].booking.id, meetings }) }
+pub fn remove_all(meetings: [Meeting]) { go_on(Ending { cut: :from_meeting(meetings[0].booking.id), meetings }) }
 
 pub fn answer_set_out(id: Int, is_set_out: Bool) {
   some(:asking(asked)) = @stage else return

@@ -148,7 +148,7 @@ pub fn end_series(asked: Ending) -> Bool {
   setups = asked.agreed.size + asked.set_out.count((_, is_set_out) => is_set_out)
   kept = if setups == 0 { "" } else { ", and kept {setups.with_noun("setup", "setups")}" }
   news = "Removed {asked.meetings.size} meetings of “{asked.meetings[0].booking.title}”{kept}."
-  attempt(news, asked.first, it => asked.carry_out(edit it, now))
+  attempt(news, asked.meetings[0].booking.id, it => asked.carry_out(edit it, now))
 }
 
 pub type Direction = back | forward
