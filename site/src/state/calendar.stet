@@ -25,6 +25,11 @@ fn local_minute(moment: Moment) -> Int {
   of_day.hour * 60 + of_day.minute
 }
 
+pub fn day_name(date: Date) -> Text {
+  day = locale.date(date, if date.year == @today.year { :month_and_day } else { :medium })
+  "{locale.date(date, :short_weekday)} {day}"
+}
+
 task keep_time {
   loop {
     await sleep(20s)

@@ -3,10 +3,10 @@ import ../rules/alternatives
 import ../rules/diary { Refusal }
 import ../rules/series { Choice, Line, Wish }
 import ../rules/wording
+import ../state/calendar { day_name }
 import ../state/editing
 import ../state/repeating
 import ../state/saved
-import ./dates { day_name }
 import ./offers { Offers, earliest_offer }
 
 pub view DateList() {

@@ -3,9 +3,10 @@ import icons { Icon }
 import time { Date }
 import ../rules/draft { Draft }
 import ../rules/pattern { Pattern, Repeat }
+import ../state/calendar { day_name }
 import ../state/editing { change }
 import ../state/repeating
-import ./dates { day_name, pattern_name, repeat_name }
+import ./patterns { pattern_name, repeat_name }
 
 pub view RepeatFields(draft: Draft) {
   if repeating.saved_pattern is some(pattern) {

@@ -3,10 +3,10 @@ import widgets/dialog
 import ../rules/booking { clock }
 import ../rules/diary { Meeting }
 import ../rules/wording
+import ../state/calendar { day_name }
 import ../state/ending_series { Question, stop_asking }
 import ../state/removing
 import ../state/saved
-import ./dates { day_name }
 import ./set_out { SetOutDialog }
 
 pub view SeriesQuestion(question: Question) {

@@ -5,11 +5,11 @@ import ../rules/booking { Booking, clock }
 import ../rules/day { including }
 import ../rules/schedule
 import ../rules/wording
-import ../state/calendar
+import ../state/calendar { day_name }
 import ../state/editing
 import ../state/repeating
 import ../state/saved
-import ./dates { day_name, pattern_name }
+import ./patterns { pattern_name }
 
 fn warnings_for(booking: Booking) -> List<Text> {
   (date, now) = (calendar.date, calendar.now)

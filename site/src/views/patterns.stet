@@ -1,13 +1,6 @@
-// Dates and patterns, in the words that the page uses for them.
+// Patterns, in the words that the page uses for them.
 import locale
-import time { Date }
 import ../rules/pattern { Pattern, Repeat, week_of_month }
-import ../state/calendar
-
-pub fn day_name(date: Date) -> Text {
-  day = locale.date(date, if date.year == calendar.today.year { :month_and_day } else { :medium })
-  "{locale.date(date, :short_weekday)} {day}"
-}
 
 pub table repeat_name(repeat: Repeat) -> Str {
   :weekdays    => "Every weekday"
