@@ -5,8 +5,10 @@ import ../rules/booking { Booking, Slot }
 import ../rules/draft { Draft }
 import ../rules/wording
 import ./calendar
+import ./ending_series
 import ./repeating
 import ./saved
+import ./shortening
 import ./unsaved
 
 pub var draft: Draft? = none
@@ -24,12 +26,18 @@ pub live refusal = if @proposed is some(it) {
   none
 }
 
-pub live can_save = if repeating.is_active { repeating.can_save } else { @refusal is none }
+pub live can_save = if shortening.is_active {
+  shortening.can_save
+} else if repeating.is_active {
+  repeating.can_save
+} else {
+  @refusal is none
+}
 
 // The draft's booking as it's saved, or none if it's new.
 pub live original = if @draft is some(it) { saved.diary.find(it.id) } else { none }
 
-pub live has_changes = repeating.adds_dates or match (@draft, @original) {
+pub live has_changes = repeating.adds_dates or shortening.is_active or match (@draft, @original) {
   (none, _) => false
   (some(it), none) =>
     it.people is not none or not it.title.is_blank() or not it.equipment.is_empty()
@@ -113,6 +121,7 @@ pub action save() {
   skip if running
 
   if @draft?.people is none or not @can_save { return }
+  if shortening.ending is some(it) { return ending_series.go_on(copy it) }
   booking = copy (@proposed else return)
   listing = repeating.listing()
   if @original != @opened_from and @original is some((_, newer)) {

@@ -1,4 +1,4 @@
-// Removing a meeting that has later ones, and each thing that's asked first.
+// Removing a series' later meetings, and each thing that's asked first.
 import ../rules/diary { Meeting }
 import ../rules/ending { Ending, this_and_later }
 import ./calendar
@@ -57,7 +57,8 @@ pub fn keep_setups(agreed: [Meeting]) {
   go_on(Ending { ..asked, agreed })
 }
 
-fn go_on(answered: Ending) {
+// Asks the next question, or if there's none left, makes the change.
+pub fn go_on(answered: Ending) {
   @stage = :asking(answered)
   if @question is not none { return }
   stop_asking()

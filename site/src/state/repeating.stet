@@ -7,6 +7,7 @@ import ../rules/series { Choice, Line, Request }
 import ./calendar
 import ./editing
 import ./saved
+import ./shortening
 
 var choices: Map<Int, Choice> = Map()
 var new_ids = 0
@@ -33,10 +34,13 @@ pub live later: List<Meeting> = if editing.original is some((date, _)) and date 
   []
 }
 
-pub live includes_later = editing.draft?.includes_later == true and not @later.is_empty()
+// Whether there's a choice between "this one" and "this and later ones".
+pub live has_scope = not @later.is_empty() and not shortening.is_active
+
+pub live includes_later = editing.draft?.includes_later == true and @has_scope
 
 pub live adds_dates = match @saved_pattern {
-  some(kept) => @pattern != kept
+  some(kept) => @pattern != kept and not shortening.is_active
   none => editing.draft?.repeat is not none
 }
 

@@ -147,8 +147,18 @@ pub fn end_series(asked: Ending) -> Bool {
   now = calendar.now
   setups = asked.agreed.size + asked.set_out.count((_, is_set_out) => is_set_out)
   kept = if setups == 0 { "" } else { ", and kept {setups.with_noun("setup", "setups")}" }
-  news = "Removed {asked.meetings.size} meetings of “{asked.meetings[0].booking.title}”{kept}."
-  attempt(news, asked.meetings[0].booking.id, it => asked.carry_out(edit it, now))
+  first = asked.meetings.first()?.booking
+  count = asked.meetings.size.with_noun("meeting", "meetings")
+  var news = match first {
+    some(it) => "Removed {count} of “{it.title}”{kept}."
+    none => "No meetings were removed."
+  }
+
+  if asked.cut is :after_date(_, last) {
+    news += " The series now ends on {calendar.day_name(last)}."
+  }
+
+  attempt(news, first?.id, it => asked.carry_out(edit it, now))
 }
 
 pub type Direction = back | forward

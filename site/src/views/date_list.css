@@ -8,6 +8,6 @@ li > p, li > div { width: 100%; margin: 0; overflow-wrap: anywhere }
 .misfits li { padding-right: 0; border-left: 3px solid var(--alarm) }
 .misfits li > b { color: var(--alarm) }
 
-.settled { max-height: 14rem; overflow-y: auto; border: 1px solid var(--border); border-radius: 8px }
-.settled li + li { border-top: 1px solid var(--faint) }
+.settled, .going { max-height: 14rem; overflow-y: auto; border: 1px solid var(--border); border-radius: 8px }
+:is(.settled, .going) li + li { border-top: 1px solid var(--faint) }
 .skipped { color: var(--muted-foreground) }

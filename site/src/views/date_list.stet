@@ -1,4 +1,4 @@
-// Each date that the form would book, with those that won't fit at the top.
+// Each date that the form would book, with those that won't fit at the top, or would remove.
 import ../rules/alternatives
 import ../rules/diary { Refusal }
 import ../rules/series { Choice, Line, Wish }
@@ -7,6 +7,7 @@ import ../state/calendar { day_name }
 import ../state/editing
 import ../state/repeating
 import ../state/saved
+import ../state/shortening
 import ./offers { Offers, earliest_offer }
 
 pub view DateList() {
@@ -42,6 +43,20 @@ pub view DateList() {
         for line in @settled key line.wish.wanted.id { <Settled line={line}/> }
       </ul>
     }
+  </div>
+}
+
+pub view GoingList() {
+  <div class="date-list">
+    <ul class="going" aria-label="Meetings that will be removed">
+      for meeting in shortening.going key meeting.booking.id {
+        slot = meeting.booking.slot
+        <li>
+          <b>{day_name(meeting.date)}</b>
+          <span>"{saved.building.name(slot.room)}, {slot.times()}"</span>
+        </li>
+      }
+    </ul>
   </div>
 }
 

@@ -9,11 +9,12 @@ import ../state/ending_series
 import ../state/removing
 import ../state/repeating
 import ../state/saved
-import ./date_list { DateList }
+import ../state/shortening
+import ./date_list { DateList, GoingList }
 import ./fields { EquipmentField, LayoutField, RoomField, ScopeField, TimeFields }
 import ./offers { Alternatives, SeriesOffers }
 import ./repeat_fields { RepeatFields }
-import ./verdict { SeriesVerdict, Verdict }
+import ./verdict { SeriesVerdict, ShorteningVerdict, Verdict }
 
 pub view Editor(draft: Draft) {
   var people = draft.people
@@ -83,7 +84,10 @@ pub view Editor(draft: Draft) {
       />
       <RepeatFields draft={draft}/>
     }
-    if repeating.is_active {
+    if shortening.last is some(last) {
+      <ShorteningVerdict last={last}/>
+      if not shortening.going.is_empty() { <GoingList/> }
+    } else if repeating.is_active {
       <SeriesVerdict/>
       if repeating.needs_offers and draft.people is not none {
         <SeriesOffers wanted={draft.booking()} on.pick={accept(calendar.date, value)}/>
@@ -91,19 +95,19 @@ pub view Editor(draft: Draft) {
       <DateList/>
     } else {
       <Verdict booking={draft.booking()}/>
-    }
-    // No other time or room helps if the trouble is on the day that the booking is leaving.
-    if not repeating.is_active and editing.refusal?.date == calendar.date {
-      <div>
-        if draft.people is none {
-          <small>"Give the head count to see the nearest alternatives."</small>
-        } else {
-          <Alternatives wanted={draft.booking()} on.pick={accept(value.0, value.1)}/>
-        }
-      </div>
+      // No other time or room helps if the trouble is on the day that the booking is leaving.
+      if editing.refusal?.date == calendar.date {
+        <div>
+          if draft.people is none {
+            <small>"Give the head count to see the nearest alternatives."</small>
+          } else {
+            <Alternatives wanted={draft.booking()} on.pick={accept(value.0, value.1)}/>
+          }
+        </div>
+      }
     }
     <footer>
-      if not repeating.later.is_empty() {
+      if repeating.has_scope {
         <ScopeField
           includes_later={draft.includes_later}
           on.pick={change(Draft { ..draft, includes_later: value })}
@@ -116,7 +120,13 @@ pub view Editor(draft: Draft) {
       }
       <button type="button" on.click={editing.close()}>"Cancel"</button>
       <button id="send-booking" class="primary" disabled={not editing.can_save}>
-        if @is_new { "Book" } else { "Save" }
+        if @is_new {
+          "Book"
+        } else if shortening.going.is_empty() {
+          "Save"
+        } else {
+          "Save and remove {shortening.going.size.with_noun("meeting", "meetings")}"
+        }
       </button>
     </footer>
   </form>

@@ -1,4 +1,4 @@
-// What's asked before a meeting that has later ones is removed.
+// What's asked before a series' later meetings are removed.
 import widgets/dialog
 import ../rules/booking { clock }
 import ../rules/diary { Meeting }

@@ -1,6 +1,7 @@
 // Whether the booking in the form fits, and what its setup would be.
 import icons { Icon }
 import locale
+import time { Date }
 import ../rules/booking { Booking, clock }
 import ../rules/day { including }
 import ../rules/schedule
@@ -9,6 +10,7 @@ import ../state/calendar { day_name }
 import ../state/editing
 import ../state/repeating
 import ../state/saved
+import ../state/shortening
 import ./patterns { pattern_name }
 
 fn warnings_for(booking: Booking) -> List<Text> {
@@ -105,5 +107,36 @@ pub view SeriesVerdict() {
       <p>"{pattern_name(pattern)}."</p>
     }
     for i, warning in repeating.warnings key i { <p class="caution">{warning}</p> }
+  </div>
+}
+
+// A heading, and a sentence to go under it.
+fn describe_shortening(last: Date) -> (Text, Text) {
+  if shortening.ending is none {
+    first = day_name(repeating.meetings[0].date)
+    return ("That last date would leave no meeting", "The series' first is on {first}.")
+  }
+
+  if shortening.has_other_changes and repeating.saved_pattern is some(kept) {
+    return (
+      "Save your other changes first",
+      "An earlier last date is a change of its own. Put it back to {day_name(kept.last)} to save the rest.",
+    )
+  }
+
+  count = shortening.going.size
+  going = if count == 0 { "No meetings" } else { count.with_noun("meeting", "meetings") }
+  ("{going} will be removed", "The series will end on {day_name(last)}.")
+}
+
+pub view ShorteningVerdict(last: Date) {
+  live words = describe_shortening(last)
+
+  <div class="verdict" class.wont-fit={not shortening.can_save} role="status">
+    <h3>
+      <Icon name={if shortening.can_save { icons.calendar_x } else { icons.circle_alert }}/>
+      {@words.0}
+    </h3>
+    <p>{@words.1}</p>
   </div>
 }

@@ -1,0 +1,168 @@
+// The ticket's cases for ending a series sooner.
+import test_tabs { BrowserTab, css, open_tab, role }
+import ../rules/booking { Booking }
+import ../rules/diary { Diary }
+import ../rules/helpers { dawn, march, meeting }
+import ../rules/sample { oak }
+import ../rules/training { with_training }
+import ./series_steps { days_of, open_training, repeat, stored_diary, verdict }
+import ./steps { open_with, propose, reason, resets }
+
+with test_tabs
+
+fn going(tab: BrowserTab) -> List<Text> { tab.texts(css(".going b")) }
+
+fn reopen(tab: BrowserTab, day: Int) {
+  tab.type("Day shown", "{march(day)}")
+  tab.click("Training, 10:00–11:00, repeats")
+}
+
+fn last_date_from(tab: BrowserTab, day: Int) -> Text {
+  reopen(tab, day)
+  last = tab.value("Last date")
+  tab.click("Cancel")
+  last
+}
+
+test "an earlier last date removes the meetings after it, in one step to undo" {
+  set_time_limit(120s)
+  tab = open_training(with_training(), 2)
+  tab.click(role(:radio, each("This one", "This and later ones")))
+  tab.type("Last date", "2027-03-16")
+  expect verdict(tab) == "2 meetings will be removed" and tab.count(css(".scope")) == 0
+  expect tab.texts(css(".going li"))
+    == ["Tue Mar 23 Oak, 10:00–11:00", "Tue Mar 30 Oak, 10:00–11:00"]
+  tab.click("Save and remove 2 meetings")
+  expect tab.is_visible("Removed 2 meetings of “Training”. The series now ends on Tue Mar 16.")
+  expect days_of(tab, "Training") == [302, 309, 316] and tab.count(css(".editor")) == 0
+  for day in [2, 9, 16] { expect last_date_from(tab, day) == "2027-03-16" }
+  tab.click("Undo")
+  expect stored_diary(tab) == with_training() and last_date_from(tab, 2) == "2027-03-30"
+  tab.click("Redo")
+  tab.reload()
+  expect days_of(tab, "Training") == [302, 309, 316] and last_date_from(tab, 2) == "2027-03-16"
+}
+
+test "an earlier last date is in a backup" {
+  set_time_limit(120s)
+  old_tab = open_training(with_training(), 2)
+  old_tab.type("Last date", "2027-03-16")
+  for label in ["Save and remove 2 meetings", "More", "Download a backup"] { old_tab.click(label) }
+  tab = open_tab("/", browser: "another")
+  tab.add_file("backup.json", "application/json", old_tab.downloads()[0].text().bytes)
+  tab.click("More")
+  tab.type(css("input[type=file]"), "backup.json")
+  expect days_of(tab, "Training") == [302, 309, 316] and last_date_from(tab, 9) == "2027-03-16"
+}
+
+test "Cancel removes nothing, and the last date needn't be one of the pattern's" {
+  set_time_limit(120s)
+  tab = open_training(with_training(), 9)
+  tab.type("Last date", "2027-03-29")
+  expect going(tab) == ["Tue Mar 30"] and tab.is_enabled("Save and remove 1 meeting")
+  tab.press("escape")
+  tab.click("Keep editing")
+  tab.click("Cancel")
+  expect stored_diary(tab) == with_training()
+  reopen(tab, 9)
+  tab.type("Last date", "2027-03-18")
+  tab.click("Save and remove 2 meetings")
+  expect days_of(tab, "Training") == [302, 309, 316] and last_date_from(tab, 9) == "2027-03-18"
+}
+
+test "the meetings that go are those that are now after the last date" {
+  set_time_limit(120s)
+  var diary = with_training()
+  for (from, to) in [(9, 25), (30, 12)] {
+    diary.move_to(march(to), copy diary.on(march(from))[0], dawn)
+  }
+
+  tab = open_training(diary, 2)
+  tab.type("Last date", "2027-03-16")
+  expect going(tab) == ["Tue Mar 23", "Thu Mar 25"]
+  tab.click("Save and remove 2 meetings")
+  expect days_of(tab, "Training") == [302, 312, 316]
+}
+
+test "the open meeting goes too, if it's after the last date" {
+  set_time_limit(120s)
+  tab = open_training(with_training(), 23)
+  tab.type("Last date", "2027-03-20")
+  expect going(tab) == ["Tue Mar 23", "Tue Mar 30"]
+  tab.click("Save and remove 2 meetings")
+  expect days_of(tab, "Training") == [302, 309, 316] and tab.count(css(".editor")) == 0
+}
+
+test "a booking that followed a removed meeting has its resetting worked out again" {
+  set_time_limit(120s)
+  var diary = with_training()
+  party = Booking { ..meeting(1, oak, 1400, 1500, :cabaret, people: 20), title: "Party" }
+  diary.book(march(30), party)
+  tab = open_training(diary, 30)
+  expect resets(tab, "Oak") == ["15", "20"]
+  reopen(tab, 2)
+  tab.type("Last date", "2027-03-23")
+  tab.click("Save and remove 1 meeting")
+  tab.type("Day shown", "2027-03-30")
+  expect stored_diary(tab).on(march(30)) == [party] and resets(tab, "Oak") == ["15"]
+}
+
+test "an earlier last date has to leave a meeting, and is a change of its own" {
+  set_time_limit(120s)
+  tab = open_training(with_training(), 2)
+  tab.type("Last date", "2027-03-01")
+  expect verdict(tab) == "That last date would leave no meeting" and tab.is_disabled("Save")
+  expect reason(tab) == "The series' first is on Tue Mar 2."
+  tab.type("Last date", "2027-03-02")
+  for (field, changed, original) in [
+    ("Head count", "22", "20"),
+    ("Head count", "", "20"),
+    ("Title", "Course", "Training"),
+    ("Room", "Library", "Oak"),
+    ("Date", "2027-03-01", "2027-03-02"),
+  ] {
+    tab.type(field, changed)
+    expect verdict(tab) == "Save your other changes first" and tab.is_disabled("Save")
+    expect reason(tab)
+      == "An earlier last date is a change of its own. Put it back to Tue Mar 30 to save the rest."
+    tab.type(field, original)
+  }
+
+  tab.click("Save and remove 4 meetings")
+  expect days_of(tab, "Training") == [302]
+}
+
+test "if no meeting is after it, only the last date changes" {
+  set_time_limit(120s)
+  tab = open_training(with_training(), 23)
+  tab.click("Remove")
+  tab.click("Remove this and later ones")
+  reopen(tab, 2)
+  expect tab.value("Last date") == "2027-03-30"
+  tab.type("Last date", "2027-03-16")
+  expect verdict(tab) == "No meetings will be removed" and going(tab) == []
+  tab.click("Save")
+  expect tab.is_visible("No meetings were removed. The series now ends on Tue Mar 16.")
+  expect days_of(tab, "Training") == [302, 309, 316] and last_date_from(tab, 2) == "2027-03-16"
+  tab.click("Undo")
+  expect days_of(tab, "Training") == [302, 309, 316] and last_date_from(tab, 2) == "2027-03-30"
+}
+
+test "on a phone, a year of weekdays can be cut to four months" {
+  set_time_limit(120s)
+  tab = open_with([])
+  tab.click("Next day")
+  propose(tab, "Stand-up", "Library", "08:00", "08:30", 6, "Boardroom")
+  repeat(tab, "Every weekday", "2028-03-02")
+  tab.click("Book")
+  tab.resize(360, 740)
+  tab.press_in("Stand-up, 08:00–08:30, repeats", "enter")
+  tab.type("Last date", "2027-06-30")
+  expect verdict(tab) == "176 meetings will be removed" and going(tab).size == 176
+  expect going(tab)[0] == "Thu Jul 1" and going(tab)[175] == "Thu Mar 2, 2028"
+  expect not ["html", ".editor", ".going"].any(it => tab.overflows_horizontally(css(it)))
+  expect tab.bounding_box(css(".going")).height < 300.0
+  tab.click("Save and remove 176 meetings")
+  tab.press_in("Stand-up, 08:00–08:30, repeats", "enter")
+  expect tab.is_visible("87 meetings in this series") and tab.value("Last date") == "2027-06-30"
+}
