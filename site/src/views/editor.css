@@ -6,6 +6,7 @@ header input { width: auto }
 .where { grid-template-columns: minmax(0, 1fr) 5.4rem 5.4rem }
 .setup-title { margin: 0; font-weight: 600; overflow-wrap: anywhere }
 .remove { margin-right: auto }
+.wide { width: 100% }
 
 /* A control that takes the focus scrolls clear of the footer. */
 .editor :global(:is(input, select, button)) { scroll-margin-bottom: 8rem }

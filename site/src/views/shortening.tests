@@ -1,12 +1,12 @@
-// The ticket's cases for ending a series sooner.
+// Ending a series sooner, from the form.
+import json
 import test_tabs { BrowserTab, css, open_tab, role }
 import ../rules/booking { Booking }
-import ../rules/diary { Diary }
 import ../rules/helpers { dawn, march, meeting }
 import ../rules/sample { oak }
-import ../rules/training { with_training }
-import ./series_steps { days_of, open_training, repeat, stored_diary, verdict }
-import ./steps { open_with, propose, reason, resets }
+import ../rules/training { id_on, with_training, with_weekly_quiz }
+import ./series_steps { days_of, open_training, repeat, stored, stored_diary, verdict }
+import ./steps { open_diary, open_with, propose, reason, resets, setup_in }
 
 with test_tabs
 
@@ -165,4 +165,86 @@ test "on a phone, a year of weekdays can be cut to four months" {
   tab.click("Save and remove 176 meetings")
   tab.press_in("Stand-up, 08:00–08:30, repeats", "enter")
   expect tab.is_visible("87 meetings in this series") and tab.value("Last date") == "2027-06-30"
+}
+
+test "early setups go with the meetings that an earlier last date removes" {
+  set_time_limit(120s)
+  var diary = with_training()
+  for day in [16, 23] {
+    diary.book(march(day), meeting(day, oak, 800, 900, :classroom))
+    diary.keep_setup(march(day), day, id_on(day), dawn)
+  }
+
+  tab = open_training(diary, 2)
+  tab.type("Last date", "2027-03-16")
+  tab.click("Save and remove 2 meetings")
+  expect days_of(tab, "Early setup") == [316]
+  expect tab.has_text(css(".toast"), "“Early setup for Training” is no longer needed")
+  tab.click("Undo")
+  expect stored_diary(tab) == diary
+}
+
+test "an earlier last date that would rush another booking asks first" {
+  set_time_limit(120s)
+  tab = open_diary(with_weekly_quiz())
+  tab.click("Next day")
+  tab.click("Quiz, 09:00–10:00, repeats")
+  tab.type("Last date", "2027-03-02")
+  tab.click("Save and remove 2 meetings")
+  expect tab.texts(css(".rushed li")) == ["Tue Mar 9: “Lunch” at 11:00"]
+  tab.click("Don't remove any")
+  expect stored_diary(tab) == with_weekly_quiz()
+  tab.click("Save and remove 2 meetings")
+  tab.click("Remove, and keep those setups")
+  expect tab.is_visible(
+    "Removed 2 meetings of “Quiz”, and kept 1 setup. The series now ends on Tue Mar 2."
+  )
+  expect days_of(tab, "Quiz") == [302] and days_of(tab, "Early setup") == [309]
+  tab.click("Undo")
+  expect stored_diary(tab) == with_weekly_quiz()
+}
+
+test "a last date of yesterday asks whether today's room has been set out" {
+  set_time_limit(120s)
+  tab = open_with([])
+  tab.click("Previous day")
+  propose(tab, "Briefing", "Great Hall", "09:30", "10:30", 100, "Theatre")
+  repeat(tab, "Every weekday", "2027-03-05")
+  tab.click("Book")
+  tab.click("Briefing, 09:30–10:30, repeats")
+  tab.type("Last date", "2027-02-28")
+  tab.click("Save and remove 5 meetings")
+  tab.click("Yes, keep its setup")
+  tab.click("Today")
+  expect setup_in(tab, "Great Hall", :theatre) == "Setup kept from Briefing, 09:30–09:35"
+  expect days_of(tab, "Briefing") == []
+}
+
+test "another tab's change is listed if it's heard in time, and otherwise nothing is removed" {
+  set_time_limit(120s)
+  tab = open_training(with_training(), 2)
+  tab.type("Last date", "2027-03-16")
+  var theirs = with_training()
+  theirs.move_to(march(25), copy theirs.on(march(9))[0], dawn)
+  theirs.book(march(2), Booking { ..theirs.on(march(2))[0], people: 5 })
+  is_heard = each(true, false)
+  tab.store(:local, "diary", json.encode(theirs), is_heard)
+  if not is_heard {
+    tab.click("Save and remove 2 meetings")
+    expect stored_diary(tab) == theirs and tab.has_text(css(".toast"), "Nothing was changed")
+  }
+
+  expect going(tab) == ["Tue Mar 23", "Thu Mar 25", "Tue Mar 30"]
+  tab.click("Save and remove 3 meetings")
+  expect stored(tab, "Training").map(((day, it)) => (day, Int(it.people))) == [(302, 5), (316, 20)]
+}
+
+test "an earlier last date can be more than a year after the open meeting" {
+  set_time_limit(120s)
+  tab = open_training(with_training(), 30)
+  tab.type("Last date", "2028-03-30")
+  tab.click("Save")
+  reopen(tab, 2)
+  tab.type("Last date", "2028-03-21")
+  expect going(tab) == ["Tue Mar 28, 2028"] and tab.is_enabled("Save and remove 1 meeting")
 }
