@@ -55,6 +55,12 @@ pub live fault: BadLastDate? = match @pattern {
   none => :missing
 }
 
+// The dates that an extension passes over.
+pub live gaps_passed: Int = match (@pattern, @saved_pattern) {
+  (some(typed), some(kept)) => kept.gaps.count(date => kept.last < date <= typed.last)
+  else => 0
+}
+
 live request: Request? = if @is_active and @fault is none { form_as_request() } else { none }
 
 // A title has no bearing on what fits, so typing one doesn't have a year of days worked out again.

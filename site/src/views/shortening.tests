@@ -4,7 +4,7 @@ import test_tabs { BrowserTab, css, open_tab, role }
 import ../rules/booking { Booking }
 import ../rules/helpers { dawn, march, meeting }
 import ../rules/sample { oak }
-import ../rules/training { id_on, with_training, with_weekly_quiz }
+import ../rules/training { id_on, with_settled_training, with_training, with_weekly_quiz }
 import ./series_steps { days_of, open_training, repeat, stored, stored_diary, verdict }
 import ./steps { open_diary, open_with, propose, reason, resets, setup_in }
 
@@ -247,4 +247,25 @@ test "an earlier last date can be more than a year after the open meeting" {
   reopen(tab, 2)
   tab.type("Last date", "2028-03-21")
   expect going(tab) == ["Tue Mar 28, 2028"] and tab.is_enabled("Save and remove 1 meeting")
+}
+
+test "a later last date brings back what was cut off, and says that a skipped date stays out" {
+  set_time_limit(120s)
+  tab = open_training(with_settled_training(), 2)
+  tab.type("Last date", "2027-03-09")
+  tab.click("Save and remove 2 meetings")
+  tab.reload()
+  reopen(tab, 2)
+  left_out = "This leaves out 1 date whose meeting was skipped, removed or moved."
+  for (last, heading, why) in [
+    ("2027-03-15", "That last date adds no meeting after Tue Mar 9", ""),
+    ("2027-03-16", "That last date adds no meeting after Tue Mar 9", left_out),
+    ("2027-03-30", "All 3 dates fit", left_out),
+  ] {
+    tab.type("Last date", last)
+    expect verdict(tab) == heading and reason(tab) == why
+  }
+
+  tab.click("Save")
+  expect days_of(tab, "Training") == [302, 309, 323, 330] and last_date_from(tab, 2) == "2027-03-30"
 }

@@ -106,6 +106,10 @@ pub view SeriesVerdict() {
     if repeating.saved_pattern is none and repeating.pattern is some(pattern) {
       <p>"{pattern_name(pattern)}."</p>
     }
+    if repeating.gaps_passed > 0 {
+      dates = repeating.gaps_passed.with_noun("date", "dates")
+      <p>"This leaves out {dates} whose meeting was skipped, removed or moved."</p>
+    }
     for i, warning in repeating.warnings key i { <p class="caution">{warning}</p> }
   </div>
 }
