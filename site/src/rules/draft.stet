@@ -18,6 +18,7 @@ pub data Draft {
   series: Int? = none,
   repeat: Repeat? = none,
   last_date: Date? = none,
+  is_last_date_cleared: Bool = false,
   includes_later: Bool = false,
 }
 
@@ -32,6 +33,10 @@ pub fn Draft.new(building: Building, day: [Booking], id: Int, slot: Slot) -> Dra
 pub fn Draft.from(booking: Booking) -> Draft {
   Booking { id, title, slot, people, layout, equipment, leftover, series } = booking
   Draft { id, title, slot, people, layout, equipment, leftover, series }
+}
+
+pub fn Draft.with_last_date(self, last_date: Date?) -> Draft {
+  Draft { ..self, last_date, is_last_date_cleared: last_date is none }
 }
 
 // Until there's a head count, it's tried out as a booking for one.

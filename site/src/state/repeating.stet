@@ -95,6 +95,7 @@ pub live own_meeting: Booking? = match @lines.first()?.wish.choice {
 }
 
 fn pattern_in(draft: Draft) -> Pattern? {
+  if draft.is_last_date_cleared { return none }
   if @saved_pattern is some(kept) {
     return Pattern { ..kept, last: draft.last_date else kept.last }
   }

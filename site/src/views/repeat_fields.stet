@@ -14,8 +14,8 @@ pub view RepeatFields(draft: Draft) {
       <p class="pattern"><Icon name={icons.repeat}/>{pattern_name(pattern)}</p>
       <LastDate
         key={pattern.last}
-        initial={draft.last_date else pattern.last}
-        on.pick={change(Draft { ..draft, last_date: value })}
+        initial={repeating.pattern?.last}
+        on.pick={change(draft.with_last_date(value))}
       />
     </div>
     <SeriesDates open_id={draft.id}/>
@@ -59,7 +59,7 @@ view NewPattern(draft: Draft) {
       </select>
     </label>
     if draft.repeat is not none {
-      <LastDate initial={draft.last_date} on.pick={change(Draft { ..draft, last_date: value })}/>
+      <LastDate initial={draft.last_date} on.pick={change(draft.with_last_date(value))}/>
     }
   </div>
 }

@@ -45,6 +45,7 @@ test "a later last date adds meetings with the form's details, once their clashe
   diary.book(day_of(2027, 4, 6), meeting(1, oak, 900, 1200, :theatre))
   tab = open_training(diary, 23)
   for (last, why) in [
+    ("", "Give a last date"),
     ("2027-03-31", "That last date adds no meeting after Tue Mar 30"),
     ("2027-04-05", "That last date adds no meeting after Tue Mar 30"),
     ("2028-03-24", "The last date can be a year on at most, which is Thu Mar 23, 2028"),
