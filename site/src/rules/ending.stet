@@ -53,6 +53,12 @@ pub fn lost_after(diary: Diary, series_id: Int, last: Date) -> List<Meeting>? {
 
   kept = try diary.pattern(series_id)
   meetings = diary.meetings(series_id)
+  prove every date: Date {
+    every booking in diary.on(date) {
+      meetings.has(Meeting { date, booking }) == booking.is_in(series_id)
+    }
+  }
+
   if last >= kept.last or meetings.all(it => it.date > last) { return none }
   meetings.filter(it => it.date > last)
 }
@@ -207,6 +213,15 @@ pub fn Ending.carry_out(self, edit diary: Diary, now: Now) {
         booking.is_setup()
           or @meetings.has(Meeting { date, booking })
             == ((date == from and booking == first) or (date > from and booking.series == id))
+      }
+    }
+  }
+
+  // Or else it's just the series' meetings after the new last date.
+  prove if @cut is :after_date(id, last) {
+    every date: Date {
+      every booking in diary.on(date) {
+        @meetings.has(Meeting { date, booking }) == (date > last and booking.is_in(id))
       }
     }
   }

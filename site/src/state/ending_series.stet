@@ -43,7 +43,9 @@ task forget_settled_question {
 
 pub fn begin(id: Int) { @stage = :choosing(id) }
 
-pub fn remove_all(meetings: [Meeting]) { go_on(Ending { cut: :from_meeting(meetings[0].booking.id), meetings }) }
+pub fn remove_all(meetings: [Meeting]) {
+  go_on(Ending { cut: :from_meeting(meetings[0].booking.id), meetings })
+}
 
 pub fn answer_set_out(id: Int, is_set_out: Bool) {
   some(:asking(asked)) = @stage else return

@@ -147,7 +147,7 @@ pub fn end_series(asked: Ending) -> Bool {
   now = calendar.now
   setups = asked.agreed.size + asked.set_out.count((_, is_set_out) => is_set_out)
   kept = if setups == 0 { "" } else { ", and kept {setups.with_noun("setup", "setups")}" }
-  first = asked.meetings.first()?.booking
+  first: read Booking? = asked.meetings.first()?.booking
   count = asked.meetings.size.with_noun("meeting", "meetings")
   var news = match first {
     some(it) => "Removed {count} of “{it.title}”{kept}."

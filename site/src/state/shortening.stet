@@ -19,7 +19,9 @@ pub live ending: Ending? = if @last is some(it) { ending_on(it) } else { none }
 
 // What another tab or an Undo has done to the booking since it was opened isn't a change of hers.
 pub live has_other_changes = editing.draft?.people is none
-  or not [editing.original, editing.opened_from].has(editing.proposed.map(it => (calendar.date, it)))
+  or not [editing.original, editing.opened_from].has(
+    editing.proposed.map(it => (calendar.date, it))
+  )
 
 pub live can_save = @ending is not none and not @has_other_changes
 

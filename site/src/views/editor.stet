@@ -119,7 +119,12 @@ pub view Editor(draft: Draft) {
         </button>
       }
       <button type="button" on.click={editing.close()}>"Cancel"</button>
-      <button id="send-booking" class="primary" class.wide={not shortening.going.is_empty()} disabled={not editing.can_save}>
+      <button
+        id="send-booking"
+        class="primary"
+        class.wide={not shortening.going.is_empty()}
+        disabled={not editing.can_save}
+      >
         if @is_new {
           "Book"
         } else if shortening.going.is_empty() {
