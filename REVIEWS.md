@@ -37,3 +37,33 @@ These look deliberate, but could hurt. I saw each of them.
 - **Should an early setup follow its booking out of the hall?** Move Lunch to the Garden Suite on the same day, and the caretaker still sets out Oak for it, and puts Oak back.
 - **Should moving a meeting past the last date move that date?** End Training on 16 March, and move a meeting to the 25th. Its form still says the 16th, and 20 March is refused with "adds no meeting".
 - **Should a diary that can't be read stay within reach?** One change, even if it's undone, takes the notice away. After that, the page has no way to download the old bookings.
+
+## 8 January 2027, a second review, of 91a0b4f
+
+The code is the same as above, so bugs 1 to 3 are still open.
+
+**What I tried,** on the built page in Chromium, where the first review didn't look. By hand: emulated touch on a phone and a tablet, double clicks on offers, shortcuts from the form's fields, printing to PDF from each screen, dividing and removing rooms, restoring the same backup twice and undoing that, and a year's series among 7,830 bookings, where no step took over a second. About 8,400 random clicks, drags and keys in two tabs gave no panic and no repeated id, and each of 285 Undos and Redos among them gave back the diary exactly. I didn't have a real touch screen or a printer.
+
+### Bugs, worst first
+
+Each was seen at 07:00 on Monday 1 March 2027, with the sample rooms.
+
+**4. A tap that slips a little moves the booking, and saves it.**
+
+- **Input.** On the sample day, on a touch screen 390 pixels wide, tap Client call (Fern, 09:30–11:00), letting the finger slip 8 pixels to the right before it lifts. Then press Cancel in the form that opens, and reload.
+- **Right answer.** Client call is still at 09:30. The page says "Tap a booking for its details, and then you can drag it", and the browser itself took this touch as a tap. A real swipe from the same spot, of 20 pixels or more, changes nothing.
+- **What it did.** It saved Client call at 09:45–11:15, and then opened its form as any tap does. The message was "“Client call” has Fern 09:45–11:15", which doesn't say that it moved. It was still there after Cancel and the reload. Slips of 7, 10 and 14 pixels did the same, and so did a tablet. At the booking's right end, a slip to the left cut it to 10:45. At its top edge, a slip of 11 pixels upward gave it the whole Garden Suite.
+
+**5. On a day with 84 lines in its setup list, the browser's Print gives empty pages.**
+
+- **Input.** Book each of Oak, Elm, Ash, Fern, Ivy and Library for 4 people in its usual layout, for 45 minutes on every hour from 07:00 to 20:00. That's 84 bookings. Use the browser's Print from the Board or from Rooms.
+- **Right answer.** The caretaker's whole list, which SPEC.md asks for. With 83 bookings, the same Print gives it on four pages.
+- **What it did.** It printed five pages with the headings and not one line, with no warning. A day of 84 bookings with furniture to change did the same. Printing from the Setup list screen gave every line.
+
+### For the owner to decide
+
+I saw each of these.
+
+- **Should dividing a room keep its bookings in the whole of it?** Interviews has the Library from 14:00. Give the Library a folding wall, with parts East and West of 4 seats each. Interviews now has East alone, with no message, and another group can book West at 14:00.
+- **Should a new usual layout wait until tomorrow?** Party has Oak in cabaret at 11:00, and Oak is usually in theatre. At 10:00, make cabaret its usual layout. Party's line becomes "Nothing to move", with no warning, though nobody has been asked to change Oak.
+- **Should the setup list say that a move hasn't been saved?** A drag usually saves at once, but not if that booking's form is open. Click Client call, drag it to 08:30, and go to Setup list. The board had it at 08:30, and the list has it at 09:30, with no word of the open form.
