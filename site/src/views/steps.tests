@@ -1,11 +1,11 @@
 // Steps and questions that the page tests share.
 import json
-import test_tabs { BrowserTab, css, open_blank_tab, role }
+import test_tabs { BrowserTab, css, open_blank_tab, role, wait }
 import ../rules/booking { Booking, clock }
 import ../rules/building { Building }
 import ../rules/diary { Diary }
 import ../rules/furniture { Layout }
-import ../rules/helpers { monday }
+import ../rules/helpers { at, monday }
 import ../rules/sample
 
 pub fn in_room(room: Str, selector: Str) -> Text {
@@ -95,6 +95,11 @@ pub fn remove(tab: BrowserTab, label: Str) {
 
 pub fn reason(tab: BrowserTab) -> Text { tab.texts(css(".verdict p")).join("") }
 
+pub fn form_warnings(tab: BrowserTab) -> List<Text> { tab.texts(css("form .caution")) }
+
+// The messages that are showing as warnings.
+pub fn told(tab: BrowserTab) -> Text { tab.texts(css("[data-kind=warning]")).join(" ") }
+
 pub fn form_slot(tab: BrowserTab) -> Text {
   (from, until) = (tab.value("From").to_int() else 0, tab.value("Until").to_int() else 0)
   "{clock(from)}–{clock(until)}"
@@ -103,14 +108,22 @@ pub fn form_slot(tab: BrowserTab) -> Text {
 // Opens the page with these bookings in place of the sample day's.
 pub fn open_with(bookings: [Booking]) -> BrowserTab { open_in(sample.offices(), bookings) }
 
+// The same, later than 09:00, which is when a test begins.
+pub fn open_at(time: Int, bookings: [Booking]) -> BrowserTab {
+  var kept = Diary(sample.offices())
+  kept.set_day(monday, bookings)
+  open_diary(kept, time)
+}
+
 pub fn open_in(building: Building, bookings: [Booking]) -> BrowserTab {
   var kept = Diary(building)
   kept.set_day(monday, bookings)
   open_diary(kept)
 }
 
-pub fn open_diary(kept: Diary) -> BrowserTab {
+pub fn open_diary(kept: Diary, time: Int = 900) -> BrowserTab {
   tab = open_blank_tab()
+  wait(1m * (at(time) - at(900)))
   tab.store(:local, "diary", json.encode(kept))
   tab.visit("/")
   tab

@@ -1,12 +1,9 @@
 import test_tabs { BrowserTab, css, open_tab, role, wait }
 import ../rules/helpers { meeting }
 import ../rules/sample { oak }
-import ./steps { blocks, drag, open_with, propose, remove }
+import ./steps { blocks, drag, form_warnings, open_with, propose, remove, told }
 
 with test_tabs
-
-fn form_warnings(tab: BrowserTab) -> List<Text> { tab.texts(css("form .caution")) }
-fn told(tab: BrowserTab) -> Text { tab.texts(css("[data-kind=warning]")).join(" ") }
 
 fn late(title: Str, time: Str) -> Text {
   "The resetting for “{title}” should have begun at {time}."

@@ -1,0 +1,80 @@
+// Booking a hall after its last booking of the day, when it may have been put back.
+import test_tabs { BrowserTab }
+import ../rules/booking { Booking }
+import ../rules/helpers { meeting, monday }
+import ../rules/sample { busy_day, great_hall, library }
+import ./series_steps { days_of, repeat, verdict }
+import ./steps { book, drag, form_warnings, open_at, propose, resets, told }
+
+with test_tabs
+
+const brunch = Booking {
+  ..meeting(1, great_hall, 900, 1000, :cabaret, people: 60),
+  title: "Brunch",
+}
+
+const put_back: Text =
+  "Great Hall may have been put back. If so, “Party” needs 75 minutes of resetting."
+
+fn propose_party(tab: BrowserTab) {
+  propose(tab, "Party", "Great Hall", "14:15", "15:00", 60, "Cabaret")
+}
+
+test "a hall that may have been put back is warned of, whatever other halls have" {
+  set_time_limit(120s)
+  tab = open_at(1400, [brunch])
+  if each(false, true) {
+    book(tab, "Chess", "Library", "16:00", "17:00", 2, "Boardroom")
+  }
+
+  propose_party(tab)
+  expect verdict(tab) == "It fits, with no resetting" and form_warnings(tab) == [put_back]
+  tab.click("Book")
+  expect told(tab) == "“Party” has Great Hall 14:15–15:00. {put_back} ×"
+  expect resets(tab, "Great Hall") == ["75"]
+}
+
+test "a hall isn't put back until its last booking is over" {
+  set_time_limit(120s)
+  (time, is_over) = each((900, false), (959, false), (1000, true))
+  tab = open_at(time, [brunch])
+  propose_party(tab)
+  expect form_warnings(tab) == [put_back].filter(_ => is_over)
+  tab.click("Book")
+  expect told(tab).contains(put_back) == is_over
+}
+
+test "there's no warning if putting back makes no difference" {
+  set_time_limit(120s)
+  tab = open_at(1900, busy_day(monday).on(monday))
+  propose(tab, "Class", "Ivy", "19:00", "20:00", 8, "Classroom")
+  expect form_warnings(tab)
+    == ["Garden Suite may have been put back. If so, “Class” needs 10 minutes of resetting."]
+  tab.click("Cancel")
+  propose(tab, "Chess", "Library", "19:00", "20:00", 4, "Boardroom")
+  expect verdict(tab) == "It fits, with no resetting" and form_warnings(tab) == []
+}
+
+test "a drag is warned of a hall that may have been put back" {
+  set_time_limit(120s)
+  (dragged, from, time, to, minutes) = each(
+    (meeting(2, great_hall, 1000, 1100, :cabaret), "Great Hall", 1030, "Great Hall", 75),
+    (meeting(2, library, 1600, 1700, :boardroom), "Library", 1630, "Ash", 0),
+  )
+  tab = open_at(1400, [brunch, dragged])
+  drag(tab, from, time, to, 1630)
+  expect told(tab).ends_with(
+    "Great Hall may have been put back. If so, “Meeting 2” needs {minutes} minutes of resetting. ×"
+  )
+}
+
+test "a series is warned of a hall that may have been put back" {
+  set_time_limit(120s)
+  tab = open_at(1400, [brunch])
+  propose_party(tab)
+  repeat(tab, "Every week", "2027-03-08")
+  expect form_warnings(tab) == [put_back]
+  tab.click("Book")
+  expect told(tab) == "Saved 2 meetings of “Party”. {put_back} ×"
+  expect days_of(tab, "Party") == [301, 308]
+}
