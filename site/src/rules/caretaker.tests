@@ -2,12 +2,15 @@
 // worked out, and only sees whether each group finds its room as it asked for it.
 import ./booking { Booking }
 import ./building { Hall, Room }
+import ./day { in_hall }
 import ./floor { closing_jobs, spaces }
 import ./furniture { Layout, change_minutes }
 import ./generated { Request, Site }
 import ./helpers { monday }
+import ./now { Now }
 import ./schedule { Entry, entries, rooms_reset_with }
-import ./setup { Job }
+import ./setup { Job, jobs }
+import ./wording { warnings }
 
 // `is_open` is for the wall after each part. The last is an outside wall.
 type Floor { layouts: List<Layout>, is_open: List<Bool> }
@@ -38,6 +41,24 @@ fn Floor.has(self, room: Room, layout: Layout) -> Bool {
   is_shut_off
     and @is_open[room.first..room.last].all(it => it)
     and @layouts[room.first..room.last + 1].all(it => it == layout)
+}
+
+// What he'd have to do to this floor for the booking, if he had no list.
+fn Floor.jobs_for(self, booking: Booking) -> List<Job> {
+  room = booking.slot.room
+  var needed = List<Job>()
+  for wall in max(room.first - 1, 0)..=room.last {
+    is_inside = room.first <= wall < room.last
+    if @is_open[wall] == is_inside { continue }
+    needed.push(if is_inside { :open_wall(wall) } else { :close_wall(wall) })
+  }
+
+  for part in room.first..=room.last {
+    if @layouts[part] == booking.layout { continue }
+    needed.push(:rearrange(part, @layouts[part], booking.layout))
+  }
+
+  needed
 }
 
 fn check_plan(hall: Hall, list: [Entry], minute: Int, real: Floor) {
@@ -111,4 +132,33 @@ test "the list asks for a helper just when there's work in two rooms in the same
     elsewhere.retain((id, _) => id != entry.booking.id)
     expect rooms_reset_with(list, entry) == elsewhere.values()
   }
+}
+
+test "once he may have put a hall back, its next booking has the right jobs, or else a warning" (
+  site: Site,
+  requests: [Request; 8],
+  asked: Request,
+) {
+  (before, wanted) = (site.diary_after(requests), site.booking(asked))
+  hall = before.building.hall(wanted.slot.room.hall) else panic("it's one of the site's")
+  free_from = in_hall(before.on(monday), hall.id).map(it => it.slot.end).max() else 420
+  now = Now { date: monday, minute: free_from + each(-1, 0, 150) }
+
+  // If the day has its id, it's a booking that has been moved.
+  booking = Booking { ..wanted, slot: wanted.slot.moved_to(free_from + 120) }
+  var after = copy before
+  after.move_to(monday, booking, now) catch _ { return }
+
+  var real = Floor(hall)
+  needed = real.jobs_for(booking)
+  is_misled = free_from <= now.minute < booking.slot.end
+    and jobs(after.building, after.on(monday), booking) != needed
+
+  var minutes = 0
+  for job in needed { minutes += real.work(job) }
+  expect real.has(booking.slot.room, booking.layout)
+
+  warning = "{hall.name} may have been put back. If so, “{booking.title}” needs {minutes} minutes of resetting."
+  expect warnings(before, after, now).filter(it => it.contains("put back"))
+    == [warning].filter(_ => is_misled)
 }
