@@ -1,10 +1,11 @@
 // What a change to today asks of the caretaker that it's too late for. It's accepted all the same,
 // so that the past can be put right.
 import ./booking { Booking }
+import ./building { Building }
 import ./diary { Diary }
 import ./now { Now }
-import ./schedule { Entry }
-import ./setup { has_begun }
+import ./schedule { Entry, entry_for }
+import ./setup { has_begun, jobs }
 
 fn has_same_resetting(one: Entry, other: Entry) -> Bool {
   one.booking.slot.room == other.booking.slot.room
@@ -50,4 +51,36 @@ pub fn abandoned(before: Diary, after: Diary, now: Now) -> List<Booking> {
     (date != now.date or booking.slot.room != was.slot.room or booking.layout != was.layout)
       and has_begun(before.building, today, was, now.minute)
   })
+}
+
+// The unfinished bookings in halls whose day was over, if putting the hall back would change their
+// jobs. Each has the jobs that it would then need.
+pub fn if_put_back(
+  building: Building,
+  before: [Booking],
+  after: [Booking],
+  minute: Int,
+) -> List<Entry> {
+  spec remaining = after.filter(it => minute < it.slot.end)
+  claim every entry in result {
+    remaining.has(entry.booking) and entry.jobs == jobs(building, remaining, entry.booking)
+  }
+
+  claim every it in remaining {
+    result.map(entry => entry.booking).has(it)
+      == (jobs(building, remaining, it) != jobs(building, after, it) and every was in before {
+        was.slot.room.hall != it.slot.room.hall or was.slot.end <= minute
+      })
+  }
+
+  unfinished = after.filter(it => minute < it.slot.end)
+  in_use = before.filter(it => minute < it.slot.end).map(it => it.slot.room.hall)
+  misled = unfinished.filter(it => {
+    not in_use.has(it.slot.room.hall)
+      and jobs(building, unfinished, it) != jobs(building, after, it)
+  })
+
+  found = misled.map(it => entry_for(building, unfinished, it))
+  prove found.map(entry => entry.booking) == misled
+  found
 }

@@ -6,7 +6,7 @@ import ./day { is_suited }
 import ./diary { Diary, Refusal }
 import ./furniture { Layout }
 import ./now { Now }
-import ./overdue { abandoned, newly_overdue }
+import ./overdue { abandoned, if_put_back, newly_overdue }
 import ./schedule { Entry, entries }
 import ./setup { Job, reset_minutes, reset_start }
 
@@ -156,6 +156,12 @@ pub fn warnings(before: Diary, after: Diary, now: Now) -> List<Text> {
     sentences.push(
       "The list now takes the old setup for “{title}”, in {room} from {from}, as not made."
     )
+  }
+
+  for entry in if_put_back(after.building, was, day, now.minute) {
+    hall = after.building.hall(entry.booking.slot.room.hall) else panic("a booking's hall is there")
+    needs = "“{title_in(day, entry.booking)}” needs {entry.reset_minutes()} minutes of resetting"
+    sentences.push("{hall.name} may have been put back. If so, {needs}.")
   }
 
   sentences
