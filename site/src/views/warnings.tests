@@ -1,7 +1,7 @@
 import test_tabs { BrowserTab, css, open_tab, role, wait }
 import ../rules/helpers { meeting }
 import ../rules/sample { oak }
-import ./steps { blocks, drag, form_warnings, open_with, propose, remove, told }
+import ./steps { blocks, drag, form_warnings, open_at, open_with, propose, remove, told }
 
 with test_tabs
 
@@ -93,6 +93,34 @@ test "a booking that's set out is warned of just if an edit changes what should 
   }
 
   check_sending(tab, warnings)
+}
+
+test "putting off a booking that's set out is warned of, if another's jobs change" {
+  set_time_limit(120s)
+  tab = open_tab("/")
+  remove(tab, "Awards dinner, 18:00–20:30")
+  if each(true, false) {
+    tab.click("All-hands, 09:00–10:30")
+    tab.type("From", "18:00")
+    tab.type("Until", "19:30")
+    check_sending(tab, [not_made])
+  } else {
+    drag(tab, "Great Hall", 930, "Great Hall", 1830)
+    check_told(tab, [not_made])
+  }
+
+  expect tab.is_visible("All-hands, 18:00–19:30")
+}
+
+test "a booking that's set out can be put off without a warning, until it passes another" {
+  set_time_limit(120s)
+  tab = open_at(920, [meeting(1, oak, 920, 1000, :cabaret), meeting(2, oak, 1100, 1200, :theatre)])
+  tab.click("Meeting 1, 09:20–10:00")
+  (from, passes) = each(("15:00", true), ("09:45", false))
+  tab.type("From", from)
+  old_setup: Text =
+    "The list now takes the old setup for “Meeting 1”, in Oak from 09:05, as not made."
+  check_sending(tab, [old_setup].filter(_ => passes))
 }
 
 type Cause = removal | move_away | new_layout | drag_away
