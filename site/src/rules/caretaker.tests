@@ -1,6 +1,6 @@
 // A caretaker does just what the setup list says, when it says so. He knows nothing of how it was
 // worked out, and only sees whether each group finds its room as it asked for it.
-import ./booking { Booking }
+import ./booking { Booking, Minute }
 import ./building { Hall, Room }
 import ./day { in_hall }
 import ./floor { closing_jobs, spaces }
@@ -32,6 +32,14 @@ fn Floor.work(edit self, job: Job) -> Int {
       @layouts[part] = to
       change_minutes(from, to)
     }
+  }
+}
+
+// He does as he's told, whatever he finds.
+fn Floor.obey(edit self, job: Job) {
+  match job {
+    :open_wall(wall) | :close_wall(wall) => @is_open[wall] = job is :open_wall(_)
+    :rearrange(part, _, to) => @layouts[part] = to
   }
 }
 
@@ -161,4 +169,37 @@ test "once he may have put a hall back, its next booking has the right jobs, or 
   warning = "{hall.name} may have been put back. If so, “{booking.title}” needs {minutes} minutes of resetting."
   expect warnings(before, after, now).filter(it => it.contains("put back"))
     == [warning].filter(_ => is_misled)
+}
+
+test "if a booking moves once it's set out, every group still finds its room, or there's a warning" (
+  site: Site,
+  requests: [Request; 24],
+  start: Minute,
+) {
+  before = site.diary_after(requests)
+  old_list = entries(before.building, before.on(monday))
+  for set_out in old_list.filter(it => not it.jobs.is_empty()) {
+    (was, now) = (set_out.booking, Now { date: monday, minute: set_out.reset_start })
+    var after = copy before
+    after.move_to(monday, Booking { ..was, slot: was.slot.moved_to(start) }, now) catch _ {
+      continue
+    }
+
+    if not warnings(before, after, now).is_empty() { continue }
+
+    // He's handed the new list just after he has begun on that room.
+    new_list = entries(after.building, after.on(monday))
+    followed = old_list.filter(it => it.reset_start <= now.minute)
+      + new_list.filter(it => it.reset_start > now.minute)
+    hall = after.building.hall(was.slot.room.hall) else panic("it's one of the site's")
+    for it in in_hall(after.on(monday), hall.id).filter(it => it.slot.start > now.minute) {
+      var real = Floor(hall)
+      for entry in followed {
+        if entry.booking.slot.room.hall != hall.id or entry.reset_start > it.slot.start { continue }
+        for job in entry.jobs { real.obey(job) }
+      }
+
+      expect real.has(it.slot.room, it.layout)
+    }
+  }
 }
