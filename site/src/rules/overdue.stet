@@ -42,14 +42,29 @@ pub fn newly_overdue(before: [Entry], after: [Entry], minute: Int) -> List<Entry
   })
 }
 
-// The bookings, as they were, whose resetting had begun and whose room, day or layout has changed.
+// Whether any booking that's in both versions of a day, but for the one with this id, has other jobs.
+fn changes_other_jobs(building: Building, before: [Booking], after: [Booking], id: Int) -> Bool {
+  before.any(was => {
+    was.id != id
+      and after.any(
+        it => it.id == was.id and jobs(building, before, was) != jobs(building, after, it)
+      )
+  })
+}
+
+// The bookings, as they were, whose resetting had begun, and that now have another room, day or
+// layout, or a time that changes another booking's jobs.
 pub fn abandoned(before: Diary, after: Diary, now: Now) -> List<Booking> {
   today = before.on(now.date)
   today.filter(was => {
     if after.on(now.date).has(was) { return false }
     (date, booking) = after.find(was.id) else return false
-    (date != now.date or booking.slot.room != was.slot.room or booking.layout != was.layout)
-      and has_begun(before.building, today, was, now.minute)
+    if not has_begun(before.building, today, was, now.minute) { return false }
+    date != now.date
+      or booking.slot.room != was.slot.room
+      or booking.layout != was.layout
+      or (booking.slot.start != was.slot.start
+        and changes_other_jobs(before.building, today, after.on(now.date), was.id))
   })
 }
 
