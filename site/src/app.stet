@@ -5,6 +5,7 @@ import widgets/tabs
 import widgets/toasts
 import widgets/tooltips
 import ./state/commands
+import ./state/dragging
 import ./state/saved
 import ./views/rooms { Rooms }
 import ./views/setup_list { SetupList }
@@ -14,8 +15,12 @@ import ./views/workspace { Workspace }
 view Page() {
   var keys = shortcuts.Listener()
 
+  // A tap's click comes where the finger lifts, which may be off the board.
   <div
     class="app"
+    role="presentation"
+    on.pointerdown={dragging.forget_tap()}
+    on.click={dragging.click()}
     on.keydown={if @keys.press(event, commands.all) is some(id) { commands.run(id) }}
   >
     <TopBar/>

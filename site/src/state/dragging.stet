@@ -10,6 +10,9 @@ import ./saved
 // A press that moves fewer pixels than this is a click.
 const click_slack = 5.0
 
+// A finger or a pen can slip this many pixels, and the browser still takes it as a tap.
+const tap_slack = 15.0
+
 // `held` is the booking as it was when pressed. `slot` is none until it has been dragged.
 data Press {
   pointer: Int,
@@ -53,7 +56,6 @@ fn room_at(event: PointerEvent) -> Room {
 // A press on a booking comes here first, and then bubbles to its row, which leaves it be.
 pub fn grab(held: Draft, grip: Grip, event: PointerEvent) {
   if event.button != 0 or @press is not none { return }
-  @tapped = none
   @press = Press {
     pointer: event.id,
     x: event.client_x,
@@ -74,10 +76,18 @@ pub fn begin_drawing(room: Room, event: PointerEvent) {
   }
 }
 
+fn starts_drag(pressed: Press, event: PointerEvent) -> Bool {
+  (across, down) = (event.client_x - pressed.x, event.client_y - pressed.y)
+  if not event.touch and not event.pen { return across.abs() + down.abs() >= click_slack }
+
+  // Dropping the open booking only changes its form, so a finger on the board never saves anything.
+  if event.touch and pressed.grip != :row and editing.draft?.id != pressed.held.id { return false }
+  across.hypot(down) > tap_slack
+}
+
 pub fn follow(event: PointerEvent) {
   if edit @press is some(it) and it.pointer == event.id {
-    distance = (event.client_x - it.x).abs() + (event.client_y - it.y).abs()
-    if it.slot is none and distance < click_slack { return }
+    if it.slot is none and not starts_drag(it, event) { return }
     it.slot = dragged(it.held.slot, it.grip, it.minute, minute_at(event), room_at(event))
   }
 }

@@ -66,7 +66,6 @@ view RoomRow(room: Room, parts: Int) {
       on.pointerup={dragging.release(event)}
       on.lostpointercapture={if event.target_is_self { dragging.cancel() }}
       on.pointercancel={dragging.cancel()}
-      on.click={dragging.click()}
     >
       for i, shade in schedule.shades(preview.entries, room) key i { <Shaded shade={shade}/> }
       for entry in preview.entries key entry.booking.id {

@@ -1,5 +1,6 @@
 // Taps on a phone, where a finger seldom lifts just where it came down.
-import test_tabs { BrowserTab, css, open_blank_tab }
+import random
+import test_tabs { BrowserTab, css, open_blank_tab, wait }
 import ../rules/helpers { monday }
 import ../rules/sample { busy_day }
 import ./steps { form_slot, in_room, pixels_to }
@@ -36,11 +37,15 @@ test "a tap that slips only opens a booking, and a finger can then drag it" {
     expect tab.texts(css(".block.trial b")) == ["Client call"] and form_slot(tab) == "09:30–11:00"
     expect tab.count(in_room("Fern", ".block.trial")) == 1
     tab.click("Cancel")
+    tab.hover("Day shown")  // This scrolls back to the top.
   }
 
   tab.reload()
   expect tab.count(in_room("Fern", "[aria-label='Client call, 09:30–11:00']")) == 1
   tap(tab, "Fern", 1015, 23.0, (8.0, 0.0))
+
+  // The test's finger can't go past the edge of a phone's screen.
+  tab.resize(1000, 844)
   tab.finger_down(in_room("Fern", ".track"), pixels_to(tab, 1000), 20.0)
   tab.finger_move(in_room("Fern", ".track"), pixels_to(tab, 1900), 20.0)
   tab.finger_up()
@@ -53,32 +58,37 @@ test "a tap that slips on an empty row starts an hour's booking, as any other do
   expect form_slot(tab) == "09:00–10:00"
 }
 
-// The browser takes a slip of 15 pixels or more as a swipe.
-type Slip = Int where 5 <= it <= 14
-type Direction = Int where 0 <= it < 8
-type Across = start | middle | end
-type Down = top | middle | bottom
-type Tap { across: Across, down: Down, slip: Slip, direction: Direction }
+test "a tap that slips off the board opens its booking" {
+  tab = open_phone()
+  tap(tab, "Library", 1500, 40.0, (0.0, 14.0))
+  expect tab.value("Title") == "Interviews"
+}
 
-fn Tap.make(self, tab: BrowserTab, target: Str) {
+// At its middle, an edge or a corner. The browser takes a slip of over 15 pixels as a swipe.
+fn tap_anywhere(tab: BrowserTab, target: Str, edit dice: random.Rng) {
   box = tab.bounding_box(target)
-  x = [2.0, box.width / 2.0, box.width - 2.0][Int(@across)]
-  y = [2.0, box.height / 2.0, box.height - 2.0][Int(@down)]
-  angle = F64(@direction) * 0.7854
+  x = [2.0, box.width / 2.0, box.width - 2.0][dice.below(3)]
+  y = [2.0, box.height / 2.0, box.height - 2.0][dice.below(3)]
+  (slip, angle) = (F64(5 + dice.below(10)), F64(dice.below(8)) * 0.7854)
+
+  // The board may scroll this one to where the last was, and a quick second press there is ignored.
+  wait(1s)
   tab.finger_down(target, x, y)
-  tab.finger_move(target, x + F64(@slip) * angle.cos(), y + F64(@slip) * angle.sin())
+  tab.finger_move(target, x + slip * angle.cos(), y + slip * angle.sin())
   tab.finger_up()
 }
 
-// The second tap on each booking is with its own form open, and the first with another's.
-test "any tap on any booking opens it as it's saved, and saves nothing" (taps: [(Tap, Tap); 9]) {
+test "any tap on any booking opens it as it's saved, and saves nothing" {
   set_time_limit(120s)
   (tab, sample) = (open_phone(), busy_day(monday))
-  for i, booking in sample.on(monday) {
+  var dice = random.new(each(0..4))
+  for booking in sample.on(monday) {
     label = "{booking.title}, {booking.slot.times()}"
     block = in_room(sample.building.name(booking.slot.room), ".block:has([aria-label='{label}'])")
-    for it in [taps[i].0, taps[i].1] {
-      it.make(tab, block)
+
+    // The first is with another booking's form open, and the second with its own.
+    for _ in 0..2 {
+      tap_anywhere(tab, block, edit dice)
       expect tab.stored(:local, "diary") is none
       expect tab.value("Title") == booking.title and form_slot(tab) == booking.slot.times()
       expect tab.count(block) == 1
