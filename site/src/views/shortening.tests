@@ -2,7 +2,7 @@
 import json
 import test_tabs { BrowserTab, css, open_tab, role }
 import ../rules/booking { Booking }
-import ../rules/helpers { dawn, march, meeting }
+import ../rules/helpers { dawn, march, meeting, slot }
 import ../rules/sample { oak }
 import ../rules/training { id_on, with_settled_training, with_training, with_weekly_quiz }
 import ./series_steps { days_of, open_training, repeat, stored, stored_diary, verdict }
@@ -91,6 +91,37 @@ test "the open meeting goes too, if it's after the last date" {
   expect going(tab) == ["Tue Mar 23", "Tue Mar 30"]
   tab.click("Save and remove 2 meetings")
   expect days_of(tab, "Training") == [302, 309, 316] and tab.count(css(".editor")) == 0
+}
+
+test "an earlier last date can't remove a meeting before the open one" {
+  set_time_limit(120s)
+  tab = open_training(with_training(), 30)
+  tab.type("Last date", "2027-03-10")
+  expect verdict(tab) == "That last date would remove an earlier meeting"
+  expect reason(tab)
+    == "The first to go would be on Tue Mar 16, at 10:00. Open that one to end the series from there."
+  expect going(tab) == [] and tab.is_disabled("Save")
+  tab.press_in("Last date", "enter")
+  expect stored_diary(tab) == with_training()
+  tab.type("Last date", "2027-03-23")
+  expect going(tab) == ["Tue Mar 30"]
+  tab.click("Cancel")
+  reopen(tab, 16)
+  tab.type("Last date", "2027-03-10")
+  tab.click("Save and remove 3 meetings")
+  expect days_of(tab, "Training") == [302, 309]
+}
+
+test "a meeting on the open one's day is earlier if it starts first" {
+  set_time_limit(120s)
+  var diary = with_training()
+  (start, is_earlier) = each((800, true), (1400, false))
+  moved = Booking { ..diary.on(march(30))[0], slot: slot(oak, start, start + 100) }
+  diary.move_to(march(23), moved, dawn)
+  tab = open_training(diary, 23)
+  tab.type("Last date", "2027-03-16")
+  expect reason(tab).contains("on Tue Mar 23, at 08:00") == is_earlier
+  expect going(tab).size == if is_earlier { 0 } else { 2 }
 }
 
 test "a booking that followed a removed meeting has its resetting worked out again" {
