@@ -8,8 +8,14 @@ import ./removal { after_keeping, without_idle }
 import ./series { Outdated }
 import ./setup { has_begun }
 
-// Only `after_date` changes the series' last date.
-pub type Cut = from_meeting(id: Int) | after_date(series: Int, last: Date)
+// Only `after_date` changes the series' last date. Each has the id of the meeting that's open.
+pub type Cut = from_meeting(opened: Int) | after_date(series: Int, last: Date, opened: Int)
+
+spec fn Cut.opened(self) -> Int {
+  match self {
+    :from_meeting(id) | :after_date(_, _, id) => id
+  }
+}
 
 // `meetings` are those that the page listed. `set_out` has the answers about today's rooms, by id,
 // and `agreed` the bookings that early setups may be kept for.
@@ -67,7 +73,7 @@ pub fn lost_after(diary: Diary, series_id: Int, last: Date) -> List<Meeting>? {
 pub fn Ending.is_current(self, diary: Diary) -> Bool {
   match @cut {
     :from_meeting(id) => this_and_later(diary, id) == @meetings
-    :after_date(series_id, last) => lost_after(diary, series_id, last) == @meetings
+    :after_date(series_id, last, _) => lost_after(diary, series_id, last) == @meetings
   }
 }
 
@@ -151,6 +157,18 @@ pub fn Ending.carry_out(self, edit diary: Diary, now: Now) {
     every it in @meetings { not diary.on(it.date).has(it.booking) }
   }
 
+  // Whichever cut it is, no real booking goes that starts before the open meeting.
+  claim if (old diary).find(@cut.opened()) is some((from, own)) {
+    every date: Date {
+      every it in (old diary).on(date) {
+        it.is_setup()
+          or diary.on(date).has(it)
+          or date > from
+          or (date == from and it.slot.start >= own.slot.start)
+      }
+    }
+  }
+
   // Whatever was listed, the real bookings that go are the first, and its series' on later days.
   claim if succeeds
       and @cut is :from_meeting(first_id)
@@ -166,7 +184,7 @@ pub fn Ending.carry_out(self, edit diary: Diary, now: Now) {
   }
 
   // Whatever was listed, the real bookings that go are just the series' after its new last date.
-  claim if succeeds and @cut is :after_date(id, last) {
+  claim if succeeds and @cut is :after_date(id, last, _) {
     diary.pattern(id)?.last == last and every date: Date {
       every it in (old diary).on(date) {
         it.is_setup() or diary.on(date).has(it) != (date > last and it.series == id)
@@ -175,19 +193,19 @@ pub fn Ending.carry_out(self, edit diary: Diary, now: Now) {
   }
 
   // Nobody comes to a meeting after the last date, and the series isn't lost altogether.
-  claim if succeeds and @cut is :after_date(id, last) {
+  claim if succeeds and @cut is :after_date(id, last, _) {
     every date: Date {
       date <= last or diary.on(date).all(it => it.series != id or it.is_setup())
     }
   }
 
-  claim if succeeds and @cut is :after_date(id, _) {
+  claim if succeeds and @cut is :after_date(id, _, _) {
     any date: Date { diary.on(date).any(it => it.is_in(id)) }
   }
 
   // No extension can bring back a date that had no meeting.
   claim if succeeds
-      and @cut is :after_date(id, last)
+      and @cut is :after_date(id, last, _)
       and (old diary).pattern(id) is some(was)
       and diary.pattern(id) is some(kept) {
     every date: Date {
@@ -198,7 +216,7 @@ pub fn Ending.carry_out(self, edit diary: Diary, now: Now) {
   }
 
   claim every id: Int {
-    (@cut is :after_date(shortened, _) and shortened == id)
+    (@cut is :after_date(shortened, _, _) and shortened == id)
       or diary.pattern(id) == (old diary).pattern(id)
   }
 
@@ -218,7 +236,7 @@ pub fn Ending.carry_out(self, edit diary: Diary, now: Now) {
   }
 
   // Or else it's just the series' meetings after the new last date.
-  prove if @cut is :after_date(id, last) {
+  prove if @cut is :after_date(id, last, _) {
     every date: Date {
       every booking in diary.on(date) {
         @meetings.has(Meeting { date, booking }) == (date > last and booking.is_in(id))
@@ -227,7 +245,7 @@ pub fn Ending.carry_out(self, edit diary: Diary, now: Now) {
   }
 
   var changed = diary
-  if @cut is :after_date(id, last) { changed.shorten_pattern(id, last) }
+  if @cut is :after_date(id, last, _) { changed.shorten_pattern(id, last) }
   if @take_all_out(edit changed, now) != @agreed { fail Outdated {} }
   diary = changed
 }

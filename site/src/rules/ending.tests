@@ -80,7 +80,10 @@ test "nothing is removed if another tab has just changed which meetings are late
 
 fn until(diary: Diary, last: Date) -> Ending {
   meetings = lost_after(diary, training_id, last) else panic("that last date is refused")
-  Ending { cut: :after_date(training_id, last), meetings }
+  Ending {
+    cut: :after_date(training_id, last, diary.meetings(training_id)[0].booking.id),
+    meetings,
+  }
 }
 
 fn ended(take diary: Diary, last: Date) -> Diary {

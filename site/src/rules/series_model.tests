@@ -171,7 +171,8 @@ test "an earlier last date takes the series' meetings after it, and no other rea
   expect (lost is none)
     == monday.through(last).all(date => before.on(date).all(it => it.series is none))
 
-  var ending = Ending { cut: :after_date(series_id, last), meetings: lost else return }
+  opened = diary.meetings(series_id).first()?.booking.id else return
+  var ending = Ending { cut: :after_date(series_id, last, opened), meetings: lost else return }
   while ending.in_doubt(diary, now) is some(it) { ending.set_out[it.booking.id] = is_set_out }
   ending.agreed = ending.rushed(diary, now)
   ending.carry_out(edit diary, now)

@@ -154,7 +154,7 @@ pub fn end_series(asked: Ending) -> Bool {
     none => "No meetings were removed."
   }
 
-  if asked.cut is :after_date(_, last) {
+  if asked.cut is :after_date(_, last, _) {
     news += " The series now ends on {calendar.day_name(last)}."
   }
 

@@ -28,6 +28,6 @@ pub live can_save = @ending is not none and not @has_other_changes
 pub live going: List<Meeting> = if @can_save and @ending is some(it) { it.meetings } else { [] }
 
 fn ending_on(last: Date) -> Ending? {
-  id = try repeating.saved_series
-  Ending { cut: :after_date(id, last), meetings: try lost_after(saved.diary, id, last) }
+  (id, opened) = (try repeating.saved_series, try editing.draft?.id)
+  Ending { cut: :after_date(id, last, opened), meetings: try lost_after(saved.diary, id, last) }
 }
