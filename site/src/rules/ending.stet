@@ -69,11 +69,22 @@ pub fn lost_after(diary: Diary, series_id: Int, last: Date) -> List<Meeting>? {
   meetings.filter(it => it.date > last)
 }
 
-// Whether the cut would still take just the meetings that were listed.
+// The first of `meetings` that starts before `opened` does.
+pub fn first_before(meetings: [Meeting], opened: Meeting) -> Meeting? {
+  meetings.first_where(it => {
+    it.date < opened.date
+      or (it.date == opened.date and it.booking.slot.start < opened.booking.slot.start)
+  })
+}
+
+// Whether the cut would still take just the meetings that were listed, and none before the open
+// one.
 pub fn Ending.is_current(self, diary: Diary) -> Bool {
   match @cut {
     :from_meeting(id) => this_and_later(diary, id) == @meetings
-    :after_date(series_id, last, _) => lost_after(diary, series_id, last) == @meetings
+    :after_date(series_id, last, opened) => lost_after(diary, series_id, last) == @meetings
+      and diary.find(opened) is some((date, booking))
+      and first_before(@meetings, Meeting { date, booking }) is none
   }
 }
 

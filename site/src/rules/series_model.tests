@@ -3,13 +3,13 @@ import time { Date }
 import ./alternatives { nearest }
 import ./booking { Booking, Minute, Slot }
 import ./diary { Diary }
-import ./ending { Ending, lost_after, this_and_later }
+import ./ending { Cut, Ending, lost_after, this_and_later }
 import ./generated { Site }
 import ./helpers { dawn, march, monday }
 import ./model { walk_through }
 import ./now { Now }
 import ./pattern { Pattern }
-import ./series { Request }
+import ./series { Outdated, Request }
 
 type Others = [generated.Request; 36]
 
@@ -171,10 +171,18 @@ test "an earlier last date takes the series' meetings after it, and no other rea
   expect (lost is none)
     == monday.through(last).all(date => before.on(date).all(it => it.series is none))
 
-  opened = diary.meetings(series_id).first()?.booking.id else return
-  var ending = Ending { cut: :after_date(series_id, last, opened), meetings: lost else return }
+  opened = before.meetings(series_id).get(each(0..3)) else return
+  cut = Cut.after_date(series_id, last, opened.booking.id)
+  var ending = Ending { cut, meetings: lost else return }
   while ending.in_doubt(diary, now) is some(it) { ending.set_out[it.booking.id] = is_set_out }
   ending.agreed = ending.rushed(diary, now)
+  if dates()
+      .any(date => last < date < opened.date and before.on(date).any(it => it.series is not none)) {
+    expect ending.carry_out(edit diary, now) fails Outdated {}
+    expect diary == before
+    return
+  }
+
   ending.carry_out(edit diary, now)
   expect diary.pattern(series_id)?.last == last
   for date in dates() {

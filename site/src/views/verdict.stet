@@ -121,6 +121,14 @@ fn describe_shortening(last: Date) -> (Text, Text) {
     return ("That last date would leave no meeting", "The series' first is on {first}.")
   }
 
+  if shortening.earlier is some(meeting) {
+    when = "on {day_name(meeting.date)}, at {clock(meeting.booking.slot.start)}"
+    return (
+      "That last date would remove an earlier meeting",
+      "The first to go would be {when}. Open that one to end the series from there.",
+    )
+  }
+
   if shortening.has_other_changes and repeating.saved_pattern is some(kept) {
     return (
       "Save your other changes first",
