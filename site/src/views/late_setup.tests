@@ -1,0 +1,71 @@
+// Keeping an early setup for a room that should have been set out already, and hasn't been.
+import test_tabs { BrowserTab, css }
+import time { Date }
+import ../rules/booking { Booking }
+import ../rules/diary { Diary }
+import ../rules/helpers { day_of, march, monday, tight_day }
+import ../rules/pattern { Pattern }
+import ../rules/sample { offices }
+import ../rules/series { Request }
+import ../rules/training { after, training }
+import ./series_steps { days_of }
+import ./steps { open_diary, remove, told }
+
+with test_tabs
+
+const too_late: Text = "The setup in Oak should have begun at 08:45."
+
+fn cautions(tab: BrowserTab) -> List<Text> { tab.texts(css("dialog .caution")) }
+
+// Quiz is weekly from `first`. On Monday, Lunch relies on it leaving Oak in cabaret.
+fn open_quiz_day(time: Int, first: Date = monday) -> BrowserTab {
+  var diary = after(Diary(offices()), Request {
+    ..training(),
+    date: first,
+    booking: Booking { ..tight_day()[0], title: "Quiz" },
+    pattern: Pattern { repeat: :weekly, first, last: march(15) },
+  })
+
+  diary.book(monday, Booking { ..tight_day()[1], title: "Bingo" })
+  diary.book(monday, Booking { ..tight_day()[2], title: "Lunch" })
+  open_diary(diary, time)
+}
+
+test "keeping a setup that should have begun is warned of, and still accepted" {
+  set_time_limit(120s)
+  tab = open_quiz_day(each(900, 1030))
+  remove(tab, "Quiz, 09:00–10:00, repeats")
+  (which, keep, news) = each(
+    ("Remove this one", "Remove it, and keep its setup", "Removed “Quiz”, and kept its setup."),
+    (
+      "Remove this and later ones",
+      "Remove, and keep those setups",
+      "Removed 3 meetings of “Quiz”, and kept 1 setup.",
+    ),
+  )
+  tab.click(which)
+  tab.click("No, just remove it")
+  expect cautions(tab) == [too_late]
+  tab.click(keep)
+  expect told(tab) == "{news} {too_late} ×" and days_of(tab, "Early setup") == [301]
+}
+
+test "an earlier last date warns of a setup that should have begun" {
+  set_time_limit(120s)
+  tab = open_quiz_day(1030, first: day_of(2027, 2, 22))
+  tab.click("Quiz, 09:00–10:00, repeats")
+  tab.type("Last date", "2027-02-28")
+  for label in ["Save and remove 3 meetings", "No, just remove it"] { tab.click(label) }
+  expect cautions(tab) == [too_late]
+  tab.click("Remove, and keep those setups")
+  expect told(tab).ends_with("The series now ends on Sun Feb 28. {too_late} ×")
+}
+
+test "a setup that has been made isn't warned of" {
+  set_time_limit(120s)
+  tab = open_quiz_day(1030)
+  remove(tab, "Quiz, 09:00–10:00, repeats")
+  tab.click(each("Remove this one", "Remove this and later ones"))
+  tab.click("Yes, keep its setup")
+  expect told(tab) == "" and days_of(tab, "Setup kept from Quiz") == [301]
+}
