@@ -33,6 +33,15 @@ pub fn newly_overdue(before: [Entry], after: [Entry], minute: Int) -> List<Entry
     }
   }
 
+  // An early setup is only made for a room that hasn't been set out, so whatever the list had
+  // before, its jobs are still to do.
+  claim every entry in after {
+    if entry.booking.leftover is some(:early_setup(_))
+        and before.all(was => was.booking.id != entry.booking.id or was.booking.leftover is none) {
+      result.has(entry) == (entry.reset_start < minute and not entry.jobs.is_empty())
+    }
+  }
+
   after.filter(entry => {
     not entry.jobs.is_empty()
       and entry.reset_start < minute < entry.booking.slot.end
@@ -42,7 +51,8 @@ pub fn newly_overdue(before: [Entry], after: [Entry], minute: Int) -> List<Entry
   })
 }
 
-// Whether any booking that's in both versions of a day, but for the one with this id, has other jobs.
+// Whether any booking that's in both versions of a day, but for the one with this id, has other
+// jobs.
 fn changes_other_jobs(building: Building, before: [Booking], after: [Booking], id: Int) -> Bool {
   before.any(was => {
     was.id != id
