@@ -13,8 +13,13 @@ fn has_same_resetting(one: Entry, other: Entry) -> Bool {
     and one.jobs == other.jobs
 }
 
-// The unfinished bookings that have new or different resetting, which should have begun already.
-// `before` and `after` are today on either side of the change.
+pub fn is_new_early_setup(before: [Entry], entry: Entry) -> Bool {
+  entry.booking.leftover is :early_setup(_)
+    and not before.any(was => was.booking.id == entry.booking.id and was.booking.is_setup())
+}
+
+// The new early setups, and the unfinished bookings that have new or different resetting, if it
+// should have begun already. `before` and `after` are today on either side of the change.
 pub fn newly_overdue(before: [Entry], after: [Entry], minute: Int) -> List<Entry> {
   claim every entry in result {
     after.has(entry) and not before.has(entry) and entry.reset_start < minute
@@ -43,8 +48,9 @@ pub fn newly_overdue(before: [Entry], after: [Entry], minute: Int) -> List<Entry
   }
 
   after.filter(entry => {
-    not entry.jobs.is_empty()
-      and entry.reset_start < minute < entry.booking.slot.end
+    if entry.jobs.is_empty() or entry.reset_start >= minute { return false }
+    if is_new_early_setup(before, entry) { return true }
+    minute < entry.booking.slot.end
       and not before.any(
         was => was.booking.id == entry.booking.id and has_same_resetting(was, entry)
       )

@@ -6,7 +6,7 @@ import ./day { is_suited }
 import ./diary { Diary, Refusal }
 import ./furniture { Layout }
 import ./now { Now }
-import ./overdue { abandoned, if_put_back, newly_overdue }
+import ./overdue { abandoned, if_put_back, is_new_early_setup, newly_overdue }
 import ./schedule { Entry, entries }
 import ./setup { Job, reset_minutes, reset_start }
 
@@ -144,10 +144,15 @@ pub fn describe_new_setups(before: [Entry], after: [Entry]) -> List<Text> {
 // A sentence for each thing in a change that it's too late for.
 pub fn warnings(before: Diary, after: Diary, now: Now) -> List<Text> {
   (was, day) = (before.on(now.date), after.on(now.date))
-  late = newly_overdue(entries(before.building, was), entries(after.building, day), now.minute)
-  var sentences = late.map(entry => {
-    title = title_in(day, entry.booking)
-    "The resetting for “{title}” should have begun at {clock(entry.reset_start)}."
+  listed = entries(before.building, was)
+  var sentences = newly_overdue(listed, entries(after.building, day), now.minute).map(entry => {
+    what = if is_new_early_setup(listed, entry) {
+      "The setup in {after.building.name(entry.booking.slot.room)}"
+    } else {
+      "The resetting for “{title_in(day, entry.booking)}”"
+    }
+
+    "{what} should have begun at {clock(entry.reset_start)}."
   })
 
   for booking in abandoned(before, after, now) {

@@ -1,6 +1,7 @@
 // Removing a series' later meetings, and each thing that's asked first.
 import ../rules/diary { Meeting }
 import ../rules/ending { Ending, this_and_later }
+import ../rules/wording
 import ./calendar
 import ./editing
 import ./saved
@@ -57,6 +58,14 @@ pub fn answer_set_out(id: Int, is_set_out: Bool) {
 pub fn keep_setups(agreed: [Meeting]) {
   some(:asking(asked)) = @stage else return
   go_on(Ending { ..asked, agreed })
+}
+
+// What the message would warn of, if those setups were kept.
+pub fn warnings_for_keeping(agreed: [Meeting]) -> List<Text> {
+  some(:asking(asked)) = @stage else return []
+  var trial = copy saved.diary
+  Ending { ..asked, agreed }.carry_out(edit trial, calendar.now) catch _ { return [] }
+  wording.warnings(saved.diary, trial, calendar.now)
 }
 
 // Asks the next question, or if there's none left, makes the change.

@@ -62,6 +62,9 @@ view KeepSetups(rushed: [Meeting]) {
         }
       </ul>
       <p>"Nobody has to move if the caretaker still sets out the room early on those days."</p>
+      for i, warning in ending_series.warnings_for_keeping(rushed) key i {
+        <p class="alert warning caution" role="status">{warning}</p>
+      }
       <div class="row">
         <button class="primary" on.click={ending_series.keep_setups(rushed)}>
           "Remove, and keep those setups"

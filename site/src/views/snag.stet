@@ -3,9 +3,15 @@ import widgets/dialog
 import ../rules/alternatives
 import ../rules/booking { clock }
 import ../rules/wording
+import ../state/calendar
 import ../state/removing { Snag }
 import ../state/saved
 import ./offers { Offers, earliest_offer }
+
+fn warnings_for_keeping(snag: Snag) -> List<Text> {
+  now = calendar.now
+  saved.warnings_of(it => it.keep_setup(snag.refusal.date, snag.leaving.id, snag.next.id, now))
+}
 
 pub view SnagDialog(snag: Snag) {
   live offers = alternatives.nearest(
@@ -31,6 +37,9 @@ pub view SnagDialog(snag: Snag) {
           "Nobody has to move if the caretaker still sets out {saved.building.name(leaving.slot.room)} "
           "as {wording.in_sentence(leaving.layout)} for {clock(leaving.slot.start)}."
         </p>
+        for i, warning in warnings_for_keeping(snag) key i {
+          <p class="alert warning caution" role="status">{warning}</p>
+        }
         <button class="primary" on.click={removing.keep_setup(leaving, next.id)}>
           "Remove it, and keep its setup"
         </button>
