@@ -89,6 +89,31 @@ test "a printout from either screen has every saved booking of a long day, and n
   }
 }
 
+// Print takes the page as it finds it, so no line may wait to be scrolled to or measured.
+test "however long the list is, all of it is in the page on every screen" {
+  set_time_limit(120s)
+  count = each(1, 83, 84, 420)
+  tab = open_in(
+    long_hall(),
+    List.filled_by(count, i => {
+      (room, start) = (Room { hall: 1, first: i % 5, last: i % 5 }, 420 + i / 5 * 10)
+      layout = long_hall().halls[0].parts[i % 5].usual
+      Booking {
+        id: i,
+        title: "Talk",
+        slot: Slot { room, start, end: start + 10 },
+        people: 2,
+        layout,
+      }
+    }),
+  )
+
+  for screen in ["Board", "Setup list", "Rooms"] {
+    tab.click(screen)
+    expect tab.count(css(".setup-list tbody tr:has(b)")) == count
+  }
+}
+
 test "a long word in a title doesn't push the list off the paper" {
   title = "meet/" + "0123456789".repeat(7)
   tab = open_with([Booking { ..meeting(1, fern, 1000, 1100, :cabaret), title }])
