@@ -84,13 +84,20 @@ pub view SetupList() {
       label="Setups"
       empty="Nothing is booked on this day, so there's nothing to set up."
     >
-      view cell(line, field) {
-        match field {
-          "start" => <b>{line.start}</b>
-          "room" => <b>{line.room}</b>
-          "jobs" => <Tasks line={line}/>
-          "purpose" => <div>{line.purpose}<small>{line.detail}</small></div>
-          else => "{@table.cell_text(line, field)}"
+      // The table's own body draws only the rows that are in view, and paper needs them all.
+      view body() {
+        for index, row in @table.page key row.id {
+          <data_table.TableRow table={@table} index={index} row={row}>
+            view cell(line, field) {
+              match field {
+                "start" => <b>{line.start}</b>
+                "room" => <b>{line.room}</b>
+                "jobs" => <Tasks line={line}/>
+                "purpose" => <div>{line.purpose}<small>{line.detail}</small></div>
+                else => "{@table.cell_text(line, field)}"
+              }
+            }
+          </data_table.TableRow>
         }
       }
     </data_table.Table>
