@@ -1,9 +1,9 @@
 // Taps on a phone, where a finger seldom lifts just where it came down.
 import random
 import test_tabs { BrowserTab, css, open_blank_tab, wait }
-import ../rules/helpers { monday }
-import ../rules/sample { busy_day }
-import ./steps { form_slot, in_room, pixels_to }
+import ../rules/helpers { meeting, monday }
+import ../rules/sample { busy_day, library }
+import ./steps { form_slot, in_room, open_with, pixels_to, propose }
 
 with test_tabs
 
@@ -62,6 +62,24 @@ test "a tap that slips off the board opens its booking" {
   tab = open_phone()
   tap(tab, "Library", 1500, 40.0, (0.0, 14.0))
   expect tab.value("Title") == "Interviews"
+}
+
+test "a tap that slips onto the next booking opens the one that it began on" {
+  set_time_limit(120s)
+  tab = open_with([
+    meeting(1, library, 900, 1000, :boardroom),
+    meeting(2, library, 1000, 1100, :boardroom),
+  ])
+  propose(tab, "Chess", "Fern", "10:00", "11:00", 2, "Boardroom")
+  tap(tab, "Library", 957, 23.0, (14.0, 0.0))
+  tab.click("Discard")
+  expect tab.value("Title") == "Meeting 1"
+}
+
+test "a tap just inside an empty row starts a booking there, though another is near" {
+  tab = open_phone()
+  tap(tab, "Ivy", 1015, 2.0, (0.0, 0.0))
+  expect form_slot(tab) == "10:15–11:15"
 }
 
 // At its middle, an edge or a corner. The browser takes a slip of over 15 pixels as a swipe.
