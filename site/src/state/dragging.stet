@@ -102,7 +102,14 @@ pub fn release(event: PointerEvent) {
   }
 }
 
-pub fn click() { editing.open(@tapped.take() else return) }
+// A tap opens what it began on, wherever its click lands. The keyboard's click has no tap.
+pub fn click(clicked: Draft? = none) {
+  if @tapped.take() is some(it) {
+    editing.open(it)
+  } else if clicked is some(it) {
+    editing.open(it)
+  }
+}
 
 pub fn forget_tap() { @tapped = none }
 

@@ -7,7 +7,6 @@ import ../rules/furniture { Layout }
 import ../rules/schedule { Entry, Shade }
 import ../state/calendar
 import ../state/dragging
-import ../state/editing
 import ../state/playhead
 import ../state/preview
 import ../state/saved
@@ -57,6 +56,7 @@ view RoomRow(room: Room, parts: Int) {
       </span>
       <small>"up to {@most_seats}"</small>
     </div>
+    // The page hears every click, but the browser steers a finger to the nearest handler.
     <div
       class="track"
       role="presentation"
@@ -66,6 +66,7 @@ view RoomRow(room: Room, parts: Int) {
       on.pointerup={dragging.release(event)}
       on.lostpointercapture={if event.target_is_self { dragging.cancel() }}
       on.pointercancel={dragging.cancel()}
+      on.click={dragging.click()}
     >
       for i, shade in schedule.shades(preview.entries, room) key i { <Shaded shade={shade}/> }
       for entry in preview.entries key entry.booking.id {
@@ -139,7 +140,7 @@ view Block(entry: Entry, is_refused: Bool = false) {
   >
     <button
       class="plain"
-      on.click={editing.open(Draft.from(@booking))}
+      on.click={dragging.click(Draft.from(@booking))}
       on.pointerdown={dragging.grab(Draft.from(@booking), :body, event)}
       aria-label={@label}
       data-tip={@label}
