@@ -1,5 +1,5 @@
 import json
-import test_tabs { BrowserTab, browser_only, css, role }
+import test_tabs { BrowserTab, css, role }
 import ../rules/diary { Diary }
 import ../rules/helpers { march, meeting }
 import ../rules/sample { oak, offices }
@@ -117,8 +117,10 @@ test "a change to anything but the title drops the picks, and keeps the skips" {
 test "a double click settles one date, though the next then moves under the pointer" {
   set_time_limit(120s)
   tab = propose_training(Diary(offices()))
-  browser_only()
   tab.type("Head count", "30")
+
+  // Asking about the layout moves this test to Chromium, where presses have a place.
+  expect tab.bounding_box(css(".misfits")).height > 0.0
   tab.double_click(each("Skip Tue Mar 2", css(".misfits .offer b", text: "Elm + Ash")))
   expect verdict(tab) == "4 of 5 dates won't fit"
 }
