@@ -1,5 +1,5 @@
 import ./generated { Request, Site }
-import ./helpers { at, dawn, meeting, monday, tight_day }
+import ./helpers { at, dawn, diary_with, meeting, monday, tight_day }
 import ./model { every_room, walk_through }
 import ./sample { elm, great_hall, ivy, oak, offices }
 
@@ -49,8 +49,7 @@ test "when Friday is full, Monday is offered" {
 }
 
 test "a booking that can't leave its day isn't offered another" {
-  var diary = Diary(offices())
-  diary.set_day(monday, tight_day())
+  diary = diary_with(tight_day())
   expect on_a_later_day(diary, monday, tight_day()[0], dawn) is :stuck(_)
 }
 

@@ -1,16 +1,10 @@
 import ./generated { Request, Site }
-import ./helpers { dawn, march, meeting, monday, tight_day, tuesday }
+import ./helpers { dawn, diary_with, march, meeting, monday, tight_day, tuesday }
 import ./sample { ash, elm, elm_and_ash, great_hall, ivy, oak, oak_and_elm, offices }
 import ./setup { reset_minutes }
 
-fn diary_of(bookings: [Booking]) -> Diary {
-  var diary = Diary(offices())
-  diary.set_day(monday, bookings)
-  diary
-}
-
 test "a hall and its parts can't be booked at once, but two parts can" {
-  var diary = diary_of([meeting(1, oak_and_elm, 1000, 1100, :theatre)])
+  var diary = diary_with([meeting(1, oak_and_elm, 1000, 1100, :theatre)])
   for room in [great_hall, oak_and_elm, elm_and_ash, oak, elm] {
     expect diary.book(monday, meeting(2, room, 1055, 1200, :theatre)) fails Refusal {
       fault: :clash(_, _),
@@ -23,7 +17,7 @@ test "a hall and its parts can't be booked at once, but two parts can" {
 }
 
 test "a hall's resetting can't begin while one of its parts is in use" {
-  var diary = diary_of([meeting(1, oak, 900, 1000, :theatre)])
+  var diary = diary_with([meeting(1, oak, 900, 1000, :theatre)])
   expect diary.book(monday, meeting(2, great_hall, 1035, 1200, :theatre)) fails Refusal {
     fault: :rushed(Booking { id: 2, .. }, some(Booking { id: 1, .. })),
     ..,
@@ -43,7 +37,7 @@ test "resetting can't begin before the building opens" {
 }
 
 test "a booking has to leave the next one time to put the furniture back" {
-  var diary = diary_of([meeting(1, oak, 1100, 1200, :theatre)])
+  var diary = diary_with([meeting(1, oak, 1100, 1200, :theatre)])
   expect diary.book(monday, meeting(2, oak, 1000, 1055, :cabaret)) fails Refusal {
     fault: :rushed(Booking { id: 1, .. }, _),
     ..,
@@ -70,14 +64,14 @@ test "a room has to have the seats and the equipment" {
 
 test "removing a booking changes the setup of the one after it" {
   last = meeting(2, oak, 1100, 1200, :cabaret)
-  var diary = diary_of([meeting(1, oak, 900, 1000, :classroom), last])
+  var diary = diary_with([meeting(1, oak, 900, 1000, :classroom), last])
   expect reset_minutes(diary.building, diary.on(monday), last) == 20
   diary.remove(monday, 1, dawn)
   expect reset_minutes(diary.building, diary.on(monday), last) == 15
 }
 
 test "a booking can't leave if the next would then have too little time" {
-  var diary = diary_of(tight_day())
+  var diary = diary_with(tight_day())
   expect diary.remove(monday, 1, dawn) fails Refusal {
     fault: :rushed(Booking { id: 3, .. }, _),
     ..,
@@ -89,7 +83,7 @@ test "a booking can't leave if the next would then have too little time" {
 
 test "a booking that moves to another day leaves the first" {
   talk = meeting(1, oak, 900, 1000, :theatre)
-  var diary = diary_of([talk])
+  var diary = diary_with([talk])
   diary.move_to(tuesday, talk, dawn)
   diary.move_to(tuesday, talk, dawn)
   expect diary.on(monday).is_empty() and diary.on(tuesday) == [talk]
@@ -98,7 +92,7 @@ test "a booking that moves to another day leaves the first" {
 // Another tab may have moved it a moment before.
 test "a booking that takes a removed one's place leaves any other day" {
   (talk, quiz) = (meeting(1, oak, 900, 1000, :theatre), meeting(2, oak, 900, 1000, :theatre))
-  var diary = diary_of([talk])
+  var diary = diary_with([talk])
   diary.book(tuesday, quiz)
   diary.replace(monday, talk.id, quiz, dawn)
   expect diary.on(monday) == [quiz] and diary.on(tuesday).is_empty()
@@ -106,14 +100,14 @@ test "a booking that takes a removed one's place leaves any other day" {
 
 // The form goes by the refusal's date, and offers nothing to a booking that can't leave.
 test "if a booking can neither leave nor arrive, the refusal is for the day that it would leave" {
-  var diary = diary_of(tight_day())
+  var diary = diary_with(tight_day())
   diary.book(tuesday, meeting(4, oak, 900, 1200, :theatre))
   expect diary.refusal_of(tuesday, tight_day()[0], dawn)?.date == monday
   expect diary.refusal_of(tuesday, tight_day()[2], dawn)?.date == tuesday
 }
 
 test "a saved diary reads back, unless it breaks the rules" {
-  diary = diary_of(tight_day())
+  diary = diary_with(tight_day())
   saved = json.encode(diary)
   expect json.try_decode<Diary>(saved) == diary
   expect json.try_decode<Diary>(saved.replace(`"end":650`, `"end":655`)) is none
@@ -139,7 +133,7 @@ fn in_series(id: Int) -> Booking {
 }
 
 fn with_a_series() -> Diary {
-  var diary = diary_of([in_series(1), meeting(3, ivy, 900, 1000, :theatre)])
+  var diary = diary_with([in_series(1), meeting(3, ivy, 900, 1000, :theatre)])
   diary.book(tuesday, in_series(2))
   diary.record_pattern(7, daily)
   diary

@@ -1,6 +1,7 @@
 import time { Date }
 import ./booking { Booking, HeadCount, Minute, Slot }
 import ./building { Building, Hall, Room }
+import ./diary { Diary }
 import ./furniture { Layout }
 import ./now { Now }
 import ./sample { elm, oak, oak_and_elm, offices }
@@ -32,6 +33,17 @@ pub fn march(day: Int) -> Date { day_of(2027, 3, day) }
 pub const monday = Date { year: 2027, month: 3, day: 1 }
 pub const tuesday = Date { year: 2027, month: 3, day: 2 }
 pub const dawn = Now { date: monday, minute: 6 * 60 }
+
+// A diary with these bookings on one day, and no others.
+pub fn diary_with(
+  bookings: [Booking],
+  date: Date = monday,
+  building: Building = offices(),
+) -> Diary {
+  var diary = Diary(building)
+  diary.set_day(date, bookings)
+  diary
+}
 
 // Meeting 3 has just the time to open the wall, so it relies on meeting 1 leaving Oak in cabaret.
 pub fn tight_day() -> List<Booking> {

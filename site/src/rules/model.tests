@@ -6,10 +6,11 @@ import ./building { Building, Hall, Room }
 import ./diary { Diary }
 import ./furniture { change_minutes }
 import ./generated { Id, Request, Site }
-import ./helpers { dawn, long_hall, meeting, monday, tight_afternoon, tight_day, tuesday }
+import ./helpers {
+  dawn, diary_with, long_hall, meeting, monday, tight_afternoon, tight_day, tuesday,
+}
 import ./now { Now }
 import ./removal { setup_of }
-import ./sample { offices }
 import ./schedule
 import ./setup { reset_minutes }
 
@@ -174,11 +175,7 @@ type Way = removed | moved | kept
 type Place = Int where 0 <= it < 24
 
 // A drawn day seldom has a booking that relies on another's setup, and this one has two.
-fn tight_diary() -> Diary {
-  var diary = Diary(offices())
-  diary.set_day(monday, tight_day() + tight_afternoon())
-  diary
-}
+fn tight_diary() -> Diary { diary_with(tight_day() + tight_afternoon()) }
 
 test "however a booking leaves, just the setups that the model can spare go with it" (
   site: Site,

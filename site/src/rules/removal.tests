@@ -1,13 +1,12 @@
 import json
 import ./diary { Diary }
-import ./helpers { at, dawn, meeting, monday, tight_afternoon, tight_day, tuesday }
+import ./helpers { at, dawn, diary_with, meeting, monday, tight_afternoon, tight_day, tuesday }
 import ./now { Now }
 import ./sample { elm, oak, oak_and_elm, offices }
 
 // Meeting 1 has become an early setup for meeting 3. It's in Oak, and is reset from 08:45.
 fn with_early_setup(more: [Booking] = []) -> Diary {
-  var diary = Diary(offices())
-  diary.set_day(monday, tight_day())
+  var diary = diary_with(tight_day())
   diary.keep_setup(monday, 1, 3, dawn)
   for booking in more { diary.book(monday, booking) }
   diary

@@ -1,4 +1,4 @@
-import ./helpers { at, dawn, day_of, march, meeting, slot, tight_day }
+import ./helpers { at, dawn, day_of, diary_with, march, meeting, slot, tight_day }
 import ./sample { garden_suite, great_hall, oak, offices }
 import ./training {
   after, extension, from_day, with_training, id_on, training, training_days, training_id,
@@ -59,8 +59,7 @@ test "another tab's booking that changes nothing listed is kept, along with the 
 }
 
 test "a saved booking that can't leave its day is refused, and if it's skipped, stays as it was" {
-  var diary = Diary(offices())
-  diary.set_day(march(1), tight_day())
+  var diary = diary_with(tight_day())
   var request = Request { ..training(), booking: tight_day()[0] }
   expect lines(diary, request, dawn)[0].outcome is :wont_fit(refusal) and refusal.date == march(1)
   request.choices[1] = :skip

@@ -1,11 +1,11 @@
 import json
 import test_tabs { BrowserTab, css, role }
 import ../rules/diary { Diary }
-import ../rules/helpers { march, meeting }
+import ../rules/helpers { diary_with, march, meeting }
 import ../rules/sample { oak, offices }
 import ../rules/training { with_clashes }
 import ./series_steps { days_of, misfits, propose_training, repeat, settled, stored_diary, verdict }
-import ./steps { blocks, form_slot, lines_in, open_with, propose, resets }
+import ./steps { blocks, form_slot, lines_in, open_diary, propose, resets }
 
 with test_tabs
 
@@ -140,7 +140,7 @@ test "nothing is saved if another tab has just taken a room" {
 
 test "today's overdue resetting is warned of, and the series is still booked" {
   set_time_limit(120s)
-  tab = open_with([])
+  tab = open_diary(diary_with([]))
   propose(tab, "Briefing", "Great Hall", "09:30", "10:30", 100, "Theatre")
   repeat(tab, "Every weekday", "2027-03-05")
   warning = "The resetting for “Briefing” should have begun at 08:50."

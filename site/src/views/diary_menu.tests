@@ -4,7 +4,7 @@ import ../rules/helpers { march, meeting, monday, tuesday }
 import ../rules/sample
 import ../rules/training { with_training }
 import ./series_steps { open_training, series_dates }
-import ./steps { blocks, book }
+import ./steps { blocks, book, open_saved }
 
 with test_tabs
 
@@ -83,13 +83,6 @@ test "on another day, clearing the past or that day still leaves today" {
   expect tab.count(css(".block")) == 0
   tab.click("Today")
   expect tab.count(css(".block")) == 7
-}
-
-fn open_saved(text: Str) -> BrowserTab {
-  tab = open_blank_tab()
-  tab.store(:local, "diary", text)
-  tab.visit("/")
-  tab
 }
 
 fn my_diary() -> Text {

@@ -1,5 +1,6 @@
 import test_tabs { BrowserTab, css, open_tab }
-import ./steps { book, lines_in, open_with, remove, resets, setup_in }
+import ../rules/helpers { diary_with }
+import ./steps { book, lines_in, open_diary, remove, resets, setup_in }
 
 with test_tabs
 
@@ -99,7 +100,7 @@ test "an early setup goes with its booking, even after a rename, and one Undo br
 
 test "a setup that has begun stays when its booking goes, and its room is put back" {
   set_time_limit(120s)
-  tab = open_with([])
+  tab = open_diary(diary_with([]))
   book_tight_day(tab)
   remove(tab, "Quiz, 09:00–10:00")
   if each(true, false) {

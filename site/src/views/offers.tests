@@ -1,7 +1,7 @@
 import test_tabs { css, open_tab }
-import ../rules/helpers { meeting, tight_day }
+import ../rules/helpers { diary_with, meeting, tight_day }
 import ../rules/sample { great_hall }
-import ./steps { blocks, book, open_with, propose }
+import ./steps { blocks, book, open_diary, propose }
 
 with test_tabs
 
@@ -37,7 +37,7 @@ test "a time that has passed isn't offered" {
 }
 
 test "a time isn't offered if its resetting should have begun already" {
-  tab = open_with([meeting(1, great_hall, 1000, 1200, :theatre)])
+  tab = open_diary(diary_with([meeting(1, great_hall, 1000, 1200, :theatre)]))
   propose(tab, "Rally", "Great Hall", "10:00", "10:30", 100, "Theatre")
 
   // The hall is free at 09:30, but it takes 40 minutes to reset, and it's now 09:00.
@@ -46,7 +46,7 @@ test "a time isn't offered if its resetting should have begun already" {
 
 test "until a booking is over, the caretaker has time for each of its offers" {
   set_time_limit(120s)
-  tab = open_with([])
+  tab = open_diary(diary_with([]))
   from = each("08:05", "08:45", "09:00", "09:10")
   propose(tab, "Rally", "Library", from, "09:30", 60, "Theatre")
   expect tab.count(css(".offer")) == 3
@@ -59,7 +59,7 @@ test "until a booking is over, the caretaker has time for each of its offers" {
 }
 
 test "a booking that's over can be recorded in another room at its own time" {
-  tab = open_with([])
+  tab = open_diary(diary_with([]))
   propose(tab, "Rally", "Library", "08:00", "09:00", 100, "Theatre")
   expect tab.texts(css(".offer")) == ["Great Hall 08:00–09:00 same time 130 seats"]
 }
@@ -85,7 +85,7 @@ test "when nothing can be offered, the form says why" {
 }
 
 test "a booking that can't leave its day isn't told that the other days are full" {
-  tab = open_with(tight_day())
+  tab = open_diary(diary_with(tight_day()))
   tab.click("Meeting 1, 09:00–10:00")
   tab.type("Head count", "30")
   tab.click("Microphones")

@@ -1,10 +1,10 @@
 // Booking a hall after its last booking of the day, when it may have been put back.
 import test_tabs { BrowserTab }
 import ../rules/booking { Booking }
-import ../rules/helpers { meeting, monday }
+import ../rules/helpers { diary_with, meeting, monday }
 import ../rules/sample { busy_day, great_hall, library }
 import ./series_steps { days_of, repeat, verdict }
-import ./steps { book, drag, form_warnings, open_at, propose, resets, told }
+import ./steps { book, drag, form_warnings, open_diary, propose, resets, told }
 
 with test_tabs
 
@@ -22,7 +22,7 @@ fn propose_party(tab: BrowserTab) {
 
 test "a hall that may have been put back is warned of, whatever other halls have" {
   set_time_limit(120s)
-  tab = open_at(1400, [brunch])
+  tab = open_diary(diary_with([brunch]), time: 1400)
   if each(false, true) {
     book(tab, "Chess", "Library", "16:00", "17:00", 2, "Boardroom")
   }
@@ -37,7 +37,7 @@ test "a hall that may have been put back is warned of, whatever other halls have
 test "a hall isn't put back until its last booking is over" {
   set_time_limit(120s)
   (time, is_over) = each((900, false), (959, false), (1000, true))
-  tab = open_at(time, [brunch])
+  tab = open_diary(diary_with([brunch]), time: time)
   propose_party(tab)
   expect form_warnings(tab) == [put_back].filter(_ => is_over)
   tab.click("Book")
@@ -46,7 +46,7 @@ test "a hall isn't put back until its last booking is over" {
 
 test "there's no warning if putting back makes no difference" {
   set_time_limit(120s)
-  tab = open_at(1900, busy_day(monday).on(monday))
+  tab = open_diary(diary_with(busy_day(monday).on(monday)), time: 1900)
   propose(tab, "Class", "Ivy", "19:00", "20:00", 8, "Classroom")
   expect form_warnings(tab)
     == ["Garden Suite may have been put back. If so, “Class” needs 10 minutes of resetting."]
@@ -61,7 +61,7 @@ test "a drag is warned of a hall that may have been put back" {
     (meeting(2, great_hall, 1000, 1100, :cabaret), "Great Hall", 1030, "Great Hall", 75),
     (meeting(2, library, 1600, 1700, :boardroom), "Library", 1630, "Ash", 0),
   )
-  tab = open_at(1400, [brunch, dragged])
+  tab = open_diary(diary_with([brunch, dragged]), time: 1400)
   drag(tab, from, time, to, 1630)
   expect told(tab).ends_with(
     "Great Hall may have been put back. If so, “Meeting 2” needs {minutes} minutes of resetting. ×"
@@ -70,7 +70,7 @@ test "a drag is warned of a hall that may have been put back" {
 
 test "a series is warned of a hall that may have been put back" {
   set_time_limit(120s)
-  tab = open_at(1400, [brunch])
+  tab = open_diary(diary_with([brunch]), time: 1400)
   propose_party(tab)
   repeat(tab, "Every week", "2027-03-08")
   expect form_warnings(tab) == [put_back]

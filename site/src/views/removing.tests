@@ -1,7 +1,7 @@
 import test_tabs { BrowserTab, css, open_tab }
 import ../rules/booking { Booking }
-import ../rules/helpers { tight_day }
-import ./steps { blocks, book, open_with, resets }
+import ../rules/helpers { diary_with, tight_day }
+import ./steps { blocks, book, open_diary, resets }
 
 with test_tabs
 
@@ -46,7 +46,7 @@ test "Undo doesn't erase another tab's booking" {
 // Lunch has just the time to open its wall, so it relies on the quiz leaving Oak in cabaret.
 fn try_removing_the_quiz() -> BrowserTab {
   titles = ["Quiz", "Bingo", "Lunch"]
-  tab = open_with(tight_day().map(it => Booking { ..it, title: titles[it.id - 1] }))
+  tab = open_diary(diary_with(tight_day().map(it => Booking { ..it, title: titles[it.id - 1] })))
   tab.click("Quiz, 09:00–10:00")
   tab.click("Remove")
   tab.click("No, just remove it")

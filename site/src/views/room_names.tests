@@ -1,7 +1,7 @@
 import test_tabs { BrowserTab, css }
 import ../rules/building { Building }
-import ../rules/helpers { long_hall }
-import ./steps { in_room, open_in }
+import ../rules/helpers { diary_with, long_hall }
+import ./steps { in_room, open_diary }
 
 with test_tabs
 
@@ -30,7 +30,7 @@ fn check_rows(tab: BrowserTab, building: Building) {
 test "each of a conference hall's 15 rows can be told by its name" {
   set_time_limit(120s)
   building = hall_named("Conference ")
-  tab = open_in(building, [])
+  tab = open_diary(diary_with([], building: building))
   tab.resize(each(1280, 360), 800)
   check_rows(tab, building)
 }
@@ -42,7 +42,7 @@ test "no room's name is cut on the board or the plan, wherever the longest names
     hall_named("", after: "W".repeat(39)),
     hall_named("The Queen's Suite, ", after: ", on the fifth floor"),
   )
-  tab = open_in(building, [])
+  tab = open_diary(diary_with([], building: building))
   tab.resize(each(1280, 360), 800)
   expect not tab.overflows_horizontally(css("html, figcaption b"))
   check_rows(tab, building)

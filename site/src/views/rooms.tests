@@ -1,5 +1,6 @@
 import test_tabs { BrowserTab, css, open_tab, role }
-import ./steps { open_with, propose, reason }
+import ../rules/helpers { diary_with }
+import ./steps { open_diary, propose, reason }
 
 with test_tabs
 
@@ -79,7 +80,7 @@ test "rooms can't be changed from under their bookings" {
 }
 
 test "every room can be removed, even the one that an open form is for" {
-  tab = open_with([])
+  tab = open_diary(diary_with([]))
   propose(tab, "Chess", "Elm", "10:00", "11:00", 2, "Boardroom")
   tab.click(role(:tab, "Rooms"))
   for name in ["Great Hall", "Garden Suite", "Library"] {

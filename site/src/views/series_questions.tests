@@ -1,10 +1,10 @@
 import json
 import test_tabs { BrowserTab, css, open_tab }
-import ../rules/helpers { dawn, march, meeting }
+import ../rules/helpers { dawn, diary_with, march, meeting }
 import ../rules/sample { oak }
 import ../rules/training { id_on, with_training, with_weekly_quiz }
-import ./series_steps { days_of, open_training, repeat, stored_diary }
-import ./steps { open_diary, open_with, propose, remove, resets, setup_in }
+import ./series_steps { days_of, open_training, repeat, stored_diary, turn_to_training }
+import ./steps { open_diary, propose, remove, resets, setup_in }
 
 with test_tabs
 
@@ -18,8 +18,7 @@ test "removing goes by where the meetings now are, and an extension brings none 
   expect tab.texts(css(".later li")) == ["Thu Mar 25", "Tue Mar 30"]
   tab.click("Remove this and later ones")
   expect days_of(tab, "Training") == [302, 316]
-  tab.type("Day shown", "2027-03-16")
-  tab.click("Training, 10:00–11:00, repeats")
+  turn_to_training(tab, 16)
   tab.type("Last date", "2027-04-13")
   tab.click("Save")
   expect days_of(tab, "Training") == [302, 316, 406, 413]
@@ -87,7 +86,7 @@ test "nothing is removed if another tab changes the series during a question" {
 
 test "today's room is asked about, and one Undo brings back every meeting" {
   set_time_limit(120s)
-  tab = open_with([])
+  tab = open_diary(diary_with([]))
   propose(tab, "Briefing", "Great Hall", "09:30", "10:30", 100, "Theatre")
   repeat(tab, "Every weekday", "2027-03-05")
   tab.click("Book")

@@ -18,10 +18,15 @@ pub fn propose_training(diary: Diary) -> BrowserTab {
   tab
 }
 
-pub fn open_training(diary: Diary, day: Int) -> BrowserTab {
-  tab = open_diary(diary)
+// Opens the form of the Training on this day of March.
+pub fn turn_to_training(tab: BrowserTab, day: Int) {
   tab.type("Day shown", "{march(day)}")
   tab.click("Training, 10:00–11:00, repeats")
+}
+
+pub fn open_training(diary: Diary, day: Int) -> BrowserTab {
+  tab = open_diary(diary)
+  turn_to_training(tab, day)
   tab
 }
 

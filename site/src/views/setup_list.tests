@@ -1,22 +1,22 @@
 import test_tabs { BrowserTab, css, open_tab }
 import ../rules/booking { Booking, Slot }
 import ../rules/building { Room }
-import ../rules/helpers { long_hall, meeting }
+import ../rules/helpers { diary_with, long_hall, meeting }
 import ../rules/sample { fern, great_hall, ivy, library, oak_and_elm }
-import ./steps { lines_in, open_in, open_with, propose }
+import ./steps { lines_in, open_diary, propose }
 
 with test_tabs
 
 test "the list goes by when each job starts, and ends by putting the rooms back" {
   set_time_limit(120s)
-  tab = open_with([
+  tab = open_diary(diary_with([
     meeting(1, fern, 950, 1100, :boardroom),
     Booking {
       ..meeting(2, oak_and_elm, 1000, 1200, :theatre, people: 70),
       equipment: [:screen, :video],
     },
     meeting(3, ivy, 1005, 1100, :classroom),
-  ])
+  ]))
   tab.click("Setup list")
   expect lines_in(tab) == [
     "09:40 10:00 Oak + Elm Open the Oak–Elm wall Change Elm from classroom to theatre "
@@ -34,10 +34,11 @@ test "the list goes by when each job starts, and ends by putting the rooms back"
 
 test "a five-part hall's walls are each named, and it's put back after its last booking" {
   set_time_limit(120s)
-  tab = open_in(long_hall(), [
+  day = [
     meeting(1, Room { hall: 1, first: 2, last: 4 }, 900, 1000, :boardroom),
     meeting(2, Room { hall: 1, first: 1, last: 3 }, 1100, 1200, :boardroom),
-  ])
+  ]
+  tab = open_diary(diary_with(day, building: long_hall()))
   tab.click("Setup list")
   expect lines_in(tab) == [
     "08:35 09:00 Ash + Fern + Ivy Open the Ash–Fern wall Open the Fern–Ivy wall "
@@ -50,10 +51,10 @@ test "a five-part hall's walls are each named, and it's put back after its last 
 }
 
 test "the caretaker isn't sent to put a hall back just before another room's reset" {
-  tab = open_with([
+  tab = open_diary(diary_with([
     meeting(1, great_hall, 1000, 1200, :cabaret),
     meeting(2, fern, 1230, 1300, :cabaret),
-  ])
+  ]))
   tab.click("Setup list")
 
   // Putting the Great Hall back takes 70 minutes, and Fern's reset is from 12:10 to 12:30.
@@ -75,10 +76,10 @@ test "removing a booking changes the jobs for the one after it" {
 
 test "a printout from either screen has every saved booking of a long day, and no draft" {
   set_time_limit(120s)
-  tab = open_with(List.filled_by(56, i => {
+  tab = open_diary(diary_with(List.filled_by(56, i => {
     slot = Slot { room: library, start: 420 + i * 15, end: 435 + i * 15 }
     Booking { id: i, title: "Interview", slot, people: 2, layout: :boardroom }
-  }))
+  })))
 
   propose(tab, "Chess", "Fern", "10:00", "11:00", 2, "Boardroom")
   for screen in ["Board", "Setup list"] {
@@ -93,21 +94,13 @@ test "a printout from either screen has every saved booking of a long day, and n
 test "however long the list is, all of it is in the page on every screen" {
   set_time_limit(120s)
   count = each(1, 83, 84, 420)
-  tab = open_in(
-    long_hall(),
-    List.filled_by(count, i => {
-      (room, start) = (Room { hall: 1, first: i % 5, last: i % 5 }, 420 + i / 5 * 10)
-      layout = long_hall().halls[0].parts[i % 5].usual
-      Booking {
-        id: i,
-        title: "Talk",
-        slot: Slot { room, start, end: start + 10 },
-        people: 2,
-        layout,
-      }
-    }),
-  )
+  talks = List.filled_by(count, i => {
+    (room, start) = (Room { hall: 1, first: i % 5, last: i % 5 }, 420 + i / 5 * 10)
+    layout = long_hall().halls[0].parts[i % 5].usual
+    Booking { id: i, title: "Talk", slot: Slot { room, start, end: start + 10 }, people: 2, layout }
+  })
 
+  tab = open_diary(diary_with(talks, building: long_hall()))
   for screen in ["Board", "Setup list", "Rooms"] {
     tab.click(screen)
     expect tab.count(css(".setup-list tbody tr:has(b)")) == count
@@ -116,7 +109,7 @@ test "however long the list is, all of it is in the page on every screen" {
 
 test "a long word in a title doesn't push the list off the paper" {
   title = "meet/" + "0123456789".repeat(7)
-  tab = open_with([Booking { ..meeting(1, fern, 1000, 1100, :cabaret), title }])
+  tab = open_diary(diary_with([Booking { ..meeting(1, fern, 1000, 1100, :cabaret), title }]))
   tab.resize(718, 1000)
   tab.set_printing(true)
   expect not tab.overflows_horizontally(css("html"))
@@ -126,9 +119,8 @@ test "the list fits the paper when all that's typed is one word, as long as the 
   var building = long_hall()
   building.halls[0].name = "H".repeat(40)
   for edit part in building.halls[0].parts { part.name = part.name.pad_end(40, fill: 'W') }
-  tab = open_in(building, [
-    Booking { ..meeting(1, oak_and_elm, 1000, 1100, :cabaret), title: "W".repeat(80) },
-  ])
+  booking = Booking { ..meeting(1, oak_and_elm, 1000, 1100, :cabaret), title: "W".repeat(80) }
+  tab = open_diary(diary_with([booking], building: building))
   tab.click(each("Board", "Setup list"))
   tab.resize(718, 1000)
   tab.set_printing(true)

@@ -2,23 +2,20 @@
 import json
 import test_tabs { BrowserTab, css, open_tab, role }
 import ../rules/booking { Booking }
-import ../rules/helpers { dawn, march, meeting, slot }
+import ../rules/helpers { dawn, diary_with, march, meeting, slot }
 import ../rules/sample { oak }
 import ../rules/training { id_on, with_settled_training, with_training, with_weekly_quiz }
-import ./series_steps { days_of, open_training, repeat, stored, stored_diary, verdict }
-import ./steps { open_diary, open_with, propose, reason, resets, setup_in }
+import ./series_steps {
+  days_of, open_training, repeat, stored, stored_diary, turn_to_training, verdict,
+}
+import ./steps { open_diary, propose, reason, resets, setup_in }
 
 with test_tabs
 
 fn going(tab: BrowserTab) -> List<Text> { tab.texts(css(".going b")) }
 
-fn reopen(tab: BrowserTab, day: Int) {
-  tab.type("Day shown", "{march(day)}")
-  tab.click("Training, 10:00–11:00, repeats")
-}
-
 fn last_date_from(tab: BrowserTab, day: Int) -> Text {
-  reopen(tab, day)
+  turn_to_training(tab, day)
   last = tab.value("Last date")
   tab.click("Cancel")
   last
@@ -64,7 +61,7 @@ test "Cancel removes nothing, and the last date needn't be one of the pattern's"
   tab.click("Keep editing")
   tab.click("Cancel")
   expect stored_diary(tab) == with_training()
-  reopen(tab, 9)
+  turn_to_training(tab, 9)
   tab.type("Last date", "2027-03-18")
   tab.click("Save and remove 2 meetings")
   expect days_of(tab, "Training") == [302, 309, 316] and last_date_from(tab, 9) == "2027-03-18"
@@ -106,7 +103,7 @@ test "an earlier last date can't remove a meeting before the open one" {
   tab.type("Last date", "2027-03-23")
   expect going(tab) == ["Tue Mar 30"]
   tab.click("Cancel")
-  reopen(tab, 16)
+  turn_to_training(tab, 16)
   tab.type("Last date", "2027-03-10")
   tab.click("Save and remove 3 meetings")
   expect days_of(tab, "Training") == [302, 309]
@@ -131,7 +128,7 @@ test "a booking that followed a removed meeting has its resetting worked out aga
   diary.book(march(30), party)
   tab = open_training(diary, 30)
   expect resets(tab, "Oak") == ["15", "20"]
-  reopen(tab, 2)
+  turn_to_training(tab, 2)
   tab.type("Last date", "2027-03-23")
   tab.click("Save and remove 1 meeting")
   tab.type("Day shown", "2027-03-30")
@@ -168,7 +165,7 @@ test "if no meeting is after it, only the last date changes" {
   tab = open_training(with_training(), 23)
   tab.click("Remove")
   tab.click("Remove this and later ones")
-  reopen(tab, 2)
+  turn_to_training(tab, 2)
   expect tab.value("Last date") == "2027-03-30"
   tab.type("Last date", "2027-03-16")
   expect verdict(tab) == "No meetings will be removed" and going(tab) == []
@@ -181,7 +178,7 @@ test "if no meeting is after it, only the last date changes" {
 
 test "on a phone, a year of weekdays can be cut to four months" {
   set_time_limit(120s)
-  tab = open_with([])
+  tab = open_diary(diary_with([]))
   tab.click("Next day")
   propose(tab, "Stand-up", "Library", "08:00", "08:30", 6, "Boardroom")
   repeat(tab, "Every weekday", "2028-03-02")
@@ -237,7 +234,7 @@ test "an earlier last date that would rush another booking asks first" {
 
 test "a last date of yesterday asks whether today's room has been set out" {
   set_time_limit(120s)
-  tab = open_with([])
+  tab = open_diary(diary_with([]))
   tab.click("Previous day")
   propose(tab, "Briefing", "Great Hall", "09:30", "10:30", 100, "Theatre")
   repeat(tab, "Every weekday", "2027-03-05")
@@ -275,7 +272,7 @@ test "an earlier last date can be more than a year after the open meeting" {
   tab = open_training(with_training(), 30)
   tab.type("Last date", "2028-03-30")
   tab.click("Save")
-  reopen(tab, 2)
+  turn_to_training(tab, 2)
   tab.type("Last date", "2028-03-21")
   expect going(tab) == ["Tue Mar 28, 2028"] and tab.is_enabled("Save and remove 1 meeting")
 }
@@ -286,7 +283,7 @@ test "a later last date brings back what was cut off, and says that a skipped da
   tab.type("Last date", "2027-03-09")
   tab.click("Save and remove 2 meetings")
   tab.reload()
-  reopen(tab, 2)
+  turn_to_training(tab, 2)
   left_out = "This leaves out 1 date whose meeting was skipped, removed or moved."
   for (last, heading, why) in [
     ("2027-03-15", "That last date adds no meeting after Tue Mar 9", ""),

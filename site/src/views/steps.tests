@@ -2,11 +2,9 @@
 import json
 import test_tabs { BrowserTab, css, open_blank_tab, role, wait }
 import ../rules/booking { Booking, clock }
-import ../rules/building { Building }
 import ../rules/diary { Diary }
 import ../rules/furniture { Layout }
 import ../rules/helpers { at, monday }
-import ../rules/sample
 
 pub fn in_room(room: Str, selector: Str) -> Text {
   css(".room-row[aria-label=\"{room}\"] {selector}")
@@ -105,26 +103,16 @@ pub fn form_slot(tab: BrowserTab) -> Text {
   "{clock(from)}–{clock(until)}"
 }
 
-// Opens the page with these bookings in place of the sample day's.
-pub fn open_with(bookings: [Booking]) -> BrowserTab { open_in(sample.offices(), bookings) }
-
-// The same, later than 09:00, which is when a test begins.
-pub fn open_at(time: Int, bookings: [Booking]) -> BrowserTab {
-  var kept = Diary(sample.offices())
-  kept.set_day(monday, bookings)
-  open_diary(kept, time)
+// Opens the page with this diary in place of the sample. A test begins at 09:00 on Monday.
+pub fn open_diary(diary: Diary, time: Int = 900) -> BrowserTab {
+  open_saved(json.encode(diary), time)
 }
 
-pub fn open_in(building: Building, bookings: [Booking]) -> BrowserTab {
-  var kept = Diary(building)
-  kept.set_day(monday, bookings)
-  open_diary(kept)
-}
-
-pub fn open_diary(kept: Diary, time: Int = 900) -> BrowserTab {
+// The same, for saved text that may not be a diary.
+pub fn open_saved(text: Str, time: Int = 900) -> BrowserTab {
   tab = open_blank_tab()
   wait(1m * (at(time) - at(900)))
-  tab.store(:local, "diary", json.encode(kept))
+  tab.store(:local, "diary", text)
   tab.visit("/")
   tab
 }

@@ -1,9 +1,9 @@
 // Taps on a phone, where a finger seldom lifts just where it came down.
 import random
 import test_tabs { BrowserTab, css, open_blank_tab, wait }
-import ../rules/helpers { meeting, monday }
+import ../rules/helpers { diary_with, meeting, monday }
 import ../rules/sample { busy_day, library }
-import ./steps { form_slot, in_room, open_with, pixels_to, propose }
+import ./steps { form_slot, in_room, open_diary, pixels_to, propose }
 
 with test_tabs
 
@@ -66,10 +66,10 @@ test "a tap that slips off the board opens its booking" {
 
 test "a tap that slips onto the next booking opens the one that it began on" {
   set_time_limit(120s)
-  tab = open_with([
+  tab = open_diary(diary_with([
     meeting(1, library, 900, 1000, :boardroom),
     meeting(2, library, 1000, 1100, :boardroom),
-  ])
+  ]))
   propose(tab, "Chess", "Fern", "10:00", "11:00", 2, "Boardroom")
   tap(tab, "Library", 957, 23.0, (14.0, 0.0))
   tab.click("Discard")

@@ -1,7 +1,7 @@
 import test_tabs { BrowserTab, css, open_tab, role, wait }
-import ../rules/helpers { meeting }
+import ../rules/helpers { diary_with, meeting }
 import ../rules/sample { oak }
-import ./steps { blocks, drag, form_warnings, open_at, open_with, propose, remove, told }
+import ./steps { blocks, drag, form_warnings, open_diary, propose, remove, told }
 
 with test_tabs
 
@@ -32,7 +32,7 @@ fn check_sending(tab: BrowserTab, warnings: [Text]) {
 
 test "a setup that it's too late to make is warned of, and still saved" {
   set_time_limit(120s)
-  tab = open_with([])
+  tab = open_diary(diary_with([]))
   propose(tab, "Briefing", "Great Hall", "09:30", "10:30", 100, "Theatre")
   warning = late("Briefing", "08:50")
   expect form_warnings(tab) == [warning]
@@ -55,7 +55,7 @@ test "a new booking is warned of just if it's unfinished today, and its resettin
     ("2027-03-02", "09:30", "10:30", none),
     ("2027-02-28", "09:30", "10:30", none),
   )
-  tab = open_with([])
+  tab = open_diary(diary_with([]))
   tab.type("Day shown", date)
   propose(tab, "Briefing", "Great Hall", from, until, 100, "Theatre")
   check_sending(tab, [overdue].filter_map(it => it.map(time => late("Briefing", time))))
@@ -114,7 +114,10 @@ test "putting off a booking that's set out is warned of, if another's jobs chang
 
 test "a booking that's set out can be put off without a warning, until it passes another" {
   set_time_limit(120s)
-  tab = open_at(920, [meeting(1, oak, 920, 1000, :cabaret), meeting(2, oak, 1100, 1200, :theatre)])
+  tab = open_diary(
+    diary_with([meeting(1, oak, 920, 1000, :cabaret), meeting(2, oak, 1100, 1200, :theatre)]),
+    time: 920,
+  )
   tab.click("Meeting 1, 09:20–10:00")
   (from, passes) = each(("15:00", true), ("09:45", false))
   tab.type("From", from)
@@ -127,7 +130,10 @@ type Cause = removal | move_away | new_layout | drag_away
 
 test "a booking is warned of when a change to another gives it overdue resetting" {
   set_time_limit(120s)
-  tab = open_with([meeting(1, oak, 730, 830, :cabaret), meeting(2, oak, 910, 1000, :cabaret)])
+  tab = open_diary(diary_with([
+    meeting(1, oak, 730, 830, :cabaret),
+    meeting(2, oak, 910, 1000, :cabaret),
+  ]))
   overdue = late("Meeting 2", "08:55")
   old_setup = "The list now takes the old setup for “Meeting 1”, in Oak from 07:15, as not made."
   match each(Cause.all) {
