@@ -45,12 +45,12 @@ pub fn diary_with(
   diary
 }
 
-// Meeting 3 has just the time to open the wall, so it relies on meeting 1 leaving Oak in cabaret.
+// Lunch has just the time to open the wall, so it relies on the Quiz leaving Oak in cabaret.
 pub fn tight_day() -> List<Booking> {
   [
-    meeting(1, oak, 900, 1000, :cabaret),
-    meeting(2, elm, 900, 1050, :cabaret),
-    meeting(3, oak_and_elm, 1100, 1200, :cabaret, people: 50),
+    Booking { ..meeting(1, oak, 900, 1000, :cabaret), title: "Quiz" },
+    Booking { ..meeting(2, elm, 900, 1050, :cabaret), title: "Bingo" },
+    Booking { ..meeting(3, oak_and_elm, 1100, 1200, :cabaret, people: 50), title: "Lunch" },
   ]
 }
 

@@ -4,7 +4,7 @@ import ./helpers { at, dawn, diary_with, meeting, monday, tight_afternoon, tight
 import ./now { Now }
 import ./sample { elm, oak, oak_and_elm, offices }
 
-// Meeting 1 has become an early setup for meeting 3. It's in Oak, and is reset from 08:45.
+// The Quiz (1) has become an early setup for Lunch (3). It's in Oak, and is reset from 08:45.
 fn with_early_setup(more: [Booking] = []) -> Diary {
   var diary = diary_with(tight_day())
   diary.keep_setup(monday, 1, 3, dawn)

@@ -46,16 +46,20 @@ pub fn with_settled_training() -> Diary {
   after(with_clashes(), request)
 }
 
-// On 9 March, Lunch relies on the Quiz leaving Oak in cabaret.
-pub fn with_weekly_quiz() -> Diary {
+// The tight day's Quiz is weekly from `first` to `last`, and only `tight` has its Bingo and Lunch.
+pub fn with_weekly_quiz(
+  first: Date = march(2),
+  last: Date = march(16),
+  tight: Date = march(9),
+) -> Diary {
   var diary = after(Diary(offices()), Request {
     ..training(),
-    booking: Booking { ..tight_day()[0], title: "Quiz" },
-    pattern: Pattern { ..training().pattern, last: march(16) },
+    date: first,
+    booking: tight_day()[0],
+    pattern: Pattern { repeat: :weekly, first, last },
   })
 
-  diary.book(march(9), Booking { ..tight_day()[1], title: "Bingo" })
-  diary.book(march(9), Booking { ..tight_day()[2], title: "Lunch" })
+  for booking in tight_day()[1..] { diary.book(tight, booking) }
   diary
 }
 

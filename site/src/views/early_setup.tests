@@ -1,20 +1,12 @@
 import test_tabs { BrowserTab, css, open_tab }
-import ../rules/helpers { diary_with }
+import ../rules/helpers { diary_with, tight_day, tuesday }
 import ./steps { book, lines_in, open_diary, remove, resets, setup_in }
 
 with test_tabs
 
-// Lunch has just the time to open its wall, so it relies on the quiz leaving Oak in cabaret.
-fn book_tight_day(tab: BrowserTab) {
-  book(tab, "Quiz", "Oak", "09:00", "10:00", 6, "Cabaret")
-  book(tab, "Bingo", "Elm", "09:00", "10:50", 6, "Cabaret")
-  book(tab, "Lunch", "Oak + Elm", "11:00", "12:00", 50, "Cabaret")
-}
-
 fn tuesday_with_an_early_setup() -> BrowserTab {
-  tab = open_tab("/")
+  tab = open_diary(diary_with(tight_day(), date: tuesday))
   tab.click("Next day")
-  book_tight_day(tab)
   remove(tab, "Quiz, 09:00–10:00")
   tab.click("Remove it, and keep its setup")
   tab
@@ -100,8 +92,7 @@ test "an early setup goes with its booking, even after a rename, and one Undo br
 
 test "a setup that has begun stays when its booking goes, and its room is put back" {
   set_time_limit(120s)
-  tab = open_diary(diary_with([]))
-  book_tight_day(tab)
+  tab = open_diary(diary_with(tight_day()))
   remove(tab, "Quiz, 09:00–10:00")
   if each(true, false) {
     tab.click("Yes, keep its setup")

@@ -7,7 +7,7 @@ import ../rules/helpers { day_of, march, monday, tight_day }
 import ../rules/pattern { Pattern }
 import ../rules/sample { offices }
 import ../rules/series { Request }
-import ../rules/training { after, training }
+import ../rules/training { after, training, with_weekly_quiz }
 import ./series_steps { days_of }
 import ./steps { open_diary, remove, told }
 
@@ -17,23 +17,13 @@ const too_late: Text = "The setup in Oak should have begun at 08:45."
 
 fn cautions(tab: BrowserTab) -> List<Text> { tab.texts(css("dialog .caution")) }
 
-// Quiz is weekly from `first`. On Monday, Lunch relies on it leaving Oak in cabaret.
-fn open_quiz_day(time: Int, first: Date = monday) -> BrowserTab {
-  var diary = after(Diary(offices()), Request {
-    ..training(),
-    date: first,
-    booking: Booking { ..tight_day()[0], title: "Quiz" },
-    pattern: Pattern { repeat: :weekly, first, last: march(15) },
-  })
-
-  diary.book(monday, Booking { ..tight_day()[1], title: "Bingo" })
-  diary.book(monday, Booking { ..tight_day()[2], title: "Lunch" })
-  open_diary(diary, time)
+fn quiz_from(first: Date) -> Diary {
+  with_weekly_quiz(first: first, last: march(15), tight: monday)
 }
 
 test "keeping a setup that should have begun is warned of, and still accepted" {
   set_time_limit(120s)
-  tab = open_quiz_day(each(900, 1030))
+  tab = open_diary(quiz_from(monday), time: each(900, 1030))
   remove(tab, "Quiz, 09:00–10:00, repeats")
   (which, keep, news) = each(
     ("Remove this one", "Remove it, and keep its setup", "Removed “Quiz”, and kept its setup."),
@@ -52,7 +42,7 @@ test "keeping a setup that should have begun is warned of, and still accepted" {
 
 test "an earlier last date warns of a setup that should have begun" {
   set_time_limit(120s)
-  tab = open_quiz_day(1030, first: day_of(2027, 2, 22))
+  tab = open_diary(quiz_from(day_of(2027, 2, 22)), time: 1030)
   tab.click("Quiz, 09:00–10:00, repeats")
   tab.type("Last date", "2027-02-28")
   for label in ["Save and remove 3 meetings", "No, just remove it"] { tab.click(label) }
@@ -63,7 +53,7 @@ test "an earlier last date warns of a setup that should have begun" {
 
 test "a setup that has been made isn't warned of" {
   set_time_limit(120s)
-  tab = open_quiz_day(1030)
+  tab = open_diary(quiz_from(monday), time: 1030)
   remove(tab, "Quiz, 09:00–10:00, repeats")
   tab.click(each("Remove this one", "Remove this and later ones"))
   tab.click("Yes, keep its setup")

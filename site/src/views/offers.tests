@@ -86,12 +86,12 @@ test "when nothing can be offered, the form says why" {
 
 test "a booking that can't leave its day isn't told that the other days are full" {
   tab = open_diary(diary_with(tight_day()))
-  tab.click("Meeting 1, 09:00–10:00")
+  tab.click("Quiz, 09:00–10:00")
   tab.type("Head count", "30")
   tab.click("Microphones")
   tab.type("Until", "20:00")
   expect tab.texts(css(".no-offers")) == [
-    "There's none on this day, and it can't move to another. Without it, “Meeting 3” at 11:00 "
-      + "would need 25 minutes of resetting, but “Meeting 2” has Elm until 10:50.",
+    "There's none on this day, and it can't move to another. Without it, “Lunch” at 11:00 "
+      + "would need 25 minutes of resetting, but “Bingo” has Elm until 10:50.",
   ]
 }

@@ -43,10 +43,8 @@ test "Undo doesn't erase another tab's booking" {
   expect one.is_disabled("Undo")
 }
 
-// Lunch has just the time to open its wall, so it relies on the quiz leaving Oak in cabaret.
 fn try_removing_the_quiz() -> BrowserTab {
-  titles = ["Quiz", "Bingo", "Lunch"]
-  tab = open_diary(diary_with(tight_day().map(it => Booking { ..it, title: titles[it.id - 1] })))
+  tab = open_diary(diary_with(tight_day()))
   tab.click("Quiz, 09:00–10:00")
   tab.click("Remove")
   tab.click("No, just remove it")
