@@ -5,7 +5,7 @@ import ../rules/helpers { diary_with, march, meeting }
 import ../rules/sample { oak, offices }
 import ../rules/training { with_clashes }
 import ./series_steps { days_of, misfits, propose_training, repeat, settled, stored_diary, verdict }
-import ./steps { blocks, form_slot, lines_in, open_diary, propose, resets }
+import ./steps { blocks, check_sending, form_slot, lines_in, open_diary, propose, resets }
 
 with test_tabs
 
@@ -144,10 +144,8 @@ test "today's overdue resetting is warned of, and the series is still booked" {
   propose(tab, "Briefing", "Great Hall", "09:30", "10:30", 100, "Theatre")
   repeat(tab, "Every weekday", "2027-03-05")
   warning = "The resetting for “Briefing” should have begun at 08:50."
-  expect tab.texts(css(".caution")) == [warning]
-  tab.click("Book")
+  check_sending(tab, "Book", "Saved 5 meetings of “Briefing”.", [warning])
   expect days_of(tab, "Briefing") == [301, 302, 303, 304, 305]
-  expect tab.is_visible("Saved 5 meetings of “Briefing”. {warning}")
 }
 
 test "an offer for the whole series fills in the form, and the form says if there's none" {

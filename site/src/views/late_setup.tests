@@ -9,13 +9,11 @@ import ../rules/sample { offices }
 import ../rules/series { Request }
 import ../rules/training { after, training, with_weekly_quiz }
 import ./series_steps { days_of }
-import ./steps { open_diary, remove, told }
+import ./steps { check_sending, check_told, open_diary, remove }
 
 with test_tabs
 
 const too_late: Text = "The setup in Oak should have begun at 08:45."
-
-fn cautions(tab: BrowserTab) -> List<Text> { tab.texts(css("dialog .caution")) }
 
 fn quiz_from(first: Date) -> Diary {
   with_weekly_quiz(first: first, last: march(15), tight: monday)
@@ -35,9 +33,8 @@ test "keeping a setup that should have begun is warned of, and still accepted" {
   )
   tab.click(which)
   tab.click("No, just remove it")
-  expect cautions(tab) == [too_late]
-  tab.click(keep)
-  expect told(tab) == "{news} {too_late} ×" and days_of(tab, "Early setup") == [301]
+  check_sending(tab, keep, news, [too_late])
+  expect days_of(tab, "Early setup") == [301]
 }
 
 test "an earlier last date warns of a setup that should have begun" {
@@ -46,9 +43,8 @@ test "an earlier last date warns of a setup that should have begun" {
   tab.click("Quiz, 09:00–10:00, repeats")
   tab.type("Last date", "2027-02-28")
   for label in ["Save and remove 3 meetings", "No, just remove it"] { tab.click(label) }
-  expect cautions(tab) == [too_late]
-  tab.click("Remove, and keep those setups")
-  expect told(tab).ends_with("The series now ends on Sun Feb 28. {too_late} ×")
+  news = "Removed 3 meetings of “Quiz”, and kept 1 setup. The series now ends on Sun Feb 28."
+  check_sending(tab, "Remove, and keep those setups", news, [too_late])
 }
 
 test "a setup that has been made isn't warned of" {
@@ -57,5 +53,6 @@ test "a setup that has been made isn't warned of" {
   remove(tab, "Quiz, 09:00–10:00, repeats")
   tab.click(each("Remove this one", "Remove this and later ones"))
   tab.click("Yes, keep its setup")
-  expect told(tab) == "" and days_of(tab, "Setup kept from Quiz") == [301]
+  check_told(tab, "", [])
+  expect days_of(tab, "Setup kept from Quiz") == [301]
 }

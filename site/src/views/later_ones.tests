@@ -7,7 +7,7 @@ import ../rules/sample { oak, offices }
 import ../rules/series { Request }
 import ../rules/training { after, training, with_settled_training, with_training }
 import ./series_steps { misfits, open_training, settled, stored }
-import ./steps { drag, open_diary }
+import ./steps { cautions, check_sending, drag, open_diary }
 
 with test_tabs
 
@@ -81,13 +81,11 @@ test "a change from a past meeting on warns about today's" {
   tab.click("Previous day")
   tab.click("Training, 09:10–10:00, repeats")
   tab.click(role(:radio, "Cabaret"))
-  expect tab.count(css(".caution")) == 0 and tab.is_checked(role(:radio, "This one"))
+  expect cautions(tab) == [] and tab.is_checked(role(:radio, "This one"))
   tab.click(role(:radio, "This and later ones"))
   warnings: List<Text> = [
     "The resetting for “Training” should have begun at 08:55.",
     "The list now takes the old setup for “Training”, in Oak from 08:55, as not made.",
   ]
-  expect tab.texts(css(".caution")) == warnings
-  tab.click("Save")
-  expect tab.is_visible("Saved 4 meetings of “Training”. {warnings.join(" ")}")
+  check_sending(tab, "Save", "Saved 4 meetings of “Training”.", warnings)
 }

@@ -4,7 +4,7 @@ import ../rules/booking { Booking }
 import ../rules/helpers { diary_with, meeting, monday }
 import ../rules/sample { busy_day, great_hall, library }
 import ./series_steps { days_of, repeat, verdict }
-import ./steps { book, drag, form_warnings, open_diary, propose, resets, told }
+import ./steps { book, cautions, check_sending, check_told, drag, open_diary, propose, resets }
 
 with test_tabs
 
@@ -15,6 +15,8 @@ const brunch = Booking {
 
 const put_back: Text =
   "Great Hall may have been put back. If so, “Party” needs 75 minutes of resetting."
+
+const booked = "“Party” has Great Hall 14:15–15:00."
 
 fn propose_party(tab: BrowserTab) {
   propose(tab, "Party", "Great Hall", "14:15", "15:00", 60, "Cabaret")
@@ -28,9 +30,8 @@ test "a hall that may have been put back is warned of, whatever other halls have
   }
 
   propose_party(tab)
-  expect verdict(tab) == "It fits, with no resetting" and form_warnings(tab) == [put_back]
-  tab.click("Book")
-  expect told(tab) == "“Party” has Great Hall 14:15–15:00. {put_back} ×"
+  expect verdict(tab) == "It fits, with no resetting"
+  check_sending(tab, "Book", booked, [put_back])
   expect resets(tab, "Great Hall") == ["75"]
 }
 
@@ -39,20 +40,18 @@ test "a hall isn't put back until its last booking is over" {
   (time, is_over) = each((900, false), (959, false), (1000, true))
   tab = open_diary(diary_with([brunch]), time: time)
   propose_party(tab)
-  expect form_warnings(tab) == [put_back].filter(_ => is_over)
-  tab.click("Book")
-  expect told(tab).contains(put_back) == is_over
+  check_sending(tab, "Book", booked, [put_back].filter(_ => is_over))
 }
 
 test "there's no warning if putting back makes no difference" {
   set_time_limit(120s)
   tab = open_diary(diary_with(busy_day(monday).on(monday)), time: 1900)
   propose(tab, "Class", "Ivy", "19:00", "20:00", 8, "Classroom")
-  expect form_warnings(tab)
+  expect cautions(tab)
     == ["Garden Suite may have been put back. If so, “Class” needs 10 minutes of resetting."]
   tab.click("Cancel")
   propose(tab, "Chess", "Library", "19:00", "20:00", 4, "Boardroom")
-  expect verdict(tab) == "It fits, with no resetting" and form_warnings(tab) == []
+  expect verdict(tab) == "It fits, with no resetting" and cautions(tab) == []
 }
 
 test "a drag is warned of a hall that may have been put back" {
@@ -63,9 +62,9 @@ test "a drag is warned of a hall that may have been put back" {
   )
   tab = open_diary(diary_with([brunch, dragged]), time: 1400)
   drag(tab, from, time, to, 1630)
-  expect told(tab).ends_with(
-    "Great Hall may have been put back. If so, “Meeting 2” needs {minutes} minutes of resetting. ×"
-  )
+  check_told(tab, "“Meeting 2” has {to} 16:00–17:00.", [
+    "Great Hall may have been put back. If so, “Meeting 2” needs {minutes} minutes of resetting.",
+  ])
 }
 
 test "a series is warned of a hall that may have been put back" {
@@ -73,8 +72,6 @@ test "a series is warned of a hall that may have been put back" {
   tab = open_diary(diary_with([brunch]), time: 1400)
   propose_party(tab)
   repeat(tab, "Every week", "2027-03-08")
-  expect form_warnings(tab) == [put_back]
-  tab.click("Book")
-  expect told(tab) == "Saved 2 meetings of “Party”. {put_back} ×"
+  check_sending(tab, "Book", "Saved 2 meetings of “Party”.", [put_back])
   expect days_of(tab, "Party") == [301, 308]
 }

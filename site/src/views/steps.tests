@@ -93,10 +93,27 @@ pub fn remove(tab: BrowserTab, label: Str) {
 
 pub fn reason(tab: BrowserTab) -> Text { tab.texts(css(".verdict p")).join("") }
 
-pub fn form_warnings(tab: BrowserTab) -> List<Text> { tab.texts(css("form .caution")) }
+// The warnings in the open dialog, or if there's none, in the booking's form.
+pub fn cautions(tab: BrowserTab) -> List<Text> {
+  tab.texts(css(if tab.is_visible(css("dialog")) { "dialog .caution" } else { "form .caution" }))
+}
 
-// The messages that are showing as warnings.
-pub fn told(tab: BrowserTab) -> Text { tab.texts(css("[data-kind=warning]")).join(" ") }
+// The one message that's a warning has this news and then these warnings, word for word. If there
+// are no warnings, no message is one.
+pub fn check_told(tab: BrowserTab, news: Str, warnings: [Text]) {
+  message = "{news} {warnings.join(" ")} ×"
+  expect tab.texts(css("[data-kind=warning]")).join(" ")
+    == if warnings.is_empty() { "" } else { message.trim() }
+}
+
+// The form or the question has just these warnings before `button` is pressed, and so has the
+// message afterwards.
+pub fn check_sending(tab: BrowserTab, button: Str, news: Str, warnings: [Text]) {
+  expect cautions(tab) == warnings
+  tab.click(button)
+  expect tab.count(css("form.compact")) == 0
+  check_told(tab, news, warnings)
+}
 
 pub fn form_slot(tab: BrowserTab) -> Text {
   (from, until) = (tab.value("From").to_int() else 0, tab.value("Until").to_int() else 0)
