@@ -1,10 +1,13 @@
 import json
 import test_tabs { BrowserTab, css, role }
+import ../rules/booking { Booking }
 import ../rules/diary { Diary }
-import ../rules/helpers { diary_with, march, meeting }
+import ../rules/helpers { diary_with, march, meeting, tight_day }
 import ../rules/sample { oak, offices }
 import ../rules/training { with_clashes }
-import ./series_steps { days_of, misfits, propose_training, repeat, settled, stored_diary, verdict }
+import ./series_steps {
+  days_of, misfits, propose_training, repeat, settled, stored, stored_diary, verdict,
+}
 import ./steps { blocks, check_sending, form_slot, lines_in, open_diary, propose, resets }
 
 with test_tabs
@@ -165,4 +168,34 @@ test "an offer for the whole series fills in the form, and the form says if ther
   expect form_slot(tab) == "10:05–11:05" and tab.count(offers) == 0
   tab.click("Book")
   expect days_of(tab, "Training") == [302, 309, 323, 330]
+}
+
+test "a date's reason names the meeting by whatever its title now is" {
+  set_time_limit(120s)
+  party = Booking { ..meeting(1, oak, 1110, 1200, :cabaret), title: "Party" }
+  tab = propose_training(diary_with([party], date: march(9)))
+  for (typed, name) in [("Training", "Training"), ("Course", "Course"), ("", "Meeting")] {
+    tab.type("Title", typed)
+    expect misfits(tab) == [
+      "Tue Mar 9",
+      "“Party” at 11:10 would need 20 minutes of resetting, but “{name}” has Oak until 11:00.",
+    ]
+  }
+}
+
+test "a booking that can't leave its day is left there, outside the series that it starts" {
+  set_time_limit(120s)
+  tab = open_diary(diary_with(tight_day(), date: march(2)))
+  tab.click("Next day")
+  tab.click("Quiz, 09:00–10:00")
+  tab.type("Date", "2027-03-03")
+  expect verdict(tab) == "It can't leave Mar 2" and tab.is_disabled("Save")
+  expect tab.count(css(".offer")) == 0
+  repeat(tab, "Every week", "2027-03-17")
+  expect verdict(tab) == "1 of 3 dates won't fit" and misfits(tab)[0] == "Wed Mar 3"
+  expect tab.texts(css(".misfits button")) == ["Leave as it was"]
+  tab.click("Leave Wed Mar 3 as it was")
+  tab.click("Save")
+  expect stored(tab, "Quiz").map(((day, it)) => (day, it.series is not none))
+    == [(302, false), (310, true), (317, true)]
 }

@@ -4,7 +4,7 @@ import ../rules/helpers { march, meeting, monday, tuesday }
 import ../rules/sample
 import ../rules/training { with_training }
 import ./series_steps { open_training, series_dates }
-import ./steps { blocks, book, open_saved }
+import ./steps { blocks, book, check_told, open_saved }
 
 with test_tabs
 
@@ -19,13 +19,15 @@ fn upload(tab: BrowserTab, text: Str) {
   tab.type(css("input[type=file]"), "backup.json")
 }
 
-test "a backup brings back a day that was cleared" {
+test "a backup brings back a day that was cleared, and neither asks or warns about its setups" {
   tab = open_tab("/")
   choose(tab, "Download a backup")
   choose(tab, "Clear this day")
-  expect tab.count(css(".block")) == 0
+  expect tab.count(css(".block")) == 0 and tab.is_visible("Cleared the day. Undo brings it back.")
   upload(tab, tab.downloads()[0].text())
-  expect tab.count(css(".block")) == 9
+  expect tab.count(css(".block")) == 9 and blocks(tab, "Great Hall")[0] == "All-hands"
+  expect tab.is_visible("Restored the backup. Undo brings back what it replaced.")
+  check_told(tab, "", [])
 }
 
 test "a series is still one series after a backup and a reload" {

@@ -6,7 +6,7 @@ import ../rules/pattern { Pattern }
 import ../rules/sample { oak, offices }
 import ../rules/series { Request }
 import ../rules/training { after, training, with_settled_training, with_training }
-import ./series_steps { misfits, open_training, settled, stored }
+import ./series_steps { misfits, open_training, settled, stored, turn_to_training, verdict }
 import ./steps { cautions, check_sending, drag, open_diary }
 
 with test_tabs
@@ -88,4 +88,34 @@ test "a change from a past meeting on warns about today's" {
     "The list now takes the old setup for “Training”, in Oak from 08:55, as not made.",
   ]
   check_sending(tab, "Save", "Saved 4 meetings of “Training”.", warnings)
+}
+
+test "the choice of later ones outlasts other last dates, and isn't itself a change" {
+  set_time_limit(120s)
+  tab = open_training(with_training(), 2)
+  tab.click(role(:radio, "This and later ones"))
+  for (last, heading, has_choice) in [
+    ("2027-03-16", "2 meetings will be removed", false),
+    ("", "Give a last date", true),
+    ("2027-04-06", "All 6 dates fit", true),
+    ("2027-03-30", "All 5 dates fit", true),
+  ] {
+    tab.type("Last date", last)
+    expect verdict(tab) == heading and tab.is_visible(css(".scope")) == has_choice
+  }
+
+  expect tab.is_checked(role(:radio, "This and later ones"))
+  tab.press("escape")
+  expect not tab.is_visible("Keep editing") and tab.count(css(".editor")) == 0
+}
+
+test "later ones take the equipment as a whole" {
+  set_time_limit(120s)
+  tab = open_training(with_training(), 16)
+  tab.click("Video link")
+  tab.click("Save")
+  turn_to_training(tab, 2)
+  for label in ["Screen", role(:radio, "This and later ones"), "Save"] { tab.click(label) }
+  expect tab.is_visible("Saved 5 meetings of “Training”.")
+  expect stored(tab, "Training").map(it => it.1.equipment == [:screen]) == List.filled(5, true)
 }

@@ -1,5 +1,5 @@
 // Booking a hall after its last booking of the day, when it may have been put back.
-import test_tabs { BrowserTab }
+import test_tabs { BrowserTab, wait }
 import ../rules/booking { Booking }
 import ../rules/helpers { diary_with, meeting, monday }
 import ../rules/sample { busy_day, great_hall, library }
@@ -52,6 +52,22 @@ test "there's no warning if putting back makes no difference" {
   tab.click("Cancel")
   propose(tab, "Chess", "Library", "19:00", "20:00", 4, "Boardroom")
   expect verdict(tab) == "It fits, with no resetting" and cautions(tab) == []
+}
+
+test "the warning comes once, even if putting back would leave nothing to do" {
+  set_time_limit(120s)
+  tab = open_diary(diary_with([brunch]), time: 1400)
+  propose(tab, "Talk", "Elm", "15:00", "16:00", 10, "Classroom")
+  expect verdict(tab) == "It fits, with 40 min to reset from 14:20"
+  check_sending(tab, "Book", "“Talk” has Elm 15:00–16:00.", [
+    "Great Hall may have been put back. If so, “Talk” needs 0 minutes of resetting.",
+  ])
+
+  // The first message goes.
+  wait(20s)
+  propose(tab, "Tea", "Oak", "15:00", "16:00", 10, "Cabaret")
+  expect verdict(tab) == "It fits, with 10 min to reset from 14:50"
+  check_sending(tab, "Book", "", [])
 }
 
 test "a drag is warned of a hall that may have been put back" {

@@ -1,7 +1,8 @@
 import test_tabs { BrowserTab, css, open_tab }
 import ../rules/booking { Booking }
-import ../rules/helpers { diary_with, tight_day }
-import ./steps { blocks, book, open_diary, resets }
+import ../rules/helpers { diary_with, tight_day, tuesday }
+import ./series_steps { days_of }
+import ./steps { blocks, book, open_diary, remove, resets }
 
 with test_tabs
 
@@ -85,4 +86,17 @@ test "the next booking isn't offered a time that has passed" {
 
   // Oak + Elm would also take it at 07:50, but it's now 09:00. The Great Hall needs 55 minutes.
   expect tab.texts(css("dialog .offer span")) == ["11:15–12:15", "11:45–12:45"]
+}
+
+test "if another tab removes the next booking, the question closes and nothing else happens" {
+  set_time_limit(120s)
+  tab = open_diary(diary_with(tight_day(), date: tuesday))
+  tab.click("Next day")
+  remove(tab, "Quiz, 09:00–10:00")
+  expect tab.is_visible("“Lunch” relies on this setup")
+  other = open_tab("/")
+  other.click("Next day")
+  remove(other, "Lunch, 11:00–12:00")
+  expect tab.count(css("dialog")) == 0 and tab.count(css(".toast")) == 0
+  expect days_of(tab, "Quiz") == [302] and tab.value("Title") == "Quiz"
 }

@@ -1,6 +1,7 @@
 import test_tabs { BrowserTab, css, open_tab, role }
 import ../rules/helpers { diary_with }
-import ./steps { open_diary, propose, reason }
+import ./series_steps { verdict }
+import ./steps { blocks, open_diary, propose, reason }
 
 with test_tabs
 
@@ -91,4 +92,21 @@ test "every room can be removed, even the one that an open form is for" {
   tab.click("Board")
   expect reason(tab) == "Its room is gone."
   expect tab.is_visible("There's nothing to book yet. Add a room under Rooms.")
+}
+
+test "dividing a room leaves its bookings in the first part, with no message" {
+  set_time_limit(120s)
+  tab = open_tab("/")
+  for label in [role(:tab, "Rooms"), "Edit Library", "Add a folding wall"] { tab.click(label) }
+  for (number, name) in [(1, "East"), (2, "West")] {
+    tab.type("Name of part {number}", name)
+    tab.type("Boardroom seats in part {number}", "4")
+  }
+
+  expect problem_saving(tab) == "" and tab.count(css(".toast")) == 0
+  tab.click("Board")
+  expect ["Library", "East", "West"].map(room => blocks(tab, room).join(""))
+    == ["", "Interviews", ""]
+  propose(tab, "Chat", "West", "14:00", "15:00", 2, "Boardroom")
+  expect verdict(tab) == "It fits, with no resetting"
 }

@@ -84,6 +84,16 @@ test "nothing is removed if another tab changes the series during a question" {
   expect tab.count(css(".rushed")) == 0
 }
 
+test "if another tab removes the rushed booking, the question closes and every meeting stays" {
+  set_time_limit(120s)
+  tab = asked_about_lunch()
+  other = open_tab("/")
+  other.type("Day shown", "2027-03-09")
+  remove(other, "Lunch, 11:00–12:00")
+  expect tab.count(css("dialog")) == 0 and tab.has_text(css(".toast"), "Nothing was changed")
+  expect days_of(tab, "Quiz") == [302, 309, 316]
+}
+
 test "today's room is asked about, and one Undo brings back every meeting" {
   set_time_limit(120s)
   tab = open_diary(diary_with([]))
