@@ -4,8 +4,11 @@ import unicode
 import ./booking { Booking, HeadCount, Leftover, Slot }
 import ./building { Building }
 import ./furniture { Equipment, Layout }
-import ./pattern { Repeat }
+import ./pattern { Pattern, Repeat }
 import ./setup { reset_minutes }
+
+// What has been done to the field for a series' last date.
+pub type LastDate = untouched | cleared | typed(Date)
 
 pub data Draft {
   id: Int,
@@ -15,10 +18,8 @@ pub data Draft {
   people: HeadCount? = none,
   equipment: List<Equipment> = [],
   leftover: Leftover? = none,
-  series: Int? = none,
   repeat: Repeat? = none,
-  last_date: Date? = none,
-  is_last_date_cleared: Bool = false,
+  last_date: LastDate = :untouched,
   includes_later: Bool = false,
 }
 
@@ -26,21 +27,38 @@ pub data Draft {
 pub fn Draft.new(building: Building, day: [Booking], id: Int, slot: Slot) -> Draft {
   possible = Layout.all.filter(layout => building.seats(slot.room, layout) > 0)
   drafts = possible.map(layout => Draft { id, slot, layout })
-  easiest: read Draft? = drafts.min_by(draft => reset_minutes(building, day, draft.booking()))
+  easiest: read Draft? = drafts.min_by(draft => reset_minutes(building, day, draft.booking(none)))
   easiest else Draft { id, slot, layout: :boardroom }
 }
 
 pub fn Draft.from(booking: Booking) -> Draft {
-  Booking { id, title, slot, people, layout, equipment, leftover, series } = booking
-  Draft { id, title, slot, people, layout, equipment, leftover, series }
+  Booking { id, title, slot, people, layout, equipment, leftover, .. } = booking
+  Draft { id, title, slot, people, layout, equipment, leftover }
 }
 
-pub fn Draft.with_last_date(self, last_date: Date?) -> Draft {
-  Draft { ..self, last_date, is_last_date_cleared: last_date is none }
+pub fn Draft.with_last_date(self, date: Date?) -> Draft {
+  Draft { ..self, last_date: if date is some(it) { :typed(it) } else { :cleared } }
 }
 
-// Until there's a head count, it's tried out as a booking for one.
-pub fn Draft.booking(self) -> Booking {
+// The date in that field. `kept` is the series' pattern as it's saved, if there is one.
+pub fn Draft.last(self, kept: Pattern?) -> Date? {
+  match @last_date {
+    :untouched => kept?.last
+    :cleared => none
+    :typed(date) => date
+  }
+}
+
+// The pattern that a form on this date gives, once it has a last date.
+pub fn Draft.pattern(self, date: Date, kept: Pattern?) -> Pattern? {
+  last = try @last(kept)
+  if kept is some(it) { return Pattern { ..it, last } }
+  Pattern { repeat: try @repeat, first: date, last }
+}
+
+// Until there's a head count, it's tried out as a booking for one. A draft has no series of its
+// own, since another tab or an Undo can change that while its form is open.
+pub fn Draft.booking(self, series: Int?) -> Booking {
   title = unicode.trim(@title)
   Booking {
     id: @id,
@@ -50,6 +68,6 @@ pub fn Draft.booking(self) -> Booking {
     layout: @layout,
     equipment: @equipment,
     leftover: @leftover,
-    series: @series,
+    series,
   }
 }

@@ -7,5 +7,5 @@ test "a booking that's opened and saved again is unchanged" (
   series: Int?,
 ) {
   booking = Booking { ..site.booking(request), leftover, series }
-  expect Draft.from(booking).booking() == booking
+  expect Draft.from(booking).booking(series) == booking
 }

@@ -13,7 +13,8 @@ const click_slack = 5.0
 // A finger or a pen can slip this many pixels, and the browser still takes it as a tap.
 const tap_slack = 15.0
 
-// `held` is the booking as it was when pressed. `slot` is none until it has been dragged.
+// `held` is the booking as it was when pressed, and `series` is the one that it's saved in. `slot`
+// is none until it has been dragged.
 data Press {
   pointer: Int,
   x: F64,
@@ -21,6 +22,7 @@ data Press {
   minute: Int,
   grip: Grip,
   held: Draft,
+  series: Int?,
   slot: Slot? = none,
 }
 
@@ -33,7 +35,7 @@ var tapped: Draft? = none
 pub live is_pressed = @press is not none
 
 pub live carried: Booking? = if @press is some(it) and it.slot is some(slot) {
-  Draft { ..it.held, slot }.booking()
+  Draft { ..it.held, slot }.booking(it.series)
 } else {
   none
 }
@@ -63,6 +65,7 @@ pub fn grab(held: Draft, grip: Grip, event: PointerEvent) {
     minute: minute_at(event),
     grip,
     held,
+    series: saved.diary.find(held.id)?.1.series,
   }
 }
 

@@ -16,9 +16,7 @@ pub var draft: Draft? = none
 // What `original` was when the form was opened.
 pub var opened_from: (Date, Booking)? = none
 
-// Another tab or an Undo can put the booking in a series, or take it out, while its form is open.
-pub live proposed: Booking? =
-  @draft.map(it => Booking { ..it.booking(), series: repeating.saved_series })
+pub live proposed: Booking? = @draft.map(it => it.booking(repeating.saved_series))
 
 pub live refusal = if @proposed is some(it) {
   saved.diary.refusal_of(calendar.date, it, calendar.now)

@@ -47,7 +47,11 @@ pub live adds_dates = match @saved_pattern {
 // Whether the form is for more than one meeting.
 pub live is_active = @adds_dates or @includes_later
 
-pub live pattern: Pattern? = if editing.draft is some(it) { pattern_in(it) } else { none }
+pub live pattern: Pattern? = if editing.draft is some(it) {
+  it.pattern(calendar.date, @saved_pattern)
+} else {
+  none
+}
 
 pub live fault: BadLastDate? = match @pattern {
   _ if not @adds_dates => none
@@ -92,15 +96,6 @@ pub live own_meeting: Booking? = match @lines.first()?.wish.choice {
   none => editing.proposed
   some(:skip) => none
   some(:pick(slot)) => editing.proposed.map(it => Booking { ..it, slot })
-}
-
-fn pattern_in(draft: Draft) -> Pattern? {
-  if draft.is_last_date_cleared { return none }
-  if @saved_pattern is some(kept) {
-    return Pattern { ..kept, last: draft.last_date else kept.last }
-  }
-
-  Pattern { repeat: try draft.repeat, first: calendar.date, last: try draft.last_date }
 }
 
 fn form_as_request() -> Request? {

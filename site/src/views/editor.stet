@@ -16,10 +16,10 @@ import ./offers { Alternatives, SeriesOffers }
 import ./repeat_fields { RepeatFields }
 import ./verdict { SeriesVerdict, ShorteningVerdict, Verdict }
 
-pub view Editor(draft: Draft) {
+pub view Editor(draft: Draft, booking: Booking) {
   var people = draft.people
   live is_new = editing.original is none
-  live is_setup = draft.booking().is_setup()
+  live is_setup = booking.is_setup()
 
   fn accept(date: Date, slot: Slot) {
     calendar.show(date)
@@ -39,7 +39,7 @@ pub view Editor(draft: Draft) {
       <input type="date" aria-label="Date" value={calendar.date} on.change={calendar.show(value)}/>
     </header>
     if @is_setup {
-      <p class="setup-title">{saved.title_of(draft.booking())}</p>
+      <p class="setup-title">{saved.title_of(booking)}</p>
     } else {
       <div class="what">
         <label>
@@ -90,18 +90,18 @@ pub view Editor(draft: Draft) {
     } else if repeating.is_active {
       <SeriesVerdict/>
       if repeating.needs_offers and draft.people is not none {
-        <SeriesOffers wanted={draft.booking()} on.pick={accept(calendar.date, value)}/>
+        <SeriesOffers wanted={booking} on.pick={accept(calendar.date, value)}/>
       }
       <DateList/>
     } else {
-      <Verdict booking={draft.booking()}/>
+      <Verdict booking={booking}/>
       // No other time or room helps if the trouble is on the day that the booking is leaving.
       if editing.refusal?.date == calendar.date {
         <div>
           if draft.people is none {
             <small>"Give the head count to see the nearest alternatives."</small>
           } else {
-            <Alternatives wanted={draft.booking()} on.pick={accept(value.0, value.1)}/>
+            <Alternatives wanted={booking} on.pick={accept(value.0, value.1)}/>
           }
         </div>
       }

@@ -12,9 +12,9 @@ pub view RepeatFields(draft: Draft) {
   if repeating.saved_pattern is some(pattern) {
     <div class="repeat">
       <p class="pattern"><Icon name={icons.repeat}/>{pattern_name(pattern)}</p>
-      <LastDate
+      <LastDateField
         key={pattern.last}
-        initial={repeating.pattern?.last}
+        initial={draft.last(pattern)}
         on.pick={change(draft.with_last_date(value))}
       />
     </div>
@@ -59,12 +59,12 @@ view NewPattern(draft: Draft) {
       </select>
     </label>
     if draft.repeat is not none {
-      <LastDate initial={draft.last_date} on.pick={change(draft.with_last_date(value))}/>
+      <LastDateField initial={draft.last(none)} on.pick={change(draft.with_last_date(value))}/>
     }
   </div>
 }
 
-view LastDate(initial: Date?, on.pick: Date?) {
+view LastDateField(initial: Date?, on.pick: Date?) {
   var date = initial
 
   <label>"Last date" <input type="date" value={edit @date} on.input={on.pick(@date)}/></label>

@@ -5,7 +5,7 @@ import ../rules/training { with_training }
 import ./series_steps {
   misfits, open_training, repeat, series_dates, settled, stored, stored_diary, verdict,
 }
-import ./steps { drag }
+import ./steps { drag, pull }
 
 with test_tabs
 
@@ -37,6 +37,13 @@ test "a drag or a change of date affects one meeting, which stays in its series"
     == [(302, 600), (316, 600), (323, 600), (325, 720), (330, 600)]
   tab.click("Training, 12:00–13:00, repeats")
   expect series_dates(tab) == ["Tue Mar 2", "Tue Mar 16", "Tue Mar 23", "Thu Mar 25", "Tue Mar 30"]
+}
+
+test "a meeting keeps its mark while it's dragged" {
+  tab = open_training(with_training(), 9)
+  if each(true, false) { tab.click("Cancel") }
+  pull(tab, "Oak", 1030, "Oak", 1230)
+  expect tab.is_visible("Training, 12:00–13:00, repeats")
 }
 
 test "a later last date adds meetings with the form's details, once their clashes are settled" {

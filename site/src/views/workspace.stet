@@ -15,7 +15,11 @@ pub view Workspace() {
   <div class="workspace">
     <div class="boards"><Board/><Plan/></div>
     <aside class="side-panel" tabindex="-1">
-      if editing.draft is some(draft) { <Editor key={draft.id} draft={draft}/> } else { <Guide/> }
+      if editing.draft is some(draft) and editing.proposed is some(booking) {
+        <Editor key={draft.id} draft={draft} booking={booking}/>
+      } else {
+        <Guide/>
+      }
     </aside>
     if removing.in_doubt is some(leaving) {
       <SetOutDialog
