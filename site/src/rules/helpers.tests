@@ -1,5 +1,5 @@
 import time { Date }
-import ./booking { Booking, HeadCount, Minute, Slot }
+import ./booking { Booking, HeadCount, Slot }
 import ./building { Building, Hall, Room }
 import ./diary { Diary }
 import ./furniture { Layout }

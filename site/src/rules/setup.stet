@@ -1,7 +1,7 @@
 // What has to be done to a room before a booking. It's never stored: it's worked out from the
 // day's bookings each time, so it can't be left over from a booking that has gone.
 import ./booking { Booking, Slot }
-import ./building { Building, Room, max_parts }
+import ./building { Building, max_parts }
 import ./furniture { Layout, change_minutes, wall_minutes }
 
 // Wall n is the one between parts n and n + 1 of a hall.

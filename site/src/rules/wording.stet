@@ -2,7 +2,6 @@
 import unicode
 import ./booking { Booking, clock, opening }
 import ./building { Building }
-import ./day { is_suited }
 import ./diary { Diary, Refusal }
 import ./furniture { Layout }
 import ./now { Now }

@@ -1,6 +1,6 @@
 // The parts of a booking's form.
 import icons { Icon }
-import ../rules/booking { Minute, Slot, clock, closing, opening, step }
+import ../rules/booking { Slot, clock, closing, opening, step }
 import ../rules/building { Room }
 import ../rules/furniture { Equipment, Layout }
 import ../state/saved

@@ -1,13 +1,9 @@
 // Keeping an early setup for a room that should have been set out already, and hasn't been.
 import test_tabs { BrowserTab, css }
 import time { Date }
-import ../rules/booking { Booking }
 import ../rules/diary { Diary }
-import ../rules/helpers { day_of, march, monday, tight_day }
-import ../rules/pattern { Pattern }
-import ../rules/sample { offices }
-import ../rules/series { Request }
-import ../rules/training { after, training, with_weekly_quiz }
+import ../rules/helpers { day_of, march, monday }
+import ../rules/training { with_weekly_quiz }
 import ./series_steps { days_of }
 import ./steps { check_sending, check_told, open_diary, remove }
 

@@ -1,7 +1,7 @@
 import test_tabs { css, open_tab }
 import ../rules/helpers { diary_with, meeting, tight_day }
 import ../rules/sample { great_hall }
-import ./steps { blocks, book, open_diary, propose }
+import ./steps { blocks, open_diary, propose }
 
 with test_tabs
 

@@ -1,5 +1,4 @@
 import test_tabs { BrowserTab, css, open_tab }
-import ../rules/booking { Booking }
 import ../rules/helpers { diary_with, tight_day, tuesday }
 import ./series_steps { days_of }
 import ./steps { blocks, book, open_diary, remove, resets }

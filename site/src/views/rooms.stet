@@ -2,7 +2,7 @@
 import fields
 import icons { Icon }
 import extra/data_table
-import ../rules/building { Hall, Room }
+import ../rules/building { Room }
 import ../rules/furniture { Equipment, Layout, change_minutes, wall_minutes }
 import ../rules/hall_draft { HallDraft }
 import ../rules/wording

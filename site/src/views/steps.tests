@@ -1,10 +1,10 @@
 // Steps and questions that the page tests share.
 import json
 import test_tabs { BrowserTab, css, open_blank_tab, role, wait }
-import ../rules/booking { Booking, clock }
+import ../rules/booking { clock }
 import ../rules/diary { Diary }
 import ../rules/furniture { Layout }
-import ../rules/helpers { at, monday }
+import ../rules/helpers { at }
 
 pub fn in_room(room: Str, selector: Str) -> Text {
   css(".room-row[aria-label=\"{room}\"] {selector}")
