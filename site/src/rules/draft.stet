@@ -23,6 +23,12 @@ pub data Draft {
   includes_later: Bool = false,
 }
 
+// What saving the form would do.
+pub type Purpose = one_booking | series(Reach) | earlier_last_date(Date)
+
+// Which meetings are saved along with the form's own: new ones, its series' later ones, or both.
+pub data Reach { adds_dates: Bool, includes_later: Bool } where adds_dates or includes_later
+
 // A new draft starts in whichever of the room's layouts is the least work.
 pub fn Draft.new(building: Building, day: [Booking], id: Int, slot: Slot) -> Draft {
   possible = Layout.all.filter(layout => building.seats(slot.room, layout) > 0)
@@ -54,6 +60,22 @@ pub fn Draft.pattern(self, date: Date, kept: Pattern?) -> Pattern? {
   last = try @last(kept)
   if kept is some(it) { return Pattern { ..it, last } }
   Pattern { repeat: try @repeat, first: date, last }
+}
+
+// `has_later` is whether there are later meetings that a change could be copied to.
+pub fn Draft.purpose(self, kept: Pattern?, has_later: Bool) -> Purpose {
+  last = @last(kept)
+  if kept is some(it) and last is some(typed) and typed < it.last {
+    return :earlier_last_date(typed)
+  }
+
+  adds_dates = if kept is some(it) { last != it.last } else { @repeat is not none }
+  includes_later = @includes_later and has_later
+  if adds_dates or includes_later {
+    :series(Reach { adds_dates, includes_later })
+  } else {
+    :one_booking
+  }
 }
 
 // Until there's a head count, it's tried out as a booking for one. A draft has no series of its

@@ -3,8 +3,8 @@ import widgets/shortcuts { Command }
 import ./calendar
 import ./dragging
 import ./editing
+import ./form
 import ./hall_editing
-import ./saved
 
 pub table Screen | label: Str {
   board          | "Board"
@@ -27,7 +27,7 @@ pub const all: List<Command<Action>> = [
 pub var screen = Screen.board
 
 // Every question is asked over a form, so this covers those too.
-live is_busy = editing.draft is not none or hall_editing.opened is not none or dragging.is_pressed
+live is_busy = form.draft is not none or hall_editing.opened is not none or dragging.is_pressed
 
 task turn_with_the_date {
   run while calendar.working_day != calendar.today and not @is_busy

@@ -5,6 +5,7 @@ import ../rules/building { Room }
 import ../rules/draft { Draft }
 import ../rules/gesture { Grip, dragged, quarter_at }
 import ./editing
+import ./form
 import ./saved
 
 // A press that moves fewer pixels than this is a click.
@@ -72,7 +73,7 @@ pub fn grab(held: Draft, grip: Grip, event: PointerEvent) {
 // Drawing again puts a new booking somewhere else, and keeps what has been typed.
 pub fn begin_drawing(room: Room, event: PointerEvent) {
   slot = Slot.hour_from(room, quarter_at(minute_at(event)))
-  if editing.draft is some(draft) and editing.original is none and editing.has_changes {
+  if form.draft is some(draft) and form.original is none and form.has_changes {
     grab(Draft { ..draft, slot }, :row, event)
   } else {
     grab(editing.new_draft(slot), :row, event)
@@ -84,7 +85,7 @@ fn starts_drag(pressed: Press, event: PointerEvent) -> Bool {
   if not event.touch and not event.pen { return across.abs() + down.abs() >= click_slack }
 
   // Dropping the open booking only changes its form, so a finger on the board never saves anything.
-  if event.touch and pressed.grip != :row and editing.draft?.id != pressed.held.id { return false }
+  if event.touch and pressed.grip != :row and form.draft?.id != pressed.held.id { return false }
   across.hypot(down) > tap_slack
 }
 

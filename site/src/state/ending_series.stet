@@ -3,7 +3,7 @@ import ../rules/diary { Meeting }
 import ../rules/ending { Ending, this_and_later }
 import ../rules/wording
 import ./calendar
-import ./editing
+import ./form
 import ./saved
 
 // It's `choosing` between this one, which has this id, and this and later ones.
@@ -73,7 +73,7 @@ pub fn go_on(answered: Ending) {
   @stage = :asking(answered)
   if @question is not none { return }
   stop_asking()
-  if saved.end_series(answered) { editing.close() }
+  if saved.end_series(answered) { form.close() }
 }
 
 pub fn stop_asking() { @stage = none }

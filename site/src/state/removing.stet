@@ -5,7 +5,7 @@ import ../rules/day { find_fault }
 import ../rules/diary { Refusal }
 import ../rules/setup
 import ./calendar
-import ./editing
+import ./form
 import ./saved
 
 // `next` is the booking that would be rushed without `leaving`.
@@ -51,12 +51,12 @@ pub fn remove_with_setup(booking: Booking) {
 // `remedy` is booked in the same change, which is therefore one step to undo.
 pub fn finish(leaving: Booking, remedy: Booking?) {
   stop_asking()
-  if saved.remove(leaving, remedy) { editing.close() }
+  if saved.remove(leaving, remedy) { form.close() }
 }
 
 pub fn keep_setup(leaving: Booking, needed_by: Int?) {
   stop_asking()
-  if saved.keep_setup(leaving, needed_by) { editing.close() }
+  if saved.keep_setup(leaving, needed_by) { form.close() }
 }
 
 pub fn stop_asking() {

@@ -4,10 +4,10 @@ import ../rules/diary { Refusal }
 import ../rules/series { Choice, Line, Wish }
 import ../rules/wording
 import ../state/calendar { day_name }
-import ../state/editing
+import ../state/earlier_last_date
+import ../state/form
 import ../state/repeating
 import ../state/saved
-import ../state/shortening
 import ./offers { Offers, earliest_offer }
 
 pub view DateList() {
@@ -49,7 +49,7 @@ pub view DateList() {
 pub view GoingList() {
   <div class="date-list">
     <ul class="going" aria-label="Meetings that will be removed">
-      for meeting in shortening.going key meeting.booking.id {
+      for meeting in earlier_last_date.going key meeting.booking.id {
         slot = meeting.booking.slot
         <li>
           <b>{day_name(meeting.date)}</b>
@@ -60,8 +60,8 @@ pub view GoingList() {
   </div>
 }
 
-live has_head_count = editing.draft?.people is not none
-live form_slot = editing.draft?.slot
+live has_head_count = form.draft?.people is not none
+live form_slot = form.draft?.slot
 
 view Misfit(wish: Wish, refusal: Refusal, is_unfolded: Bool, on.unfold) {
   live date = wish.date
@@ -111,7 +111,7 @@ view Misfit(wish: Wish, refusal: Refusal, is_unfolded: Bool, on.unfold) {
 
 // The dates are worked out without the form's title, which leaves a gap where a reason names it.
 fn with_title(reason: Str) -> Text {
-  if reason.contains("“”") and editing.proposed is some(it) {
+  if reason.contains("“”") and form.booking is some(it) {
     reason.replace("“”", "“{it.title}”")
   } else {
     reason
@@ -142,7 +142,7 @@ view Settled(line: Line) {
 
   <li class.skipped={line.outcome == :skipped}>
     <b>{@day}</b>
-    if line.wish.was is none and repeating.saved_pattern is not none {
+    if line.wish.was is none and form.saved_pattern is not none {
       <span class="badge">"New"</span>
     }
     <span>

@@ -4,21 +4,22 @@ import time { Date }
 import ../rules/booking { Booking, Slot }
 import ../rules/draft { Draft }
 import ../state/calendar
-import ../state/editing { change }
+import ../state/earlier_last_date
+import ../state/editing
 import ../state/ending_series
+import ../state/form { change }
 import ../state/removing
 import ../state/repeating
 import ../state/saved
-import ../state/shortening
 import ./date_list { DateList, GoingList }
 import ./fields { EquipmentField, LayoutField, RoomField, ScopeField, TimeFields }
 import ./offers { Alternatives, SeriesOffers }
 import ./repeat_fields { RepeatFields }
-import ./verdict { SeriesVerdict, ShorteningVerdict, Verdict }
+import ./verdict { EarlierLastDateVerdict, SeriesVerdict, Verdict }
 
 pub view Editor(draft: Draft, booking: Booking) {
   var people = draft.people
-  live is_new = editing.original is none
+  live is_new = form.original is none
   live is_setup = booking.is_setup()
 
   fn accept(date: Date, slot: Slot) {
@@ -28,7 +29,7 @@ pub view Editor(draft: Draft, booking: Booking) {
   }
 
   fn remove(kept: Booking) {
-    if repeating.later.is_empty() { removing.remove(kept) } else { ending_series.begin(kept.id) }
+    if form.has_later { ending_series.begin(kept.id) } else { removing.remove(kept) }
   }
 
   <form class="editor compact" aria-labelledby="editor-heading" on.submit={editing.save()}>
@@ -84,53 +85,57 @@ pub view Editor(draft: Draft, booking: Booking) {
       />
       <RepeatFields draft={draft}/>
     }
-    if shortening.last is some(last) {
-      <ShorteningVerdict last={last}/>
-      if not shortening.going.is_empty() { <GoingList/> }
-    } else if repeating.is_active {
-      <SeriesVerdict/>
-      if repeating.needs_offers and draft.people is not none {
-        <SeriesOffers wanted={booking} on.pick={accept(calendar.date, value)}/>
+    match form.purpose {
+      :one_booking => {
+        <Verdict booking={booking}/>
+        // No other time or room helps if the trouble is on the day that the booking is leaving.
+        if editing.refusal?.date == calendar.date {
+          <div>
+            if draft.people is none {
+              <small>"Give the head count to see the nearest alternatives."</small>
+            } else {
+              <Alternatives wanted={booking} on.pick={accept(value.0, value.1)}/>
+            }
+          </div>
+        }
       }
-      <DateList/>
-    } else {
-      <Verdict booking={booking}/>
-      // No other time or room helps if the trouble is on the day that the booking is leaving.
-      if editing.refusal?.date == calendar.date {
-        <div>
-          if draft.people is none {
-            <small>"Give the head count to see the nearest alternatives."</small>
-          } else {
-            <Alternatives wanted={booking} on.pick={accept(value.0, value.1)}/>
-          }
-        </div>
+      :series(_) => {
+        <SeriesVerdict/>
+        if repeating.needs_offers and draft.people is not none {
+          <SeriesOffers wanted={booking} on.pick={accept(calendar.date, value)}/>
+        }
+        <DateList/>
+      }
+      :earlier_last_date(last) => {
+        <EarlierLastDateVerdict last={last}/>
+        if not earlier_last_date.going.is_empty() { <GoingList/> }
       }
     }
     <footer>
-      if repeating.has_scope {
+      if form.has_scope {
         <ScopeField
           includes_later={draft.includes_later}
           on.pick={change(Draft { ..draft, includes_later: value })}
         />
       }
-      if editing.original is some((date, kept)) and date == calendar.date {
+      if form.original is some((date, kept)) and date == calendar.date {
         <button type="button" class="ghost danger remove" on.click={remove(kept)}>
           <Icon name={icons.trash_2}/>"Remove"
         </button>
       }
-      <button type="button" on.click={editing.close()}>"Cancel"</button>
+      <button type="button" on.click={form.close()}>"Cancel"</button>
       <button
         id="send-booking"
         class="primary"
-        class.wide={not shortening.going.is_empty()}
+        class.wide={not earlier_last_date.going.is_empty()}
         disabled={not editing.can_save}
       >
         if @is_new {
           "Book"
-        } else if shortening.going.is_empty() {
+        } else if earlier_last_date.going.is_empty() {
           "Save"
         } else {
-          "Save and remove {shortening.going.size.with_noun("meeting", "meetings")}"
+          "Save and remove {earlier_last_date.going.size.with_noun("meeting", "meetings")}"
         }
       </button>
     </footer>

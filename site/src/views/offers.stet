@@ -5,6 +5,7 @@ import ../rules/alternatives
 import ../rules/booking { Booking, Slot }
 import ../rules/wording
 import ../state/calendar
+import ../state/form
 import ../state/repeating
 import ../state/saved
 
@@ -34,7 +35,7 @@ pub view Alternatives(wanted: Booking, on.pick: (Date, Slot)) {
 pub view SeriesOffers(wanted: Booking, on.pick: Slot) {
   <div class="series-offers">
     <h3>
-      if repeating.saved_pattern is none {
+      if form.saved_pattern is none {
         "For the whole series"
       } else {
         "For this meeting and the new ones"

@@ -2,14 +2,14 @@
 import icons { Icon }
 import time { Date }
 import ../rules/draft { Draft }
-import ../rules/pattern { Pattern, Repeat }
+import ../rules/pattern { Repeat }
 import ../state/calendar { day_name }
-import ../state/editing { change }
-import ../state/repeating
+import ../state/editing
+import ../state/form { change }
 import ./patterns { pattern_name, repeat_name }
 
 pub view RepeatFields(draft: Draft) {
-  if repeating.saved_pattern is some(pattern) {
+  if form.saved_pattern is some(pattern) {
     <div class="repeat">
       <p class="pattern"><Icon name={icons.repeat}/>{pattern_name(pattern)}</p>
       <LastDateField
@@ -28,10 +28,10 @@ pub view RepeatFields(draft: Draft) {
 const max_unfolded_dates = 12
 
 view SeriesDates(open_id: Int) {
-  <details open={repeating.meetings.size <= max_unfolded_dates}>
-    <summary>"{repeating.meetings.size.with_noun("meeting", "meetings")} in this series"</summary>
+  <details open={form.meetings.size <= max_unfolded_dates}>
+    <summary>"{form.meetings.size.with_noun("meeting", "meetings")} in this series"</summary>
     <div class="series-dates">
-      for meeting in repeating.meetings key meeting.booking.id {
+      for meeting in form.meetings key meeting.booking.id {
         is_open = meeting.booking.id == open_id
         <button
           type="button"

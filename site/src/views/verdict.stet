@@ -7,10 +7,11 @@ import ../rules/day { including }
 import ../rules/schedule
 import ../rules/wording
 import ../state/calendar { day_name }
+import ../state/earlier_last_date
 import ../state/editing
+import ../state/form
 import ../state/repeating
 import ../state/saved
-import ../state/shortening
 import ./patterns { pattern_name }
 
 fn warnings_for(booking: Booking) -> List<Text> {
@@ -71,7 +72,7 @@ fn describe_dates() -> Text {
     some(:too_late(latest)) =>
       return "The last date can be a year on at most, which is {day_name(latest)}"
     some(:adds_nothing) => {
-      kept = repeating.saved_pattern else return "That last date gives no second date"
+      kept = form.saved_pattern else return "That last date gives no second date"
       return "That last date adds no meeting after {day_name(kept.last)}"
     }
     none => {}
@@ -103,7 +104,7 @@ pub view SeriesVerdict() {
     role="status"
   >
     <h3><Icon name={@icon}/>{describe_dates()}</h3>
-    if repeating.saved_pattern is none and repeating.pattern is some(pattern) {
+    if form.saved_pattern is none and form.pattern is some(pattern) {
       <p>"{pattern_name(pattern)}."</p>
     }
     if repeating.gaps_passed > 0 {
@@ -115,13 +116,13 @@ pub view SeriesVerdict() {
 }
 
 // A heading, and a sentence to go under it.
-fn describe_shortening(last: Date) -> (Text, Text) {
-  if shortening.ending is none {
-    first = day_name(repeating.meetings[0].date)
+fn describe_earlier_last_date(last: Date) -> (Text, Text) {
+  if earlier_last_date.ending is none {
+    first = day_name(form.meetings[0].date)
     return ("That last date would leave no meeting", "The series' first is on {first}.")
   }
 
-  if shortening.earlier is some(meeting) {
+  if earlier_last_date.earlier is some(meeting) {
     when = "on {day_name(meeting.date)}, at {clock(meeting.booking.slot.start)}"
     return (
       "That last date would remove an earlier meeting",
@@ -129,24 +130,24 @@ fn describe_shortening(last: Date) -> (Text, Text) {
     )
   }
 
-  if shortening.has_other_changes and repeating.saved_pattern is some(kept) {
+  if earlier_last_date.has_other_changes and form.saved_pattern is some(kept) {
     return (
       "Save your other changes first",
       "An earlier last date is a change of its own. Put it back to {day_name(kept.last)} to save the rest.",
     )
   }
 
-  count = shortening.going.size
+  count = earlier_last_date.going.size
   going = if count == 0 { "No meetings" } else { count.with_noun("meeting", "meetings") }
   ("{going} will be removed", "The series will end on {day_name(last)}.")
 }
 
-pub view ShorteningVerdict(last: Date) {
-  live words = describe_shortening(last)
+pub view EarlierLastDateVerdict(last: Date) {
+  live words = describe_earlier_last_date(last)
 
-  <div class="verdict" class.wont-fit={not shortening.can_save} role="status">
+  <div class="verdict" class.wont-fit={not earlier_last_date.can_save} role="status">
     <h3>
-      <Icon name={if shortening.can_save { icons.calendar_x } else { icons.circle_alert }}/>
+      <Icon name={if earlier_last_date.can_save { icons.calendar_x } else { icons.circle_alert }}/>
       {@words.0}
     </h3>
     <p>{@words.1}</p>

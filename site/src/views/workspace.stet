@@ -1,7 +1,7 @@
 // The main screen: the board and the floor plan, with the open booking beside them.
 import ../state/calendar
-import ../state/editing
 import ../state/ending_series
+import ../state/form
 import ../state/removing
 import ./board { Board }
 import ./editor { Editor }
@@ -15,7 +15,7 @@ pub view Workspace() {
   <div class="workspace">
     <div class="boards"><Board/><Plan/></div>
     <aside class="side-panel" tabindex="-1">
-      if editing.draft is some(draft) and editing.proposed is some(booking) {
+      if form.draft is some(draft) and form.booking is some(booking) {
         <Editor key={draft.id} draft={draft} booking={booking}/>
       } else {
         <Guide/>
