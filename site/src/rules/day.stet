@@ -12,6 +12,12 @@ pub type Fault =
   | clash(one: Booking, other: Booking)
   | rushed(booking: Booking, after: Booking?)
 
+// The booking that's at fault in a day that has only lost bookings.
+pub fn Fault.rushed_by_removal(self) -> Booking {
+  :rushed(next, _) = self else panic("a removal can only change resetting times")
+  next
+}
+
 pub fn is_suited(building: Building, booking: Booking) -> Bool {
   room = booking.slot.room
   has_equipment = booking.equipment.all(item => building.has_equipment(room, item))

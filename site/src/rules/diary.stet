@@ -85,6 +85,15 @@ pub fn Diary.remove(edit self, date: Date, id: Int, now: Now) {
   @set_day(date, @left_by(id, date, now))
 }
 
+// Why `remove` would fail, or none if it wouldn't.
+pub fn Diary.refusal_to_remove(self, date: Date, id: Int, now: Now) -> Refusal? {
+  claim (result is none) == is_sound(@building, @left_by(id, date, now))
+
+  bookings = @left_by(id, date, now)
+  fault = try find_fault(@building, bookings)
+  Refusal { date, bookings, fault }
+}
+
 // Removes a booking, and leaves its setup in its place.
 pub fn Diary.keep_setup(edit self, date: Date, id: Int, needed_by: Int?, now: Now) {
   claim succeeds

@@ -188,10 +188,7 @@ fn refusals(building: Building, day: [Booking], here: [Wish]) -> List<(Wish, Ref
 }
 
 fn refusal_to_leave(diary: Diary, wish: Wish, now: Now) -> Refusal? {
-  date = try wish.day_left()
-  bookings = diary.left_by(wish.wanted.id, date, now)
-  fault = try find_fault(diary.building, bookings)
-  Refusal { date, bookings, fault }
+  diary.refusal_to_remove(try wish.day_left(), wish.wanted.id, now)
 }
 
 fn outcome_of(diary: Diary, all: [Wish], wish: Wish, now: Now) -> Outcome {

@@ -3,13 +3,13 @@ import time { Date }
 import ./alternatives { nearest }
 import ./booking { Booking, Minute, Slot }
 import ./diary { Diary }
-import ./ending { Cut, Ending, lost_after, this_and_later }
 import ./generated { Site }
 import ./helpers { dawn, march, monday }
 import ./model { walk_through }
 import ./now { Now }
 import ./pattern { Pattern }
 import ./series { Outdated, Request }
+import ./series_removal { Cut, SeriesRemoval, lost_after, this_and_later }
 
 type Others = [generated.Request; 36]
 
@@ -141,20 +141,20 @@ test "a series with two meetings on a day can be changed and removed, and nothin
   save_and_check(edit diary, Request { ..daily(booking), opened_as: first.booking }, true)
 
   now = Now { date: second.date, minute }
-  var ending = Ending {
+  var removing = SeriesRemoval {
     cut: :from_meeting(booking.id),
     meetings: this_and_later(diary, booking.id),
   }
 
-  while ending.in_doubt(diary, now) is some(it) { ending.set_out[it.booking.id] = is_set_out }
-  ending.agreed = ending.rushed(diary, now)
-  ending.carry_out(edit diary, now)
+  while removing.in_doubt(diary, now) is some(it) { removing.set_out[it.booking.id] = is_set_out }
+  removing.agreed = removing.rushed(diary, now)
+  removing.carry_out(edit diary, now)
   for date in dates() {
     expect diary.on(date).filter(it => not it.is_setup()) == busy_diary(site, others).on(date)
   }
 
   kept = diary.on(now.date).count(it => it.leftover == :kept_setup)
-  expect kept == if is_set_out { ending.set_out.size } else { 0 }
+  expect kept == if is_set_out { removing.set_out.size } else { 0 }
 }
 
 test "an earlier last date takes the series' meetings after it, and no other real booking" (
@@ -173,17 +173,17 @@ test "an earlier last date takes the series' meetings after it, and no other rea
 
   opened = before.meetings(series_id).get(each(0..3)) else return
   cut = Cut.after_date(series_id, last, opened.booking.id)
-  var ending = Ending { cut, meetings: lost else return }
-  while ending.in_doubt(diary, now) is some(it) { ending.set_out[it.booking.id] = is_set_out }
-  ending.agreed = ending.rushed(diary, now)
+  var removing = SeriesRemoval { cut, meetings: lost else return }
+  while removing.in_doubt(diary, now) is some(it) { removing.set_out[it.booking.id] = is_set_out }
+  removing.agreed = removing.rushed(diary, now)
   if dates()
       .any(date => last < date < opened.date and before.on(date).any(it => it.series is not none)) {
-    expect ending.carry_out(edit diary, now) fails Outdated {}
+    expect removing.carry_out(edit diary, now) fails Outdated {}
     expect diary == before
     return
   }
 
-  ending.carry_out(edit diary, now)
+  removing.carry_out(edit diary, now)
   expect diary.pattern(series_id)?.last == last
   for date in dates() {
     expect walk_through(diary.building, diary.on(date)) is not none

@@ -1,7 +1,7 @@
 // The earlier last date that the open form would give its series, and the meetings that would go.
 import time { Date }
 import ../rules/diary { Meeting }
-import ../rules/ending { Ending, first_before, lost_after }
+import ../rules/series_removal { SeriesRemoval, first_before, lost_after }
 import ./calendar
 import ./form
 import ./saved
@@ -9,10 +9,10 @@ import ./saved
 live last: Date? = if form.purpose is :earlier_last_date(it) { it } else { none }
 
 // It's none if that date would leave no meeting.
-pub live ending: Ending? = if @last is some(it) { ending_on(it) } else { none }
+pub live removal: SeriesRemoval? = if @last is some(it) { removal_after(it) } else { none }
 
 // A meeting that would go, though it starts before the open one.
-pub live earlier: Meeting? = match (@ending, form.original) {
+pub live earlier: Meeting? = match (@removal, form.original) {
   (some(it), some((date, booking))) => first_before(it.meetings, Meeting { date, booking })
   else => none
 }
@@ -21,11 +21,14 @@ pub live earlier: Meeting? = match (@ending, form.original) {
 pub live has_other_changes = form.draft?.people is none
   or not [form.original, form.opened_from].has(form.booking.map(it => (calendar.date, it)))
 
-pub live can_save = @ending is not none and @earlier is none and not @has_other_changes
+pub live can_save = @removal is not none and @earlier is none and not @has_other_changes
 
-pub live going: List<Meeting> = if @can_save and @ending is some(it) { it.meetings } else { [] }
+pub live going: List<Meeting> = if @can_save and @removal is some(it) { it.meetings } else { [] }
 
-fn ending_on(last: Date) -> Ending? {
+fn removal_after(last: Date) -> SeriesRemoval? {
   (id, opened) = (try form.saved_series, try form.draft?.id)
-  Ending { cut: :after_date(id, last, opened), meetings: try lost_after(saved.diary, id, last) }
+  SeriesRemoval {
+    cut: :after_date(id, last, opened),
+    meetings: try lost_after(saved.diary, id, last),
+  }
 }

@@ -104,7 +104,7 @@ pub action save() {
       (request, listed) = repeating.listing() else return
       if await may_overwrite() and saved.book_series(request, listed) { form.close() }
     }
-    :earlier_last_date(_) => ending_series.go_on(copy (earlier_last_date.ending else return))
+    :earlier_last_date(_) => ending_series.go_on(copy (earlier_last_date.removal else return))
   }
 }
 

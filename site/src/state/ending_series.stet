@@ -1,13 +1,13 @@
 // Removing a series' later meetings, and each thing that's asked first.
 import ../rules/diary { Meeting }
-import ../rules/ending { Ending, this_and_later }
+import ../rules/series_removal { SeriesRemoval, this_and_later }
 import ../rules/wording
 import ./calendar
 import ./form
 import ./saved
 
 // It's `choosing` between this one, which has this id, and this and later ones.
-type Stage = choosing(id: Int) | asking(Ending)
+type Stage = choosing(id: Int) | asking(SeriesRemoval)
 
 pub type Question = which_ones(List<Meeting>) | is_set_out(Meeting) | keep_setups(List<Meeting>)
 
@@ -45,7 +45,7 @@ task forget_settled_question {
 pub fn begin(id: Int) { @stage = :choosing(id) }
 
 pub fn remove_all(meetings: [Meeting]) {
-  go_on(Ending { cut: :from_meeting(meetings[0].booking.id), meetings })
+  go_on(SeriesRemoval { cut: :from_meeting(meetings[0].booking.id), meetings })
 }
 
 pub fn answer_set_out(id: Int, is_set_out: Bool) {
@@ -57,19 +57,19 @@ pub fn answer_set_out(id: Int, is_set_out: Bool) {
 
 pub fn keep_setups(agreed: [Meeting]) {
   some(:asking(asked)) = @stage else return
-  go_on(Ending { ..asked, agreed })
+  go_on(SeriesRemoval { ..asked, agreed })
 }
 
 // What the message would warn of, if those setups were kept.
 pub fn warnings_for_keeping(agreed: [Meeting]) -> List<Text> {
   some(:asking(asked)) = @stage else return []
   var trial = copy saved.diary
-  Ending { ..asked, agreed }.carry_out(edit trial, calendar.now) catch _ { return [] }
+  SeriesRemoval { ..asked, agreed }.carry_out(edit trial, calendar.now) catch _ { return [] }
   wording.warnings(saved.diary, trial, calendar.now)
 }
 
 // Asks the next question, or if there's none left, makes the change.
-pub fn go_on(answered: Ending) {
+pub fn go_on(answered: SeriesRemoval) {
   @stage = :asking(answered)
   if @question is not none { return }
   stop_asking()

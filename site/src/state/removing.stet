@@ -1,7 +1,6 @@
 // Removing a booking, and what's asked first if its room may have been set out, or if the next one
 // relies on it.
 import ../rules/booking { Booking }
-import ../rules/day { find_fault }
 import ../rules/diary { Refusal }
 import ../rules/setup
 import ./calendar
@@ -9,7 +8,7 @@ import ./form
 import ./saved
 
 // `next` is the booking that would be rushed without `leaving`.
-pub data Snag { leaving: Booking, next: Booking, refusal: Refusal }
+pub data Rush { leaving: Booking, next: Booking, refusal: Refusal }
 
 var under_way: Int? = none
 var held_up: Int? = none
@@ -17,19 +16,17 @@ var held_up: Int? = none
 // The booking whose room may have been set out.
 pub live in_doubt: Booking? = saved.day.first_where(it => it.id == @under_way)
 
-pub live snag = if @held_up is some(id) { snag_for(id) } else { none }
+pub live rush = if @held_up is some(id) { rush_for(id) } else { none }
 
-fn snag_for(id: Int) -> Snag? {
+fn rush_for(id: Int) -> Rush? {
   leaving = try saved.day.first_where(it => it.id == id)
-  bookings = saved.diary.left_by(id, calendar.date, calendar.now)
-  fault = try find_fault(saved.building, bookings)
-  :rushed(next, _) = fault else panic("a removal can only change resetting times")
-  Snag { leaving, next, refusal: Refusal { date: calendar.date, bookings, fault } }
+  refusal = try saved.diary.refusal_to_remove(calendar.date, id, calendar.now)
+  Rush { leaving, next: refusal.fault.rushed_by_removal(), refusal }
 }
 
 // Another tab can settle a question, and then it mustn't come back later by itself.
 task forget_settled_question {
-  run while (@held_up is not none and @snag is none)
+  run while (@held_up is not none and @rush is none)
     or (@under_way is not none and @in_doubt is none)
 
   stop_asking()
@@ -45,7 +42,7 @@ pub fn remove(booking: Booking) {
 
 pub fn remove_with_setup(booking: Booking) {
   stop_asking()
-  if snag_for(booking.id) is not none { @held_up = booking.id } else { finish(booking, none) }
+  if rush_for(booking.id) is not none { @held_up = booking.id } else { finish(booking, none) }
 }
 
 // `remedy` is booked in the same change, which is therefore one step to undo.

@@ -7,10 +7,10 @@ import widgets/toasts
 import ../rules/booking { Booking }
 import ../rules/building { Hall }
 import ../rules/diary { Diary, Refusal }
-import ../rules/ending { Ending }
 import ../rules/sample
 import ../rules/schedule
 import ../rules/series { Line, Outdated, Request }
+import ../rules/series_removal { SeriesRemoval }
 import ../rules/wording
 import ./calendar
 import ./unsaved
@@ -143,7 +143,7 @@ pub fn keep_setup(booking: Booking, needed_by: Int?) -> Bool {
   attempt(news, booking.id, it => it.keep_setup(date, booking.id, needed_by, now))
 }
 
-pub fn end_series(asked: Ending) -> Bool {
+pub fn end_series(asked: SeriesRemoval) -> Bool {
   now = calendar.now
   setups = asked.agreed.size + asked.set_out.count((_, is_set_out) => is_set_out)
   kept = if setups == 0 { "" } else { ", and kept {setups.with_noun("setup", "setups")}" }

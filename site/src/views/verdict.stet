@@ -117,7 +117,7 @@ pub view SeriesVerdict() {
 
 // A heading, and a sentence to go under it.
 fn describe_earlier_last_date(last: Date) -> (Text, Text) {
-  if earlier_last_date.ending is none {
+  if earlier_last_date.removal is none {
     first = day_name(form.meetings[0].date)
     return ("That last date would leave no meeting", "The series' first is on {first}.")
   }

@@ -7,9 +7,9 @@ import ./board { Board }
 import ./editor { Editor }
 import ./guide { Guide }
 import ./plan { Plan }
+import ./rushed { RushDialog }
 import ./series_questions { SeriesQuestion }
 import ./set_out { SetOutDialog }
-import ./snag { SnagDialog }
 
 pub view Workspace() {
   <div class="workspace">
@@ -35,7 +35,7 @@ pub view Workspace() {
         on.close={removing.stop_asking()}
       />
     }
-    if removing.snag is some(snag) { <SnagDialog snag={snag}/> }
+    if removing.rush is some(rush) { <RushDialog rush={rush}/> }
     if ending_series.question is some(question) { <SeriesQuestion question={question}/> }
   </div>
 }

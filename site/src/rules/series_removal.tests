@@ -10,8 +10,8 @@ import ./training {
   with_training, with_weekly_quiz,
 }
 
-fn from(diary: Diary, day: Int) -> Ending {
-  Ending { cut: :from_meeting(id_on(day)), meetings: this_and_later(diary, id_on(day)) }
+fn from(diary: Diary, day: Int) -> SeriesRemoval {
+  SeriesRemoval { cut: :from_meeting(id_on(day)), meetings: this_and_later(diary, id_on(day)) }
 }
 
 test "later means on a later day, as they now stand" {
@@ -24,14 +24,14 @@ test "later means on a later day, as they now stand" {
 }
 
 test "an early setup is kept only where it's needed, and only once that's agreed" {
-  var diary = with_weekly_quiz(), ending = from(diary, 2)
-  expect ending.carry_out(edit diary, dawn) fails Outdated {}
+  var diary = with_weekly_quiz(), removing = from(diary, 2)
+  expect removing.carry_out(edit diary, dawn) fails Outdated {}
   expect diary == with_weekly_quiz()
 
-  ending.agreed = ending.rushed(diary, dawn)
-  expect ending.agreed.map(it => "{it.date} {it.booking.title}") == ["2027-03-09 Lunch"]
-  ending.carry_out(edit diary, dawn)
-  (day, lunch) = (diary.on(march(9)), ending.agreed[0].booking)
+  removing.agreed = removing.rushed(diary, dawn)
+  expect removing.agreed.map(it => "{it.date} {it.booking.title}") == ["2027-03-09 Lunch"]
+  removing.carry_out(edit diary, dawn)
+  (day, lunch) = (diary.on(march(9)), removing.agreed[0].booking)
   expect diary.on(march(2)).is_empty() and diary.on(march(16)).is_empty()
   expect day[0].is_for(lunch) and day.all(it => it.series is none)
   expect reset_minutes(offices(), day, lunch) == 10
@@ -51,36 +51,36 @@ test "two on one day leave a setup only if they can't go together" {
   second = Booking { ..diary.on(march(30))[0], slot: slot(oak, 1200, 1300), layout }
   diary.move_to(march(23), second, dawn)
   for booking in tight_afternoon() { diary.book(march(23), Booking { ..booking, layout }) }
-  ending = Ending { ..from(diary, 16), agreed: from(diary, 16).rushed(diary, dawn) }
-  ending.carry_out(edit diary, dawn)
+  removing = SeriesRemoval { ..from(diary, 16), agreed: from(diary, 16).rushed(diary, dawn) }
+  removing.carry_out(edit diary, dawn)
   expect training_days(diary) == [2, 9]
   expect diary.on(march(23)).count(it => it.is_setup()) == if layout == :theatre { 0 } else { 1 }
 }
 
 test "today's meeting is asked about once its resetting has begun, even as a later one" {
-  var diary = with_training(), ending = from(diary, 2)
+  var diary = with_training(), removing = from(diary, 2)
   now = Now { date: march(9), minute: at(945) }
-  expect ending.in_doubt(diary, Now { ..now, minute: at(944) }) is none
-  expect ending.carry_out(edit diary, now) fails Outdated {}
+  expect removing.in_doubt(diary, Now { ..now, minute: at(944) }) is none
+  expect removing.carry_out(edit diary, now) fails Outdated {}
   is_set_out = each(true, false)
-  ending.set_out[id_on(9)] = is_set_out
-  ending.carry_out(edit diary, now)
+  removing.set_out[id_on(9)] = is_set_out
+  removing.carry_out(edit diary, now)
   expect diary.on(march(9)).any(it => it.leftover == :kept_setup) == is_set_out
   expect training_days(diary) == []
 }
 
 test "nothing is removed if another tab has just changed which meetings are later" {
   var diary = with_training()
-  ending = from(diary, 16)
+  removing = from(diary, 16)
   diary.move_to(march(25), copy diary.on(march(each(9, 16, 30)))[0], dawn)
   before = copy diary
-  expect ending.carry_out(edit diary, dawn) fails Outdated {}
+  expect removing.carry_out(edit diary, dawn) fails Outdated {}
   expect diary == before
 }
 
-fn until(diary: Diary, last: Date) -> Ending {
+fn until(diary: Diary, last: Date) -> SeriesRemoval {
   meetings = lost_after(diary, training_id, last) else panic("that last date is refused")
-  Ending {
+  SeriesRemoval {
     cut: :after_date(training_id, last, diary.meetings(training_id)[0].booking.id),
     meetings,
   }
@@ -141,7 +141,7 @@ test "a series can end before its first date, and an extension adds none before 
 test "no last date is saved if another tab has just changed what it would do" {
   var diary = with_training()
   from(diary, 16).carry_out(edit diary, dawn)
-  ending = until(diary, march(12))
+  removing = until(diary, march(12))
   match each(1, 2, 3, 4) {
     1 => move(edit diary, 9, march(13))
     2 => diary = ended(diary, march(10))
@@ -150,7 +150,7 @@ test "no last date is saved if another tab has just changed what it would do" {
   }
 
   before = copy diary
-  expect ending.carry_out(edit diary, dawn) fails Outdated {}
+  expect removing.carry_out(edit diary, dawn) fails Outdated {}
   expect diary == before
 }
 

@@ -19,7 +19,7 @@ spec fn Cut.opened(self) -> Int {
 
 // `meetings` are those that the page listed. `set_out` has the answers about today's rooms, by id,
 // and `agreed` the bookings that early setups may be kept for.
-pub data Ending {
+pub data SeriesRemoval {
   cut: Cut,
   meetings: List<Meeting>,
   set_out: Map<Int, Bool> = Map(),
@@ -79,7 +79,7 @@ pub fn first_before(meetings: [Meeting], opened: Meeting) -> Meeting? {
 
 // Whether the cut would still take just the meetings that were listed, and none before the open
 // one.
-pub fn Ending.is_current(self, diary: Diary) -> Bool {
+pub fn SeriesRemoval.is_current(self, diary: Diary) -> Bool {
   match @cut {
     :from_meeting(id) => this_and_later(diary, id) == @meetings
     :after_date(series_id, last, opened) => lost_after(diary, series_id, last) == @meetings
@@ -89,7 +89,7 @@ pub fn Ending.is_current(self, diary: Diary) -> Bool {
 }
 
 // One of today's meetings whose resetting has begun, and that hasn't been asked about.
-pub fn Ending.in_doubt(self, diary: Diary, now: Now) -> Meeting? {
+pub fn SeriesRemoval.in_doubt(self, diary: Diary, now: Now) -> Meeting? {
   @meetings.first_where(it => {
     it.date == now.date
       and not @set_out.has(it.booking.id)
@@ -97,7 +97,7 @@ pub fn Ending.in_doubt(self, diary: Diary, now: Now) -> Meeting? {
   })
 }
 
-fn Ending.is_set_out(self, id: Int) -> Bool { @set_out.get(id) == true }
+fn SeriesRemoval.is_set_out(self, id: Int) -> Bool { @set_out.get(id) == true }
 
 // Only real bookings among `meetings` have gone, and only setups in no series have come.
 spec fn loses_only(before: Diary, after: Diary, meetings: [Meeting]) -> Bool {
@@ -110,7 +110,7 @@ spec fn loses_only(before: Diary, after: Diary, meetings: [Meeting]) -> Bool {
 }
 
 // Gives the booking that the meeting had to leave an early setup for, if any.
-fn Ending.take_out(self, edit diary: Diary, meeting: Meeting, now: Now) -> Meeting? {
+fn SeriesRemoval.take_out(self, edit diary: Diary, meeting: Meeting, now: Now) -> Meeting? {
   proved require @meetings.has(meeting)
   claim succeeds and loses_only(old diary, diary, @meetings)
   claim every id: Int { diary.pattern(id) == (old diary).pattern(id) }
@@ -131,8 +131,7 @@ fn Ending.take_out(self, edit diary: Diary, meeting: Meeting, now: Now) -> Meeti
         return none
       }
 
-      :rushed(next, _) = fault else panic("a removal can only change resetting times")
-      rushed = next
+      rushed = fault.rushed_by_removal()
     }
   }
 
@@ -141,7 +140,7 @@ fn Ending.take_out(self, edit diary: Diary, meeting: Meeting, now: Now) -> Meeti
 }
 
 // The latest goes first, so that no setup is kept for a meeting that's going too.
-fn Ending.take_all_out(self, edit diary: Diary, now: Now) -> List<Meeting> {
+fn SeriesRemoval.take_all_out(self, edit diary: Diary, now: Now) -> List<Meeting> {
   claim succeeds and loses_only(old diary, diary, @meetings)
   claim every id: Int { diary.pattern(id) == (old diary).pattern(id) }
   claim every it in @meetings {
@@ -157,11 +156,11 @@ fn Ending.take_all_out(self, edit diary: Diary, now: Now) -> List<Meeting> {
 }
 
 // The bookings that would be rushed, unless early setups were kept for them.
-pub fn Ending.rushed(self, take diary: Diary, now: Now) -> List<Meeting> {
+pub fn SeriesRemoval.rushed(self, take diary: Diary, now: Now) -> List<Meeting> {
   @take_all_out(edit diary, now) catch _ { panic("keeping a setup is never refused") }
 }
 
-pub fn Ending.carry_out(self, edit diary: Diary, now: Now) {
+pub fn SeriesRemoval.carry_out(self, edit diary: Diary, now: Now) {
   claim if fails { identical(diary, old diary) }
   claim loses_only(old diary, diary, @meetings)
   claim if succeeds {

@@ -4,31 +4,31 @@ import ../rules/alternatives
 import ../rules/booking { clock }
 import ../rules/wording
 import ../state/calendar
-import ../state/removing { Snag }
+import ../state/removing { Rush }
 import ../state/saved
 import ./offers { Offers, earliest_offer }
 
-fn warnings_for_keeping(snag: Snag) -> List<Text> {
+fn warnings_for_keeping(rush: Rush) -> List<Text> {
   now = calendar.now
-  saved.warnings_of(it => it.keep_setup(snag.refusal.date, snag.leaving.id, snag.next.id, now))
+  saved.warnings_of(it => it.keep_setup(rush.refusal.date, rush.leaving.id, rush.next.id, now))
 }
 
-pub view SnagDialog(snag: Snag) {
+pub view RushDialog(rush: Rush) {
   live offers = alternatives.nearest(
     saved.building,
-    snag.refusal.bookings,
-    snag.next,
-    earliest: earliest_offer(snag.refusal.date, snag.next),
+    rush.refusal.bookings,
+    rush.next,
+    earliest: earliest_offer(rush.refusal.date, rush.next),
   )
 
-  (leaving, next) = (snag.leaving, snag.next)
+  (leaving, next) = (rush.leaving, rush.next)
   next_title = saved.title_of(next)
 
-  <dialog.Dialog aria-labelledby="snag-heading" on.close={removing.stop_asking()}>
+  <dialog.Dialog aria-labelledby="rush-heading" on.close={removing.stop_asking()}>
     <div class="stack">
-      <h2 id="snag-heading">"“{next_title}” relies on this setup"</h2>
+      <h2 id="rush-heading">"“{next_title}” relies on this setup"</h2>
       <p class="why">
-        "Without “{saved.title_of(leaving)}”, {wording.explain(saved.building, snag.refusal)}"
+        "Without “{saved.title_of(leaving)}”, {wording.explain(saved.building, rush.refusal)}"
       </p>
       if leaving.is_setup() {
         <p>"It can go once “{next_title}” has been moved or removed."</p>
@@ -37,7 +37,7 @@ pub view SnagDialog(snag: Snag) {
           "Nobody has to move if the caretaker still sets out {saved.building.name(leaving.slot.room)} "
           "as {wording.in_sentence(leaving.layout)} for {clock(leaving.slot.start)}."
         </p>
-        for i, warning in warnings_for_keeping(snag) key i {
+        for i, warning in warnings_for_keeping(rush) key i {
           <p class="alert warning caution" role="status">{warning}</p>
         }
         <button class="primary" on.click={removing.keep_setup(leaving, next.id)}>
