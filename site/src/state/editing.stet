@@ -4,8 +4,8 @@ import ../rules/booking { Booking, Slot }
 import ../rules/draft { Draft }
 import ./calendar
 import ./earlier_last_date
-import ./ending_series
 import ./form
+import ./removing
 import ./repeating
 import ./saved
 import ./unsaved
@@ -104,7 +104,7 @@ pub action save() {
       (request, listed) = repeating.listing() else return
       if await may_overwrite() and saved.book_series(request, listed) { form.close() }
     }
-    :earlier_last_date(_) => ending_series.go_on(copy (earlier_last_date.removal else return))
+    :earlier_last_date(_) => removing.remove_meetings(copy (earlier_last_date.removal else return))
   }
 }
 

@@ -6,7 +6,6 @@ import ../rules/draft { Draft }
 import ../state/calendar
 import ../state/earlier_last_date
 import ../state/editing
-import ../state/ending_series
 import ../state/form { change }
 import ../state/removing
 import ../state/repeating
@@ -26,10 +25,6 @@ pub view Editor(draft: Draft, booking: Booking) {
     calendar.show(date)
     change(Draft { ..draft, slot })
     Window.focus("send-booking")
-  }
-
-  fn remove(kept: Booking) {
-    if form.has_later { ending_series.begin(kept.id) } else { removing.remove(kept) }
   }
 
   <form class="editor compact" aria-labelledby="editor-heading" on.submit={editing.save()}>
@@ -119,7 +114,7 @@ pub view Editor(draft: Draft, booking: Booking) {
         />
       }
       if form.original is some((date, kept)) and date == calendar.date {
-        <button type="button" class="ghost danger remove" on.click={remove(kept)}>
+        <button type="button" class="ghost danger remove" on.click={removing.begin(kept)}>
           <Icon name={icons.trash_2}/>"Remove"
         </button>
       }

@@ -4,30 +4,10 @@ import ../rules/booking { clock }
 import ../rules/diary { Meeting }
 import ../rules/wording
 import ../state/calendar { day_name }
-import ../state/ending_series { Question, stop_asking }
-import ../state/removing
+import ../state/removing { stop_asking }
 import ../state/saved
-import ./set_out { SetOutDialog }
 
-pub view SeriesQuestion(question: Question) {
-  match question {
-    :which_ones(meetings) => <WhichOnes meetings={meetings}/>
-    :is_set_out(meeting) => <SetOutDialog
-      leaving={meeting.booking}
-      date={meeting.date}
-      on.answer={ending_series.answer_set_out(meeting.booking.id, value)}
-      on.close={stop_asking()}
-    />
-    :keep_setups(rushed) => <KeepSetups rushed={rushed}/>
-  }
-}
-
-view WhichOnes(meetings: [Meeting]) {
-  fn remove_one() {
-    stop_asking()
-    removing.remove(meetings[0].booking)
-  }
-
+pub view WhichOnes(meetings: [Meeting]) {
   later = meetings[1..].map(it => day_name(it.date))
 
   <dialog.Dialog aria-labelledby="which-heading" on.close={stop_asking()}>
@@ -40,8 +20,10 @@ view WhichOnes(meetings: [Meeting]) {
         for i, day in later key i { <li class="badge">{day}</li> }
       </ul>
       <div class="row">
-        <button class="danger" autofocus on.click={remove_one()}>"Remove this one"</button>
-        <button class="danger" on.click={ending_series.remove_all(meetings)}>
+        <button class="danger" autofocus on.click={removing.remove_one(meetings[0].booking)}>
+          "Remove this one"
+        </button>
+        <button class="danger" on.click={removing.remove_this_and_later(meetings)}>
           "Remove this and later ones"
         </button>
         <button on.click={stop_asking()}>"Don't remove any"</button>
@@ -50,7 +32,7 @@ view WhichOnes(meetings: [Meeting]) {
   </dialog.Dialog>
 }
 
-view KeepSetups(rushed: [Meeting]) {
+pub view KeepSetups(rushed: [Meeting]) {
   <dialog.Dialog aria-labelledby="rushed-heading" on.close={stop_asking()}>
     <div class="stack">
       <h2 id="rushed-heading">"Other bookings rely on these setups"</h2>
@@ -62,11 +44,11 @@ view KeepSetups(rushed: [Meeting]) {
         }
       </ul>
       <p>"Nobody has to move if the caretaker still sets out the room early on those days."</p>
-      for i, warning in ending_series.warnings_for_keeping(rushed) key i {
+      for i, warning in removing.warnings_for_keeping(rushed) key i {
         <p class="alert warning caution" role="status">{warning}</p>
       }
       <div class="row">
-        <button class="primary" on.click={ending_series.keep_setups(rushed)}>
+        <button class="primary" on.click={removing.keep_setups(rushed)}>
           "Remove, and keep those setups"
         </button>
         <button on.click={stop_asking()}>"Don't remove any"</button>
