@@ -14,7 +14,7 @@ import ./removal { setup_of }
 import ./schedule
 import ./setup { reset_minutes }
 
-type Change = book(Request) | remove(Id)
+type Step = book(Request) | remove(Id)
 
 pub fn every_room(building: Building) -> List<Room> {
   var rooms = List<Room>()
@@ -91,13 +91,13 @@ fn resets_by_id(building: Building, day: [Booking]) -> Map<Int, Int> {
 
 test "the diary accepts just what the model can run, with the same resetting times" (
   site: Site,
-  changes: [Change; 60],
+  steps: [Step; 60],
 ) {
   building = site.building()
   var diary = Diary(building), kept = List<Booking>()
-  for change in changes {
+  for taken in steps {
     var wanted = kept
-    match change {
+    match taken {
       :book(request) => {
         booking = site.booking(request)
         wanted.retain(other => other.id != booking.id)

@@ -1,8 +1,10 @@
 // Opening a booking's form, sending it and giving it up.
 import time { Date }
 import ../rules/booking { Booking, Slot }
+import ../rules/changes { Change }
 import ../rules/draft { Draft }
 import ./calendar
+import ./changing
 import ./earlier_last_date
 import ./form
 import ./removing
@@ -15,6 +17,15 @@ pub live refusal = if form.booking is some(it) {
   saved.diary.refusal_of(calendar.date, it, calendar.now)
 } else {
   none
+}
+
+live booking_alone: Change? = form.booking.map(it => Change.book(calendar.date, it))
+
+// What the form warns of before it's sent. An earlier last date leaves that to its last question.
+pub live warnings: List<Text> = match form.purpose {
+  :one_booking => if @booking_alone is some(it) { changing.warnings_of(it) } else { [] }
+  :series(_) => repeating.warnings
+  :earlier_last_date(_) => []
 }
 
 pub live can_save = match form.purpose {
@@ -96,31 +107,26 @@ pub action save() {
 
   if form.draft?.people is none or not @can_save { return }
   match form.purpose {
-    :one_booking => {
-      booking = copy (form.booking else return)
-      if await may_overwrite() and saved.book(booking) { form.close() }
-    }
-    :series(_) => {
-      (request, listed) = repeating.listing() else return
-      if await may_overwrite() and saved.book_series(request, listed) { form.close() }
-    }
+    :one_booking => await send(copy (@booking_alone else return))
+    :series(_) => await send(repeating.change() else return)
     :earlier_last_date(_) => removing.remove_meetings(copy (earlier_last_date.removal else return))
   }
 }
 
-fn may_overwrite() -> Bool {
-  if form.original == form.opened_from { return true }
-  (_, newer) = form.original else return true
-  await unsaved.may_replace(copy newer.title)
+fn send(take change: Change) {
+  if form.original != form.opened_from and form.original is some((_, newer)) {
+    if not await unsaved.may_replace(copy newer.title) { return }
+  }
+
+  if changing.attempt(change) { form.close() }
 }
 
 // A saved booking that's dropped where it fits just moves. Anything else needs the form.
 pub fn drop(dropped: Draft) {
   if form.draft?.id != dropped.id and saved.diary.find(dropped.id) is some((_, kept)) {
     moved = Booking { ..kept, slot: dropped.slot }
-    if saved.diary.refusal_of(calendar.date, moved, calendar.now) is none and saved.book(moved) {
-      return
-    }
+    fits = saved.diary.refusal_of(calendar.date, moved, calendar.now) is none
+    if fits and changing.attempt(:book(calendar.date, moved)) { return }
   }
 
   open(dropped)

@@ -1,11 +1,13 @@
 // Removing a booking or some of a series' meetings, and each thing that's asked first.
 import ../rules/booking { Booking }
+import ../rules/changes { Change }
 import ../rules/diary { Meeting, Refusal }
 import ../rules/series_removal { SeriesRemoval, this_and_later }
 import ../rules/setup
-import ../rules/wording
 import ./calendar
+import ./changing
 import ./form
+import ./messages
 import ./saved
 
 // How far a removal has got. Each id is that of the open booking.
@@ -19,12 +21,12 @@ type Stage =
 pub data Rush { leaving: Booking, next: Booking, refusal: Refusal }
 
 // One booking's removal asks whether to `keep_setup`, and a series' asks once to `keep_setups` for
-// all of the bookings that it would rush.
+// all of the bookings that it would rush. That has the removal as it would be if she agreed.
 pub type Question =
   | which_ones(List<Meeting>)
   | is_set_out(Meeting)
   | keep_setup(Rush)
-  | keep_setups(List<Meeting>)
+  | keep_setups(SeriesRemoval)
 
 var stage: Stage? = none
 
@@ -47,8 +49,8 @@ fn question_at(stage: Stage) -> Question? {
     :checking_series(asked) => {
       if not asked.is_current(saved.diary) { return none }
       if asked.in_doubt(saved.diary, now) is some(meeting) { return :is_set_out(meeting) }
-      rushed = asked.rushed(saved.diary, now)
-      if rushed == asked.agreed { none } else { :keep_setups(rushed) }
+      agreed = asked.rushed(saved.diary, now)
+      if agreed == asked.agreed { none } else { :keep_setups(SeriesRemoval { ..asked, agreed }) }
     }
   }
 }
@@ -60,7 +62,7 @@ fn on_this_day(id: Int) -> Booking? { saved.day.first_where(it => it.id == id) }
 task forget_settled_question {
   run while @stage is not none and @question is none
 
-  if @stage is some(:choosing_which(_) | :checking_series(_)) { saved.say_outdated() }
+  if @stage is some(:choosing_which(_) | :checking_series(_)) { messages.say_outdated() }
   stop_asking()
 }
 
@@ -89,45 +91,24 @@ pub fn answer_set_out(booking: Booking, is_set_out: Bool) {
     answered.set_out[booking.id] = is_set_out
     remove_meetings(answered)
   } else if is_set_out {
-    keep_setup(booking, none)
+    finish(:keep_setup(calendar.date, booking, none))
   } else {
     remove_unless_rushing(booking)
   }
 }
 
-pub fn keep_setups(agreed: [Meeting]) {
-  some(:checking_series(asked)) = @stage else return
-  remove_meetings(SeriesRemoval { ..asked, agreed })
-}
-
-// What the message would warn of, if those setups were kept.
-pub fn warnings_for_keeping(agreed: [Meeting]) -> List<Text> {
-  some(:checking_series(asked)) = @stage else return []
-  var trial = copy saved.diary
-  SeriesRemoval { ..asked, agreed }.carry_out(edit trial, calendar.now) catch _ { return [] }
-  wording.warnings(saved.diary, trial, calendar.now)
-}
-
 fn remove_unless_rushing(booking: Booking) {
   @stage = :checking_next(booking.id)
-  if @question is none { finish(booking, none) }
+  if @question is none { finish(:remove(calendar.date, booking, none)) }
 }
 
 // Asks the next question, or if there's none left, makes the change.
 pub fn remove_meetings(answered: SeriesRemoval) {
   @stage = :checking_series(answered)
-  if @question is not none { return }
-  stop_asking()
-  if saved.end_series(answered) { form.close() }
+  if @question is none { finish(:remove_meetings(answered)) }
 }
 
-// `remedy` is booked in the same change, which is therefore one step to undo.
-pub fn finish(leaving: Booking, remedy: Booking?) {
+pub fn finish(change: Change) {
   stop_asking()
-  if saved.remove(leaving, remedy) { form.close() }
-}
-
-pub fn keep_setup(leaving: Booking, needed_by: Int?) {
-  stop_asking()
-  if saved.keep_setup(leaving, needed_by) { form.close() }
+  if changing.attempt(change) { form.close() }
 }

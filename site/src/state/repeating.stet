@@ -1,5 +1,6 @@
 // The dates that the open form would book, and how those that won't fit have been settled.
 import ../rules/booking { Booking }
+import ../rules/changes { Change, foresee_series }
 import ../rules/draft { Draft, Reach }
 import ../rules/pattern { BadLastDate }
 import ../rules/series { Choice, Line, Request }
@@ -52,7 +53,11 @@ pub live offers: List<Booking> = if @untitled is some(it) {
   []
 }
 
-pub live warnings: List<Text> = if @request is some(it) { warnings_for(it) } else { [] }
+pub live warnings: List<Text> = if @request is some(it) {
+  foresee_series(saved.diary, it, calendar.now)
+} else {
+  []
+}
 
 // What the board shows of the form, on the form's own date.
 pub live own_meeting: Booking? = match @lines.first()?.wish.choice {
@@ -73,12 +78,6 @@ fn form_as_request() -> Request? {
   }
 }
 
-fn warnings_for(request: Request) -> List<Text> {
-  now = calendar.now
-  for_today = series.wishes(saved.diary, request).filter(it => it.touches(now.date))
-  saved.warnings_of(it => series.grant(edit it, for_today, now))
-}
-
 task drop_picks {
   restart on calendar.date, form.draft.map(it => Draft { ..it, title: "" })
 
@@ -94,8 +93,8 @@ pub fn choose(id: Int, choice: Choice) { @choices[id] = choice }
 
 pub fn take_back(id: Int) { _ = @choices.swap_remove(id) }
 
-// What's listed now, with its title.
-pub fn listing() -> (Request, List<Line>)? {
+// Saves what's listed now, with its title.
+pub fn change() -> Change? {
   asked = try @request
-  (asked, series.lines(saved.diary, asked, calendar.now))
+  :book_series(asked, series.lines(saved.diary, asked, calendar.now))
 }

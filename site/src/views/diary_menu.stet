@@ -6,6 +6,7 @@ import widgets/menus
 import widgets/toasts
 import ../rules/diary { Diary }
 import ../state/calendar
+import ../state/changing
 import ../state/editing
 import ../state/saved
 
@@ -24,7 +25,7 @@ action restore(file: File) {
 
   if await Files.read_text(file) is some(text) and Diary.from_saved(text) is some(backup) {
     tidy_away()
-    saved.restore(backup)
+    changing.attempt(:restore(backup))
   } else {
     toasts.show("That file isn't a sound backup, so nothing was changed.", kind: :error)
   }
@@ -51,7 +52,7 @@ pub view DiaryMenu() {
         disabled={saved.day.is_empty()}
         on.click={
           tidy_away()
-          saved.clear_day()
+          changing.attempt(:clear_day(calendar.date))
         }
       >
         <Icon name={icons.eraser}/>"Clear this day"
@@ -61,7 +62,7 @@ pub view DiaryMenu() {
         disabled={not saved.diary.has_bookings_before(calendar.today)}
         on.click={
           tidy_away()
-          saved.clear_past()
+          changing.attempt(:clear_before(calendar.today))
         }
       >
         <Icon name={icons.calendar_x}/>"Clear past days"

@@ -3,6 +3,7 @@ import icons { Icon }
 import locale
 import widgets/shortcuts
 import ../state/calendar
+import ../state/changing
 import ../state/commands
 import ../state/editing
 import ../state/saved
@@ -69,7 +70,9 @@ pub view Guide() {
         <p>
           "This is a sample day to try things on. Remove the design workshop, and see what it does to the dinner's resetting. Your own halls go under Rooms."
         </p>
-        <button class="small" on.click={saved.clear_day()}>"Clear the sample day"</button>
+        <button class="small" on.click={changing.attempt(:clear_day(calendar.date))}>
+          "Clear the sample day"
+        </button>
       </div>
     }
     <details class="wide-only">

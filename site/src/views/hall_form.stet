@@ -2,25 +2,27 @@
 import icons { Icon }
 import locale
 import widgets/dialog
-import ../rules/building { Building, max_parts }
+import ../rules/building { Building, Hall, max_parts }
 import ../rules/diary { Refusal }
 import ../rules/furniture { Layout }
 import ../rules/hall_draft { HallDraft, PartDraft }
 import ../rules/wording
+import ../state/changing
 import ../state/saved
 import ../state/unsaved
 import ./fields { EquipmentField }
-
-fn warnings_for(draft: HallDraft) -> List<Text> {
-  hall = draft.finish(saved.building) catch _ { return [] }
-  saved.warnings_of(it => it.rebuild(it.building.including(hall)))
-}
 
 pub view HallForm(initial: HallDraft, on.close) {
   var draft = initial
   var problem: Text? = none
   live is_new = saved.building.hall(initial.id) is none
   live has_changes = @draft != initial
+  live finished: Hall? = @draft.finish(saved.building) catch _ { none }
+  live warnings: List<Text> = if @finished is some(it) {
+    changing.warnings_of(:put_hall(it))
+  } else {
+    []
+  }
 
   task keep_changes {
     run while @has_changes
@@ -51,16 +53,13 @@ pub view HallForm(initial: HallDraft, on.close) {
       return
     }
 
-    saved.put_hall(hall) catch refusal { return refuse(saved.building.including(hall), refusal) }
-    await on.close()
+    wanted = saved.building.including(hall)
+    if changing.attempt(:put_hall(hall), explain: it => refuse(wanted, it)) { await on.close() }
   }
 
   fn remove() {
-    saved.remove_hall(initial.id) catch refusal {
-      return refuse(saved.building.without(initial.id), refusal)
-    }
-
-    on.close()
+    wanted = saved.building.without(initial.id)
+    if changing.attempt(:remove_hall(initial.id), explain: it => refuse(wanted, it)) { on.close() }
   }
 
   <dialog.AlertDialog class="hall-form" aria-labelledby="hall-heading" on.close={abandon()}>
@@ -88,7 +87,7 @@ pub view HallForm(initial: HallDraft, on.close) {
           </button>
         }
       </div>
-      for i, warning in warnings_for(@draft) key i {
+      for i, warning in @warnings key i {
         <p class="alert warning caution" role="status">{warning}</p>
       }
       if @problem is some(message) { <p class="alert danger" role="alert">{message}</p> }

@@ -9,6 +9,6 @@ pub view RemovalQuestion(question: Question) {
     :which_ones(meetings) => <WhichOnes meetings={meetings}/>
     :is_set_out(meeting) => <SetOutDialog leaving={meeting.booking} date={meeting.date}/>
     :keep_setup(rush) => <RushDialog rush={rush}/>
-    :keep_setups(rushed) => <KeepSetups rushed={rushed}/>
+    :keep_setups(offered) => <KeepSetups offered={offered}/>
   }
 }

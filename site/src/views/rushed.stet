@@ -2,16 +2,12 @@
 import widgets/dialog
 import ../rules/alternatives
 import ../rules/booking { clock }
+import ../rules/changes { Change }
 import ../rules/wording
-import ../state/calendar
+import ../state/changing
 import ../state/removing { Rush }
 import ../state/saved
 import ./offers { Offers, earliest_offer }
-
-fn warnings_for_keeping(rush: Rush) -> List<Text> {
-  now = calendar.now
-  saved.warnings_of(it => it.keep_setup(rush.refusal.date, rush.leaving.id, rush.next.id, now))
-}
 
 pub view RushDialog(rush: Rush) {
   live offers = alternatives.nearest(
@@ -21,7 +17,8 @@ pub view RushDialog(rush: Rush) {
     earliest: earliest_offer(rush.refusal.date, rush.next),
   )
 
-  (leaving, next) = (rush.leaving, rush.next)
+  (date, leaving, next) = (rush.refusal.date, rush.leaving, rush.next)
+  keeping = Change.keep_setup(date, leaving, next.id)
   next_title = saved.title_of(next)
 
   <dialog.Dialog aria-labelledby="rush-heading" on.close={removing.stop_asking()}>
@@ -37,17 +34,21 @@ pub view RushDialog(rush: Rush) {
           "Nobody has to move if the caretaker still sets out {saved.building.name(leaving.slot.room)} "
           "as {wording.in_sentence(leaving.layout)} for {clock(leaving.slot.start)}."
         </p>
-        for i, warning in warnings_for_keeping(rush) key i {
+        for i, warning in changing.warnings_of(keeping) key i {
           <p class="alert warning caution" role="status">{warning}</p>
         }
-        <button class="primary" on.click={removing.keep_setup(leaving, next.id)}>
+        <button class="primary" on.click={removing.finish(keeping)}>
           "Remove it, and keep its setup"
         </button>
       }
       if not @offers.is_empty() {
         <div>
           <p>"Or remove it, and move “{next_title}” to:"</p>
-          <Offers wanted={next} offers={@offers} on.pick={removing.finish(leaving, value)}/>
+          <Offers
+            wanted={next}
+            offers={@offers}
+            on.pick={removing.finish(:remove(date, leaving, value))}
+          />
         </div>
       }
       <button on.click={removing.stop_asking()}>"Don't remove it"</button>

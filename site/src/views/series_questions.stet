@@ -2,8 +2,10 @@
 import widgets/dialog
 import ../rules/booking { clock }
 import ../rules/diary { Meeting }
+import ../rules/series_removal { SeriesRemoval }
 import ../rules/wording
 import ../state/calendar { day_name }
+import ../state/changing
 import ../state/removing { stop_asking }
 import ../state/saved
 
@@ -32,23 +34,23 @@ pub view WhichOnes(meetings: [Meeting]) {
   </dialog.Dialog>
 }
 
-pub view KeepSetups(rushed: [Meeting]) {
+pub view KeepSetups(offered: SeriesRemoval) {
   <dialog.Dialog aria-labelledby="rushed-heading" on.close={stop_asking()}>
     <div class="stack">
       <h2 id="rushed-heading">"Other bookings rely on these setups"</h2>
       <p>"Without these meetings, there would be too little time to reset for:"</p>
       <ul class="rushed">
-        for i, next in rushed key i {
+        for i, next in offered.agreed key i {
           title = wording.title_in(saved.diary.on(next.date), next.booking)
           <li><b>"{day_name(next.date)}: "</b>"“{title}” at {clock(next.booking.slot.start)}"</li>
         }
       </ul>
       <p>"Nobody has to move if the caretaker still sets out the room early on those days."</p>
-      for i, warning in removing.warnings_for_keeping(rushed) key i {
+      for i, warning in changing.warnings_of(:remove_meetings(offered)) key i {
         <p class="alert warning caution" role="status">{warning}</p>
       }
       <div class="row">
-        <button class="primary" on.click={removing.keep_setups(rushed)}>
+        <button class="primary" on.click={removing.remove_meetings(offered)}>
           "Remove, and keep those setups"
         </button>
         <button on.click={stop_asking()}>"Don't remove any"</button>

@@ -14,18 +14,11 @@ import ../state/repeating
 import ../state/saved
 import ./patterns { pattern_name }
 
-fn warnings_for(booking: Booking) -> List<Text> {
-  (date, now) = (calendar.date, calendar.now)
-  saved.warnings_of(it => it.move_to(date, booking, now))
-}
-
 pub view Verdict(booking: Booking) {
-  live warnings = warnings_for(booking)
-
   <div
     class="verdict"
     class.wont-fit={editing.refusal is not none}
-    class.too-late={not @warnings.is_empty()}
+    class.too-late={not editing.warnings.is_empty()}
     role="status"
   >
     if editing.refusal is some(refusal) {
@@ -39,7 +32,7 @@ pub view Verdict(booking: Booking) {
       </h3>
       <p>{wording.explain(saved.building, refusal, booking.id)}</p>
     } else {
-      <Setup booking={booking} warnings={@warnings}/>
+      <Setup booking={booking} warnings={editing.warnings}/>
     }
   </div>
 }
@@ -90,7 +83,7 @@ fn describe_dates() -> Text {
 }
 
 pub view SeriesVerdict() {
-  live is_late = not repeating.warnings.is_empty()
+  live is_late = not editing.warnings.is_empty()
   live icon = match (repeating.can_save, @is_late) {
     (false, _) => icons.circle_alert
     (true, true) => icons.triangle_alert
@@ -111,7 +104,7 @@ pub view SeriesVerdict() {
       dates = repeating.gaps_passed.with_noun("date", "dates")
       <p>"This leaves out {dates} whose meeting was skipped, removed or moved."</p>
     }
-    for i, warning in repeating.warnings key i { <p class="caution">{warning}</p> }
+    for i, warning in editing.warnings key i { <p class="caution">{warning}</p> }
   </div>
 }
 
