@@ -5,6 +5,7 @@ import ./dragging
 import ./editing
 import ./form
 import ./hall_editing
+import ./undoing
 
 pub table Screen | label: Str {
   board          | "Board"
@@ -52,8 +53,8 @@ pub fn run(action: Action) {
     :previous_day => turn_days(-1)
     :next_day => turn_days(1)
     :today => editing.show_day(calendar.today)
-    :undo => editing.retrace(:back)
-    :redo => editing.retrace(:forward)
+    :undo => undoing.retrace(:back)
+    :redo => undoing.retrace(:forward)
     :cancel => if not was_dragging { editing.abandon() }
   }
 }

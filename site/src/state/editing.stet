@@ -89,19 +89,6 @@ pub fn show_day(date: Date) {
   calendar.show(date)
 }
 
-// Undo and Redo never take a form to another day, since the person didn't choose that day.
-pub action retrace(direction: saved.Direction) {
-  skip if running
-
-  close_if_unchanged()
-  if form.draft is not none and saved.would_turn_day(direction) {
-    if form.has_changes and not await unsaved.may_discard() { return }
-    form.close()
-  }
-
-  saved.retrace(direction)
-}
-
 pub action save() {
   skip if running
 

@@ -4,7 +4,7 @@ import widgets/tabs
 import ../state/calendar
 import ../state/commands { Action, Screen }
 import ../state/editing
-import ../state/saved
+import ../state/history
 import ./diary_menu { DiaryMenu }
 
 pub view TopBar() {
@@ -21,10 +21,10 @@ pub view TopBar() {
     </tabs.Tabs>
     <DayPicker/>
     <div class="tools">
-      <Tool label="Undo" does={:undo} disabled={not saved.can_undo}>
+      <Tool label="Undo" does={:undo} disabled={not history.can_undo}>
         <Icon name={icons.undo_2}/>
       </Tool>
-      <Tool label="Redo" does={:redo} disabled={not saved.can_redo}>
+      <Tool label="Redo" does={:redo} disabled={not history.can_redo}>
         <Icon name={icons.redo_2}/>
       </Tool>
       <DiaryMenu/>
