@@ -7,6 +7,8 @@ import ./furniture { Equipment, Layout }
 import ./pattern { Pattern, Repeat }
 import ./setup { reset_minutes }
 
+pub const default_title = "Meeting"
+
 // What has been done to the field for a series' last date.
 pub type LastDate = untouched | cleared | typed(Date)
 
@@ -84,7 +86,7 @@ pub fn Draft.booking(self, series: Int?) -> Booking {
   title = unicode.trim(@title)
   Booking {
     id: @id,
-    title: if title.is_empty() { "Meeting" } else { title },
+    title: if title.is_empty() { default_title } else { title },
     slot: @slot,
     people: @people else 1,
     layout: @layout,

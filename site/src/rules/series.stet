@@ -50,11 +50,6 @@ pub fn Wish.touches(self, date: Date) -> Bool { @date == date or @day_left() == 
 
 pub fn Line.wont_fit(self) -> Bool { @outcome is :wont_fit(_) }
 
-pub fn Request.untitled(self) -> Request {
-  opened_as = @opened_as.map(it => Booking { ..it, title: "" })
-  Request { ..self, booking: Booking { ..@booking, title: "" }, opened_as }
-}
-
 fn Request.wish(self, date: Date, take was: Meeting?, booking: Booking) -> Wish {
   Wish {
     date,
@@ -66,6 +61,13 @@ fn Request.wish(self, date: Date, take was: Meeting?, booking: Booking) -> Wish 
 
 fn Request.new_wish(self, date: Date) -> Wish {
   @wish(date, none, Booking { ..@booking, id: @new_ids + date.day_number() })
+}
+
+// Whether this booking is the form's own meeting or a new one, as it would be saved on that date.
+pub fn Request.is_from_form(self, date: Date, booking: Booking) -> Bool {
+  [@wish(date, none, @booking), @new_wish(date)].any(
+    it => it.choice != :skip and it.booking() == booking
+  )
 }
 
 // `other`, with each detail that differs between `was` and `now`.

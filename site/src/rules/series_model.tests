@@ -86,8 +86,8 @@ fn settled(diary: Diary, take request: Request, picks: Bool) -> Request {
 fn save_and_check(edit diary: Diary, asked: Request, picks: Bool) {
   request = settled(diary, asked, picks)
   listed = series.lines(diary, request, dawn)
-  expect series.lines(diary, request.untitled(), dawn).map(it => it.outcome)
-    == listed.map(it => it.outcome)
+  retitled = Request { ..request, booking: Booking { ..request.booking, title: "Another" } }
+  expect series.lines(diary, retitled, dawn).map(it => it.outcome) == listed.map(it => it.outcome)
   if listed.all(it => it.outcome == :skipped) { return }
   before = copy diary
   series.save(edit diary, request, listed, dawn)

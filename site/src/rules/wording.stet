@@ -1,6 +1,6 @@
 // Jobs and refusals, in the words that the page uses for them.
 import unicode
-import ./booking { Booking, clock, opening }
+import ./booking { Booking, Slot, clock, opening }
 import ./building { Building }
 import ./diary { Diary, Refusal }
 import ./furniture { Layout }
@@ -39,26 +39,46 @@ pub fn describe_tasks(building: Building, entry: Entry) -> List<Text> {
 }
 
 pub fn describe_booking(building: Building, day: [Booking], booking: Booking) -> Text {
-  "“{title_in(day, booking)}” has {building.name(booking.slot.room)} {booking.slot.times()}."
+  describe_slot(building, title_in(day, booking), booking.slot)
+}
+
+fn describe_slot(building: Building, title: Str, slot: Slot) -> Text {
+  "“{title}” has {building.name(slot.room)} {slot.times()}."
 }
 
 // `subject` is the id of the booking that the person is working on, if there is one.
 pub fn explain(building: Building, refusal: Refusal, subject: Int? = none) -> Text {
+  explain_with_titles(building, refusal, subject, it => title_in(refusal.bookings, it))
+}
+
+// The same, where `title_of` says what to call each booking.
+pub fn explain_with_titles(
+  building: Building,
+  refusal: Refusal,
+  subject: Int?,
+  title_of: fn(Booking) -> Text,
+) -> Text {
   match refusal.fault {
     :too_small(booking) => explain_seats(building, booking)
     :lacks(booking, item) =>
       "{building.name(booking.slot.room)} has no {unicode.lower(item.label)}."
-    :clash(one, two) =>
-      describe_booking(building, refusal.bookings, if one.id == subject { two } else { one })
+    :clash(one, two) => {
+      other = if one.id == subject { two } else { one }
+      describe_slot(building, title_of(other), other.slot)
+    }
     :rushed(booking, after) => {
       who = if booking.id == subject {
         "This"
       } else {
-        "“{title_in(refusal.bookings, booking)}” at {clock(booking.slot.start)}"
+        "“{title_of(booking)}” at {clock(booking.slot.start)}"
       }
 
       needed = reset_minutes(building, refusal.bookings, booking)
-      wait = explain_wait(building, refusal.bookings, after)
+      wait = match after {
+        some(it) => "“{title_of(it)}” has {building.name(it.slot.room)} until {clock(it.slot.end)}"
+        none => "the building opens at {clock(opening)}"
+      }
+
       "{who} would need {needed} minutes of resetting, but {wait}."
     }
   }
@@ -72,11 +92,6 @@ fn explain_seats(building: Building, booking: Booking) -> Text {
     seats =>
       "{building.name(room)} seats {seats} as {in_sentence(booking.layout)}, not {booking.people}."
   }
-}
-
-fn explain_wait(building: Building, day: [Booking], after: Booking?) -> Text {
-  other = after else return "the building opens at {clock(opening)}"
-  "“{title_in(day, other)}” has {building.name(other.slot.room)} until {clock(other.slot.end)}"
 }
 
 pub fn describe_shift(minutes: Int) -> Text {

@@ -1,9 +1,11 @@
 // The dates that the open form would book, and how those that won't fit have been settled.
 import ../rules/booking { Booking }
 import ../rules/changes { Change, foresee_series }
-import ../rules/draft { Draft, Reach }
+import ../rules/diary { Refusal }
+import ../rules/draft { Draft, Reach, default_title }
 import ../rules/pattern { BadLastDate }
-import ../rules/series { Choice, Line, Request }
+import ../rules/series { Choice, Line, Request, Wish }
+import ../rules/wording
 import ./calendar
 import ./form
 import ./saved
@@ -31,10 +33,14 @@ live request: Request? = if @reach is not none and @fault is none {
   none
 }
 
-// A title has no bearing on what fits, so typing one doesn't have a year of days worked out again.
-live untitled: Request? = @request.map(it => it.untitled())
+// A title has no bearing on what fits, so the list goes by the one that the form was opened with.
+// Typing another then doesn't have a year of days worked out again.
+live as_listed: Request? = @request.map(it => {
+  title = form.opened_from?.1.title else default_title
+  Request { ..it, booking: Booking { ..it.booking, title } }
+})
 
-pub live lines: List<Line> = if @untitled is some(it) {
+pub live lines: List<Line> = if @as_listed is some(it) {
   series.lines(saved.diary, it, calendar.now)
 } else {
   []
@@ -47,7 +53,7 @@ pub live can_save = series.is_settled(@lines)
 pub live needs_offers = @reach?.includes_later == false
   and @lines.any(it => it.wont_fit() or it.wish.choice is some(:pick(_)))
 
-pub live offers: List<Booking> = if @untitled is some(it) {
+pub live offers: List<Booking> = if @as_listed is some(it) {
   series.offers(saved.diary, it, calendar.now)
 } else {
   []
@@ -78,6 +84,19 @@ fn form_as_request() -> Request? {
   }
 }
 
+// Why a listed date won't fit, with the form's meetings called by the title that's in it now.
+pub fn explain(wish: Wish, refusal: Refusal) -> Text {
+  wording.explain_with_titles(saved.building, refusal, wish.wanted.id, it => {
+    if @as_listed is some(listed)
+        and listed.is_from_form(refusal.date, it)
+        and form.booking is some(own) {
+      own.title
+    } else {
+      wording.title_in(refusal.bookings, it)
+    }
+  })
+}
+
 task drop_picks {
   restart on calendar.date, form.draft.map(it => Draft { ..it, title: "" })
 
@@ -93,7 +112,7 @@ pub fn choose(id: Int, choice: Choice) { @choices[id] = choice }
 
 pub fn take_back(id: Int) { _ = @choices.swap_remove(id) }
 
-// Saves what's listed now, with its title.
+// Saves what's listed now, with the title that's in the form.
 pub fn change() -> Change? {
   asked = try @request
   :book_series(asked, series.lines(saved.diary, asked, calendar.now))

@@ -2,7 +2,6 @@
 import ../rules/alternatives
 import ../rules/diary { Refusal }
 import ../rules/series { Choice, Line, Wish }
-import ../rules/wording
 import ../state/calendar { day_name }
 import ../state/earlier_last_date
 import ../state/form
@@ -66,7 +65,7 @@ live form_slot = form.draft?.slot
 view Misfit(wish: Wish, refusal: Refusal, is_unfolded: Bool, on.unfold) {
   live date = wish.date
   live day = day_name(@date)
-  live reason = wording.explain(saved.building, refusal, wish.wanted.id)
+  live reason = repeating.explain(wish, refusal)
 
   // No other time or room helps if the trouble is on the day that the booking is leaving.
   live is_stuck = refusal.date != wish.date
@@ -101,21 +100,12 @@ view Misfit(wish: Wish, refusal: Refusal, is_unfolded: Bool, on.unfold) {
     }
     <p class="reason">
       if @is_stuck { "It can't leave {day_name(refusal.date)}. " }
-      {with_title(@reason)}
+      {@reason}
     </p>
     if is_unfolded and not @is_stuck {
       <div><DayOffers wish={wish} refusal={refusal} on.pick={choose(value)}/></div>
     }
   </li>
-}
-
-// The dates are worked out without the form's title, which leaves a gap where a reason names it.
-fn with_title(reason: Str) -> Text {
-  if reason.contains("“”") and form.booking is some(it) {
-    reason.replace("“”", "“{it.title}”")
-  } else {
-    reason
-  }
 }
 
 view DayOffers(wish: Wish, refusal: Refusal, on.pick: Choice) {

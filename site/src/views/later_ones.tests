@@ -1,11 +1,11 @@
 import test_tabs { BrowserTab, css, role }
 import ../rules/booking { Booking }
 import ../rules/diary { Diary }
-import ../rules/helpers { march, slot }
+import ../rules/helpers { dawn, march, meeting, slot }
 import ../rules/pattern { Pattern }
 import ../rules/sample { oak, offices }
 import ../rules/series { Request }
-import ../rules/training { after, training, with_settled_training, with_training }
+import ../rules/training { after, id_on, training, with_settled_training, with_training }
 import ./series_steps { misfits, open_training, settled, stored, turn_to_training, verdict }
 import ./steps { cautions, check_sending, drag, open_diary }
 
@@ -107,6 +107,35 @@ test "the choice of later ones outlasts other last dates, and isn't itself a cha
   expect tab.is_checked(role(:radio, "This and later ones"))
   tab.press("escape")
   expect not tab.is_visible("Keep editing") and tab.count(css(".editor")) == 0
+}
+
+test "a new title is in the reason for the open meeting's date, and not yet for a later one's" {
+  set_time_limit(120s)
+  var diary = with_training()
+  for day in [2, 9] {
+    diary.book(march(day), meeting(day, oak, 1110, 1200, :classroom))
+  }
+
+  tab = open_training(diary, 2)
+  for label in ["Cabaret", "This and later ones"] { tab.click(role(:radio, label)) }
+  tab.type("Title", "Course")
+  expect tab.texts(css(".reason")) == [
+    "“Meeting 2” at 11:10 would need 20 minutes of resetting, but “Course” has Oak until 11:00.",
+    "“Meeting 9” at 11:10 would need 20 minutes of resetting, but “Training” has Oak until 11:00.",
+  ]
+}
+
+test "a reason leaves a title with empty quotes alone, and names an early setup in full" {
+  set_time_limit(120s)
+  var diary = with_training()
+  diary.book(march(2), meeting(1, oak, 800, 900, :classroom))
+  diary.keep_setup(march(2), 1, id_on(2), dawn)
+  diary.book(march(9), Booking { ..meeting(2, oak, 800, 900, :classroom), title: "Talk “”" })
+  tab = open_training(diary, 2)
+  tab.type("From", "08:00")
+  tab.click(role(:radio, "This and later ones"))
+  expect tab.texts(css(".reason"))
+    == ["“Early setup for Training” has Oak 08:00–08:05.", "“Talk “”” has Oak 08:00–09:00."]
 }
 
 test "later ones take the equipment as a whole" {
