@@ -143,6 +143,14 @@ fn starts_nearest_first(wanted: Minute, earliest: Int) -> List<Int> {
   starts.filter(start => start >= earliest).sorted_by(start => (start - wanted).abs())
 }
 
+// The minute from which an offer's resetting may begin. Today it has to be still to come, unless
+// the meeting is over by `end`, since she's then recording the past. An offer for one date goes by
+// the end that was wanted. One for a series goes by its own end too, for the reason given in
+// `fits_on`.
+pub fn earliest_offer(date: Date, end: Minute, now: Now) -> Int {
+  if date == now.date and now.minute < end { now.minute } else { opening }
+}
+
 // Offers the nearest earlier and later times in the same room, and the nearest time in a few other
 // rooms. They're in order of how far the booking moves, and none needs resetting before
 // `earliest`.
@@ -282,9 +290,9 @@ fn fits_on(building: Building, day: Day, wanted: Booking, slot: Slot, now: Now) 
     suits_day(building, day, wanted, Booking { ..wanted, slot }, now)
   }
 
-  // Today's resetting has to be still to come, unless the meeting is over either way.
-  is_to_come = day.date == now.date and now.minute < max(wanted.slot.end, slot.end)
-  earliest = if is_to_come { now.minute } else { opening }
+  // A series is booked for its other dates too, and may not be a record of the past. So even if
+  // today's meeting is over, an offer that isn't needs time for its resetting.
+  earliest = earliest_offer(day.date, max(wanted.slot.end, slot.end), now)
 
   // Only one hall is affected, unless a saved booking is leaving another, and that's much quicker.
   if day.bookings.any(it => it.id == wanted.id) {

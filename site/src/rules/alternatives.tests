@@ -1,5 +1,5 @@
 import ./generated { Request, Site }
-import ./helpers { at, dawn, diary_with, meeting, monday, tight_day }
+import ./helpers { at, dawn, diary_with, meeting, monday, tight_day, tuesday }
 import ./model { every_room, walk_through }
 import ./sample { elm, great_hall, ivy, oak, offices }
 
@@ -16,6 +16,11 @@ test "the nearest times leave room for the resetting on both sides" {
     == ["Great Hall 10:25–11:25", "Great Hall 13:40–14:40"]
   expect described(nearest(offices(), day, wanted, earliest: at(1030)))
     == ["Great Hall 13:40–14:40"]
+}
+
+test "an offer's resetting is still to come just if it's for today, and the meeting isn't over" {
+  (date, end, earliest) = each((monday, 1005, 1000), (monday, 1000, 700), (tuesday, 1005, 700))
+  expect earliest_offer(date, at(end), Now { date: monday, minute: at(1000) }) == at(earliest)
 }
 
 test "a group that's too large is offered the smallest rooms that seat it" {

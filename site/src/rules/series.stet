@@ -12,15 +12,15 @@ import ./setup { reset_minutes }
 // How a date that won't fit is settled. Skipping a saved meeting leaves it as it was.
 pub type Choice = skip | pick(Slot)
 
-// `booking` and `date` are the form's. A new meeting's id is `new_ids` plus its day's number, so
-// `choices`, which go by id, stay with their dates as the form changes. If the later meetings are
-// to change too, `opened_as` is the booking as it was when its form was opened.
+// `booking` and `date` are the form's, and `series` is the id of the saved series or of the new
+// one. `choices` go by the meetings' ids. If the later meetings are to change too, `opened_as` is
+// the booking as it was when its form was opened.
 pub data Request {
   date: Date,
   booking: Booking,
   series: Int,
   pattern: Pattern,
-  new_ids: Int,
+  id_base: Int,
   choices: Map<Int, Choice> = Map(),
   opened_as: Booking? = none,
 }
@@ -59,8 +59,11 @@ fn Request.wish(self, date: Date, take was: Meeting?, booking: Booking) -> Wish 
   }
 }
 
+// A new meeting's id goes by its date, so that its choice stays with that date as the form changes.
+pub fn Request.new_id_on(self, date: Date) -> Int { @id_base + date.day_number() }
+
 fn Request.new_wish(self, date: Date) -> Wish {
-  @wish(date, none, Booking { ..@booking, id: @new_ids + date.day_number() })
+  @wish(date, none, Booking { ..@booking, id: @new_id_on(date) })
 }
 
 // Whether this booking is the form's own meeting or a new one, as it would be saved on that date.

@@ -171,7 +171,7 @@ test "an extension follows the pattern from any meeting, and brings back no date
 test "an extension has to add a meeting" {
   sixth = day_of(2027, 4, 6)
   var request = extension(with_training(), 2, sixth)
-  request.choices[request.new_ids + sixth.day_number()] = :skip
+  request.choices[request.new_id_on(sixth)] = :skip
   expect not is_settled(lines(with_training(), request, dawn))
 }
 
@@ -180,6 +180,6 @@ test "two tabs can't both add the same dates" {
   (mine, theirs) =
     (extension(diary, 2, day_of(2027, 4, 6)), extension(diary, 9, day_of(2027, 4, 6)))
   listed = lines(diary, mine, dawn)
-  diary = after(diary, Request { ..theirs, new_ids: 5000 })
+  diary = after(diary, Request { ..theirs, id_base: 5000 })
   expect save(edit diary, mine, listed, dawn) fails Outdated {}
 }

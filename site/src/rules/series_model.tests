@@ -28,7 +28,7 @@ fn busy_diary(site: Site, others: Others) -> Diary {
 
 fn daily(booking: Booking) -> Request {
   pattern = Pattern { repeat: :weekdays, first: monday, last: march(3) }
-  Request { date: monday, booking, series: series_id, pattern, new_ids: 100 }
+  Request { date: monday, booking, series: series_id, pattern, id_base: 100 }
 }
 
 // The booking's resetting time on that day, in place of any version there, or none if it won't fit.

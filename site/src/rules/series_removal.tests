@@ -124,7 +124,7 @@ test "an extension brings back the dates that were cut off, but no skipped or re
     var request = extension(diary, 2, day_of(2027, 4, 6))
 
     // If the 9th comes back, it's a new meeting, and has the Quiz in its way again.
-    request.choices[request.new_ids + march(9).day_number()] = :pick(slot(oak, 1400, 1500))
+    request.choices[request.new_id_on(march(9))] = :pick(slot(oak, 1400, 1500))
     diary = after(diary, request)
     expect training_days(diary) == [2, 9, 23, 6]
   }

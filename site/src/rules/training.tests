@@ -15,12 +15,12 @@ pub fn training() -> Request {
     booking: Booking { ..meeting(99, oak, 1000, 1100, :classroom, people: 20), title: "Training" },
     series: training_id,
     pattern: Pattern { repeat: :weekly, first: march(2), last: march(30) },
-    new_ids: 100,
+    id_base: 100,
   }
 }
 
 // The id of the Training that's made for this day of March.
-pub fn id_on(day: Int) -> Int { 100 + march(day).day_number() }
+pub fn id_on(day: Int) -> Int { training().new_id_on(march(day)) }
 
 pub fn with_clashes() -> Diary {
   var diary = Diary(offices())
@@ -72,7 +72,7 @@ pub fn from_day(diary: Diary, day: Int, change: fn(Booking) -> Booking) -> Reque
     date: march(day),
     booking: change(opened),
     opened_as: opened,
-    new_ids: 900,
+    id_base: 900,
   }
 }
 

@@ -11,7 +11,11 @@ import ./form
 import ./saved
 
 var choices: Map<Int, Choice> = Map()
-var new_ids = 0
+
+// These are drawn as a form opens. The first is for a booking that's made to repeat, and the second
+// is what new meetings' ids are counted from.
+var new_series_id = 0
+var id_base = 0
 
 live reach: Reach? = if form.purpose is :series(it) { it } else { none }
 
@@ -76,9 +80,9 @@ fn form_as_request() -> Request? {
   Request {
     date: calendar.date,
     booking: try form.booking,
-    series: form.saved_series else @new_ids,
+    series: form.saved_series else @new_series_id,
     pattern: try form.pattern,
-    new_ids: @new_ids,
+    id_base: @id_base,
     choices: @choices,
     opened_as: if @reach?.includes_later == true { form.opened_from.map(it => it.1) } else { none },
   }
@@ -105,7 +109,8 @@ task drop_picks {
 
 pub fn start_over() {
   @choices = Map()
-  @new_ids = saved.new_id()
+  @new_series_id = saved.new_id()
+  @id_base = saved.new_id()
 }
 
 pub fn choose(id: Int, choice: Choice) { @choices[id] = choice }

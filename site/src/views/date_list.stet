@@ -7,7 +7,7 @@ import ../state/earlier_last_date
 import ../state/form
 import ../state/repeating
 import ../state/saved
-import ./offers { Offers, earliest_offer }
+import ./offers { Offers }
 
 pub view DateList() {
   var asked_for: Int? = none
@@ -113,7 +113,7 @@ view DayOffers(wish: Wish, refusal: Refusal, on.pick: Choice) {
     saved.building,
     refusal.bookings,
     wish.wanted,
-    earliest: earliest_offer(wish.date, wish.wanted),
+    earliest: alternatives.earliest_offer(wish.date, wish.wanted.slot.end, calendar.now),
   )
 
   if not @has_head_count {

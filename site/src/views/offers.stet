@@ -14,7 +14,7 @@ pub view Alternatives(wanted: Booking, on.pick: (Date, Slot)) {
     saved.building,
     saved.day,
     wanted,
-    earliest: earliest_offer(calendar.date, wanted),
+    earliest: alternatives.earliest_offer(calendar.date, wanted.slot.end, calendar.now),
   )
 
   <h3>"Nearest alternatives"</h3>
@@ -46,12 +46,6 @@ pub view SeriesOffers(wanted: Booking, on.pick: Slot) {
       <p class="no-offers">"No room has one time that fits on every date."</p>
     }
   </div>
-}
-
-// An offer's resetting has to be still to come, unless the booking is itself over.
-pub fn earliest_offer(date: Date, wanted: Booking) -> Int {
-  now = calendar.now
-  if date == now.date and now.minute < wanted.slot.end { now.minute } else { booking.opening }
 }
 
 pub view Offers(wanted: Booking, offers: [Booking], on.pick: Booking) {

@@ -4,17 +4,18 @@ import ../rules/alternatives
 import ../rules/booking { clock }
 import ../rules/changes { Change }
 import ../rules/wording
+import ../state/calendar
 import ../state/changing
 import ../state/removing { Rush }
 import ../state/saved
-import ./offers { Offers, earliest_offer }
+import ./offers { Offers }
 
 pub view RushDialog(rush: Rush) {
   live offers = alternatives.nearest(
     saved.building,
     rush.refusal.bookings,
     rush.next,
-    earliest: earliest_offer(rush.refusal.date, rush.next),
+    earliest: alternatives.earliest_offer(rush.refusal.date, rush.next.slot.end, calendar.now),
   )
 
   (date, leaving, next) = (rush.refusal.date, rush.leaving, rush.next)
