@@ -2,9 +2,8 @@
 import time { Date }
 import ./booking { Booking, Minute, Slot, closing, opening, step }
 import ./building { Building, Room }
-import ./day { find_fault, in_hall, including, is_sound, is_suited }
+import ./day { find_fault, fitting_its_hall_is_enough, in_hall, including, is_sound, is_suited }
 import ./diary { Diary, Refusal }
-import ./halls { fitting_its_hall_is_enough }
 import ./now { Now }
 import ./setup { reset_start }
 
@@ -145,8 +144,7 @@ fn starts_nearest_first(wanted: Minute, earliest: Int) -> List<Int> {
 
 // The minute from which an offer's resetting may begin. Today it has to be still to come, unless
 // the meeting is over by `end`, since she's then recording the past. An offer for one date goes by
-// the end that was wanted. One for a series goes by its own end too, for the reason given in
-// `fits_on`.
+// the end that was wanted. For a whole series, `fits_on` goes by the offer's own end too.
 pub fn earliest_offer(date: Date, end: Minute, now: Now) -> Int {
   if date == now.date and now.minute < end { now.minute } else { opening }
 }
@@ -290,8 +288,7 @@ fn fits_on(building: Building, day: Day, wanted: Booking, slot: Slot, now: Now) 
     suits_day(building, day, wanted, Booking { ..wanted, slot }, now)
   }
 
-  // A series is booked for its other dates too, and may not be a record of the past. So even if
-  // today's meeting is over, an offer that isn't needs time for its resetting.
+  // Even if today's meeting is over, an offer that isn't has to leave time for its resetting.
   earliest = earliest_offer(day.date, max(wanted.slot.end, slot.end), now)
 
   // Only one hall is affected, unless a saved booking is leaving another, and that's much quicker.

@@ -1,4 +1,4 @@
-import ./generated { Request, Site }
+import ./generated { BookingPlan, Site }
 import ./helpers { at, dawn, diary_with, meeting, monday, tight_day, tuesday }
 import ./model { every_room, walk_through }
 import ./sample { elm, great_hall, ivy, oak, offices }
@@ -101,11 +101,11 @@ fn free_starts(
 // The wanted booking often has a saved one's id, as it does when that one is being edited.
 test "the offers are the nearest on each side in the same room, and the best three other rooms" (
   site: Site,
-  requests: [Request; 16],
-  last: Request,
+  plans: [BookingPlan; 16],
+  last: BookingPlan,
   now: TimeNow?,
 ) {
-  diary = site.diary_after(requests)
+  diary = site.diary_after(plans)
   (building, day) = (diary.building, diary.on(monday))
   (wanted, earliest) = (site.booking(last), now else 420)
   (home, start) = (wanted.slot.room, wanted.slot.start)

@@ -5,12 +5,12 @@ import ./building { Hall, Room }
 import ./day { in_hall }
 import ./floor { closing_jobs, spaces }
 import ./furniture { Layout, change_minutes }
-import ./generated { Request, Site }
+import ./generated { BookingPlan, Site }
 import ./helpers { monday }
 import ./now { Now }
 import ./schedule { Entry, entries, rooms_reset_with }
 import ./setup { Job, jobs }
-import ./wording { warnings }
+import ./wording { describe_warnings }
 
 // `is_open` is for the wall after each part. The last is an outside wall.
 type Floor { layouts: List<Layout>, is_open: List<Bool> }
@@ -95,9 +95,9 @@ fn check_plan(hall: Hall, list: [Entry], minute: Int, real: Floor) {
 
 test "by the list, each room is ready in time, as the plan shows, and is put back at night" (
   site: Site,
-  requests: [Request; 24],
+  plans: [BookingPlan; 24],
 ) {
-  diary = site.diary_after(requests)
+  diary = site.diary_after(plans)
   list = entries(diary.building, diary.on(monday))
   for hall in diary.building.halls {
     var real = Floor(hall)
@@ -124,9 +124,9 @@ test "by the list, each room is ready in time, as the plan shows, and is put bac
 
 test "the list asks for a helper just when there's work in two rooms in the same minute" (
   site: Site,
-  requests: [Request; 24],
+  plans: [BookingPlan; 24],
 ) {
-  diary = site.diary_after(requests)
+  diary = site.diary_after(plans)
   list = entries(diary.building, diary.on(monday))
   for entry in list {
     var elsewhere = Map<Int, Room>()
@@ -144,10 +144,10 @@ test "the list asks for a helper just when there's work in two rooms in the same
 
 test "once he may have put a hall back, its next booking has the right jobs, or else a warning" (
   site: Site,
-  requests: [Request; 8],
-  asked: Request,
+  plans: [BookingPlan; 8],
+  asked: BookingPlan,
 ) {
-  (before, wanted) = (site.diary_after(requests), site.booking(asked))
+  (before, wanted) = (site.diary_after(plans), site.booking(asked))
   hall = before.building.hall(wanted.slot.room.hall) else panic("it's one of the site's")
   free_from = in_hall(before.on(monday), hall.id).map(it => it.slot.end).max() else 420
   now = Now { date: monday, minute: free_from + each(-1, 0, 150) }
@@ -167,16 +167,16 @@ test "once he may have put a hall back, its next booking has the right jobs, or 
   expect real.has(booking.slot.room, booking.layout)
 
   warning = "{hall.name} may have been put back. If so, “{booking.title}” needs {minutes} minutes of resetting."
-  expect warnings(before, after, now).filter(it => it.contains("put back"))
+  expect describe_warnings(before, after, now).filter(it => it.contains("put back"))
     == [warning].filter(_ => is_misled)
 }
 
 test "if a booking moves once it's set out, every group still finds its room, or there's a warning" (
   site: Site,
-  requests: [Request; 24],
+  plans: [BookingPlan; 24],
   start: Minute,
 ) {
-  before = site.diary_after(requests)
+  before = site.diary_after(plans)
   old_list = entries(before.building, before.on(monday))
   for set_out in old_list.filter(it => not it.jobs.is_empty()) {
     (was, now) = (set_out.booking, Now { date: monday, minute: set_out.reset_start })
@@ -185,7 +185,7 @@ test "if a booking moves once it's set out, every group still finds its room, or
       continue
     }
 
-    if not warnings(before, after, now).is_empty() { continue }
+    if not describe_warnings(before, after, now).is_empty() { continue }
 
     // He's handed the new list just after he has begun on that room.
     new_list = entries(after.building, after.on(monday))

@@ -5,14 +5,14 @@ import ./booking { Booking }
 import ./building { Hall }
 import ./diary { Diary }
 import ./now { Now }
-import ./series { Line, Request }
+import ./series { ListedDate, Request }
 import ./series_removal { SeriesRemoval }
 import ./wording
 
 // A removal's `remedy` is the next booking, moved in the same change, so it's one step to undo.
 pub type Change =
   | book(date: Date, booking: Booking)
-  | book_series(request: Request, listed: List<Line>)
+  | book_series(request: Request, listed: List<ListedDate>)
   | remove(date: Date, leaving: Booking, remedy: Booking?)
   | keep_setup(date: Date, leaving: Booking, needed_by: Int?)
   | remove_meetings(SeriesRemoval)
@@ -57,7 +57,7 @@ pub fn Change.warnings(self, before: Diary, after: Diary, now: Now) -> List<Text
     :clear_day(_) | :clear_before(_) | :restore(_) => []
     // Only a hall with no bookings can go.
     :remove_hall(_) => []
-    else => wording.warnings(before, after, now)
+    else => wording.describe_warnings(before, after, now)
   }
 }
 
@@ -84,5 +84,5 @@ pub fn foresee_series(diary: Diary, request: Request, now: Now) -> List<Text> {
   today = diary.only(now.date)
   var trial = copy today
   series.grant(edit trial, for_today, now) catch _ { return [] }
-  wording.warnings(today, trial, now)
+  wording.describe_warnings(today, trial, now)
 }

@@ -1,16 +1,16 @@
 import ./booking { Minute }
 import ./furniture { Layout }
-import ./generated { Site }
+import ./generated { BookingPlan, Site }
 import ./helpers { march, monday, tuesday }
 
 test "a form foresees just the warnings that its message gives, though it only tries today" (
   site: Site,
-  requests: [generated.Request; 16],
-  asked: generated.Request,
+  plans: [BookingPlan; 16],
+  asked: BookingPlan,
   minute: Minute,
   usual: Layout,
 ) {
-  var before = site.diary_after(requests)
+  var before = site.diary_after(plans)
   before.set_day(tuesday, before.on(monday).map(it => Booking { ..it, id: it.id + 100 }))
   (now, booking) = (Now { date: monday, minute }, site.booking(asked))
   var hall = copy before.building.halls[0]

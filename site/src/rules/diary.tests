@@ -1,4 +1,4 @@
-import ./generated { Request, Site }
+import ./generated { BookingPlan, Site }
 import ./helpers { dawn, diary_with, march, meeting, monday, tight_day, tuesday }
 import ./sample { ash, elm, elm_and_ash, great_hall, ivy, oak, oak_and_elm, offices }
 import ./setup { reset_minutes }
@@ -115,9 +115,9 @@ test "a saved diary reads back, unless it breaks the rules" {
 
 test "the backup of any building and day is restored as it was" (
   site: Site,
-  requests: [Request; 12],
+  plans: [BookingPlan; 12],
 ) {
-  diary = site.diary_after(requests)
+  diary = site.diary_after(plans)
   expect Diary.from_saved(json.encode(diary)) == diary
 }
 

@@ -1,14 +1,14 @@
-import ./generated { Request, Site }
+import ./generated { BookingPlan, Site }
 import ./helpers { march }
 import ./training { training }
 
 test "a booking that's opened and saved again is unchanged" (
   site: Site,
-  request: Request,
+  plan: BookingPlan,
   leftover: Leftover?,
   series: Int?,
 ) {
-  booking = Booking { ..site.booking(request), leftover, series }
+  booking = Booking { ..site.booking(plan), leftover, series }
   expect Draft.from(booking).booking(series) == booking
 }
 

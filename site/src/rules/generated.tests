@@ -24,7 +24,7 @@ type Start = Int where 0 <= it <= 60
 type Length = Int where 1 <= it <= 10
 type People = Int where 1 <= it <= 16
 
-pub type Request {
+pub type BookingPlan {
   id: Id,
   hall: Pick,
   ends: (Pick, Pick),
@@ -53,33 +53,33 @@ pub fn Site.building(self) -> Building {
   Building { halls }
 }
 
-pub fn Site.booking(self, request: Request) -> Booking {
+pub fn Site.booking(self, plan: BookingPlan) -> Booking {
   halls = @building().halls
-  hall = halls[request.hall % halls.size]
-  (one, other) = (request.ends.0 % hall.parts.size, request.ends.1 % hall.parts.size)
+  hall = halls[plan.hall % halls.size]
+  (one, other) = (plan.ends.0 % hall.parts.size, plan.ends.1 % hall.parts.size)
   room = Room { hall: hall.id, first: min(one, other), last: max(one, other) }
-  (offset, length) = (request.start * 5, request.length * 5)
+  (offset, length) = (plan.start * 5, plan.length * 5)
   start = match @habit {
     :mornings => 420 + offset
     :evenings => 1260 - offset - length
-    :on_the_hour => 480 + request.start % 8 * 60
+    :on_the_hour => 480 + plan.start % 8 * 60
   }
 
   Booking {
-    id: request.id,
-    title: "Meeting {request.id}",
+    id: plan.id,
+    title: "Meeting {plan.id}",
     slot: Slot { room, start, end: start + length },
-    people: request.people,
-    layout: request.layout,
-    equipment: Equipment.all.filter(it => it == request.needs),
+    people: plan.people,
+    layout: plan.layout,
+    equipment: Equipment.all.filter(it => it == plan.needs),
   }
 }
 
-// Monday has each of the requests that fitted, as a booking of its own.
-pub fn Site.diary_after(self, requests: [Request]) -> Diary {
+// Monday has each of the plans that fitted, as a booking of its own.
+pub fn Site.diary_after(self, plans: [BookingPlan]) -> Diary {
   var diary = Diary(@building())
-  for id, request in requests {
-    diary.book(monday, Booking { ..@booking(request), id }) catch _ {}
+  for id, plan in plans {
+    diary.book(monday, Booking { ..@booking(plan), id }) catch _ {}
   }
 
   diary

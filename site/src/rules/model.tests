@@ -5,7 +5,7 @@ import ./booking { Booking, Minute, Slot }
 import ./building { Building, Hall, Room }
 import ./diary { Diary }
 import ./furniture { change_minutes }
-import ./generated { Id, Request, Site }
+import ./generated { Id, BookingPlan, Site }
 import ./helpers {
   dawn, diary_with, long_hall, meeting, monday, tight_afternoon, tight_day, tuesday,
 }
@@ -14,7 +14,7 @@ import ./removal { setup_of }
 import ./schedule
 import ./setup { reset_minutes }
 
-type Step = book(Request) | remove(Id)
+type Step = book(BookingPlan) | remove(Id)
 
 pub fn every_room(building: Building) -> List<Room> {
   var rooms = List<Room>()
@@ -98,8 +98,8 @@ test "the diary accepts just what the model can run, with the same resetting tim
   for taken in steps {
     var wanted = kept
     match taken {
-      :book(request) => {
-        booking = site.booking(request)
+      :book(plan) => {
+        booking = site.booking(plan)
         wanted.retain(other => other.id != booking.id)
         wanted.push(booking)
         diary.book(monday, booking) catch _ {}
@@ -139,10 +139,10 @@ test "the model agrees on any three rooms of a five-part hall, even if two start
 
 test "every offer can be run, and nothing nearer than the first can" (
   site: Site,
-  requests: [Request; 16],
-  last: Request,
+  plans: [BookingPlan; 16],
+  last: BookingPlan,
 ) {
-  diary = site.diary_after(requests)
+  diary = site.diary_after(plans)
   (building, day) = (diary.building, diary.on(monday))
   wanted = Booking { ..site.booking(last), id: 99 }
   offers = nearest(building, day, wanted)
@@ -160,10 +160,10 @@ test "every offer can be run, and nothing nearer than the first can" (
 
 test "any booking can be cut down to a setup, and no resetting time changes" (
   site: Site,
-  requests: [Request; 24],
+  plans: [BookingPlan; 24],
   needed_by: Id?,
 ) {
-  var diary = site.diary_after(requests)
+  var diary = site.diary_after(plans)
   day: List<Booking> = diary.on(monday)
   for booking in day {
     diary.book(monday, setup_of(booking, needed_by))
@@ -179,11 +179,11 @@ fn tight_diary() -> Diary { diary_with(tight_day() + tight_afternoon()) }
 
 test "however a booking leaves, just the setups that the model can spare go with it" (
   site: Site,
-  requests: [Request; 24],
+  plans: [BookingPlan; 24],
   links: [(Place, Place); 4],
   minute: Minute,
 ) {
-  var diary = if each(true, false) { site.diary_after(requests) } else { tight_diary() }
+  var diary = if each(true, false) { site.diary_after(plans) } else { tight_diary() }
   booked: List<Booking> = diary.on(monday)
   if booked.is_empty() { return }
   for (from, to) in links {
@@ -229,9 +229,9 @@ test "however a booking leaves, just the setups that the model can spare go with
 
 test "a room is shaded just when another holds one of its parts" (
   site: Site,
-  requests: [Request; 24],
+  plans: [BookingPlan; 24],
 ) {
-  diary = site.diary_after(requests)
+  diary = site.diary_after(plans)
   (building, day) = (diary.building, diary.on(monday))
   resets = walk_through(building, day) else panic("a diary's day can be run")
   entries = schedule.entries(building, day)

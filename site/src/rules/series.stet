@@ -29,7 +29,7 @@ pub data Request {
 pub data Wish { date: Date, was: Meeting?, wanted: Booking, choice: Choice? }
 
 pub type Outcome = fits(reset_minutes: Int) | skipped | wont_fit(Refusal)
-pub data Line { wish: Wish, outcome: Outcome }
+pub data ListedDate { wish: Wish, outcome: Outcome }
 
 // The diary is no longer as the page listed it.
 pub data Outdated {}
@@ -48,7 +48,7 @@ fn Wish.joins_series(self) -> Bool { @was?.booking.series != @wanted.series }
 
 pub fn Wish.touches(self, date: Date) -> Bool { @date == date or @day_left() == date }
 
-pub fn Line.wont_fit(self) -> Bool { @outcome is :wont_fit(_) }
+pub fn ListedDate.wont_fit(self) -> Bool { @outcome is :wont_fit(_) }
 
 fn Request.wish(self, date: Date, take was: Meeting?, booking: Booking) -> Wish {
   Wish {
@@ -73,22 +73,22 @@ pub fn Request.is_from_form(self, date: Date, booking: Booking) -> Bool {
   )
 }
 
-// `other`, with each detail that differs between `was` and `now`.
-fn with_changes(other: Booking, was: Booking, now: Booking) -> Booking {
-  claim if was == now { result == other }
+// `other`, with each detail that differs between `was` and `edited`.
+fn with_changes(other: Booking, was: Booking, edited: Booking) -> Booking {
+  claim if was == edited { result == other }
   claim (result.id, result.series, result.leftover) == (other.id, other.series, other.leftover)
 
-  has_new_times = (was.slot.start, was.slot.end) != (now.slot.start, now.slot.end)
-  times = if has_new_times { now.slot } else { other.slot }
+  has_new_times = (was.slot.start, was.slot.end) != (edited.slot.start, edited.slot.end)
+  times = if has_new_times { edited.slot } else { other.slot }
   Booking {
     ..other,
-    title: if was.title != now.title { now.title } else { other.title },
-    people: if was.people != now.people { now.people } else { other.people },
+    title: if was.title != edited.title { edited.title } else { other.title },
+    people: if was.people != edited.people { edited.people } else { other.people },
     slot: times.in_room(
-      if was.slot.room != now.slot.room { now.slot.room } else { other.slot.room }
+      if was.slot.room != edited.slot.room { edited.slot.room } else { other.slot.room }
     ),
-    layout: if was.layout != now.layout { now.layout } else { other.layout },
-    equipment: if was.equipment != now.equipment { now.equipment } else { other.equipment },
+    layout: if was.layout != edited.layout { edited.layout } else { other.layout },
+    equipment: if was.equipment != edited.equipment { edited.equipment } else { other.equipment },
   }
 }
 
@@ -210,14 +210,14 @@ fn outcome_of(diary: Diary, all: [Wish], wish: Wish, now: Now) -> Outcome {
 }
 
 // What the form lists.
-pub fn lines(diary: Diary, request: Request, now: Now) -> List<Line> {
+pub fn lines(diary: Diary, request: Request, now: Now) -> List<ListedDate> {
   claim result.map(line => line.wish) == wishes(diary, request)
   claim every line in result {
     request.allows(line.wish) and (line.outcome == :skipped) == (line.wish.choice == :skip)
   }
 
   all = wishes(diary, request)
-  all.map(wish => Line { wish, outcome: outcome_of(diary, all, wish, now) })
+  all.map(wish => ListedDate { wish, outcome: outcome_of(diary, all, wish, now) })
 }
 
 // The form's booking, in the rooms that every date that isn't skipped could have. Picks don't
@@ -258,7 +258,7 @@ pub fn offers(diary: Diary, request: Request, now: Now) -> List<Booking> {
 }
 
 // At least one date has to be left, and if any are being added, one of those.
-pub fn is_settled(listed: [Line]) -> Bool {
+pub fn is_settled(listed: [ListedDate]) -> Bool {
   is_adding = listed.any(it => it.wish.joins_series())
   listed.all(it => not it.wont_fit())
     and listed.any(it => it.outcome is :fits(_) and it.wish.joins_series() == is_adding)
@@ -323,7 +323,7 @@ pub fn grant(edit diary: Diary, all: [Wish], now: Now) {
 }
 
 // `listed` is what the page showed, perhaps for a diary that another tab has just changed.
-pub fn save(edit diary: Diary, request: Request, listed: [Line], now: Now) {
+pub fn save(edit diary: Diary, request: Request, listed: [ListedDate], now: Now) {
   claim if fails { identical(diary, old diary) }
   claim identical(diary.building, old diary.building)
 

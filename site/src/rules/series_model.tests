@@ -3,7 +3,7 @@ import time { Date }
 import ./alternatives { nearest }
 import ./booking { Booking, Minute, Slot }
 import ./diary { Diary }
-import ./generated { Site }
+import ./generated { BookingPlan, Site }
 import ./helpers { dawn, march, monday }
 import ./model { walk_through }
 import ./now { Now }
@@ -11,7 +11,7 @@ import ./pattern { Pattern }
 import ./series { Outdated, Request }
 import ./series_removal { Cut, SeriesRemoval, lost_after, this_and_later }
 
-type Others = [generated.Request; 36]
+type Others = [BookingPlan; 36]
 
 const series_id = 7
 
@@ -40,7 +40,7 @@ fn reset_on(diary: Diary, date: Date, booking: Booking) -> Int? {
 test "the offers for a series are the three best rooms, each at its nearest time" (
   site: Site,
   others: Others,
-  asked: generated.Request,
+  asked: BookingPlan,
 ) {
   // The booking with id 0 is usually saved on Monday already.
   (diary, wanted) = (busy_diary(site, others), Booking { ..site.booking(asked), id: each(0, 99) })
@@ -107,8 +107,8 @@ fn save_and_check(edit diary: Diary, asked: Request, picks: Bool) {
 test "a date is listed as fitting just if the model can run it, and is saved as listed" (
   site: Site,
   others: Others,
-  asked: generated.Request,
-  changed: generated.Request,
+  asked: BookingPlan,
+  changed: BookingPlan,
   picks: Bool,
 ) {
   var diary = busy_diary(site, others), request = daily(Booking { ..site.booking(asked), id: 99 })
@@ -127,8 +127,8 @@ test "a date is listed as fitting just if the model can run it, and is saved as 
 test "a series with two meetings on a day can be changed and removed, and nothing else is" (
   site: Site,
   others: Others,
-  asked: generated.Request,
-  changed: generated.Request,
+  asked: BookingPlan,
+  changed: BookingPlan,
   minute: Minute,
   is_set_out: Bool,
 ) {
@@ -160,7 +160,7 @@ test "a series with two meetings on a day can be changed and removed, and nothin
 test "an earlier last date takes the series' meetings after it, and no other real booking" (
   site: Site,
   others: Others,
-  asked: generated.Request,
+  asked: BookingPlan,
   minute: Minute,
   is_set_out: Bool,
 ) {

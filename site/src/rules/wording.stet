@@ -5,9 +5,9 @@ import ./building { Building }
 import ./diary { Diary, Refusal }
 import ./furniture { Layout }
 import ./now { Now }
-import ./overdue { abandoned, if_put_back, is_new_early_setup, newly_overdue }
 import ./schedule { Entry, entries }
 import ./setup { Job, reset_minutes, reset_start }
+import ./warnings { abandoned, if_put_back, is_new_early_setup, newly_overdue }
 
 pub fn in_sentence(layout: Layout) -> Text {
   if layout == :u_shape { layout.label } else { unicode.lower(layout.label) }
@@ -149,14 +149,14 @@ pub fn describe_new_setups(before: [Entry], after: [Entry]) -> List<Text> {
   day = after.map(entry => entry.booking)
   after.filter_map(entry => {
     earlier = try before.first_where(it => it.booking == entry.booking)
-    (was, now) = (earlier.reset_minutes(), entry.reset_minutes())
-    if was == now { return none }
-    some("“{title_in(day, entry.booking)}” now takes {now} min to reset, not {was}.")
+    (was, minutes) = (earlier.reset_minutes(), entry.reset_minutes())
+    if was == minutes { return none }
+    some("“{title_in(day, entry.booking)}” now takes {minutes} min to reset, not {was}.")
   })
 }
 
-// A sentence for each thing in a change that it's too late for.
-pub fn warnings(before: Diary, after: Diary, now: Now) -> List<Text> {
+// A sentence for each thing that a change is warned of.
+pub fn describe_warnings(before: Diary, after: Diary, now: Now) -> List<Text> {
   (was, day) = (before.on(now.date), after.on(now.date))
   listed = entries(before.building, was)
   var sentences = newly_overdue(listed, entries(after.building, day), now.minute).map(entry => {

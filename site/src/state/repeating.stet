@@ -4,7 +4,7 @@ import ../rules/changes { Change, foresee_series }
 import ../rules/diary { Refusal }
 import ../rules/draft { Draft, Reach, default_title }
 import ../rules/pattern { BadLastDate }
-import ../rules/series { Choice, Line, Request, Wish }
+import ../rules/series { Choice, ListedDate, Request, Wish }
 import ../rules/wording
 import ./calendar
 import ./form
@@ -44,7 +44,7 @@ live as_listed: Request? = @request.map(it => {
   Request { ..it, booking: Booking { ..it.booking, title } }
 })
 
-pub live lines: List<Line> = if @as_listed is some(it) {
+pub live lines: List<ListedDate> = if @as_listed is some(it) {
   series.lines(saved.diary, it, calendar.now)
 } else {
   []

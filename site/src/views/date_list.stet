@@ -1,7 +1,7 @@
 // Each date that the form would book, with those that won't fit at the top, or would remove.
 import ../rules/alternatives
 import ../rules/diary { Refusal }
-import ../rules/series { Choice, Line, Wish }
+import ../rules/series { Choice, ListedDate, Wish }
 import ../state/calendar { day_name }
 import ../state/earlier_last_date
 import ../state/form
@@ -125,7 +125,7 @@ view DayOffers(wish: Wish, refusal: Refusal, on.pick: Choice) {
   }
 }
 
-view Settled(line: Line) {
+view Settled(line: ListedDate) {
   live date = line.wish.date
   live day = day_name(@date)
   live slot = line.wish.booking().slot

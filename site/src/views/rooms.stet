@@ -11,8 +11,8 @@ import ../state/saved
 import ./hall_form { HallForm }
 
 // `figures` has one for each layout.
-data Line { name: Text, figures: List<Int>, equipment: Text = "" }
-pub Line is fields.Fields
+data LayoutRow { name: Text, figures: List<Int>, equipment: Text = "" }
+pub LayoutRow is fields.Fields
 
 pub view Rooms() {
   <article class="sheet rooms">
@@ -42,7 +42,7 @@ pub view Rooms() {
       <ByLayout
         label="Seats in {hall.name}"
         first="Room"
-        lines={hall.rooms().map(room => line_for(room))}
+        lines={hall.rooms().map(room => row_for(room))}
         has_equipment={true}
       />
     }
@@ -53,9 +53,9 @@ pub view Rooms() {
   }
 }
 
-fn line_for(room: Room) -> Line {
+fn row_for(room: Room) -> LayoutRow {
   items = Equipment.all.filter(item => saved.building.has_equipment(room, item))
-  Line {
+  LayoutRow {
     name: saved.building.name(room),
     figures: Layout.all.map(layout => saved.building.seats(room, layout)),
     equipment: items.map(item => item.label).join(", "),
@@ -63,7 +63,7 @@ fn line_for(room: Room) -> Line {
 }
 
 view ResetTimes() {
-  live lines = Layout.all.map(from => Line {
+  live lines = Layout.all.map(from => LayoutRow {
     name: "From {wording.in_sentence(from)}",
     figures: Layout.all.map(to => change_minutes(from, to)),
   })
@@ -79,7 +79,7 @@ view ResetTimes() {
   </article>
 }
 
-view ByLayout(label: Str, first: Str, lines: List<Line>, has_equipment: Bool) {
+view ByLayout(label: Str, first: Str, lines: List<LayoutRow>, has_equipment: Bool) {
   live figure_width: data_table.Width? = if has_equipment { 92 } else { none }
   live columns = [data_table.column("name", first, sortable: false, width: 136, cell_class: "wrap")]
     + Layout.all.map(

@@ -10,7 +10,7 @@ import ../rules/wording
 import ../state/calendar
 import ../state/saved
 
-data Line {
+data SetupRow {
   id: Text,
   start: Text,
   ready: Text = "",
@@ -21,7 +21,7 @@ data Line {
   warning: Text = "",
 }
 
-pub Line is fields.Fields
+pub SetupRow is fields.Fields
 
 const columns = [
   data_table.column("start", "Start", sortable: false, width: 56),
@@ -31,11 +31,11 @@ const columns = [
   data_table.column("purpose", "For", sortable: false, width: 184, cell_class: "wrap"),
 ]
 
-fn line_for(entry: Entry) -> Line {
+fn row_for(entry: Entry) -> SetupRow {
   (held, room) = (entry.booking, entry.booking.slot.room)
   others = schedule.rooms_reset_with(saved.entries, entry).map(it => saved.building.name(it))
   who = if held.is_setup() { ", setup only" } else { " for {held.people}" }
-  Line {
+  SetupRow {
     id: "booking-{held.id}",
     start: clock(entry.reset_start),
     ready: clock(held.slot.start),
@@ -51,11 +51,11 @@ fn line_for(entry: Entry) -> Line {
   }
 }
 
-fn closing_lines() -> List<Line> {
+fn closing_rows() -> List<SetupRow> {
   saved.building.halls.filter_map(hall => {
     jobs = floor.closing_jobs(hall, saved.entries)
     if jobs.is_empty() { return none }
-    some(Line {
+    some(SetupRow {
       id: "hall-{hall.id}",
       start: clock(floor.closing_start(hall, saved.entries)),
       ready: "Morning",
@@ -67,9 +67,8 @@ fn closing_lines() -> List<Line> {
 }
 
 pub view SetupList() {
-  live lines = (saved.entries.map(entry => line_for(entry)) + closing_lines()).sorted_by(
-    line => line.start[..]
-  )
+  live lines =
+    (saved.entries.map(entry => row_for(entry)) + closing_rows()).sorted_by(line => line.start[..])
   live table = data_table.table(@lines, line => line.id, columns, is_paged: false)
 
   <article class="sheet setup-list">
@@ -104,7 +103,7 @@ pub view SetupList() {
   </article>
 }
 
-view Tasks(line: Line) {
+view Tasks(line: SetupRow) {
   <div>
     if line.tasks.is_empty() { <span class="muted">"Nothing to move"</span> }
     <ul>

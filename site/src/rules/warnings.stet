@@ -1,5 +1,6 @@
-// What a change to today asks of the caretaker that it's too late for. It's accepted all the same,
-// so that the past can be put right.
+// The three things that a change to today is warned of: resetting that's overdue, a setup that's
+// abandoned, and a hall that may have been put back. The change is accepted all the same, so that
+// the past can be put right.
 import ./booking { Booking }
 import ./building { Building }
 import ./diary { Diary }
