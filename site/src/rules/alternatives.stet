@@ -159,7 +159,6 @@ pub fn nearest(
   earliest: Int = opening,
 ) -> List<Booking> {
   claim every offer in result { is_alternative(building, day, wanted, offer) }
-  claim every offer in result { offer.slot.start >= earliest }
   claim every offer in result { is_in_time(building, day, offer, earliest) }
 
   // If it fits anywhere, there's an offer, and nowhere that it fits is nearer than the first.

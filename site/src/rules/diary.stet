@@ -59,7 +59,6 @@ pub fn Diary.set_day(edit self, date: Date, bookings: [Booking]) {
 pub fn Diary.book(edit self, date: Date, booking: Booking) {
   claim succeeds == is_sound(old @building, including((old self).on(date), booking))
   claim if fails { identical(self, old self) } else { @on(date).has(booking) }
-  claim every other in (old self).on(date) { other.id == booking.id or @on(date).has(other) }
   claim if succeeds {
     @on(date) == (old self).on(date).filter(other => other.id != booking.id) + [booking]
   }
