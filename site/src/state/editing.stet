@@ -21,7 +21,7 @@ pub live refusal = if form.booking is some(it) {
 
 live booking_alone: Change? = form.booking.map(it => Change.book(calendar.date, it))
 
-// What the form warns of before it's sent. An earlier last date leaves that to its last question.
+// What the form warns of before it's sent. An earlier last date only warns in its questions.
 pub live warnings: List<Text> = match form.purpose {
   :one_booking => if @booking_alone is some(it) { changing.warnings_of(it) } else { [] }
   :series(_) => repeating.warnings
